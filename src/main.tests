@@ -1,0 +1,52 @@
+// These tests run the real server on a simulated network, disk and clock.
+import server/access_test { Customer }
+import server/request_search
+import server/scenarios { TestClient, anonymous, as_user, kill, start, stored_rows }
+
+fn with_server(scenario: fn()) { scenarios.run(main, scenario) }
+
+fn sign_up(name: Str) -> TestClient {
+  as_user(name).with_login(anonymous().post("/join", "name={name}&password={name}+password", :form))
+}
+
+fn log_in(name: Str) -> TestClient {
+  as_user(name)
+    .with_login(anonymous().post("/login", "name={name}&password={name}+password", :form))
+}
+
+// The route is 101, 102, 103, 203, 202, 201.
+const small_trial: Str = embed "../samples/small-trial.json"
+
+test "a trial is saved, and survives a crash" with scenarios {
+  with_server(() => {
+    created = sign_up("ann").post("/trials", small_trial)
+    expect created.status() == 201 and created.int_at("plots") == 6
+
+    kill()
+    start([])
+    expect stored_rows("trials").size == 1
+  })
+}
+
+test "a faulty layout is refused, with the field that's at fault" with scenarios {
+  with_server(() => {
+    refused = sign_up("ann").post("/trials", small_trial.replace("S202", "S101"))
+    expect refused.status() == 400 and refused.text_at("field") == "rows[1][1].stake"
+  })
+}
+
+// The tests below find each route by themselves, starting from the requests that this makes.
+fn set_up_customer(name: Str) -> Customer {
+  (breeder, spare) = (sign_up(name), log_in(name))
+  _ = breeder.post("/trials", small_trial.replace("North", name))
+  Customer { people: [breeder], leavers: [(spare, spare.new_request("POST", "/logout", ""))] }
+}
+
+test "each route keeps breeders apart" with scenarios {
+  set_time_limit(5m)
+  access_test.run(with_server, set_up_customer)
+}
+
+test "no sequence of requests breaks a rule" (seed: request_search.Seed) with scenarios {
+  request_search.run(with_server, seed, set_up_customer)
+}

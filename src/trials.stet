@@ -1,0 +1,29 @@
+// The breeder's routes for their trials.
+import json { Json }
+import server/http { Created, Reply, Request, Response, SignedIn }
+import server/private_rows { Private }
+import server/verbs { Verbs }
+import ./state { database }
+import ./trial { Trial }
+
+pub fn add_routes(edit router: http.Router<Text>) {
+  router.with(http.Options { max_body: 10 << 20, cpu: 5s }, group => {
+    // allow(mass-assignment): the breeder supplies all of a trial
+    group.write("POST /trials", create)
+  })
+}
+
+data Summary is Json { id: Text, name: Text, plots: Int }
+
+fn summary(id: Str, trial: Trial) -> Summary {
+  Summary { id, name: trial.name, plots: trial.plot_count() }
+}
+
+fn create(caller: SignedIn<Text>, request: Request, trial: Trial) -> Response {
+  trial.validate()
+  database.write(request, caller, (state, tx) => {
+    id = tx.new_id()
+    state.trials.insert((tx.user_id, id), Private(tx.user_id, trial))
+    Created(summary(id, trial)).respond()
+  })
+}
