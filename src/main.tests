@@ -1,7 +1,7 @@
 // These tests run the real server on a simulated network, disk and clock.
 import server/access_test { Customer }
 import server/request_search
-import server/scenarios { TestClient, anonymous, as_user, kill, start, stored_rows }
+import server/scenarios { TestClient, anonymous, as_user, kill, start }
 
 fn with_server(scenario: fn()) { scenarios.run(main, scenario) }
 
@@ -19,12 +19,14 @@ const small_trial: Str = embed "../samples/small-trial.json"
 
 test "a trial is saved, and survives a crash" with scenarios {
   with_server(() => {
-    created = sign_up("ann").post("/trials", small_trial)
+    ann = sign_up("ann")
+    created = ann.post("/trials", small_trial)
     expect created.status() == 201 and created.int_at("plots") == 6
 
     kill()
     start([])
-    expect stored_rows("trials").size == 1
+    expect ann.get("/trials").text_at("items.0.name") == "North field"
+    expect ann.get("/trials/{created.text_at("id")}").text_at("rows.1.2.variety") == "Equinox"
   })
 }
 
