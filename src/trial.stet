@@ -17,6 +17,10 @@ pub data Trait is Json {
   whole_numbers: Bool = false,
 }
 
+pub fn Trait.allows(self, value: Value) -> Bool {
+  @min <= value <= @max and (is_whole(value) or not @whole_numbers)
+}
+
 pub data Plot is Json {
   code: Label,
   stake: Label? = none,  // What its barcode holds, if that isn't the code.
