@@ -1,6 +1,7 @@
 // A trial as its breeder describes it: the traits to rate, and the plots, row by row.
 import error
 import json { Json }
+import ./route { Route, Spot }
 
 pub const max_plots = 5_000
 pub const max_traits = 12
@@ -36,6 +37,10 @@ pub fn Plot.barcode(self) -> Str {
 pub data Trial is Json { name: Label, traits: List<Trait>, rows: List<List<Plot>> }
 
 pub fn Trial.plot_count(self) -> Int { @rows.sum(row => row.size) }
+
+pub fn Trial.route(self) -> Route { Route(@rows.map(row => row.size)) }
+
+pub fn Trial.plot_at(self, spot: Spot) -> read Plot { @rows[spot.row][spot.column] }
 
 // Fails with a 400 that names the field, unless the trial can be walked.
 pub fn Trial.validate(self) {

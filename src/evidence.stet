@@ -1,0 +1,124 @@
+// How well an entry fits a plot. That's its *support*: the log of how much likelier its marks are
+// at that plot than at one picked by chance. It's positive for a fit, and 0 if there's no telling.
+//
+// Plants grow, and scorers differ, so a mark isn't expected to equal an earlier measurement. It's
+// expected to stand as far above or below the others, as closely as this walk has shown that it
+// does.
+import ./mark { Mark }
+import ./route { Stop }
+import ./scorebook { Entry, Scorebook }
+import ./trial { Trial, Value }
+
+// Until a walk shows otherwise, marks are taken to follow earlier measurements this closely. The
+// assumption weighs as much as a few plots do.
+const assumed_correlation = 0.7
+const assumption_weight = 8.0
+const max_correlation = 0.95
+
+// How closely a scorer is taken to repeat their own rating, at the least.
+const repeat_correlation = 0.85
+
+// The share of marks that have nothing to do with their plot, such as typing mistakes. This and the
+// cap keep one odd mark from deciding anything.
+const stray_share = 0.05
+const max_support = 3.0
+
+// Traits tend to rise and fall together, so any number of them count for no more than this many.
+const independent_traits = 3.0
+
+table emptiness_support(said_empty: Bool, is_empty: Bool) -> F64 {
+  true  | true  => 3.0
+  true  | false => -2.0
+  false | true  => -4.0
+  false | false => 0.0
+}
+
+data Scale { mean: F64, spread: F64 }
+
+// Returns none if there are too few numbers, or they don't vary.
+fn scale_of(numbers: [F64]) -> Scale? {
+  if numbers.size < 3 or numbers.all(number => number == numbers[0]) { return none }
+  mean = numbers.sum() / F64(numbers.size)
+  variance = numbers.sum(number => (number - mean).powi(2)) / F64(numbers.size)
+  Scale { mean, spread: variance.sqrt() }
+}
+
+fn Scale.standardize(self, number: F64) -> F64 { (number - @mean) / @spread }
+
+// How a trait's marks follow some other measurement of the same plots.
+data Relation { reference: Scale, marks: Scale, correlation: F64 }
+
+// Each pair is a reference and a mark.
+fn relation_of(pairs: [(F64, F64)]) -> Relation? {
+  reference = try scale_of(pairs.map(pair => pair.0))
+  marks = try scale_of(pairs.map(pair => pair.1))
+  seen = pairs.sum(pair => reference.standardize(pair.0) * marks.standardize(pair.1))
+  blend = (seen + assumed_correlation * assumption_weight) / (F64(pairs.size) + assumption_weight)
+  Relation { reference, marks, correlation: blend.clamp(0.0, max_correlation) }
+}
+
+// Compares the normal curve around the expected mark with the one around all of the marks.
+fn Relation.support(self, reference: F64, mark: F64) -> F64 {
+  actual = @marks.standardize(mark)
+  miss = actual - @correlation * @reference.standardize(reference)
+  variance = 1.0 - @correlation.powi(2)
+  log_ratio = (actual.powi(2) - miss.powi(2) / variance - variance.ln()) / 2.0
+  (stray_share + (1.0 - stray_share) * min(log_ratio, max_support).exp()).ln()
+}
+
+data TraitModel { earlier: Relation?, repeat: Relation? }
+
+// An entry, and the plot that it's believed to be of.
+pub data Placed { entry: Size, stop: Stop }
+
+pub type Model { trial: read Trial, book: read Scorebook, traits: List<TraitModel> }
+
+pub fn Model.fit(trial: Trial, book: Scorebook, sample: [Placed]) -> Model {
+  traits = List.filled_by(trial.traits.size, at => fit_trait(trial, book, sample, at))
+  Model { trial, book, traits }
+}
+
+fn fit_trait(trial: Trial, book: Scorebook, sample: [Placed], at: Size) -> TraitModel {
+  var marks = List<F64>(), pairs = List<(F64, F64)>()
+  for placed in sample {
+    :value(value) = book.entries[placed.entry].marks[at] else continue
+    marks.push(to_float(value))
+    plot = trial.plot_at(book.route.spot(placed.stop))
+    if plot.earlier.get(trial.traits[at].name) is some(measured) {
+      pairs.push((to_float(measured), to_float(value)))
+    }
+  }
+
+  earlier = relation_of(pairs)
+  correlation = max(repeat_correlation, earlier?.correlation else 0.0)
+  repeat = scale_of(marks).map(scale => Relation { reference: scale, marks: scale, correlation })
+  TraitModel { earlier, repeat }
+}
+
+// Compares the entry with the plot's accepted one, such as a repeat rating, or else with what the
+// breeder supplied.
+pub fn Model.support(self, entry: Entry, stop: Stop) -> F64 {
+  plot = @trial.plot_at(@book.route.spot(stop))
+  accepted = @book.accepted_entry(stop)
+  is_empty = if accepted is some(seen) { says_empty(seen.marks) } else { plot.empty }
+
+  var total = 0.0, compared = 0.0
+  for at, model in @traits {
+    :value(value) = entry.marks[at] else continue
+    if accepted is some(seen) and seen.marks[at] is :value(again) and model.repeat is some(repeat) {
+      total += repeat.support(to_float(again), to_float(value))
+      compared += 1.0
+    } else if plot.earlier.get(@trial.traits[at].name) is some(measured)
+        and model.earlier is some(earlier) {
+      total += earlier.support(to_float(measured), to_float(value))
+      compared += 1.0
+    }
+  }
+
+  emptiness_support(says_empty(entry.marks), is_empty)
+    + total * independent_traits / max(compared, independent_traits)
+}
+
+fn says_empty(marks: [Mark]) -> Bool { marks.all(mark => mark is :reason(:empty)) }
+
+fn to_float(value: Value) -> F64 { F64(value.units) / 100.0 }

@@ -1,0 +1,68 @@
+import ./trial { Number, Plot, Trait }
+
+const earlier_heights = [30, 45, 35, 50, 40, 25]
+
+// One row of the plots above, and then an empty one and one that was never measured.
+fn one_row() -> Trial {
+  var plots = List<Plot>()
+  for at, height in earlier_heights {
+    plots.push(Plot { code: "{at}", earlier: Map.of_pairs([("height", whole(height))]) })
+  }
+
+  plots.extend([Plot { code: "empty", empty: true }, Plot { code: "new" }])
+  Trial { name: "Row", traits: [Trait { name: "height", min: 0, max: 1_000_000 }], rows: [plots] }
+}
+
+fn whole(number: Int) -> Value { Number.units(number * 100) }
+
+fn rating(stop: Stop, height: Int) -> Entry {
+  Entry { named: stop, basis: :counted, marks: [:value(whole(height))] }
+}
+
+// Rates the first plots in turn, and returns the support for `entry` at each plot.
+fn supports(heights: [Int], entry: Entry, repeat: Entry? = none) -> List<F64> {
+  field = one_row()
+  var book = Scorebook(field.route()), sample = List<Placed>()
+  for stop, height in heights {
+    sample.push(Placed { entry: book.add_entry(rating(stop, height)), stop })
+  }
+
+  if repeat is some(again) {
+    id = book.add_entry(again)
+    book.keep(id)
+  }
+
+  model = Model.fit(field, book, sample)
+  List.filled_by(8, stop => model.support(entry, stop))
+}
+
+const grown = [70, 100, 80, 110, 90, 60]
+
+test "a mark fits the plot that stood as high before, however much the plants have grown" {
+  found = supports(grown, rating(0, 110))
+  expect found.find_max_by(support => support) == 3 and found[3] > 0.0 and found[5] < 0.0
+}
+
+test "an unmeasured plot says nothing, until it has a repeat rating" {
+  expect supports(grown, rating(0, 110))[7] == 0.0
+  expect supports(grown, rating(0, 110), rating(7, 108))[7] > 0.0
+  expect supports(grown, rating(0, 110), rating(7, 62))[7] < 0.0
+}
+
+test "an empty plot fits only an entry that says so" {
+  found = supports(grown, Entry { named: 0, basis: :counted, marks: [:reason(:empty)] })
+  expect found[6] > 0.0 and found[0] < 0.0
+  expect supports(grown, rating(0, 80))[6] < 0.0
+}
+
+test "marks that never vary, or too few of them, say nothing" {
+  expect supports([80, 80, 80, 80], rating(0, 80))[0] == 0.0
+  expect supports([70, 100], rating(0, 70))[0] == 0.0
+}
+
+type Height = Int where 0 <= it <= 1_000_000
+
+test "no mark is so odd that it decides alone" (heights: [Height; 6], odd: Height) {
+  found = supports(heights.map(height => Int(height)), rating(0, odd))
+  expect found.all(support => -4.0 <= support <= 3.0)
+}
