@@ -1,0 +1,155 @@
+// Where the scorer probably was for each pending entry.
+//
+// This is a hidden Markov model. At each entry the scorer is on the route, in one of its shifted or
+// reversed versions, or lost, and they seldom change from one to another. Weighing every sequence
+// of those also covers a second slip on top of the first, and one that put itself right.
+import ./evidence { Model, Placed }
+import ./route { Route, Slip, Stop }
+import ./scorebook { Scorebook }
+import ./trial { Trial }
+
+pub type Alignment = on_route | slipped(Slip) | lost
+
+const alignments: List<Alignment> = all_alignments()
+
+fn all_alignments() -> List<Alignment> {
+  var all: List<Alignment> = [:on_route, :lost]
+  for slip in Slip.all { all.push(:slipped(slip)) }
+  all
+}
+
+// The chance of changing to an alignment at one plot. Rows are mostly mistaken, and mistakes mostly
+// put right, at a turn.
+table chance_of_entering(alignment: Alignment, starts_row: Bool) -> F64 {
+  :on_route                                    | true  => 0.05
+  :on_route                                    | false => 0.002
+  :lost                                        | _     => 0.0001
+  :slipped(:one_plot_ahead | :one_plot_behind) | _     => 0.003
+  :slipped(:two_plots_ahead | :two_plots_behind) | _   => 0.0003
+  :slipped(_)                                  | true  => 0.005
+  :slipped(_)                                  | false => 0.0001
+}
+
+// The chance that a lost scorer is at any one plot nearby.
+const chance_of_lost_at_plot = 0.05
+
+// How many accepted entries the model learns the scorer's habits from.
+const recent_entries = 120
+
+pub fn Alignment.stop(self, route: Route, named: Stop) -> Stop? {
+  match self {
+    :on_route => named
+    :slipped(slip) => route.slipped(named, slip)
+    :lost => none
+  }
+}
+
+// What's believed of one pending entry.
+pub data Belief {
+  entry: Size,
+  alignment: Alignment,  // The likeliest one.
+  confidence: F64,       // The chance that it's right.
+}
+
+pub type Reading { pub readonly model: Model, pub readonly beliefs: List<Belief> }
+
+// `found` is the plot of the last pending entry, if a scan has shown it.
+pub fn Reading.new(trial: Trial, book: Scorebook, found: Stop?) -> Reading {
+  pending = book.pending()
+  accepted = recently_accepted(book)
+
+  // Entries that slipped make the earlier measurements look less telling than they are. So the
+  // model is fitted again, once it has put them where they seem to belong.
+  as_named = pending.map(entry => Placed { entry, stop: book.entries[entry].named })
+  rough = weigh(Model.fit(trial, book, accepted + as_named), book, pending, found)
+  as_believed = rough.map(belief => {
+    named = book.entries[belief.entry].named
+    Placed { entry: belief.entry, stop: belief.alignment.stop(book.route, named) else named }
+  })
+
+  model = Model.fit(trial, book, accepted + as_believed)
+  beliefs = weigh(model, book, pending, found)
+  Reading { model, beliefs }
+}
+
+fn recently_accepted(book: Scorebook) -> List<Placed> {
+  var placed = List<Placed>()
+  for entry, fate in reverse book.fates {
+    if placed.size == recent_entries { break }
+    match fate {
+      :kept => placed.push(Placed { entry, stop: book.entries[entry].named })
+      :moved(move) => placed.push(Placed { entry, stop: move.to })
+      :pending | :superseded | :set_aside => {}
+    }
+  }
+
+  placed
+}
+
+// A number for each of `alignments`.
+type Weights = List<F64>
+
+// The forward-backward algorithm. The scorer was on the route before the first pending entry, since
+// those always follow a scan.
+fn weigh(model: Model, book: Scorebook, pending: [Size], found: Stop?) -> List<Belief> {
+  var fits = List<Weights>(), chances = List<Weights>()
+  for entry in pending {
+    scanned = if entry == pending.last() { found } else { none }
+    starts_row = book.route.starts_row(book.entries[entry].named)
+    fits.push(alignments.map(alignment => fit(model, book, entry, alignment, scanned)))
+    chances.push(alignments.map(alignment => chance_of_entering(alignment, starts_row)))
+  }
+
+  var forward = List<Weights>()
+  var so_far = alignments.map(alignment => if alignment is :on_route { 1.0 } else { 0.0 })
+  for at in 0..pending.size {
+    so_far = normalized(times(step_forward(so_far, chances[at]), fits[at]))
+    forward.push(so_far)
+  }
+
+  var beliefs = List<Belief>(), from_later = List.filled(alignments.size, 1.0)
+  for at, entry in reverse pending {
+    weights = normalized(times(forward[at], from_later))
+    best = weights.find_max_by(weight => weight) else panic("there are alignments")
+    beliefs.push(Belief { entry, alignment: alignments[best], confidence: weights[best] })
+    from_later = normalized(step_back(times(from_later, fits[at]), chances[at]))
+  }
+
+  beliefs.reversed()
+}
+
+// How likely the entry is under an alignment, beside how likely it is at a plot picked by chance.
+fn fit(model: Model, book: Scorebook, id: Size, alignment: Alignment, scanned: Stop?) -> F64 {
+  entry = book.entries[id]
+  if alignment is :lost {
+    found = scanned else return 1.0
+    if found == entry.named { return 0.0 }
+    return chance_of_lost_at_plot * model.support(entry, found).exp()
+  }
+
+  stop = alignment.stop(book.route, entry.named) else return 0.0
+  if scanned is some(found) and found != stop { return 0.0 }
+  model.support(entry, stop).exp()
+}
+
+// At each plot the scorer enters an alignment by its chance, and otherwise stays as they were.
+// `weights` add up to 1.
+fn step_forward(weights: Weights, chances: Weights) -> Weights {
+  stays = 1.0 - chances.sum()
+  List.filled_by(weights.size, at => weights[at] * stays + chances[at])
+}
+
+fn step_back(weights: Weights, chances: Weights) -> Weights {
+  stays = 1.0 - chances.sum()
+  by_changing = times(weights, chances).sum()
+  weights.map(weight => weight * stays + by_changing)
+}
+
+fn times(left: Weights, right: Weights) -> Weights {
+  List.filled_by(left.size, at => left[at] * right[at])
+}
+
+fn normalized(weights: Weights) -> Weights {
+  total = weights.sum()
+  weights.map(weight => weight / total)
+}
