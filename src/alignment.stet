@@ -10,6 +10,7 @@ import ./trial { Trial }
 
 pub type Alignment = on_route | slipped(Slip) | lost
 
+// The route itself comes first.
 const alignments: List<Alignment> = all_alignments()
 
 fn all_alignments() -> List<Alignment> {
@@ -49,6 +50,7 @@ pub data Belief {
   entry: Size,
   alignment: Alignment,  // The likeliest one.
   confidence: F64,       // The chance that it's right.
+  on_route: F64,         // The chance that they hadn't slipped.
 }
 
 pub type Reading { pub readonly model: Model, pub readonly beliefs: List<Belief> }
@@ -111,7 +113,8 @@ fn weigh(model: Model, book: Scorebook, pending: [Size], found: Stop?) -> List<B
   for at, entry in reverse pending {
     weights = normalized(times(forward[at], from_later))
     best = weights.find_max_by(weight => weight) else panic("there are alignments")
-    beliefs.push(Belief { entry, alignment: alignments[best], confidence: weights[best] })
+    (alignment, confidence) = (alignments[best], weights[best])
+    beliefs.push(Belief { entry, alignment, confidence, on_route: weights[0] })
     from_later = normalized(step_back(times(from_later, fits[at]), chances[at]))
   }
 

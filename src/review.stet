@@ -1,0 +1,139 @@
+// The three decisions of a check: when to ask for one, which plots to rate again, and what becomes
+// of each pending entry. Where the evidence is unclear, an entry is set aside and its plot is
+// rated again, since a few more plots cost less than a wrong score.
+import ./alignment { Alignment, Belief, Reading }
+import ./route { Slip, Stop }
+import ./scorebook { Scorebook }
+import ./trial { Trial }
+
+pub const max_repeats = 3
+
+// A check is asked for once some entry's chance of being on the route is below this.
+const alarm_below = 0.05
+
+// Near a slip, an entry is only kept or moved with this much confidence.
+const sure_from = 0.99
+
+// Returns the alignment that fits the pending entries better than the route, if there is one.
+pub fn suspicion(trial: Trial, book: Scorebook) -> Alignment? {
+  beliefs = Reading(trial, book, none).beliefs
+  worst = try beliefs.min_by(belief => belief.on_route)
+  if worst.on_route < alarm_below { worst.alignment } else { none }
+}
+
+// What a check has learned so far.
+pub data Findings {
+  was_suspected: Bool,
+  found: Stop?,  // Where the scan put the scorer. It's none if the stake was missing.
+  repeated: List<Stop> = [],
+}
+
+// Returns the plots to rate again, in the order to visit them. Each is still open.
+pub fn repeats_for(trial: Trial, book: Scorebook, findings: Findings) -> List<Stop> {
+  reading = Reading(trial, book, findings.found)
+  is_clean = findings.found is not none and reading.beliefs.all(each => each.alignment is :on_route)
+  if is_clean and not findings.was_suspected { return [] }
+
+  // A move is tested at its ends and its middle.
+  if proposal(book, reading.beliefs).moved is some(moved) {
+    targets =
+      moved.entries.map(id => destination(book, id, moved.slip)).filter(to => book.is_open(to))
+    if not targets.is_empty() {
+      var stops: List<Stop> = [targets[targets.size - 1], targets[targets.size / 2], targets[0]]
+      stops.dedup()
+      return stops
+    }
+  }
+
+  // Otherwise the route itself is tested, where it fits worst. Ties go to the latest entries.
+  worst_first = book.pending().reversed().sorted_by(id => support_as_named(reading, book, id))
+  worst_first.first_items(max_repeats).map(id => book.entries[id].named).sorted().reversed()
+}
+
+pub data Moved { slip: Slip, entries: List<Size> }
+
+// What becomes of each pending entry.
+pub data Settlement { kept: List<Size> = [], moved: Moved? = none, set_aside: List<Size> = [] }
+
+pub fn settle(trial: Trial, book: Scorebook, findings: Findings) -> Settlement {
+  reading = Reading(trial, book, findings.found)
+  pending = book.pending()
+  last = pending.last() else panic("a check has pending entries")
+
+  // If nothing but the earlier measurements speaks against the route, the repeats outweigh them.
+  if findings.found is none or findings.found == book.entries[last].named {
+    retested = pending.filter(id => findings.repeated.has(book.entries[id].named))
+    agreement = retested.sum(id => support_as_named(reading, book, id))
+    if agreement > 0.0 { return Settlement { kept: pending } }
+    if findings.found is none { return Settlement { set_aside: pending } }
+  }
+
+  proposed = proposal(book, reading.beliefs)
+  if proposed.moved is some(moved) and not repeats_agree(reading, book, moved, findings.repeated) {
+    return Settlement { kept: proposed.kept, set_aside: proposed.set_aside + moved.entries }
+  }
+
+  proposed
+}
+
+fn support_as_named(reading: Reading, book: Scorebook, id: Size) -> F64 {
+  reading.model.support(book.entries[id], book.entries[id].named)
+}
+
+fn destination(book: Scorebook, id: Size, slip: Slip) -> Stop {
+  book.confirmed_move(id, slip)?.to else panic("only confirmed moves are proposed")
+}
+
+// A scan of the wrong stake looks like a slip, so a move needs repeats that bear it out too.
+fn repeats_agree(reading: Reading, book: Scorebook, moved: Moved, repeated: [Stop]) -> Bool {
+  retested = moved.entries.filter(id => repeated.has(destination(book, id, moved.slip)))
+  retested.sum(id => reading.model.support(book.entries[id], destination(book, id, moved.slip)))
+    > 0.0
+}
+
+// Keeps the entries that are on the route, and moves those of a slip that lasted up to the scan. No
+// scan can confirm a slip that had ended by then.
+fn proposal(book: Scorebook, beliefs: [Belief]) -> Settlement {
+  last = beliefs.last() else panic("a check has pending entries")
+  last_change = beliefs.find_last_where(belief => belief.alignment != last.alignment) else -1
+  is_doubtful = doubts(beliefs)
+
+  var settlement = Settlement {}, movable = List<Size>()
+  for at, belief in beliefs {
+    match belief.alignment {
+      :on_route if not is_doubtful[at] => settlement.kept.push(belief.entry)
+      :slipped(slip)
+        if not is_doubtful[at]
+          and at > last_change
+          and book.confirmed_move(belief.entry, slip) is not none => movable.push(belief.entry)
+      else => settlement.set_aside.push(belief.entry)
+    }
+  }
+
+  if last.alignment is :slipped(slip) and not movable.is_empty() {
+    settlement.moved = Moved { slip, entries: movable }
+  }
+
+  settlement
+}
+
+// It's seldom clear at just which plot a slip began or ended. So doubt spreads both ways from each
+// change of alignment, until it meets an entry that's sure.
+fn doubts(beliefs: [Belief]) -> List<Bool> {
+  var is_doubtful = List.filled(beliefs.size, false), previous: Alignment = :on_route
+  for change, belief in beliefs {
+    if belief.alignment == previous { continue }
+    previous = belief.alignment
+    for at in change..beliefs.size {
+      if beliefs[at].confidence >= sure_from { break }
+      is_doubtful[at] = true
+    }
+
+    for at in reverse 0..change {
+      if beliefs[at].confidence >= sure_from { break }
+      is_doubtful[at] = true
+    }
+  }
+
+  is_doubtful
+}

@@ -1,0 +1,84 @@
+import ./made_up_field { Design, Field, run }
+import ./mark { Mark }
+import ./scorebook { Entry }
+
+// Runs a check of entries that were really made at `stops`, and in which the scan finds `found`.
+// `rate_again` is what the scorer says at each repeat.
+fn checked(
+  stops: [Int],
+  found: Stop?,
+  design: Design = Design {},
+  rate_again: fn(edit Field, Stop) -> List<Mark> = faithfully,
+) -> Settlement {
+  var field = Field(each(0..5), design)
+  var book = field.book_of(stops)
+  if found is some(stop) { book.add_scan(stop) }
+  var findings = Findings { was_suspected: true, found }
+  findings.repeated = repeats_for(field.trial, book, findings)
+  expect 1 <= findings.repeated.size <= 3
+  for named in findings.repeated {
+    id = book.add_entry(Entry { named, basis: :scanned, marks: rate_again(edit field, named) })
+    book.keep(id)
+  }
+
+  settlement = settle(field.trial, book, findings)
+  moved = settlement.moved?.entries else []
+  expect (settlement.kept + moved + settlement.set_aside).sorted().map(id => Int(id))
+    == run(0, stops.size)
+  settlement
+}
+
+fn faithfully(edit field: Field, stop: Stop) -> List<Mark> { field.rate(stop) }
+
+fn nonsense(edit _field: Field, _stop: Stop) -> List<Mark> { [:value(20), :value(1)] }
+
+test "a slip is suspected, and a faithful walk isn't" {
+  var field = Field(each(0..5))
+  faithful = field.book_of(run(0, 40))
+  expect suspicion(field.trial, faithful) is none
+  slipped = field.book_of(run(0, 20) + run(21, 36))
+  expect suspicion(field.trial, slipped) == :slipped(:one_plot_ahead)
+}
+
+test "a confirmed slip moves the entries after it, and keeps those before" {
+  settlement = checked(run(0, 20) + run(21, 36), 35)
+  moved = settlement.moved else panic("nothing was moved")
+  expect moved.slip is :one_plot_ahead and moved.entries.all(id => id >= 20)
+  expect settlement.kept.all(id => id < 20) and settlement.set_aside.size <= 8
+}
+
+test "nothing is moved if the repeats disagree" {
+  expect checked(run(0, 20) + run(21, 36), 35, rate_again: nonsense).moved is none
+}
+
+test "nothing is moved if the stake is missing" {
+  settlement = checked(run(0, 20) + run(21, 36), none)
+  expect settlement.moved is none and settlement.kept.is_empty()
+}
+
+test "a false alarm keeps every entry" { expect checked(run(0, 30), 29).kept.size == 30 }
+
+test "a slip that had put itself right is set aside, since no scan confirms it" {
+  settlement = checked(run(0, 15) + run(16, 37) + run(36, 55), 54)
+  expect settlement.moved is none and settlement.kept.all(id => id < 15 or id >= 36)
+}
+
+test "a scan that no slip explains moves nothing" {
+  settlement = checked(run(0, 20) + run(70, 80), 79)
+  expect settlement.moved is none and settlement.kept.all(id => id < 20)
+}
+
+test "with no earlier measurements, it doesn't guess where a slip began" {
+  settlement = checked(run(0, 20) + run(21, 36), 35, Design { correlation: none, empty_share: 0.0 })
+  expect settlement.kept.all(id => id < 20)
+  expect (settlement.moved?.entries else []).all(id => id >= 20)
+}
+
+test "a routine scan that finds nothing wrong needs no repeats" {
+  var field = Field(each(0..5))
+  var book = field.book_of(run(0, 40))
+  book.add_scan(39)
+  findings = Findings { was_suspected: false, found: 39 }
+  expect repeats_for(field.trial, book, findings).is_empty()
+  expect settle(field.trial, book, findings).kept.size == 40
+}
