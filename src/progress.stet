@@ -1,0 +1,132 @@
+// How far a walk has got, and what its scorer should do next.
+//
+// All that's stored of a walk is its events, and this replays them. The service's own decisions are
+// events too, so a change to how it decides never alters a table that's already been delivered.
+import ./alignment { Alignment }
+import ./review { Findings, Settlement }
+import ./route { Route, Stop }
+import ./scorebook { Basis, Entry, Scorebook }
+
+pub type Cause = suspected(Alignment) | routine | asked
+
+pub data Arrival { stop: Stop, basis: Basis }
+
+pub type Event =
+  | arrived(Arrival)
+  | rated(Entry)
+  | check_opened(Cause)
+  | scanned(Stop?)  // The stake where the last entry was made, or none if it was missing.
+  | repeats_asked(List<Stop>)
+  | settled(Settlement)
+
+pub type Task =
+  | find(Stop)  // Go to this plot, and scan its stake.
+  | rate(Arrival)
+  | scan  // Scan the stake of the plot that was just rated, whichever that is.
+  | done
+
+// A plot that's been rated this often in vain is found by its stake, so that every walk ends.
+const max_counted_ratings = 2
+
+type Position = unknown | arrived(Arrival) | rated(Stop)
+
+pub data Check {
+  cause: Cause,
+  findings: Findings? = none,  // None until the scan.
+  to_repeat: List<Stop> = [],
+}
+
+pub type Progress {
+  pub readonly book: Scorebook,
+  pub readonly step: Int = 1,  // The number that the next event will have.
+  pub readonly check: Check? = none,
+  position: Position = :unknown,
+  times_named: List<Int>,  // By stop.
+}
+
+pub fn Progress.new(take path: Route) -> Progress {
+  times_named = List.filled(path.size(), 0)
+  Progress { book: Scorebook(path), times_named }
+}
+
+pub fn Progress.task(self) -> Task {
+  // The scorer isn't sent home while a plot has no accepted entry.
+  claim if result is :done {
+    every entry in @book.accepted { entry is not none }
+  }
+
+  if @position is :arrived(arrival) { return :rate(arrival) }
+  if @check is some(check) {
+    return if check.to_repeat.first() is some(stop) { :find(stop) } else { :scan }
+  }
+
+  if @next_by_counting() is some(stop) { return :rate(Arrival { stop, basis: :counted }) }
+  if @book.accepted.find_where(entry => entry is none) is some(stop) { :find(stop) } else { :done }
+}
+
+// The plot after the one that was just rated, if the scorer can go on to it with no scan.
+pub fn Progress.next_by_counting(self) -> Stop? {
+  :rated(last) = @position else return none
+  next = last + 1
+  if next < @book.route.size()
+      and @book.is_open(next)
+      and @times_named[next] < max_counted_ratings {
+    next
+  } else {
+    none
+  }
+}
+
+pub fn Progress.apply(edit self, event: Event) {
+  claim @step == old @step + 1
+
+  @step += 1
+  match event {
+    :arrived(arrival) => @position = :arrived(arrival)
+    :rated(entry) => @add(entry)
+    :check_opened(cause) => @open_check(cause)
+    :scanned(found) => @note_scan(found)
+    :repeats_asked(stops) => {
+      edit check = @check else panic("repeats are part of a check")
+      check.to_repeat = stops
+    }
+    :settled(settlement) => @settle(settlement)
+  }
+}
+
+// An entry that was reached by counting waits for the next check. Any other is accepted at once.
+fn Progress.add(edit self, entry: Entry) {
+  id = @book.add_entry(entry)
+  if entry.basis is not :counted { @book.keep(id) }
+  @times_named[entry.named] += 1
+
+  can_count_on = @check is none and entry.basis is not :stake_missing
+  @position = if can_count_on { :rated(entry.named) } else { :unknown }
+  if edit @check is some(check) {
+    check.to_repeat.retain(stop => stop != entry.named)
+    edit findings = check.findings else panic("repeats follow the scan")
+    findings.repeated.push(entry.named)
+  }
+}
+
+// With no entries to check, it's enough to have the scorer find their place again.
+fn Progress.open_check(edit self, cause: Cause) {
+  if @book.fates.last() is some(:pending) { @check = Check { cause } } else { @position = :unknown }
+}
+
+fn Progress.note_scan(edit self, found: Stop?) {
+  edit check = @check else panic("a scan is part of a check")
+  check.findings = Findings { was_suspected: check.cause is :suspected(_), found }
+  if found is some(stop) { @book.add_scan(stop) }
+  if not (@position is :rated(last) and found == last) { @position = :unknown }
+}
+
+fn Progress.settle(edit self, settlement: Settlement) {
+  for id in settlement.kept { @book.keep(id) }
+  if settlement.moved is some(moved) {
+    for id in moved.entries { @book.move(id, moved.slip) }
+  }
+
+  for id in settlement.set_aside { @book.set_aside(id) }
+  @check = none
+}

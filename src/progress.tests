@@ -1,0 +1,60 @@
+import ./review { Moved }
+
+fn after(events: [Event]) -> Progress {
+  var progress = Progress(Route([4, 4]))
+  for event in events { progress.apply(event) }
+  progress
+}
+
+fn found(stop: Stop, basis: Basis = :scanned) -> List<Event> {
+  [:arrived(Arrival { stop, basis }), :rated(Entry { named: stop, basis, marks: [] })]
+}
+
+fn counted(from: Stop, to: Stop) -> List<Event> {
+  List.filled_by(to - from, at => :rated(Entry { named: from + at, basis: :counted, marks: [] }))
+}
+
+fn check_with(scan: Stop?, take settlement: Settlement) -> List<Event> {
+  [:check_opened(:routine), :scanned(scan), :settled(settlement)]
+}
+
+fn by_counting(stop: Stop) -> Task { :rate(Arrival { stop, basis: :counted }) }
+
+test "a walk starts from a stake, and counts on from there" {
+  expect after([]).task() == :find(0)
+  expect after(found(0)).task() == by_counting(1)
+  expect after(found(0, :stake_missing)).task() == :find(1)
+}
+
+test "a check asks for a scan, and then for each repeat" {
+  var progress = after(found(0) + counted(1, 4))
+  progress.apply(:check_opened(:routine))
+  expect progress.task() is :scan
+  for event in [Event.scanned(4), :repeats_asked([4, 2])] { progress.apply(event) }
+  expect progress.task() == :find(4)
+  for event in found(4) { progress.apply(event) }
+  expect progress.task() == :find(2)
+}
+
+test "the walk counts on after a scan that finds nothing wrong" {
+  expect after(found(0) + counted(1, 3) + check_with(2, Settlement { kept: [1, 2] })).task()
+    == by_counting(3)
+}
+
+test "the walk goes back for a plot that was skipped, and then on past the ones that were moved" {
+  moved = Settlement { kept: [1], moved: Moved { slip: :one_plot_ahead, entries: [2, 3] } }
+  events = found(0) + counted(1, 4) + check_with(4, moved)
+  expect after(events).task() == :find(2)
+  expect after(events + found(2)).task() == :find(5)
+}
+
+test "a plot that was rated twice in vain has to be found by its stake" {
+  once = found(0) + counted(1, 4) + check_with(7, Settlement { set_aside: [1, 2, 3] }) + found(1)
+  expect after(once).task() == by_counting(2)
+  twice = once + counted(2, 4) + check_with(7, Settlement { set_aside: [5, 6] }) + found(2)
+  expect after(twice).task() == :find(3)
+}
+
+test "with nothing to check, the scorer just finds their place again" {
+  expect after(found(0) + [Event.check_opened(:asked)]).task() == :find(1)
+}
