@@ -1,0 +1,109 @@
+// Takes a scorer's answer, and decides which events follow from it.
+import error
+import ./mark { Mark }
+import ./progress { Arrival, Cause, Event, Progress }
+import ./review
+import ./route { Route, Stop }
+import ./scorebook { Entry }
+import ./trial { Trial }
+
+// A routine scan after this many plots catches a slip that the marks don't show, and limits how
+// many plots one slip can spoil.
+const plots_between_scans = 60
+
+pub type Answer =
+  | scan(Stop?)  // None if the stake is missing.
+  | rating(List<Mark>)
+  | ask_for_check
+
+// The events that one answer led to, and the progress after them.
+pub type Turn { pub readonly progress: Progress, pub readonly events: List<Event> = [] }
+
+// `step` is the one that the scorer was shown.
+pub fn take_answer(trial: Trial, take progress: Progress, step: Int, answer: Answer) -> Turn {
+  // An answer that's sent again is refused, and isn't taken for the next plot's.
+  claim if succeeds { step == (old progress).step }
+  claim if succeeds and answer is not :ask_for_check { result.progress.step > step }
+
+  if step != progress.step {
+    fail error.conflict("the walk is at step {progress.step}", code: "wrong_step")
+  }
+
+  task = progress.task()
+  var turn = Turn { progress }
+  match (task, answer) {
+    (:find(stop), :scan(found)) => turn.arrive(stop, found)
+    (:rate(arrival), :rating(marks)) => turn.rate(trial, arrival, marks)
+    (:scan, :scan(found)) => turn.scan(trial, found)
+    (:rate(Arrival { basis: :counted, .. }), :ask_for_check) => turn.record(:check_opened(:asked))
+    (:find(_) | :rate(_) | :scan, :ask_for_check) => {}  // A stake is being scanned already.
+    (:done, _) => fail error.conflict("the walk is over", code: "walk_over")
+    (:rate(_), :scan(_)) => fail error.conflict("this step needs a rating", code: "wrong_task")
+    (:find(_) | :scan, :rating(_)) =>
+      fail error.conflict("this step needs a scan", code: "wrong_task")
+  }
+
+  turn
+}
+
+fn Turn.record(edit self, take event: Event) {
+  claim @progress.step == old @progress.step + 1
+
+  @progress.apply(event)
+  @events.push(event)
+}
+
+fn Turn.arrive(edit self, stop: Stop, found: Stop?) {
+  actual = found else return @record(:arrived(Arrival { stop, basis: :stake_missing }))
+  if actual != stop {
+    spot = @progress.book.route.spot(actual)
+    fail error.conflict(
+      "that stake is in row {spot.row + 1}, column {spot.column + 1}",
+      code: "wrong_plot",
+    )
+  }
+
+  @record(:arrived(Arrival { stop, basis: :scanned }))
+}
+
+fn Turn.rate(edit self, trial: Trial, arrival: Arrival, marks: [Mark]) {
+  @record(:rated(Entry { named: arrival.stop, basis: arrival.basis, marks }))
+  if arrival.basis is :counted {
+    if cause_for_check(trial, @progress, arrival.stop) is some(cause) {
+      @record(:check_opened(cause))
+    }
+  } else if @progress.check is some(check) and check.to_repeat.is_empty() {
+    @settle(trial)
+  }
+}
+
+fn Turn.scan(edit self, trial: Trial, found: Stop?) {
+  @record(:scanned(found))
+  repeats = review.repeats_for(trial, @progress.book, @findings())
+  if repeats.is_empty() { @settle(trial) } else { @record(:repeats_asked(repeats)) }
+}
+
+fn Turn.settle(edit self, trial: Trial) {
+  @record(:settled(review.settle(trial, @progress.book, @findings())))
+}
+
+fn Turn.findings(self) -> review.Findings {
+  @progress.check?.findings else panic("the check has had its scan")
+}
+
+// Whether to check the pending entries, now that the plot at `stop` has been rated by counting.
+fn cause_for_check(trial: Trial, progress: Progress, stop: Stop) -> Cause? {
+  is_last_chance = progress.next_by_counting() is none
+  if is_middle_of_row(progress.book.route, stop) and not is_last_chance { return none }
+  if review.suspicion(trial, progress.book) is some(better) { return :suspected(better) }
+  if is_last_chance or progress.book.pending().size >= plots_between_scans {
+    :routine
+  } else {
+    none
+  }
+}
+
+// A scan there can't show that the row is being walked from the wrong end.
+fn is_middle_of_row(path: Route, stop: Stop) -> Bool {
+  path.slipped(stop, :reversed) == stop and not path.starts_row(stop)
+}

@@ -1,0 +1,71 @@
+import ./made_up_field { Design, Field }
+
+// A scorer who does as they're told, from the start until `stop` has been rated or the walk needs a
+// scan of the last plot.
+fn walked_to(edit field: Field, stop: Stop) -> Progress {
+  var walk = Progress(field.trial.route())
+  loop {
+    answer: Answer = match walk.task() {
+      :find(wanted) => :scan(wanted)
+      :rate(arrival) if arrival.stop <= stop => :rating(field.rate(arrival.stop))
+      else => return walk
+    }
+
+    walk = take_answer(field.trial, walk, walk.step, answer).progress
+  }
+}
+
+test "an answer to another step is refused" {
+  var field = Field(1)
+  walk = walked_to(edit field, 3)
+  marks = field.rate(3)
+  expect take_answer(field.trial, walk, walk.step + each(-1, 1), :rating(marks)) fails error.Error {
+    code: "wrong_step",
+    ..,
+  }
+}
+
+test "a scan can't stand in for a rating, or a rating for a scan" {
+  var field = Field(1)
+  walk = walked_to(edit field, 3)
+  marks = field.rate(0)
+  expect take_answer(field.trial, walk, walk.step, :scan(4)) fails error.Error {
+    code: "wrong_task",
+    ..,
+  }
+
+  expect take_answer(
+    field.trial,
+    Progress(field.trial.route()),
+    1,
+    :rating(marks),
+  ) fails error.Error { code: "wrong_task", .. }
+}
+
+test "a scorer at the wrong stake is told where they are" {
+  field = Field(1)
+  expect take_answer(field.trial, Progress(field.trial.route()), 1, :scan(13)) fails e
+    and e.public_message() == "that stake is in row 2, column 11"
+}
+
+test "a routine scan comes after 60 plots, and at the last one" {
+  var large = Field(1), small = Field(1, Design { rows: 2 })
+  expect walked_to(edit large, 100).book.pending().size == 60
+  expect walked_to(edit small, 100).check?.cause == :routine
+}
+
+test "a routine scan waits until the middle of a row has been passed" {
+  var field = Field(1, Design { rows: 11, columns: 11 })
+  expect walked_to(edit field, 100).book.pending().size == 61
+}
+
+test "a scorer can ask for a check" {
+  var field = Field(1)
+  walk = walked_to(edit field, 5)
+  asked = take_answer(field.trial, walk, walk.step, :ask_for_check).progress
+  expect asked.task() is :scan
+  expect take_answer(field.trial, asked, asked.step, :ask_for_check).events.is_empty()
+
+  checked = take_answer(field.trial, asked, asked.step, :scan(5)).progress
+  expect checked.book.pending().is_empty() and checked.task() == walk.task()
+}
