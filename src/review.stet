@@ -6,13 +6,17 @@ import ./route { Slip, Stop }
 import ./scorebook { Scorebook }
 import ./trial { Trial }
 
-pub const max_repeats = 3
+const max_repeats = 3
 
 // A check is asked for once some entry's chance of being on the route is below this.
 const alarm_below = 0.05
 
 // Near a slip, an entry is only kept or moved with this much confidence.
 const sure_from = 0.99
+
+// The support at which repeats are some seven times likelier to be of other plots than the ones in
+// question. Anything milder is common between two honest ratings of one plot.
+const veto_below = -2.0
 
 // Returns the alignment that fits the pending entries better than the route, if there is one.
 pub fn suspicion(trial: Trial, book: Scorebook) -> Alignment? {
@@ -34,15 +38,19 @@ pub fn repeats_for(trial: Trial, book: Scorebook, findings: Findings) -> List<St
   is_clean = findings.found is not none and reading.beliefs.all(each => each.alignment is :on_route)
   if is_clean and not findings.was_suspected { return [] }
 
-  // A move is tested at its ends and its middle.
-  if proposal(book, reading.beliefs).moved is some(moved) {
-    targets =
-      moved.entries.map(id => destination(book, id, moved.slip)).filter(to => book.is_open(to))
-    if not targets.is_empty() {
-      var stops: List<Stop> = [targets[targets.size - 1], targets[targets.size / 2], targets[0]]
-      stops.dedup()
-      return stops
+  // A slip is tested at the scanned plot, and on both sides of where it seems to have begun.
+  if confirmed_slip(book, reading.beliefs) is some(Moved { slip, entries }) {
+    (first, last) = (entries[0], entries[entries.size - 1])
+    var stops = List<Stop>()
+    for stop in [
+      destination(book, last, slip),
+      destination(book, first, slip),
+      book.entries[first].named,
+    ] {
+      if book.is_open(stop) { _ = stops.push_unique(stop) }
     }
+
+    return stops
   }
 
   // Otherwise the route itself is tested, where it fits worst. Ties go to the latest entries.
@@ -68,12 +76,27 @@ pub fn settle(trial: Trial, book: Scorebook, findings: Findings) -> Settlement {
     if findings.found is none { return Settlement { set_aside: pending } }
   }
 
-  proposed = proposal(book, reading.beliefs)
-  if proposed.moved is some(moved) and not repeats_agree(reading, book, moved, findings.repeated) {
-    return Settlement { kept: proposed.kept, set_aside: proposed.set_aside + moved.entries }
+  slipped = confirmed_slip(book, reading.beliefs)
+  is_borne_out = slipped is some(run) and repeats_agree(reading, book, run, findings.repeated)
+  is_doubtful = doubts(reading.beliefs)
+  var settlement = Settlement {}, movable = List<Size>()
+  for at, belief in reading.beliefs {
+    if is_doubtful[at] {
+      settlement.set_aside.push(belief.entry)
+    } else if belief.alignment is :on_route {
+      settlement.kept.push(belief.entry)
+    } else if is_borne_out and slipped is some(run) and run.entries.has(belief.entry) {
+      movable.push(belief.entry)
+    } else {
+      settlement.set_aside.push(belief.entry)
+    }
   }
 
-  proposed
+  if slipped is some(run) and not movable.is_empty() {
+    settlement.moved = Moved { slip: run.slip, entries: movable }
+  }
+
+  settlement
 }
 
 fn support_as_named(reading: Reading, book: Scorebook, id: Size) -> F64 {
@@ -81,40 +104,32 @@ fn support_as_named(reading: Reading, book: Scorebook, id: Size) -> F64 {
 }
 
 fn destination(book: Scorebook, id: Size, slip: Slip) -> Stop {
-  book.confirmed_move(id, slip)?.to else panic("only confirmed moves are proposed")
+  book.confirmed_move(id, slip)?.to else panic("the slip is confirmed")
 }
 
-// A scan of the wrong stake looks like a slip, so a move needs repeats that bear it out too.
+// A scan of the wrong stake looks like a slip, so the repeats can still veto a move.
 fn repeats_agree(reading: Reading, book: Scorebook, moved: Moved, repeated: [Stop]) -> Bool {
-  retested = moved.entries.filter(id => repeated.has(destination(book, id, moved.slip)))
-  retested.sum(id => reading.model.support(book.entries[id], destination(book, id, moved.slip)))
-    > 0.0
+  var agreement = 0.0
+  for id in moved.entries {
+    to = destination(book, id, moved.slip)
+    if repeated.has(to) { agreement += reading.model.support(book.entries[id], to) }
+  }
+
+  agreement > veto_below
 }
 
-// Keeps the entries that are on the route, and moves those of a slip that lasted up to the scan. No
-// scan can confirm a slip that had ended by then.
-fn proposal(book: Scorebook, beliefs: [Belief]) -> Settlement {
-  last = beliefs.last() else panic("a check has pending entries")
-  last_change = beliefs.find_last_where(belief => belief.alignment != last.alignment) else -1
-  is_doubtful = doubts(beliefs)
-
-  var settlement = Settlement {}, movable = List<Size>()
-  for at, belief in beliefs {
-    match belief.alignment {
-      :on_route if not is_doubtful[at] => settlement.kept.push(belief.entry)
-      :slipped(slip)
-        if not is_doubtful[at]
-          and at > last_change
-          and book.confirmed_move(belief.entry, slip) is not none => movable.push(belief.entry)
-      else => settlement.set_aside.push(belief.entry)
-    }
+// The entries of a slip that lasted up to the scan, if the scan confirms it. No scan can confirm a
+// slip that had ended by then.
+fn confirmed_slip(book: Scorebook, beliefs: [Belief]) -> Moved? {
+  last = try beliefs.last()
+  :slipped(slip) = last.alignment else return none
+  before = beliefs.find_last_where(belief => belief.alignment != last.alignment) else -1
+  entries = beliefs[before + 1..].map(belief => belief.entry)
+  if entries.all(id => book.confirmed_move(id, slip) is not none) {
+    Moved { slip, entries }
+  } else {
+    none
   }
-
-  if last.alignment is :slipped(slip) and not movable.is_empty() {
-    settlement.moved = Moved { slip, entries: movable }
-  }
-
-  settlement
 }
 
 // It's seldom clear at just which plot a slip began or ended. So doubt spreads both ways from each
