@@ -28,3 +28,7 @@ pub fn Breeder.trial(self, state: State, id: Str) -> Trial {
   stored = error.found(state.trials.get((@id(), id)))
   error.found(@open(stored))
 }
+
+pub fn Breeder.require_trial(self, state: State, id: Str) {
+  if not state.trials.has((@id(), id)) { fail error.not_found() }
+}

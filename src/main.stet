@@ -14,13 +14,15 @@ import ./access
 import ./accounts
 import ./state { database }
 import ./trials
+import ./walks
 
 // These are the only ways to look inside a stored row.
-claim never uses private_rows.read_as except [access.breeder]
+claim never uses private_rows.read_as except [access.breeder, state.State.rules]
 
 fn add_routes(edit router: http.Router<Text>) {
   accounts.add_routes(edit router)
   trials.add_routes(edit router)
+  walks.add_routes(edit router)
   router.health("/healthz", () => true)
 }
 

@@ -1,4 +1,5 @@
 // These tests run the real server on a simulated network, disk and clock.
+import json
 import server/access_test { Customer }
 import server/request_search
 import server/scenarios { TestClient, anonymous, as_user, kill, start }
@@ -37,16 +38,38 @@ test "a faulty layout is refused, with the field that's at fault" with scenarios
   })
 }
 
+test "a breeder assigns a walk to another member" with scenarios {
+  with_server(() => {
+    (ann, sam) = (sign_up("ann"), sign_up("sam"))
+    path = "/trials/{ann.post("/trials", small_trial).text_at("id")}/walks"
+    expect ann.post(path, `{"scorer":"sam"}`).status() == 201
+    expect ann.post(path, `{"scorer":"ann"}`).status() == 400
+    expect ann.post(path, `{"scorer":"nobody"}`).status() == 400
+    expect sam.post(path, `{"scorer":"ann"}`).status() == 404
+    expect ann.get(path).int_at("items.size") == 1 and sam.get(path).status() == 404
+  })
+}
+
 // The tests below find each route by themselves, starting from the requests that this makes.
 fn set_up_customer(name: Str) -> Customer {
   (breeder, spare) = (sign_up(name), log_in(name))
-  _ = breeder.post("/trials", small_trial.replace("North", name))
-  Customer { people: [breeder], leavers: [(spare, spare.new_request("POST", "/logout", ""))] }
+  scorer = sign_up("{name}-scorer")
+  trial_id = breeder.post("/trials", small_trial.replace("North", name)).text_at("id")
+  _ = breeder.post(
+    "/trials/{trial_id}/walks",
+    json.object().put("scorer", "{name}-scorer").finish(),
+  )
+  Customer {
+    people: [breeder, scorer],
+    leavers: [(spare, spare.new_request("POST", "/logout", ""))],
+  }
 }
 
 test "each route keeps breeders apart" with scenarios {
   set_time_limit(5m)
-  access_test.run(with_server, set_up_customer)
+
+  // Any member can be asked to score, by their name.
+  access_test.run(with_server, set_up_customer, [:shared_input("POST /trials/:id/walks", "scorer")])
 }
 
 test "no sequence of requests breaks a rule" (seed: request_search.Seed) with scenarios {

@@ -5,11 +5,25 @@ import server/store
 import ./trial { Trial }
 
 const max_trials_per_breeder = 1_000
+const max_walks_per_trial = 100
+
+// One scorer's pass through a trial. `scorer` is a member's id.
+pub data Walk { trial: Text, scorer: Text, scorer_name: Text }
+
+pub data WalkIndexes { trial: store.Index<Text>, scorer: store.Index<Text> }
+
+pub WalkIndexes is store.Indexes<Text, Private<Walk>> {
+  fn add_keys(edit self, _id: Text, stored: Private<Walk>) {
+    @trial.add(stored.read_for_index(@trial).trial)
+    @scorer.add(stored.read_for_index(@scorer).scorer)
+  }
+}
 
 // Every row belongs to a breeder, and can only be looked into through access.stet.
 pub type State {
   // By breeder and id.
   pub trials: store.Table<(Text, Text), Private<Trial>> = store.Table(),
+  pub walks: store.Table<Text, Private<Walk>, store.InMemory, WalkIndexes> = store.Table(),
 }
 
 pub State is store.Tables
@@ -20,7 +34,7 @@ pub State is saved_state.Stored {
   keeps_members = true
 
   fn rules(before: State, after: State, edit tx: Tx) {
-    State { trials } = after  // A new table won't compile until it's listed here.
+    State { trials, walks } = after  // A new table won't compile until it's listed here.
 
     // A walk's history refers to plots and traits by their positions in the trial.
     trials_are_fixed = trials.all_old_rows(before.trials, _ => false)
@@ -36,6 +50,31 @@ pub State is saved_state.Stored {
       "a breeder has at most 1,000 trials",
       trials.count_under(tx.user_id) <= max_trials_per_breeder,
       message: "You have too many trials.",
+    )
+
+    walks_are_fixed = walks.all_old_rows(before.walks, _ => false)
+    tx.guard_rule("a walk is never changed or removed", walks_are_fixed)
+
+    user = private_rows.read_as(tx.user_id)
+    own_walks = walks.all_changes(before.walks, (_, _, row) => {
+      row is some(stored)
+        and stored.read(user) is some(walk)
+        and trials.has((tx.user_id, walk.trial))
+        and walk.scorer != tx.user_id
+    })
+
+    tx.guard_rule("a trial's breeder assigns its walks, and to someone else", own_walks)
+
+    few_walks = walks.all_changes(before.walks, (_, _, row) => {
+      stored = row else return true
+      walk = stored.read(user) else return true
+      walks.count_by(it => it.trial, walk.trial) <= max_walks_per_trial
+    })
+
+    tx.guard_rule(
+      "a trial has at most 100 walks",
+      few_walks,
+      message: "The trial has too many walks.",
     )
   }
 }

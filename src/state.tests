@@ -1,9 +1,11 @@
 // These tests break each rule in `State.rules` on purpose, which the routes never do.
 
-// Returns whether the rules let `user_id` make this edit, in a State where Ann has one trial.
+// Returns whether the rules let `user_id` make this edit, in a State where Ann has one trial,
+// and Sam has a walk through it.
 fn is_allowed(user_id: Str, make_edit: fn(edit State)) -> Bool {
   var before = State {}
   put_trial(edit before, "ann", "t0")
+  put_walk(edit before, "ann", "w0", "sam")
   var after = copy before, tx = saved_state.fake_tx(user_id, Moment.epoch())
   make_edit(edit after)
   saved_state.run_rules(before, after, edit tx)
@@ -14,6 +16,10 @@ const north = Trial { name: "North", traits: [], rows: [] }
 
 fn put_trial(edit state: State, breeder: Str, id: Str, trial: Trial = north) {
   state.trials.put((breeder, id), Private(breeder, trial))
+}
+
+fn put_walk(edit state: State, breeder: Str, id: Str, scorer: Str) {
+  state.walks.put(id, Private(breeder, Walk { trial: "t0", scorer, scorer_name: scorer }))
 }
 
 test "a trial is never changed or removed" {
@@ -31,4 +37,23 @@ test "a trial belongs to the breeder who added it" {
 test "a breeder has at most 1,000 trials" {
   expect is_allowed("ann", state => for i in 1..1_000 { put_trial(edit state, "ann", "t{i}") })
   expect not is_allowed("ann", state => for i in 1..1_001 { put_trial(edit state, "ann", "t{i}") })
+}
+
+test "a walk is never changed or removed" {
+  expect not is_allowed("ann", state => put_walk(edit state, "ann", "w0", "bo"))
+  expect not is_allowed("ann", state => state.walks.remove("w0"))
+}
+
+test "a trial's breeder assigns its walks, and to someone else" {
+  expect is_allowed("ann", state => put_walk(edit state, "ann", "w1", "bo"))
+  expect not is_allowed("ann", state => put_walk(edit state, "ann", "w1", "ann"))
+  expect not is_allowed("bo", state => put_walk(edit state, each("ann", "bo"), "w1", "sam"))
+}
+
+test "a trial has at most 100 walks" {
+  expect is_allowed("ann", state => for i in 1..100 { put_walk(edit state, "ann", "w{i}", "bo") })
+  expect not is_allowed(
+    "ann",
+    state => for i in 1..101 { put_walk(edit state, "ann", "w{i}", "bo") },
+  )
 }

@@ -1,0 +1,45 @@
+// The breeder's routes for the walks through their trials.
+import json { Json }
+import server/http { Created, Reply, Request, Response, SignedIn }
+import server/private_rows { Private }
+import server/verbs { Verbs }
+import ./access
+import ./paging { Listed, Wanted }
+import ./state { database, Walk }
+import ./trial { Label, invalid }
+
+pub fn add_routes(edit router: http.Router<Text>) {
+  router.write("POST /trials/:id/walks", assign)
+  router.read("GET /trials/:id/walks", list)
+}
+
+data NewWalk is Json { scorer: Label }
+data Summary is Json { id: Text, scorer: Text }
+
+fn assign(caller: SignedIn<Text>, request: Request, id: Str, new: NewWalk) -> Response {
+  database.write(request, caller, (state, tx) => {
+    access.breeder(caller).require_trial(state, id)
+    scorer = tx.members.by_name(new.scorer) else fail invalid("scorer", "isn't a member's name")
+    if scorer.id == tx.user_id {
+      fail invalid("scorer", "can't be the breeder, who knows the varieties")
+    }
+
+    walk_id = tx.new_id()
+    walk = Walk { trial: id, scorer: scorer.id, scorer_name: scorer.name }
+    state.walks.insert(walk_id, Private(tx.user_id, walk))
+    Created(Summary { id: walk_id, scorer: scorer.name }).respond()
+  })
+}
+
+fn list(caller: SignedIn<Text>, request: Request, id: Str, wanted: Wanted) -> Listed<Summary> {
+  database.read(request, state => {
+    breeder = access.breeder(caller)
+    breeder.require_trial(state, id)
+    rows = state.walks.all_with_key(it => it.trial, id)
+    page = rows.page(wanted.from, wanted.limit, (walk_id, stored) => {
+      Summary { id: walk_id, scorer: (try breeder.open(stored)).scorer_name }
+    })
+
+    Listed { items: page.items, next: page.next }
+  })
+}
