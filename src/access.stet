@@ -2,7 +2,11 @@
 import error
 import server/http { SignedIn }
 import server/private_rows { Private, Reader }
-import ./state { State }
+import server/saved_state { Tx }
+import ./guide { Sent }
+import ./progress { Progress }
+import ./prompt { Prompt, prompt_for }
+import ./state { Happening, State, Walk }
 import ./trial { Trial }
 
 // Someone who is looking at their own trials.
@@ -31,4 +35,53 @@ pub fn Breeder.trial(self, state: State, id: Str) -> Trial {
 
 pub fn Breeder.require_trial(self, state: State, id: Str) {
   if not state.trials.has((@id(), id)) { fail error.not_found() }
+}
+
+// A walk, as its scorer may use it. It holds the varieties and every rating, so its fields are
+// private, and all that comes out of it is a Prompt.
+pub check Assignment { walk_id: Text, breeder_id: Text, trial: Trial, progress: Progress }
+
+// Anyone but the walk's scorer gets 404, as if it didn't exist.
+pub fn assignment(state: State, caller: SignedIn<Text>, walk_id: Str) -> Assignment {
+  stored = error.found(state.walks.get(walk_id))
+  reader = private_rows.read_as(stored.owner)
+  walk = stored.read(reader) else panic("a row's owner can read it")
+  if walk.scorer != caller.id { fail error.not_found() }
+
+  walked = trial_of(state, reader, walk)
+  progress = replay(state, reader, walk_id, walked)
+  Assignment { walk_id, breeder_id: stored.owner, trial: walked, progress }
+}
+
+pub fn Assignment.prompt(self) -> Prompt { prompt_at(@trial, @progress) }
+
+// Saves the events that follow from the answer, and returns the next prompt.
+pub fn Assignment.answer(take self, edit state: State, tx: Tx, step: Int, sent: Sent) -> Prompt {
+  Assignment { walk_id, breeder_id, trial: walked, progress: so_far } = take self
+  answer = sent.read(walked, so_far.book.route)
+  turn = guide.take_answer(walked, so_far, step, answer)
+  for at, event in turn.events {
+    state.history.insert((walk_id, step + at), Private(breeder_id, Happening { at: tx.now, event }))
+  }
+
+  prompt_at(walked, turn.progress)
+}
+
+fn prompt_at(walked: Trial, so_far: Progress) -> Prompt {
+  prompt_for(walked, so_far.book.route, so_far.step, so_far.task())
+}
+
+fn trial_of(state: State, reader: Reader, walk: Walk) -> Trial {
+  stored = state.trials.get((reader.owner, walk.trial)) else panic("a walk's trial is kept")
+  stored.read(reader) else panic("a walk belongs to its trial's breeder")
+}
+
+fn replay(state: State, reader: Reader, walk_id: Str, walked: Trial) -> Progress {
+  var so_far = Progress(walked.route())
+  for row in state.history.all().under(walk_id) {
+    happening = row.value().read(reader) else panic("a walk's history belongs to its breeder")
+    so_far.apply(happening.event)
+  }
+
+  so_far
 }

@@ -1,11 +1,11 @@
 // Takes a scorer's answer, and decides which events follow from it.
 import error
-import ./mark { Mark }
+import ./mark { Mark, Sheet }
 import ./progress { Arrival, Cause, Event, Progress }
 import ./review
 import ./route { Route, Stop }
 import ./scorebook { Entry }
-import ./trial { Trial }
+import ./trial { Trial, invalid }
 
 // A routine scan after this many plots catches a slip that the marks don't show, and limits how
 // many plots one slip can spoil.
@@ -15,6 +15,22 @@ pub type Answer =
   | scan(Stop?)  // None if the stake is missing.
   | rating(List<Mark>)
   | ask_for_check
+
+// An answer as it's sent, with a barcode for a plot, and names for traits.
+pub type Sent = scan(Text?) | rating(Sheet) | ask_for_check
+
+pub fn Sent.read(self, trial: Trial, path: Route) -> Answer {
+  match self {
+    :scan(none) => :scan(none)
+    :scan(some(barcode)) => {
+      spot = trial.find_stake(barcode) else fail invalid("stake", "isn't one of this trial's")
+      stop = path.stop_at(spot) else panic("the route visits every plot")
+      :scan(stop)
+    }
+    :rating(sheet) => :rating(sheet.marks(trial))
+    :ask_for_check => :ask_for_check
+  }
+}
 
 // The events that one answer led to, and the progress after them.
 pub type Turn { pub readonly progress: Progress, pub readonly events: List<Event> = [] }

@@ -12,17 +12,19 @@ import server/private_rows
 import server/saved_state
 import ./access
 import ./accounts
+import ./scoring
 import ./state { database }
 import ./trials
 import ./walks
 
 // These are the only ways to look inside a stored row.
-claim never uses private_rows.read_as except [access.breeder, state.State.rules]
+claim never uses private_rows.read_as except [access.breeder, access.assignment, state.State.rules]
 
 fn add_routes(edit router: http.Router<Text>) {
   accounts.add_routes(edit router)
   trials.add_routes(edit router)
   walks.add_routes(edit router)
+  scoring.add_routes(edit router)
   router.health("/healthz", () => true)
 }
 

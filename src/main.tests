@@ -2,7 +2,7 @@
 import json
 import server/access_test { Customer }
 import server/request_search
-import server/scenarios { TestClient, anonymous, as_user, kill, start }
+import server/scenarios { Reply, TestClient, anonymous, as_user, kill, start }
 
 fn with_server(scenario: fn()) { scenarios.run(main, scenario) }
 
@@ -50,17 +50,80 @@ test "a breeder assigns a walk to another member" with scenarios {
   })
 }
 
+data Scene { breeder: TestClient, scorer: TestClient, walk: Text }
+
+fn begin_walk(trial_json: Str = small_trial, name: Str = "ann") -> Scene {
+  (breeder, scorer) = (sign_up(name), sign_up("{name}-scorer"))
+  path = "/trials/{breeder.post("/trials", trial_json).text_at("id")}/walks"
+  assigned = breeder.post(path, json.object().put("scorer", "{name}-scorer").finish())
+  Scene { breeder, scorer, walk: assigned.text_at("id") }
+}
+
+fn Scene.next(self) -> Reply { @scorer.get("/assignments/{@walk}") }
+
+// Answers the current step. `fields` are the rest of the JSON object.
+fn Scene.answer(self, kind: Str, fields: Str) -> Reply {
+  @scorer.post("/assignments/{@walk}/{kind}", "\{\"step\":{@next().int_at("step")}{fields}}")
+}
+
+fn Scene.scan(self, stake: Str) -> Reply { @answer("scans", ",\"stake\":\"{stake}\"") }
+
+fn Scene.rate(self, height: Int) -> Reply {
+  @answer("ratings", ",\"values\":\{\"height\":{height},\"health\":5}")
+}
+
+fn Scene.report_empty(self) -> Reply {
+  @answer("ratings", `,"reasons":{"height":"empty","health":"empty"}`)
+}
+
+test "a scorer is led up one row and down the next, between two scans" with scenarios {
+  with_server(() => {
+    scene = begin_walk()
+    expect scene.next().text_at("task") == "find" and scene.next().text_at("plot.code") == "101"
+    expect scene.scan("S203").text_at("message") == "that stake is in row 2, column 3"
+    expect scene.scan("101").status() == 400
+    expect scene.scan("S101").text_at("traits.1.name") == "health"
+    expect scene.rate(82).text_at("plot.code") == "102"
+    expect scene.report_empty().text_at("plot.code") == "103"
+    expect scene.rate(70).json_at("plot") == `{"code":"203","row":2,"column":3,"heading":"down"}`
+    expect scene.rate(88).text_at("plot.code") == "202"
+    expect scene.rate(60).text_at("plot.code") == "201"
+    expect scene.rate(96).text_at("task") == "scan"
+    expect scene.scan("S201").text_at("task") == "done"
+    expect scene.rate(96).text_at("error") == "walk_over"
+  })
+}
+
+test "a scan has a stake, or says that there's none" with scenarios {
+  with_server(() => {
+    scene = begin_walk()
+    expect scene.answer("scans", each("", `,"stake":"S101","stake_missing":true`)).status() == 400
+    expect scene.answer("scans", `,"stake_missing":true`).text_at("task") == "rate"
+  })
+}
+
+test "only the walk's scorer can follow it" with scenarios {
+  with_server(() => {
+    scene = begin_walk()
+    for other in [scene.breeder, sign_up("bo")] {
+      expect other.get("/assignments/{scene.walk}").status() == 404
+      expect other.post("/assignments/{scene.walk}/scans", `{"step":1,"stake":"S101"}`).status()
+        == 404
+    }
+  })
+}
+
 // The tests below find each route by themselves, starting from the requests that this makes.
 fn set_up_customer(name: Str) -> Customer {
-  (breeder, spare) = (sign_up(name), log_in(name))
-  scorer = sign_up("{name}-scorer")
-  trial_id = breeder.post("/trials", small_trial.replace("North", name)).text_at("id")
-  _ = breeder.post(
-    "/trials/{trial_id}/walks",
-    json.object().put("scorer", "{name}-scorer").finish(),
-  )
+  scene = begin_walk(small_trial.replace("North", name), name)
+  _ = scene.scan("S101")
+  _ = scene.rate(82)
+  _ = scene.report_empty()
+  _ = scene.answer("checks", "")
+  _ = scene.scan("S103")
+  spare = log_in(name)
   Customer {
-    people: [breeder, scorer],
+    people: [scene.breeder, scene.scorer],
     leavers: [(spare, spare.new_request("POST", "/logout", ""))],
   }
 }

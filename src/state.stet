@@ -2,6 +2,7 @@
 import server/private_rows { Private }
 import server/saved_state { Tx }
 import server/store
+import ./progress { Event }
 import ./trial { Trial }
 
 const max_trials_per_breeder = 1_000
@@ -19,11 +20,15 @@ pub WalkIndexes is store.Indexes<Text, Private<Walk>> {
   }
 }
 
+pub data Happening { at: Moment, event: Event }
+
 // Every row belongs to a breeder, and can only be looked into through access.stet.
 pub type State {
   // By breeder and id.
   pub trials: store.Table<(Text, Text), Private<Trial>> = store.Table(),
   pub walks: store.Table<Text, Private<Walk>, store.InMemory, WalkIndexes> = store.Table(),
+  // By walk and step.
+  pub history: store.Table<(Text, Int), Private<Happening>> = store.Table(),
 }
 
 pub State is store.Tables
@@ -34,7 +39,7 @@ pub State is saved_state.Stored {
   keeps_members = true
 
   fn rules(before: State, after: State, edit tx: Tx) {
-    State { trials, walks } = after  // A new table won't compile until it's listed here.
+    State { trials, walks, history } = after  // A new table won't compile until it's listed here.
 
     // A walk's history refers to plots and traits by their positions in the trial.
     trials_are_fixed = trials.all_old_rows(before.trials, _ => false)
@@ -76,5 +81,18 @@ pub State is saved_state.Stored {
       few_walks,
       message: "The trial has too many walks.",
     )
+
+    history_is_fixed = history.all_old_rows(before.history, _ => false)
+    kept_history_is_fixed = tx.keeps_rule("history is never changed or removed", history_is_fixed)
+    proved require kept_history_is_fixed
+
+    by_scorer = history.all_changes(before.history, ((walk_id, _), _, row) => {
+      stored = row else return false
+      assigned = walks.get(walk_id) else return false
+      walk = assigned.read(private_rows.read_as(stored.owner)) else return false
+      walk.scorer == tx.user_id
+    })
+
+    tx.guard_rule("only a walk's scorer adds to its history", by_scorer)
   }
 }

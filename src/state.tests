@@ -1,11 +1,12 @@
 // These tests break each rule in `State.rules` on purpose, which the routes never do.
 
 // Returns whether the rules let `user_id` make this edit, in a State where Ann has one trial,
-// and Sam has a walk through it.
+// and Sam has begun a walk through it.
 fn is_allowed(user_id: Str, make_edit: fn(edit State)) -> Bool {
   var before = State {}
   put_trial(edit before, "ann", "t0")
   put_walk(edit before, "ann", "w0", "sam")
+  put_event(edit before, 1, :scanned(0))
   var after = copy before, tx = saved_state.fake_tx(user_id, Moment.epoch())
   make_edit(edit after)
   saved_state.run_rules(before, after, edit tx)
@@ -20,6 +21,10 @@ fn put_trial(edit state: State, breeder: Str, id: Str, trial: Trial = north) {
 
 fn put_walk(edit state: State, breeder: Str, id: Str, scorer: Str) {
   state.walks.put(id, Private(breeder, Walk { trial: "t0", scorer, scorer_name: scorer }))
+}
+
+fn put_event(edit state: State, step: Int, take event: Event, breeder: Str = "ann") {
+  state.history.put(("w0", step), Private(breeder, Happening { at: Moment.epoch(), event }))
 }
 
 test "a trial is never changed or removed" {
@@ -56,4 +61,15 @@ test "a trial has at most 100 walks" {
     "ann",
     state => for i in 1..101 { put_walk(edit state, "ann", "w{i}", "bo") },
   )
+}
+
+test "history is never changed or removed" {
+  expect not is_allowed(each("ann", "sam"), state => put_event(edit state, 1, :scanned(1)))
+  expect not is_allowed(each("ann", "sam"), state => state.history.remove(("w0", 1)))
+}
+
+test "only a walk's scorer adds to its history" {
+  expect is_allowed("sam", state => put_event(edit state, 2, :scanned(1)))
+  expect not is_allowed(each("ann", "bo"), state => put_event(edit state, 2, :scanned(1)))
+  expect not is_allowed("sam", state => put_event(edit state, 2, :scanned(1), breeder: "sam"))
 }

@@ -42,6 +42,16 @@ pub fn Trial.route(self) -> Route { Route(@rows.map(row => row.size)) }
 
 pub fn Trial.plot_at(self, spot: Spot) -> read Plot { @rows[spot.row][spot.column] }
 
+pub fn Trial.find_stake(self, barcode: Str) -> Spot? {
+  for row, plots in @rows {
+    if plots.find_where(plot => plot.barcode() == barcode) is some(column) {
+      return Spot { row, column }
+    }
+  }
+
+  none
+}
+
 // Fails with a 400 that names the field, unless the trial can be walked.
 pub fn Trial.validate(self) {
   validate_traits(@traits)

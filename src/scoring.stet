@@ -1,0 +1,54 @@
+// The scorer's routes. Each answer names the step that it's for, and gets the next prompt back.
+import json { Json }
+import server/http { Request, Response, SignedIn }
+import server/verbs { Verbs }
+import ./access
+import ./guide { Sent }
+import ./mark { Reason, Sheet }
+import ./prompt { Prompt }
+import ./state { database }
+import ./trial { Label, Value, invalid }
+
+pub fn add_routes(edit router: http.Router<Text>) {
+  router.read("GET /assignments/:id", show)
+  router.write("POST /assignments/:id/scans", scan)
+  router.write("POST /assignments/:id/ratings", rate)
+  router.write("POST /assignments/:id/checks", ask_for_check)
+}
+
+fn show(caller: SignedIn<Text>, request: Request, id: Str) -> Prompt {
+  database.read(request, state => access.assignment(state, caller, id).prompt())
+}
+
+data NewScan is Json { step: Int, stake: Label? = none, stake_missing: Bool = false }
+
+fn scan(caller: SignedIn<Text>, request: Request, id: Str, new: NewScan) -> Response {
+  if new.stake_missing != (new.stake is none) {
+    fail invalid("stake", "has to be sent, or else stake_missing, but not both")
+  }
+
+  answer(caller, request, id, new.step, :scan(new.stake))
+}
+
+data NewRating is Json {
+  step: Int,
+  values: Map<Text, Value> = Map(),
+  reasons: Map<Text, Reason> = Map(),
+}
+
+fn rate(caller: SignedIn<Text>, request: Request, id: Str, new: NewRating) -> Response {
+  answer(caller, request, id, new.step, :rating(Sheet { values: new.values, reasons: new.reasons }))
+}
+
+data NewCheck is Json { step: Int }
+
+fn ask_for_check(caller: SignedIn<Text>, request: Request, id: Str, new: NewCheck) -> Response {
+  answer(caller, request, id, new.step, :ask_for_check)
+}
+
+fn answer(caller: SignedIn<Text>, request: Request, id: Str, step: Int, sent: Sent) -> Response {
+  database.write(request, caller, (state, tx) => {
+    assignment = access.assignment(state, caller, id)
+    http.json_of(200, assignment.answer(edit state, tx, step, sent))
+  })
+}
