@@ -43,14 +43,27 @@ pub check Assignment { walk_id: Text, breeder_id: Text, trial: Trial, progress: 
 
 // Anyone but the walk's scorer gets 404, as if it didn't exist.
 pub fn assignment(state: State, caller: SignedIn<Text>, walk_id: Str) -> Assignment {
-  stored = error.found(state.walks.get(walk_id))
+  (reader, walk) = open_for_scorer(error.found(state.walks.get(walk_id)), caller)
+  walked = trial_of(state, reader, walk)
+  progress = replay(state, reader, walk_id, walked)
+  Assignment { walk_id, breeder_id: reader.owner, trial: walked, progress }
+}
+
+// The name of the trial that one of the caller's walks goes through.
+pub fn assigned_trial_name(state: State, caller: SignedIn<Text>, stored: Private<Walk>) -> Text {
+  (reader, walk) = open_for_scorer(stored, caller)
+  trial_of(state, reader, walk).name
+}
+
+fn open_for_scorer(stored: Private<Walk>, caller: SignedIn<Text>) -> (Reader, Walk) {
+  claim if succeeds {
+    result.1.scorer == caller.id and result.0.owner == stored.owner
+  }
+
   reader = private_rows.read_as(stored.owner)
   walk = stored.read(reader) else panic("a row's owner can read it")
   if walk.scorer != caller.id { fail error.not_found() }
-
-  walked = trial_of(state, reader, walk)
-  progress = replay(state, reader, walk_id, walked)
-  Assignment { walk_id, breeder_id: stored.owner, trial: walked, progress }
+  (reader, walk)
 }
 
 pub fn Assignment.prompt(self) -> Prompt { prompt_at(@trial, @progress) }

@@ -18,7 +18,11 @@ import ./trials
 import ./walks
 
 // These are the only ways to look inside a stored row.
-claim never uses private_rows.read_as except [access.breeder, access.assignment, state.State.rules]
+claim never uses private_rows.read_as except [
+  access.breeder,
+  access.open_for_scorer,
+  state.State.rules,
+]
 
 fn add_routes(edit router: http.Router<Text>) {
   accounts.add_routes(edit router)

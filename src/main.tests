@@ -113,6 +113,17 @@ test "only the walk's scorer can follow it" with scenarios {
   })
 }
 
+test "a scorer can list their walks" with scenarios {
+  with_server(() => {
+    scene = begin_walk()
+    listed = scene.scorer.get("/assignments")
+    expect listed.text_at("items.0.id") == scene.walk
+    expect listed.text_at("items.0.trial") == "North field"
+      and listed.text_at("items.0.breeder") == "ann"
+    expect scene.breeder.get("/assignments").int_at("items.size") == 0
+  })
+}
+
 // The tests below find each route by themselves, starting from the requests that this makes.
 fn set_up_customer(name: Str) -> Customer {
   scene = begin_walk(small_trial.replace("North", name), name)

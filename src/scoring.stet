@@ -5,15 +5,37 @@ import server/verbs { Verbs }
 import ./access
 import ./guide { Sent }
 import ./mark { Reason, Sheet }
+import ./paging { Listed, Wanted }
 import ./prompt { Prompt }
 import ./state { database }
 import ./trial { Label, Value, invalid }
 
 pub fn add_routes(edit router: http.Router<Text>) {
+  router.read("GET /assignments", list)
   router.read("GET /assignments/:id", show)
   router.write("POST /assignments/:id/scans", scan)
   router.write("POST /assignments/:id/ratings", rate)
   router.write("POST /assignments/:id/checks", ask_for_check)
+}
+
+data Summary is Json { id: Text, trial: Text, breeder: Text }
+
+// The newest come first.
+fn list(caller: SignedIn<Text>, request: Request, wanted: Wanted) -> Listed<Summary> {
+  members = database.members()
+  database.read(request, state => {
+    rows = state.walks.all_with_key(it => it.scorer, caller.id).reversed()
+    page = rows.page(wanted.from, wanted.limit, (id, stored) => {
+      breeder = members.get(stored.owner) else panic("accounts aren't deleted")
+      Summary {
+        id,
+        trial: access.assigned_trial_name(state, caller, stored),
+        breeder: breeder.name,
+      }
+    })
+
+    Listed { items: page.items, next: page.next }
+  })
 }
 
 fn show(caller: SignedIn<Text>, request: Request, id: Str) -> Prompt {
