@@ -53,25 +53,30 @@ pub data Belief {
   on_route: F64,         // The chance that they hadn't slipped.
 }
 
-pub type Reading { pub readonly model: Model, pub readonly beliefs: List<Belief> }
+pub type Reading {
+  pub readonly model: Model,
+  pub readonly beliefs: List<Belief>,
+  log_likelihood: F64,
+}
 
 // `found` is the plot of the last pending entry, if a scan has shown it.
+//
+// Entries that don't follow the earlier measurements may have slipped, or those measurements may
+// just say little. So this fits a model to each explanation, and takes the likelier one.
 pub fn Reading.new(trial: Trial, book: Scorebook, found: Stop?) -> Reading {
-  pending = book.pending()
   accepted = recently_accepted(book)
+  as_named = book.pending().map(entry => Placed { entry, stop: book.entries[entry].named })
+  plain = weigh(Model.fit(trial, book, accepted + as_named), book, found)
 
-  // Entries that slipped make the earlier measurements look less telling than they are. So the
-  // model is fitted again, once it has put them where they seem to belong.
-  as_named = pending.map(entry => Placed { entry, stop: book.entries[entry].named })
-  rough = weigh(Model.fit(trial, book, accepted + as_named), book, pending, found)
-  as_believed = rough.map(belief => {
+  untrusted = as_named.map(placed => Placed { ..placed, is_trusted: false })
+  rough = weigh(Model.fit(trial, book, accepted + untrusted), book, found)
+  as_believed = rough.beliefs.map(belief => {
     named = book.entries[belief.entry].named
     Placed { entry: belief.entry, stop: belief.alignment.stop(book.route, named) else named }
   })
 
-  model = Model.fit(trial, book, accepted + as_believed)
-  beliefs = weigh(model, book, pending, found)
-  Reading { model, beliefs }
+  realigned = weigh(Model.fit(trial, book, accepted + as_believed), book, found)
+  if realigned.log_likelihood > plain.log_likelihood { realigned } else { plain }
 }
 
 fn recently_accepted(book: Scorebook) -> List<Placed> {
@@ -93,7 +98,8 @@ type Weights = List<F64>
 
 // The forward-backward algorithm. The scorer was on the route before the first pending entry, since
 // those always follow a scan.
-fn weigh(model: Model, book: Scorebook, pending: [Size], found: Stop?) -> List<Belief> {
+fn weigh(take model: Model, book: Scorebook, found: Stop?) -> Reading {
+  pending = book.pending()
   var fits = List<Weights>(), chances = List<Weights>()
   for entry in pending {
     scanned = if entry == pending.last() { found } else { none }
@@ -102,10 +108,12 @@ fn weigh(model: Model, book: Scorebook, pending: [Size], found: Stop?) -> List<B
     chances.push(alignments.map(alignment => chance_of_entering(alignment, starts_row)))
   }
 
-  var forward = List<Weights>()
+  var forward = List<Weights>(), log_likelihood = 0.0
   var so_far = alignments.map(alignment => if alignment is :on_route { 1.0 } else { 0.0 })
   for at in 0..pending.size {
-    so_far = normalized(times(step_forward(so_far, chances[at]), fits[at]))
+    with_entry = times(step_forward(so_far, chances[at]), fits[at])
+    log_likelihood += with_entry.sum().ln()
+    so_far = normalized(with_entry)
     forward.push(so_far)
   }
 
@@ -118,7 +126,7 @@ fn weigh(model: Model, book: Scorebook, pending: [Size], found: Stop?) -> List<B
     from_later = normalized(step_back(times(from_later, fits[at]), chances[at]))
   }
 
-  beliefs.reversed()
+  Reading { model, beliefs: beliefs.reversed(), log_likelihood }
 }
 
 // How likely the entry is under an alignment, beside how likely it is at a plot picked by chance.

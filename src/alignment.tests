@@ -1,4 +1,6 @@
 import ./made_up_field { Design, Field, run }
+import ./scorebook { Entry }
+import ./trial { Number, Plot, Trait, Value }
 
 // The likeliest alignment of each entry, in a field with rows of 12.
 fn believed(stops: [Int], found: Stop? = none, design: Design = Design {}) -> List<Alignment> {
@@ -40,4 +42,20 @@ test "a scan decides the last entry, even with nothing else to go by" {
   expect believed(run(0, 6), 6, unmeasured)[5] == :slipped(:one_plot_ahead)
   expect believed(run(0, 6), 5, unmeasured)[5] == :on_route
   expect believed(run(0, 6), 100, unmeasured)[5] == :lost
+}
+
+test "a slip among the first plots isn't taken for useless earlier measurements" {
+  // Tall and short plots take turns, so as named, these marks run against the earlier ones.
+  heights = [40, 31, 47, 36, 52, 28, 44, 33, 50, 38, 27, 46, 35, 53, 30, 42]
+  values = heights.map(height => Value(Number.units(height * 100)))
+  plots =
+    List.filled_by(16, at => Plot { code: "{at}", earlier: Map.of_pairs([("height", values[at])]) })
+  row = Trial { name: "Row", traits: [Trait { name: "height", min: 0, max: 300 }], rows: [plots] }
+
+  var book = Scorebook(row.route())
+  for named, stop in run(0, 5) + run(6, 16) {
+    _ = book.add_entry(Entry { named, basis: :counted, marks: [:value(values[stop])] })
+  }
+
+  expect Reading(row, book, none).beliefs[10].alignment == :slipped(:one_plot_ahead)
 }

@@ -48,12 +48,14 @@ fn Scale.standardize(self, number: F64) -> F64 { (number - @mean) / @spread }
 // How a trait's marks follow some other measurement of the same plots.
 data Relation { reference: Scale, marks: Scale, correlation: F64 }
 
-// Each pair is a reference and a mark.
-fn relation_of(pairs: [(F64, F64)]) -> Relation? {
-  reference = try scale_of(pairs.map(pair => pair.0))
-  marks = try scale_of(pairs.map(pair => pair.1))
-  seen = pairs.sum(pair => reference.standardize(pair.0) * marks.standardize(pair.1))
-  blend = (seen + assumed_correlation * assumption_weight) / (F64(pairs.size) + assumption_weight)
+data Pair { reference: F64, mark: F64, is_trusted: Bool }
+
+fn relation_of(pairs: [Pair]) -> Relation? {
+  reference = try scale_of(pairs.map(pair => pair.reference))
+  marks = try scale_of(pairs.map(pair => pair.mark))
+  trusted = pairs.filter(pair => pair.is_trusted)
+  seen = trusted.sum(pair => reference.standardize(pair.reference) * marks.standardize(pair.mark))
+  blend = (seen + assumed_correlation * assumption_weight) / (F64(trusted.size) + assumption_weight)
   Relation { reference, marks, correlation: blend.clamp(0.0, max_correlation) }
 }
 
@@ -68,8 +70,9 @@ fn Relation.support(self, reference: F64, mark: F64) -> F64 {
 
 data TraitModel { earlier: Relation?, repeat: Relation? }
 
-// An entry, and the plot that it's believed to be of.
-pub data Placed { entry: Size, stop: Stop }
+// An entry, and the plot that it's believed to be of. One that isn't trusted shows the range of the
+// scorer's marks, but not how closely they follow the earlier measurements.
+pub data Placed { entry: Size, stop: Stop, is_trusted: Bool = true }
 
 pub type Model { trial: read Trial, book: read Scorebook, traits: List<TraitModel> }
 
@@ -79,13 +82,14 @@ pub fn Model.fit(trial: Trial, book: Scorebook, sample: [Placed]) -> Model {
 }
 
 fn fit_trait(trial: Trial, book: Scorebook, sample: [Placed], at: Size) -> TraitModel {
-  var marks = List<F64>(), pairs = List<(F64, F64)>()
+  var marks = List<F64>(), pairs = List<Pair>()
   for placed in sample {
     :value(value) = book.entries[placed.entry].marks[at] else continue
     marks.push(to_float(value))
     plot = trial.plot_at(book.route.spot(placed.stop))
     if plot.earlier.get(trial.traits[at].name) is some(measured) {
-      pairs.push((to_float(measured), to_float(value)))
+      is_trusted = placed.is_trusted
+      pairs.push(Pair { reference: to_float(measured), mark: to_float(value), is_trusted })
     }
   }
 
