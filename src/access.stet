@@ -37,6 +37,17 @@ pub fn Breeder.require_trial(self, state: State, id: Str) {
   if not state.trials.has((@id(), id)) { fail error.not_found() }
 }
 
+// All that's known of a walk, which only its breeder may see.
+pub data Record { walk: Walk, trial: Trial, progress: Progress }
+
+pub fn Breeder.record(self, state: State, walk_id: Str) -> Record {
+  stored = error.found(state.walks.get(walk_id))
+  walk = error.found(@open(stored))
+  walked = trial_of(state, @reader, walk)
+  progress = replay(state, @reader, walk_id, walked)
+  Record { walk, trial: walked, progress }
+}
+
 // A walk, as its scorer may use it. It holds the varieties and every rating, so its fields are
 // private, and all that comes out of it is a Prompt.
 pub check Assignment { walk_id: Text, breeder_id: Text, trial: Trial, progress: Progress }

@@ -3,6 +3,7 @@ import json
 import server/access_test { Customer }
 import server/request_search
 import server/scenarios { Reply, TestClient, anonymous, as_user, kill, start }
+import ./trial { Number, Plot, Trial, Value }
 
 fn with_server(scenario: fn()) { scenarios.run(main, scenario) }
 
@@ -124,6 +125,63 @@ test "a scorer can list their walks" with scenarios {
   })
 }
 
+fn Scene.table(self) -> Reply { @breeder.get("/walks/{@walk}/table") }
+
+// Two rows of eight plots, numbered along the route. Each has grown to twice its earlier height.
+const earlier_heights = [40, 31, 47, 36, 52, 28, 44, 33, 50, 38, 27, 46, 35, 53, 30, 42]
+
+fn measured_trial() -> Text {
+  plots = List.filled_by(16, stop => Plot {
+    code: "{stop}",
+    stake: "S{stop}",
+    variety: "Variety-{stop}",
+    earlier: Map.of_pairs([("height", Value(Number.units(earlier_heights[stop] * 100)))]),
+  })
+
+  sample = json.try_decode<Trial>(small_trial) else panic("the sample is a trial")
+  json.encode(Trial { ..sample, rows: [plots[..8], plots[8..].reversed()] })
+}
+
+// Follows the prompts to the end, but walks past plot 5 the first time. Returns all of the prompts.
+fn Scene.walk_with_a_skip(self) -> List<Reply> {
+  var prompts: List<Reply> = [@next()], at = 0, ahead = 0, has_skipped = false
+  loop {
+    prompt = copy prompts[prompts.size - 1]
+    task = prompt.text_at("task")
+    if task == "done" { return prompts }
+    if task != "scan" {
+      named = prompt.text_at("plot.code").to_int() else panic("codes are numbers")
+      if task == "find" { ahead = 0 }
+      if named == 5 and not has_skipped {
+        ahead = 1
+        has_skipped = true
+      }
+
+      at = named + ahead
+    }
+
+    prompts.push(if task == "rate" { @rate(2 * earlier_heights[at]) } else { @scan("S{at}") })
+  }
+}
+
+test "a skipped plot is noticed, and the breeder gets a corrected table" with scenarios {
+  with_server(() => {
+    scene = begin_walk(measured_trial())
+    expect scene.table().text_at("status") == "in_progress"
+    _ = scene.walk_with_a_skip()
+
+    corrected = scene.table()
+    expect corrected.text_at("status") == "complete"
+    for stop, earlier in earlier_heights {
+      expect corrected.text_at("plots.{stop}.variety") == "Variety-{stop}"
+      expect corrected.json_at("plots.{stop}.cells.0") == "\{\"value\":{2 * earlier}.00}"
+    }
+
+    expect corrected.text_at("plots.8.moved_from") == "7"
+    expect scene.scorer.get("/walks/{scene.walk}/table").status() == 404
+  })
+}
+
 // The tests below find each route by themselves, starting from the requests that this makes.
 fn set_up_customer(name: Str) -> Customer {
   scene = begin_walk(small_trial.replace("North", name), name)
@@ -131,7 +189,15 @@ fn set_up_customer(name: Str) -> Customer {
   _ = scene.rate(82)
   _ = scene.report_empty()
   _ = scene.answer("checks", "")
+  _ = scene.answer("scans", `,"stake_missing":true`)
+  _ = scene.scan("S102")
+  _ = scene.answer("ratings", `,"reasons":{"height":"dead","health":"damaged"}`)
   _ = scene.scan("S103")
+  _ = scene.answer("ratings", `,"reasons":{"height":"unreachable","health":"unreachable"}`)
+
+  // The two swap roles, so that each of them has something in every list.
+  other_trial = scene.scorer.post("/trials", small_trial.replace("North", name)).text_at("id")
+  _ = scene.scorer.post("/trials/{other_trial}/walks", json.object().put("scorer", name).finish())
   spare = log_in(name)
   Customer {
     people: [scene.breeder, scene.scorer],

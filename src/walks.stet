@@ -5,12 +5,14 @@ import server/private_rows { Private }
 import server/verbs { Verbs }
 import ./access
 import ./paging { Listed, Wanted }
+import ./results { Line }
 import ./state { database, Walk }
 import ./trial { Label, invalid }
 
 pub fn add_routes(edit router: http.Router<Text>) {
   router.write("POST /trials/:id/walks", assign)
   router.read("GET /trials/:id/walks", list)
+  router.read("GET /walks/:id/table", show_table)
 }
 
 data NewWalk is Json { scorer: Label }
@@ -41,5 +43,28 @@ fn list(caller: SignedIn<Text>, request: Request, id: Str, wanted: Wanted) -> Li
     })
 
     Listed { items: page.items, next: page.next }
+  })
+}
+
+type Status = in_progress | complete
+
+data Table is Json {
+  trial: Text,
+  scorer: Text,
+  status: Status,
+  traits: List<Text>,
+  plots: List<Line>,
+}
+
+fn show_table(caller: SignedIn<Text>, request: Request, id: Str) -> Table {
+  database.read(request, state => {
+    record = access.breeder(caller).record(state, id)
+    Table {
+      trial: record.trial.name,
+      scorer: record.walk.scorer_name,
+      status: if record.progress.task() is :done { :complete } else { :in_progress },
+      traits: record.trial.traits.map(each => Text(each.name)),
+      plots: results.lines(record.trial, record.progress.book),
+    }
   })
 }

@@ -1,0 +1,42 @@
+import ./trial { Trait }
+
+const one_row = Trial {
+  name: "Row",
+  traits: [Trait { name: "height", min: 0, max: 300 }],
+  rows: [
+    [Plot { code: "A" }, Plot { code: "B" }, Plot { code: "C" }, Plot { code: "D", empty: true }],
+  ],
+}
+
+fn book_with(marks: [Mark]) -> Scorebook {
+  var book = Scorebook(one_row.route())
+  for named, marked in marks {
+    _ = book.add_entry(Entry { named, basis: :counted, marks: [marked] })
+  }
+
+  book
+}
+
+fn heights(book: Scorebook) -> List<Cell> { lines(one_row, book).map(line => line.cells[0]) }
+
+test "a plot with no accepted value says why" {
+  var book = book_with([:reason(:damaged), :value(80)])
+  book.keep(0)
+  expect heights(book)
+    == [:reason(:damaged), :reason(:unconfirmed), :reason(:not_scored), :reason(:empty)]
+}
+
+test "a plot that the breeder calls empty never gets a value" {
+  var book = book_with([:value(70), :value(80), :value(90), :value(5)])
+  for id in 0..4 { book.keep(id) }
+  expect heights(book) == [:value(70), :value(80), :value(90), :reason(:empty)]
+}
+
+test "a moved value says where it came from" {
+  var book = book_with([:value(70), :value(80)])
+  book.add_scan(2)
+  book.keep(0)
+  book.move(1, :one_plot_ahead)
+  expect heights(book)[..3] == [:value(70), :reason(:not_scored), :value(80)]
+  expect lines(one_row, book).map(line => line.moved_from) == [none, none, "B", none]
+}
