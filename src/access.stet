@@ -48,6 +48,10 @@ pub fn Breeder.record(self, state: State, walk_id: Str) -> Record {
   Record { walk, trial: walked, progress }
 }
 
+pub fn Breeder.happenings(self, state: State, walk_id: Str) -> List<Happening> {
+  state.history.all().under(walk_id).values().map(stored => error.found(@open(stored)))
+}
+
 // A walk, as its scorer may use it. It holds the varieties and every rating, so its fields are
 // private, and all that comes out of it is a Prompt.
 pub check Assignment { walk_id: Text, breeder_id: Text, trial: Trial, progress: Progress }

@@ -182,6 +182,30 @@ test "a skipped plot is noticed, and the breeder gets a corrected table" with sc
   })
 }
 
+fn Scene.history(self) -> Reply { @breeder.get("/walks/{@walk}/history") }
+
+test "the history has each entry as it was made, and the scan that let it be moved" with scenarios {
+  with_server(() => {
+    scene = begin_walk(measured_trial())
+    prompts = scene.walk_with_a_skip()
+    told = scene.history()
+    kinds = List.filled_by(told.int_at("events.size"), at => told.text_at("events.{at}.event"))
+    expect kinds.count(kind => kind == "rated")
+      == prompts.count(each => each.text_at("task") == "rate")
+
+    // The eighth entry was named as plot 7, and really made at plot 8.
+    expect scene.table().int_at("plots.8.entry") == 8 and told.int_at("events.8.entry") == 8
+    expect told.text_at("events.8.plot") == "7" and told.text_at("events.8.moved_to") == "8"
+    expect told.json_at("events.8.cells.0") == `{"value":100.00}`
+
+    check = kinds.find("check_opened") else panic("there was no check")
+    expect told.text_at("events.{check}.better_fit") == "one_plot_ahead"
+    expect kinds[check + 1..check + 3] == ["scanned", "repeats_asked"]
+    expect told.text_at("events.{kinds.find("settled") else 0}.slip") == "one_plot_ahead"
+    expect scene.scorer.get("/walks/{scene.walk}/history").status() == 404
+  })
+}
+
 // The tests below find each route by themselves, starting from the requests that this makes.
 fn set_up_customer(name: Str) -> Customer {
   scene = begin_walk(small_trial.replace("North", name), name)

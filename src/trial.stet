@@ -75,6 +75,8 @@ pub fn Trial.validate(self) {
 
 pub fn Trial.has_trait(self, name: Str) -> Bool { @traits.any(each => each.name == name) }
 
+pub fn Trial.trait_names(self) -> List<Text> { @traits.map(each => Text(each.name)) }
+
 fn validate_traits(traits: [Trait]) {
   if not (1 <= traits.size <= max_traits) {
     fail invalid("traits", "must have 1 to {max_traits} traits")

@@ -4,6 +4,7 @@ import server/http { Created, Reply, Request, Response, SignedIn }
 import server/private_rows { Private }
 import server/verbs { Verbs }
 import ./access
+import ./history
 import ./paging { Listed, Wanted }
 import ./results { Line }
 import ./state { database, Walk }
@@ -13,6 +14,7 @@ pub fn add_routes(edit router: http.Router<Text>) {
   router.write("POST /trials/:id/walks", assign)
   router.read("GET /trials/:id/walks", list)
   router.read("GET /walks/:id/table", show_table)
+  router.read("GET /walks/:id/history", show_history)
 }
 
 data NewWalk is Json { scorer: Label }
@@ -63,8 +65,21 @@ fn show_table(caller: SignedIn<Text>, request: Request, id: Str) -> Table {
       trial: record.trial.name,
       scorer: record.walk.scorer_name,
       status: if record.progress.task() is :done { :complete } else { :in_progress },
-      traits: record.trial.traits.map(each => Text(each.name)),
+      traits: record.trial.trait_names(),
       plots: results.lines(record.trial, record.progress.book),
+    }
+  })
+}
+
+data History is Json { traits: List<Text>, events: List<history.Item> }
+
+fn show_history(caller: SignedIn<Text>, request: Request, id: Str) -> History {
+  database.read(request, state => {
+    breeder = access.breeder(caller)
+    record = breeder.record(state, id)
+    History {
+      traits: record.trial.trait_names(),
+      events: history.items(record.trial, record.progress.book, breeder.happenings(state, id)),
     }
   })
 }
