@@ -19,6 +19,7 @@ pub type Description =
   | scanned(Scanned)
   | repeats_asked(RepeatsAsked)
   | settled(Settled)
+  | closed
 
 pub Description is Json { tag = :member("event") }
 
@@ -81,6 +82,7 @@ fn describe(trial: Trial, book: Scorebook, event: Event, entries_before: Size) -
       moved: numbers(settlement.moved?.entries else []),
       set_aside: numbers(settlement.set_aside),
     })
+    :closed => :closed
   }
 }
 

@@ -206,6 +206,29 @@ test "the history has each entry as it was made, and the scan that let it be mov
   })
 }
 
+test "a walk that's closed early has a reason wherever it has no value" with scenarios {
+  with_server(() => {
+    scene = begin_walk()
+    _ = scene.scan("S101")
+    _ = scene.rate(82)
+    _ = scene.report_empty()
+    _ = scene.rate(70)
+    expect scene.scorer.post("/walks/{scene.walk}/close", "").status() == 404
+    for _ in 0..2 {
+      expect scene.breeder.post("/walks/{scene.walk}/close", "").status() == 204
+    }
+
+    expect scene.next().text_at("task") == "done" and scene.rate(88).text_at("error") == "walk_over"
+
+    ended = scene.table()
+    expect ended.text_at("status") == "closed"
+    expect ended.json_at("plots.0.cells.0") == `{"value":82.00}`
+    expect [1, 2, 3].map(stop => ended.text_at("plots.{stop}.cells.0.reason"))
+      == ["empty", "unconfirmed", "not_scored"]
+    expect scene.history().int_at("events.size") == 5
+  })
+}
+
 // The tests below find each route by themselves, starting from the requests that this makes.
 fn set_up_customer(name: Str) -> Customer {
   scene = begin_walk(small_trial.replace("North", name), name)

@@ -18,6 +18,7 @@ pub type Event =
   | scanned(Stop?)  // The stake where the last entry was made, or none if it was missing.
   | repeats_asked(List<Stop>)
   | settled(Settlement)
+  | closed  // By the breeder, before the end.
 
 pub type Task =
   | find(Stop)  // Go to this plot, and scan its stake.
@@ -40,6 +41,7 @@ pub type Progress {
   pub readonly book: Scorebook,
   pub readonly step: Int = 1,  // The number that the next event will have.
   pub readonly check: Check? = none,
+  pub readonly is_closed: Bool = false,
   position: Position = :unknown,
   times_named: List<Int>,  // By stop.
 }
@@ -50,11 +52,12 @@ pub fn Progress.new(take path: Route) -> Progress {
 }
 
 pub fn Progress.task(self) -> Task {
-  // The scorer isn't sent home while a plot has no accepted entry.
-  claim if result is :done {
+  // The scorer isn't sent home while a plot has no accepted entry, unless the breeder says so.
+  claim if result is :done and not @is_closed {
     every entry in @book.accepted { entry is not none }
   }
 
+  if @is_closed { return :done }
   if @position is :arrived(arrival) { return :rate(arrival) }
   if @check is some(check) {
     return if check.to_repeat.first() is some(stop) { :find(stop) } else { :scan }
@@ -91,6 +94,7 @@ pub fn Progress.apply(edit self, event: Event) {
       check.to_repeat = stops
     }
     :settled(settlement) => @settle(settlement)
+    :closed => @is_closed = true
   }
 }
 

@@ -90,9 +90,13 @@ pub State is saved_state.Stored {
       stored = row else return false
       assigned = walks.get(walk_id) else return false
       walk = assigned.read(private_rows.read_as(stored.owner)) else return false
-      walk.scorer == tx.user_id
+      is_closing = stored.read(user)?.event is some(:closed)
+      walk.scorer == tx.user_id or is_closing
     })
 
-    tx.guard_rule("only a walk's scorer adds to its history", by_scorer)
+    tx.guard_rule(
+      "only a walk's scorer adds to its history, though its breeder may close it",
+      by_scorer,
+    )
   }
 }

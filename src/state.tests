@@ -68,7 +68,9 @@ test "history is never changed or removed" {
   expect not is_allowed(each("ann", "sam"), state => state.history.remove(("w0", 1)))
 }
 
-test "only a walk's scorer adds to its history" {
+test "only a walk's scorer adds to its history, though its breeder may close it" {
+  expect is_allowed("ann", state => put_event(edit state, 2, :closed))
+  expect not is_allowed("bo", state => put_event(edit state, 2, :closed, each("ann", "bo")))
   expect is_allowed("sam", state => put_event(edit state, 2, :scanned(1)))
   expect not is_allowed(each("ann", "bo"), state => put_event(edit state, 2, :scanned(1)))
   expect not is_allowed("sam", state => put_event(edit state, 2, :scanned(1), breeder: "sam"))

@@ -6,8 +6,9 @@ import server/verbs { Verbs }
 import ./access
 import ./history
 import ./paging { Listed, Wanted }
+import ./progress { Progress }
 import ./results { Line }
-import ./state { database, Walk }
+import ./state { database, Happening, Walk }
 import ./trial { Label, invalid }
 
 pub fn add_routes(edit router: http.Router<Text>) {
@@ -15,6 +16,7 @@ pub fn add_routes(edit router: http.Router<Text>) {
   router.read("GET /trials/:id/walks", list)
   router.read("GET /walks/:id/table", show_table)
   router.read("GET /walks/:id/history", show_history)
+  router.write("POST /walks/:id/close", close)
 }
 
 data NewWalk is Json { scorer: Label }
@@ -48,7 +50,11 @@ fn list(caller: SignedIn<Text>, request: Request, id: Str, wanted: Wanted) -> Li
   })
 }
 
-type Status = in_progress | complete
+type Status = in_progress | complete | closed
+
+fn status_of(so_far: Progress) -> Status {
+  if so_far.is_closed { :closed } else if so_far.task() is :done { :complete } else { :in_progress }
+}
 
 data Table is Json {
   trial: Text,
@@ -64,7 +70,7 @@ fn show_table(caller: SignedIn<Text>, request: Request, id: Str) -> Table {
     Table {
       trial: record.trial.name,
       scorer: record.walk.scorer_name,
-      status: if record.progress.task() is :done { :complete } else { :in_progress },
+      status: status_of(record.progress),
       traits: record.trial.trait_names(),
       plots: results.lines(record.trial, record.progress.book),
     }
@@ -81,5 +87,18 @@ fn show_history(caller: SignedIn<Text>, request: Request, id: Str) -> History {
       traits: record.trial.trait_names(),
       events: history.items(record.trial, record.progress.book, breeder.happenings(state, id)),
     }
+  })
+}
+
+// Ends a walk that its scorer can't finish. One that's over already is left as it is.
+fn close(caller: SignedIn<Text>, request: Request, id: Str) -> Response {
+  database.write(request, caller, (state, tx) => {
+    so_far = access.breeder(caller).record(state, id).progress
+    if so_far.task() is not :done {
+      closing = Happening { at: tx.now, event: :closed }
+      state.history.insert((id, so_far.step), Private(tx.user_id, closing))
+    }
+
+    http.empty(204)
   })
 }
