@@ -1,8 +1,10 @@
 // These tests run the real server on a simulated network, disk and clock.
 import json
+import tasks
 import server/access_test { Customer }
 import server/request_search
-import server/scenarios { Reply, TestClient, anonymous, as_user, kill, start }
+import server/scenarios { Reply, TestClient, anonymous, as_user, kill, power_loss, start }
+import server/two_worlds
 import ./trial { Number, Plot, Trial, Value }
 
 fn with_server(scenario: fn()) { scenarios.run(main, scenario) }
@@ -226,6 +228,101 @@ test "a walk that's closed early has a reason wherever it has no value" with sce
     expect [1, 2, 3].map(stop => ended.text_at("plots.{stop}.cells.0.reason"))
       == ["empty", "unconfirmed", "not_scored"]
     expect scene.history().int_at("events.size") == 5
+  })
+}
+
+test "a scorer is never sent a variety, a barcode or a rating" with scenarios {
+  with_server(() => {
+    scene = begin_walk(measured_trial())
+    for prompt in scene.walk_with_a_skip() + [scene.scorer.get("/assignments")] {
+      expect not prompt.body.contains("Variety") and not prompt.body.contains("S1")
+      for earlier in earlier_heights {
+        expect not prompt.body.contains(":{earlier}.00")
+          and not prompt.body.contains(":{2 * earlier}.00")
+      }
+    }
+  })
+}
+
+// This runs in two worlds, whose trials differ in their secrets. The scorer and a guest then try
+// every route, and it fails if they're sent anything different.
+test "a scorer can't tell which varieties and measurements a trial has" with scenarios {
+  other_secrets = small_trial.replace("Aurora", "Zephyr").replace("41.25", "77.75")
+  two_worlds.run(with_server, worlds => {
+    (ann, sam) = (sign_up("ann"), sign_up("sam"))
+    created = worlds.secretly_either(
+      owner: ann,
+      outsiders: [sam, anonymous()],
+      () => ann.post("/trials", small_trial),
+      () => ann.post("/trials", other_secrets),
+    )
+
+    assigned = ann.post("/trials/{created.text_at("id")}/walks", `{"scorer":"sam"}`)
+    scene = Scene { breeder: ann, scorer: sam, walk: assigned.text_at("id") }
+    _ = scene.scan("S101")
+    _ = scene.rate(82)
+  })
+}
+
+const first_rating = `{"step":2,"values":{"height":82,"health":5}}`
+
+test "a rating that's sent three times at once counts once" with scenarios {
+  with_server(() => {
+    scene = begin_walk()
+    _ = scene.scan("S101")
+    statuses = simulate(only: [], () => {
+      tasks.map_index(
+        3,
+        _ => scene.scorer.post("/assignments/{scene.walk}/ratings", first_rating).status(),
+      )
+    })
+
+    expect statuses.sorted() == [200, 409, 409] and scene.next().text_at("plot.code") == "102"
+  })
+}
+
+test "a rating that races with the closing of its walk is saved before it, or refused"
+    with scenarios {
+  with_server(() => {
+    scene = begin_walk()
+    _ = scene.scan("S101")
+    (rated, closed) = simulate(
+      only: [],
+      () => tasks.all(
+        () => scene.scorer.post("/assignments/{scene.walk}/ratings", first_rating),
+        () => scene.breeder.post("/walks/{scene.walk}/close", ""),
+      ),
+    )
+
+    expect closed.status() == 204 and scene.table().text_at("status") == "closed"
+    expect (rated.status(), scene.history().int_at("events.size")) is (200, 3) | (409, 2)
+  })
+}
+
+// This runs many times, with a crash, a power loss, a full disk or a failed sync at each write.
+test "whatever fails, an acknowledged rating is kept, and a retry doesn't save it twice"
+    with scenarios {
+  with_server(() => {
+    scene = begin_walk()
+    _ = scene.scan("S101")
+    path = "/assignments/{scene.walk}/ratings"
+    reply = simulate(() => scene.scorer.post(path, first_rating))
+    was_saved = scene.next().int_at("step") == 3
+    if reply.end is :status(200) { expect was_saved }
+
+    expect scene.scorer.post(path, first_rating).status() == if was_saved { 409 } else { 200 }
+    expect scene.history().int_at("events.size") == 2
+  })
+}
+
+test "a corrected table and its history outlast a power failure" with scenarios {
+  with_server(() => {
+    scene = begin_walk(measured_trial())
+    _ = scene.walk_with_a_skip()
+    (corrected, told) = (scene.table(), scene.history())
+    power_loss()
+    start([])
+    expect scene.table().body == corrected.body and scene.history().body == told.body
   })
 }
 
