@@ -38,7 +38,7 @@ pub fn Breeder.require_trial(self, state: State, id: Str) {
 }
 
 // All that's known of a walk, which only its breeder may see.
-pub data Record { walk: Walk, trial: Trial, progress: Progress }
+pub data Record { walk: Walk, trial: Frozen<Trial>, progress: Progress }
 
 pub fn Breeder.record(self, state: State, walk_id: Str) -> Record {
   stored = error.found(state.walks.get(walk_id))
@@ -54,7 +54,7 @@ pub fn Breeder.happenings(self, state: State, walk_id: Str) -> List<Happening> {
 
 // A walk, as its scorer may use it. It holds the varieties and every rating, so its fields are
 // private, and all that comes out of it is a Prompt.
-pub check Assignment { walk_id: Text, breeder_id: Text, trial: Trial, progress: Progress }
+pub check Assignment { walk_id: Text, breeder_id: Text, trial: Frozen<Trial>, progress: Progress }
 
 // Anyone but the walk's scorer gets 404, as if it didn't exist.
 pub fn assignment(state: State, caller: SignedIn<Text>, walk_id: Str) -> Assignment {
@@ -99,7 +99,7 @@ fn prompt_at(walked: Trial, so_far: Progress) -> Prompt {
   prompt_for(walked, so_far.book.route, so_far.step, so_far.task())
 }
 
-fn trial_of(state: State, reader: Reader, walk: Walk) -> Trial {
+fn trial_of(state: State, reader: Reader, walk: Walk) -> Frozen<Trial> {
   stored = state.trials.get((reader.owner, walk.trial)) else panic("a walk's trial is kept")
   stored.read(reader) else panic("a walk belongs to its trial's breeder")
 }

@@ -329,14 +329,15 @@ test "a corrected table and its history outlast a power failure" with scenarios 
 // The tests below find each route by themselves, starting from the requests that this makes.
 fn set_up_customer(name: Str) -> Customer {
   scene = begin_walk(small_trial.replace("North", name), name)
-  _ = scene.scan("S101")
-  _ = scene.rate(82)
+  _ = scene.answer("scans", `,"stake":"S101","stake_missing":false`)
+  _ = scene.answer("ratings", `,"reasons":{"height":"damaged","health":"damaged"}`)
   _ = scene.report_empty()
+  _ = scene.rate(70)
   _ = scene.answer("checks", "")
   _ = scene.answer("scans", `,"stake_missing":true`)
-  _ = scene.scan("S102")
-  _ = scene.answer("ratings", `,"reasons":{"height":"dead","health":"damaged"}`)
   _ = scene.scan("S103")
+  _ = scene.answer("ratings", `,"reasons":{"height":"dead","health":"dead"}`)
+  _ = scene.scan("S102")
   _ = scene.answer("ratings", `,"reasons":{"height":"unreachable","health":"unreachable"}`)
 
   // The two swap roles, so that each of them has something in every list.

@@ -24,8 +24,8 @@ pub data Happening { at: Moment, event: Event }
 
 // Every row belongs to a breeder, and can only be looked into through access.stet.
 pub type State {
-  // By breeder and id.
-  pub trials: store.Table<(Text, Text), Private<Trial>> = store.Table(),
+  // By breeder and id. A trial is large, and is Frozen so that a request needn't copy it.
+  pub trials: store.Table<(Text, Text), Private<Frozen<Trial>>> = store.Table(),
   pub walks: store.Table<Text, Private<Walk>, store.InMemory, WalkIndexes> = store.Table(),
   // By walk and step.
   pub history: store.Table<(Text, Int), Private<Happening>> = store.Table(),

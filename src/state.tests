@@ -16,7 +16,7 @@ fn is_allowed(user_id: Str, make_edit: fn(edit State)) -> Bool {
 const north = Trial { name: "North", traits: [], rows: [] }
 
 fn put_trial(edit state: State, breeder: Str, id: Str, trial: Trial = north) {
-  state.trials.put((breeder, id), Private(breeder, trial))
+  state.trials.put((breeder, id), Private(breeder, Frozen.of(trial)))
 }
 
 fn put_walk(edit state: State, breeder: Str, id: Str, scorer: Str) {
@@ -36,7 +36,10 @@ test "a trial is never changed or removed" {
 test "a trial belongs to the breeder who added it" {
   expect is_allowed("bo", state => put_trial(edit state, "bo", "t1"))
   expect not is_allowed("bo", state => put_trial(edit state, "ann", "t1"))
-  expect not is_allowed("bo", state => state.trials.insert(("bo", "t1"), Private("ann", north)))
+  expect not is_allowed(
+    "bo",
+    state => state.trials.insert(("bo", "t1"), Private("ann", Frozen.of(north))),
+  )
 }
 
 test "a breeder has at most 1,000 trials" {

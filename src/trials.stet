@@ -27,7 +27,7 @@ fn create(caller: SignedIn<Text>, request: Request, trial: Trial) -> Response {
   trial.validate()
   database.write(request, caller, (state, tx) => {
     id = tx.new_id()
-    state.trials.insert((tx.user_id, id), Private(tx.user_id, trial))
+    state.trials.insert((tx.user_id, id), Private(tx.user_id, Frozen.of(trial)))
     Created(summary(id, trial)).respond()
   })
 }

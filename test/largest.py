@@ -1,0 +1,112 @@
+#!/usr/bin/env python3
+"""Walks the largest trial through the built server, with slips, and a kill on the way."""
+import http.client
+import json
+import os
+import random
+import subprocess
+import time
+
+ROWS, COLUMNS, TRAITS = 50, 100, 12
+PLOTS = ROWS * COLUMNS
+slowest = {}
+
+
+class Server:
+    def __init__(self):
+        self.process = subprocess.Popen(
+            [os.environ["PROGRAM"]], stdout=subprocess.PIPE, stderr=open("server.log", "a")
+        )
+        assert self.process.stdout.readline(), "the server didn't start"
+        self.connection = http.client.HTTPConnection("127.0.0.1", int(os.environ["PORT"]))
+
+    def call(self, path, token=None, body=None):
+        headers = {"content-type": "application/json"}
+        if token:
+            headers["authorization"] = f"Bearer {token}"
+        method, sent = ("GET", None) if body is None else ("POST", json.dumps(body).encode())
+        began = time.monotonic()
+        self.connection.request(method, path, sent, headers)
+        response = self.connection.getresponse()
+        reply = response.read()
+        route = f"{method} {path.split('/')[-1][:12]}"
+        slowest[route] = max(slowest.get(route, 0), time.monotonic() - began)
+        assert response.status < 300, (path, response.status, reply)
+        return json.loads(reply)
+
+    def kill(self):
+        self.process.kill()
+        self.process.wait()
+
+
+# A plot's code and barcode end in its position along the route.
+def label(kind, number):
+    return f"{kind}-{number}".rjust(80, "x")
+
+
+def stop_of(code):
+    return int(code.rsplit("-", 1)[1])
+
+
+rng = random.Random(1)
+names = [label("trait", at) for at in range(TRAITS)]
+truth = [[rng.randint(50, 150) for _ in names] for _ in range(PLOTS)]
+
+
+def plot(stop):
+    earlier = {name: round(value / 2 + rng.gauss(0, 5), 2) for name, value in zip(names, truth[stop])}
+    labels = {kind: label(kind, stop) for kind in ("code", "stake", "variety")}
+    return {**labels, "earlier": earlier}
+
+
+def largest_trial():
+    rows = [[plot(row * COLUMNS + along) for along in range(COLUMNS)] for row in range(ROWS)]
+    for row in rows[1::2]:
+        row.reverse()
+    traits = [{"name": name, "min": 0, "max": 300} for name in names]
+    return {"name": "Largest", "traits": traits, "rows": rows}
+
+
+server = Server()
+try:
+    ann, sam = (
+        server.call("/join", body={"name": name, "password": "a long password"})["token"]
+        for name in ("ann", "sam")
+    )
+    trial = server.call("/trials", ann, largest_trial())["id"]
+    walk = server.call(f"/trials/{trial}/walks", ann, {"scorer": "sam"})["id"]
+    for _ in range(99):
+        server.call(f"/trials/{trial}/walks", ann, {"scorer": "sam"})
+
+    slips = {137: 1, 1250: -1, 2777: 2, 4911: 1}
+    assignment = f"/assignments/{walk}"
+    prompt, at, ahead, was_killed = server.call(assignment, sam), 0, 0, False
+    while prompt["task"] != "done":
+        if prompt["task"] != "scan":
+            named = stop_of(prompt["plot"]["code"])
+            ahead = 0 if prompt["task"] == "find" else ahead + slips.pop(named, 0)
+            at = named + ahead
+        if prompt["task"] == "rate":
+            kind, answer = "ratings", {"values": dict(zip(names, truth[at]))}
+        else:
+            kind, answer = "scans", {"stake": label("stake", at)}
+        prompt = server.call(f"{assignment}/{kind}", sam, {"step": prompt["step"], **answer})
+
+        if at > PLOTS // 2 and not was_killed:
+            server.kill()
+            server, was_killed = Server(), True
+            assert server.call(assignment, sam) == prompt, "the walk lost its place"
+
+    table = server.call(f"/walks/{walk}/table", ann)
+    assert table["status"] == "complete"
+    assert [[cell["value"] for cell in line["cells"]] for line in table["plots"]] == truth
+    events = server.call(f"/walks/{walk}/history", ann)["events"]
+    assert sum(event.get("cause") == "suspected" for event in events) == 4
+    assert len(server.call(f"/trials/{trial}", ann)["rows"]) == ROWS
+    assert len(server.call("/assignments?limit=200", sam)["items"]) == 100
+
+    print({route: f"{seconds * 1000:.0f} ms" for route, seconds in slowest.items()})
+    server.process.terminate()
+    assert server.process.wait(20) == 0, "the server didn't stop cleanly"
+finally:
+    server.kill()
