@@ -7,7 +7,16 @@
   type that in from anywhere.
 - **Should the scorer be told which plots are empty?** They aren't. They report an empty plot like
   any other, which is the best landmark that the service has.
-- **What if a stake is missing?** The walk goes on without it, and no score is moved.
+- **What if a stake is missing?** The walk goes on without it, and no score is moved. A plot that
+  the scorer was sent to find is taken on their word, and its `basis` in the table says so. In a
+  check, the waiting entries stand if the repeats agree with them, and are rated again if not.
+- **May the service ask for scans when it suspects nothing?** It does, at the first plot, after any
+  jump, at the end of each run of plots, and about every 60 plots. Otherwise a slip that the marks
+  don't show would spoil the rest of the field.
+- **What if the scorer finds plants on a plot that the breeder calls empty?** The table says
+  `empty`, and the rating is only in the history.
+- **Who may be a breeder or a scorer?** Anyone may sign up, and may assign a walk to any other
+  member, who isn't asked first.
 
 ## Rules that must always hold
 
@@ -18,3 +27,20 @@
 4. A scorer is never sent a variety name, an earlier measurement or a rating, even their own.
 5. Only a trial's breeder sees its data, and only a walk's scorer answers for it.
 6. An answer that's sent twice counts once, so the service never causes a slip itself.
+
+## Other rules
+
+- The slips that can be mended by moving scores are one or two plots either way, one row either way,
+  a reversed row, and a reversed row next to the right one. After any other, the plots are rated
+  again.
+- A slip that had put itself right before the scan isn't moved, and its plots are rated again.
+- Repeats that clearly disagree stop a move, even one that the scan confirms.
+- A rating that follows a `find` is accepted at once, so a repeat takes the place of the original.
+  Otherwise, of two entries for one plot, the one that was accepted first stands.
+- A plot that has been rated twice in vain has to be found by its stake.
+- A check waits one plot if the scorer is in the very middle of a row, where a scan can't show that
+  the row is reversed.
+- Closing a walk leaves the ratings since the last scan `unconfirmed`, for good.
+- A scorer can't take back a rating, and a breeder can't score their own trial.
+- Trials, walks and accounts can't be changed or deleted. A breeder has at most 1,000 trials, and a
+  trial at most 100 walks.
