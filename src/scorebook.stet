@@ -51,8 +51,8 @@ spec fn is_confirmed(route: Route, entries: [Entry], scans: [Scan], id: Int, mov
   0 <= id <= scan.entry < entries.size
     and (move.scan == 0 or scans[move.scan - 1].entry < id)
     and scan.found != entries[scan.entry].named
-    and route.slipped(entries[scan.entry].named, move.slip) == scan.found
-    and route.slipped(entries[id].named, move.slip) == move.to
+    and route.leads_to(entries[scan.entry].named, move.slip, scan.found)
+    and route.leads_to(entries[id].named, move.slip, move.to)
 }
 
 spec fn counts_for(entry: Entry, fate: Fate, stop: Int) -> Bool {
