@@ -3,7 +3,7 @@ import error
 import ./mark { Mark, Sheet }
 import ./progress { Arrival, Cause, Event, Progress }
 import ./review
-import ./route { Route, Stop }
+import ./route { Route, Spot, Stop }
 import ./scorebook { Entry }
 import ./trial { Trial, invalid }
 
@@ -20,6 +20,13 @@ pub type Answer =
 pub type Sent = scan(Text?) | rating(Sheet) | ask_for_check
 
 pub fn Sent.read(self, trial: Trial, path: Route) -> Answer {
+  claim if succeeds { @means(trial, path, result) }
+
+  // A scan is only refused if no stake has its barcode.
+  claim if fails and self is :scan(sent) {
+    sent is some(barcode) and every spot: Spot { not trial.has_stake(spot, barcode) }
+  }
+
   match self {
     :scan(none) => :scan(none)
     :scan(some(barcode)) => {
@@ -29,6 +36,19 @@ pub fn Sent.read(self, trial: Trial, path: Route) -> Answer {
     }
     :rating(sheet) => :rating(sheet.marks(trial))
     :ask_for_check => :ask_for_check
+  }
+}
+
+// A scan is of the plot whose stake has the barcode that was sent, and a rating has the values and
+// reasons that were sent.
+pub spec fn Sent.means(self, trial: Trial, path: Route, answer: Answer) -> Bool {
+  match (self, answer) {
+    (:scan(none), :scan(none)) => true
+    (:scan(some(barcode)), :scan(some(stop))) =>
+      path.spots.get(stop) is some(spot) and trial.has_stake(spot, barcode)
+    (:rating(sheet), :rating(marks)) => sheet.has_marks(trial.traits, marks)
+    (:ask_for_check, :ask_for_check) => true
+    else => false
   }
 }
 

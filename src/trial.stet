@@ -38,12 +38,43 @@ pub data Trial is Json { name: Label, traits: List<Trait>, rows: List<List<Plot>
 
 pub fn Trial.plot_count(self) -> Int { @rows.sum(row => row.size) }
 
-pub fn Trial.route(self) -> Route { Route(@rows.map(row => row.size)) }
+pub fn Trial.route(self) -> Route {
+  claim @has_route(result)
+
+  Route(@rows.map(row => row.size))
+}
+
+pub spec fn Trial.has_route(self, path: Route) -> Bool {
+  path.row_sizes.size == @rows.size
+    and every row, plots in @rows { path.row_sizes[row] == plots.size }
+}
+
+// Whether the stake of the plot at `spot` has this barcode.
+pub spec fn Trial.has_stake(self, spot: Spot, barcode: Str) -> Bool {
+  plots = @rows.get(spot.row) else return false
+  plot = plots.get(spot.column) else return false
+  plot.stake == barcode or (plot.stake is none and plot.code == barcode)
+}
+
+// Whether the plot at `spot` has this code.
+pub spec fn Trial.has_code(self, spot: Spot, code: Str) -> Bool {
+  plots = @rows.get(spot.row) else return false
+  plots.get(spot.column) is some(plot) and plot.code == code
+}
 
 pub fn Trial.plot_at(self, spot: Spot) -> read Plot { @rows[spot.row][spot.column] }
 
 pub fn Trial.find_stake(self, barcode: Str) -> Spot? {
+  claim if result is some(spot) { @has_stake(spot, barcode) }
+  claim if result is none {
+    every spot: Spot { not @has_stake(spot, barcode) }
+  }
+
   for row, plots in @rows {
+    invariant every spot: Spot {
+      if spot.row < row { not @has_stake(spot, barcode) }
+    }
+
     if plots.find_where(plot => plot.barcode() == barcode) is some(column) {
       return Spot { row, column }
     }
@@ -54,6 +85,11 @@ pub fn Trial.find_stake(self, barcode: Str) -> Spot? {
 
 // Fails with a 400 that names the field, unless the trial can be walked.
 pub fn Trial.validate(self) {
+  // No barcode and no code can stand for two plots.
+  claim if succeeds {
+    @has_distinct_plots_before(Spot { row: @rows.size, column: 0 })
+  }
+
   validate_traits(@traits)
   if not (1 <= @plot_count() <= max_plots) {
     fail invalid("rows", "must have 1 to {max_plots} plots in all")
@@ -61,8 +97,14 @@ pub fn Trial.validate(self) {
 
   var codes = Set<Text>(), barcodes = Set<Text>()
   for row, plots in @rows {
+    invariant @has_distinct_plots_before(Spot { row, column: 0 })
+    invariant @lists_plots_before(Spot { row, column: 0 }, codes, barcodes)
+
     if plots.is_empty() { fail invalid("rows[{row}]", "must have a plot") }
     for column, plot in plots {
+      invariant @has_distinct_plots_before(Spot { row, column })
+      invariant @lists_plots_before(Spot { row, column }, codes, barcodes)
+
       path = "rows[{row}][{column}]"
       if not codes.add(plot.code) { fail invalid("{path}.code", "is another plot's too") }
       if not barcodes.add(plot.barcode()) { fail invalid("{path}.stake", "is another plot's too") }
@@ -71,6 +113,34 @@ pub fn Trial.validate(self) {
       }
     }
   }
+}
+
+spec fn Trial.has_distinct_plots_before(self, end: Spot) -> Bool {
+  every one: Spot {
+    every other: Spot {
+      every label: Text {
+        if one != other and comes_before(one, end) and comes_before(other, end) {
+          not (@has_stake(one, label) and @has_stake(other, label))
+            and not (@has_code(one, label) and @has_code(other, label))
+        }
+      }
+    }
+  }
+}
+
+spec fn Trial.lists_plots_before(self, end: Spot, codes: Set<Text>, barcodes: Set<Text>) -> Bool {
+  every spot: Spot {
+    every label: Text {
+      if comes_before(spot, end) {
+        (codes.has(label) or not @has_code(spot, label))
+          and (barcodes.has(label) or not @has_stake(spot, label))
+      }
+    }
+  }
+}
+
+spec fn comes_before(spot: Spot, end: Spot) -> Bool {
+  spot.row < end.row or (spot.row == end.row and spot.column < end.column)
 }
 
 pub fn Trial.has_trait(self, name: Str) -> Bool { @traits.any(each => each.name == name) }
