@@ -1,7 +1,7 @@
 // Takes a scorer's answer, and decides which events follow from it.
 import error
 import ./mark { Mark, Sheet }
-import ./progress { Arrival, Cause, Event, Progress }
+import ./progress { Arrival, Cause, Event, Progress, Task }
 import ./review
 import ./route { Route, Spot, Stop }
 import ./scorebook { Entry }
@@ -61,6 +61,12 @@ pub fn take_answer(trial: Trial, take progress: Progress, step: Int, answer: Ans
   claim if succeeds { step == (old progress).step }
   claim if succeeds and answer is not :ask_for_check { result.progress.step > step }
 
+  // The answer is recorded as it was given, and is all that the events say of the field.
+  claim if succeeds { records((old progress).task(), answer, result.events) }
+  claim if succeeds {
+    result.progress.events == (old progress).events + result.events
+  }
+
   if step != progress.step {
     fail error.conflict("the walk is at step {progress.step}", code: "wrong_step")
   }
@@ -80,6 +86,32 @@ pub fn take_answer(trial: Trial, take progress: Progress, step: Int, answer: Ans
   }
 
   turn
+}
+
+// The first event is the answer to the task, and the rest are the service's own decisions. A
+// request for a check says nothing of the field, so it has only those.
+pub spec fn records(task: Task, answer: Answer, events: [Event]) -> Bool {
+  if answer is :ask_for_check {
+    return every event in events { is_decision(event) }
+  }
+
+  first = events.first() else return false
+  is_answer = match (task, answer, first) {
+    (:find(wanted), :scan(some(found)), :arrived(Arrival { stop, basis: :scanned })) =>
+      stop == wanted and stop == found
+    (:find(wanted), :scan(none), :arrived(Arrival { stop, basis: :stake_missing })) =>
+      stop == wanted
+    (:rate(arrival), :rating(marks), :rated(entry)) =>
+      entry.named == arrival.stop and entry.basis == arrival.basis and entry.marks == marks
+    (:scan, :scan(found), :scanned(recorded)) => recorded == found
+    else => false
+  }
+
+  is_answer and every at in 1..events.size { is_decision(events[at]) }
+}
+
+spec fn is_decision(event: Event) -> Bool {
+  event is :check_opened(_) | :repeats_asked(_) | :settled(_)
 }
 
 fn Turn.record(edit self, take event: Event) {

@@ -43,10 +43,39 @@ pub type Progress {
   pub readonly check: Check? = none,
   pub readonly is_closed: Bool = false,
   position: Position = :unknown,
-  times_named: List<Int>,  // By stop.
+  times_named: List<Int>,                                        // By stop.
+  pub readonly events: ProofOnly<List<Event>> = proof_only([]),  // All that have been applied.
+}
+  claim @step == @events.size + 1
+
+  // The book has each rating and each scan of those events, as it was made, and no others.
+  claim @book.entries == entries_in(@events)
+  claim @book.scans.size == scans_in(@events).size and every at, scan in @book.scans {
+    scans_in(@events)[at] == (Int(scan.entry), Int(scan.found))
+  }
+
+  // A rating of a plot that the scorer was sent to find is never moved or set aside.
+  claim every id, entry in @book.entries {
+    entry.basis is :counted or @book.fates[id] is :kept | :superseded
+  }
+
+pub spec fn entries_in(events: [Event]) -> [Entry] {
+  last = events.last() else return []
+  earlier = entries_in(events[..events.size - 1])
+  if last is :rated(entry) { earlier + [entry] } else { earlier }
+}
+
+// For each scan that found a stake, the entry that was made just before it, and the stake's plot.
+spec fn scans_in(events: [Event]) -> [(Int, Int)] {
+  last = events.last() else return []
+  before = events[..events.size - 1]
+  :scanned(some(found)) = last else return scans_in(before)
+  scans_in(before) + [(entries_in(before).size - 1, Int(found))]
 }
 
 pub fn Progress.new(take path: Route) -> Progress {
+  claim result.events.is_empty() and result.book.route == old path
+
   times_named = List.filled(path.size(), 0)
   Progress { book: Scorebook(path), times_named }
 }
@@ -82,26 +111,40 @@ pub fn Progress.next_by_counting(self) -> Stop? {
 
 pub fn Progress.apply(edit self, event: Event) {
   claim @step == old @step + 1
+  claim @events == old @events + [event] and @book.route == old @book.route
 
   @step += 1
+  @events = proof_only(@events + [event])
   match event {
     :arrived(arrival) => @position = :arrived(arrival)
-    :rated(entry) => @add(entry)
+    :rated(entry) => {
+      enter(edit @book, entry)
+      @note_rating(entry)
+    }
     :check_opened(cause) => @open_check(cause)
-    :scanned(found) => @note_scan(found)
+    :scanned(found) => {
+      if found is some(stop) { @book.add_scan(stop) }
+      @note_scan(found)
+    }
     :repeats_asked(stops) => {
       edit check = @check else panic("repeats are part of a check")
       check.to_repeat = stops
     }
-    :settled(settlement) => @settle(settlement)
+    :settled(settlement) => {
+      settle(edit @book, settlement)
+      @check = none
+    }
     :closed => @is_closed = true
   }
 }
 
 // An entry that was reached by counting waits for the next check. Any other is accepted at once.
-fn Progress.add(edit self, entry: Entry) {
-  id = @book.add_entry(entry)
-  if entry.basis is not :counted { @book.keep(id) }
+fn enter(edit book: Scorebook, entry: Entry) {
+  id = book.add_entry(entry)
+  if entry.basis is not :counted { book.keep(id) }
+}
+
+fn Progress.note_rating(edit self, entry: Entry) {
   @times_named[entry.named] += 1
 
   can_count_on = @check is none and entry.basis is not :stake_missing
@@ -121,16 +164,14 @@ fn Progress.open_check(edit self, cause: Cause) {
 fn Progress.note_scan(edit self, found: Stop?) {
   edit check = @check else panic("a scan is part of a check")
   check.findings = Findings { was_suspected: check.cause is :suspected(_), found }
-  if found is some(stop) { @book.add_scan(stop) }
   if not (@position is :rated(last) and found == last) { @position = :unknown }
 }
 
-fn Progress.settle(edit self, settlement: Settlement) {
-  for id in settlement.kept { @book.keep(id) }
+fn settle(edit book: Scorebook, settlement: Settlement) {
+  for id in settlement.kept { book.keep(id) }
   if settlement.moved is some(moved) {
-    for id in moved.entries { @book.move(id, moved.slip) }
+    for id in moved.entries { book.move(id, moved.slip) }
   }
 
-  for id in settlement.set_aside { @book.set_aside(id) }
-  @check = none
+  for id in settlement.set_aside { book.set_aside(id) }
 }

@@ -41,7 +41,17 @@ pub type Scorebook {
     }
   }
 
-  // Entries and scans are only ever added, and a plot's accepted entry is final.
+  // An entry that was kept or moved does count for that plot.
+  claim every id in 0..@fates.size {
+    match @fates[id] {
+      :kept => @accepted.get(@entries[id].named) == some(id)
+      :moved(move) => @accepted.get(move.to) == some(id)
+      :pending | :superseded | :set_aside => true
+    }
+  }
+
+  // Entries and scans are only ever added. An entry's fate, once it has one, and a plot's accepted
+  // entry are final.
   claim every method { continues(old self, self) }
 
 // The first scan since the entry was made found the scorer at the wrong plot, and the same slip
@@ -64,10 +74,13 @@ spec fn counts_for(entry: Entry, fate: Fate, stop: Int) -> Bool {
 }
 
 spec fn continues(before: Scorebook, after: Scorebook) -> Bool {
-  before.entries.size <= after.entries.size
+  before.route == after.route
+    and before.entries.size <= after.entries.size
     and after.entries[..before.entries.size] == before.entries
     and before.scans.size <= after.scans.size
     and after.scans[..before.scans.size] == before.scans
+    and before.fates.size <= after.fates.size
+    and (every id, fate in before.fates { fate is :pending or after.fates[id] == fate })
     and before.accepted.size == after.accepted.size
     and every stop in 0..before.accepted.size {
       before.accepted[stop] is none or after.accepted[stop] == before.accepted[stop]
