@@ -3,8 +3,8 @@ import error
 import server/http { SignedIn }
 import server/private_rows { Private, Reader }
 import server/saved_state { Tx }
-import ./guide { Sent }
-import ./progress { Progress }
+import ./guide { Answer, Sent }
+import ./progress { Event, Progress }
 import ./prompt { Prompt, prompt_for }
 import ./state { Happening, State, Walk }
 import ./trial { Trial }
@@ -41,6 +41,11 @@ pub fn Breeder.require_trial(self, state: State, id: Str) {
 pub data Record { walk: Walk, trial: Frozen<Trial>, progress: Progress }
 
 pub fn Breeder.record(self, state: State, walk_id: Str) -> Record {
+  claim if succeeds {
+    has_history(state, @reader, walk_id, result.progress.events)
+      and result.trial.has_route(result.progress.book.route)
+  }
+
   stored = error.found(state.walks.get(walk_id))
   walk = error.found(@open(stored))
   walked = trial_of(state, @reader, walk)
@@ -54,14 +59,16 @@ pub fn Breeder.happenings(self, state: State, walk_id: Str) -> List<Happening> {
 
 // A walk, as its scorer may use it. It holds the varieties and every rating, so its fields are
 // private, and all that comes out of it is a Prompt.
-pub check Assignment { walk_id: Text, breeder_id: Text, trial: Frozen<Trial>, progress: Progress }
+pub check Assignment { walk_id: Text, reader: Reader, trial: Frozen<Trial>, progress: Progress }
 
 // Anyone but the walk's scorer gets 404, as if it didn't exist.
 pub fn assignment(state: State, caller: SignedIn<Text>, walk_id: Str) -> Assignment {
+  claim if succeeds { result.walk_id == walk_id and result.is_current(state) }
+
   (reader, walk) = open_for_scorer(error.found(state.walks.get(walk_id)), caller)
   walked = trial_of(state, reader, walk)
   progress = replay(state, reader, walk_id, walked)
-  Assignment { walk_id, breeder_id: reader.owner, trial: walked, progress }
+  Assignment { walk_id, reader, trial: walked, progress }
 }
 
 // The name of the trial that one of the caller's walks goes through.
@@ -85,14 +92,53 @@ pub fn Assignment.prompt(self) -> Prompt { prompt_at(@trial, @progress) }
 
 // Saves the events that follow from the answer, and returns the next prompt.
 pub fn Assignment.answer(take self, edit state: State, tx: Tx, step: Int, sent: Sent) -> Prompt {
-  Assignment { walk_id, breeder_id, trial: walked, progress: so_far } = take self
+  proved require @is_current(state)
+
+  // The history gains a record of just what was sent, and then only the service's own decisions.
+  claim if succeeds { (old self).has_recorded(sent, state) }
+
+  // Every row that was there stays, and no other walk gains one.
+  claim state.history.has_same_origin((old state).history)
+  claim every key: (Text, Int) {
+    before = (old state).history.row(key)
+    identical(state.history.row(key), before) or (before is none and key.0 == (old self).walk_id)
+  }
+
+  Assignment { walk_id, reader, trial: walked, progress: so_far } = take self
   answer = sent.read(walked, so_far.book.route)
   turn = guide.take_answer(walked, so_far, step, answer)
   for at, event in turn.events {
-    state.history.insert((walk_id, step + at), Private(breeder_id, Happening { at: tx.now, event }))
+    invariant has_history(state, reader, walk_id, (old self).progress.events + turn.events[..at])
+
+    happening = Happening { at: tx.now, event }
+    state.history.insert((walk_id, step + at), Private(reader.owner, happening))
   }
 
+  prove has_history(state, reader, walk_id, (old self).progress.events + turn.events)
   prompt_at(walked, turn.progress)
+}
+
+spec fn Assignment.is_current(self, state: State) -> Bool {
+  has_history(state, @reader, @walk_id, @progress.events) and @trial.has_route(@progress.book.route)
+}
+
+spec fn Assignment.has_recorded(self, sent: Sent, state: State) -> Bool {
+  any answer: Answer {
+    sent.means(@trial, @progress.book.route, answer) and any added: List<Event> {
+      guide.records(@progress.task(), answer, added)
+        and has_history(state, @reader, @walk_id, @progress.events + added)
+    }
+  }
+}
+
+// The walk's stored rows are just these events, under the steps 1, 2, 3 and so on.
+spec fn has_history(state: State, reader: Reader, walk_id: Str, events: [Event]) -> Bool {
+  every step: Int {
+    match state.history.row((walk_id, step)) {
+      none => not (1 <= step <= events.size)
+      some(stored) => stored.read(reader) is some(told) and events.get(step - 1) == told.event
+    }
+  }
 }
 
 fn prompt_at(walked: Trial, so_far: Progress) -> Prompt {
@@ -105,8 +151,28 @@ fn trial_of(state: State, reader: Reader, walk: Walk) -> Frozen<Trial> {
 }
 
 fn replay(state: State, reader: Reader, walk_id: Str, walked: Trial) -> Progress {
+  claim has_history(state, reader, walk_id, result.events) and walked.has_route(result.book.route)
+
   var so_far = Progress(walked.route())
   for row in state.history.all().under(walk_id) {
+    invariant walked.has_route(so_far.book.route)
+    invariant every step: Int {
+      if 1 <= step < so_far.step {
+        state.history.row((walk_id, step)) is some(stored)
+          and stored.read(reader) is some(told)
+          and so_far.events[step - 1] == told.event
+      } else {
+        identical(_rest.rows_left().get((walk_id, step)), state.history.row((walk_id, step)))
+      }
+    }
+
+    invariant every key: (Text, Int) {
+      if _rest.rows_left().has(key) {
+        key.0 == walk_id and identical(_rest.rows_left().get(key), state.history.row(key))
+      }
+    }
+
+    if row.key().1 != so_far.step { panic("a walk's history has no gaps") }
     happening = row.value().read(reader) else panic("a walk's history belongs to its breeder")
     so_far.apply(happening.event)
   }

@@ -45,6 +45,10 @@ fn show(caller: SignedIn<Text>, request: Request, id: Str) -> Prompt {
 data NewScan is Json { step: Int, stake: Label? = none, stake_missing: Bool = false }
 
 fn scan(caller: SignedIn<Text>, request: Request, id: Str, new: NewScan) -> Response {
+  claim before answer(_, _, walk_id, step, sent) {
+    walk_id == id and step == new.step and sent is :scan(stake) and stake == new.stake
+  }
+
   if new.stake_missing != (new.stake is none) {
     fail invalid("stake", "has to be sent, or else stake_missing, but not both")
   }
@@ -59,6 +63,14 @@ data NewRating is Json {
 }
 
 fn rate(caller: SignedIn<Text>, request: Request, id: Str, new: NewRating) -> Response {
+  claim before answer(_, _, walk_id, step, sent) {
+    walk_id == id
+      and step == new.step
+      and sent is :rating(sheet)
+      and identical(sheet.values, new.values)
+      and identical(sheet.reasons, new.reasons)
+  }
+
   answer(caller, request, id, new.step, :rating(Sheet { values: new.values, reasons: new.reasons }))
 }
 
@@ -69,6 +81,11 @@ fn ask_for_check(caller: SignedIn<Text>, request: Request, id: Str, new: NewChec
 }
 
 fn answer(caller: SignedIn<Text>, request: Request, id: Str, step: Int, sent: Sent) -> Response {
+  claim before access.assignment(_, by, walk_id) { by.id == caller.id and walk_id == id }
+  claim before access.Assignment.answer(_, _, _, taken_step, taken) {
+    taken_step == step and identical(taken, sent)
+  }
+
   database.write(request, caller, (state, tx) => {
     assignment = access.assignment(state, caller, id)
     http.json_of(200, assignment.answer(edit state, tx, step, sent))
