@@ -43,7 +43,8 @@ pub State is saved_state.Stored {
 
     // A walk's history refers to plots and traits by their positions in the trial.
     trials_are_fixed = trials.all_old_rows(before.trials, _ => false)
-    tx.guard_rule("a trial is never changed or removed", trials_are_fixed)
+    kept_trials_are_fixed = tx.keeps_rule("a trial is never changed or removed", trials_are_fixed)
+    proved require kept_trials_are_fixed
 
     own_trials = trials.all_changes(before.trials, ((breeder, _), _, row) => {
       breeder == tx.user_id and row?.owner == tx.user_id
@@ -58,7 +59,8 @@ pub State is saved_state.Stored {
     )
 
     walks_are_fixed = walks.all_old_rows(before.walks, _ => false)
-    tx.guard_rule("a walk is never changed or removed", walks_are_fixed)
+    kept_walks_are_fixed = tx.keeps_rule("a walk is never changed or removed", walks_are_fixed)
+    proved require kept_walks_are_fixed
 
     user = private_rows.read_as(tx.user_id)
     own_walks = walks.all_changes(before.walks, (_, _, row) => {
@@ -85,6 +87,14 @@ pub State is saved_state.Stored {
     history_is_fixed = history.all_old_rows(before.history, _ => false)
     kept_history_is_fixed = tx.keeps_rule("history is never changed or removed", history_is_fixed)
     proved require kept_history_is_fixed
+
+    // An event that was slipped in before others would renumber their entries.
+    has_no_gaps = history.all_changes(before.history, ((walk_id, step), _, _) => {
+      step == 1 or (step > 1 and history.has((walk_id, step - 1)))
+    })
+
+    kept_has_no_gaps = tx.keeps_rule("history only grows at its end", has_no_gaps)
+    proved require kept_has_no_gaps
 
     by_scorer = history.all_changes(before.history, ((walk_id, _), _, row) => {
       stored = row else return false

@@ -71,6 +71,11 @@ test "history is never changed or removed" {
   expect not is_allowed(each("ann", "sam"), state => state.history.remove(("w0", 1)))
 }
 
+test "history only grows at its end" {
+  expect is_allowed("sam", state => for step in 2..5 { put_event(edit state, step, :scanned(1)) })
+  expect not is_allowed("sam", state => put_event(edit state, each(-1, 0, 3), :scanned(1)))
+}
+
 test "only a walk's scorer adds to its history, though its breeder may close it" {
   expect is_allowed("ann", state => put_event(edit state, 2, :closed))
   expect not is_allowed("bo", state => put_event(edit state, 2, :closed, each("ann", "bo")))
