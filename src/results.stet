@@ -1,7 +1,7 @@
 // The corrected table: for each plot and trait, the accepted value or the reason that there's none.
 import json { Json }
 import ./mark { Mark }
-import ./route { Stop }
+import ./route { Route, Stop }
 import ./scorebook { Basis, Entry, Scorebook }
 import ./trial { Plot, Trial, Value }
 
@@ -42,25 +42,65 @@ pub fn lines(trial: Trial, book: Scorebook) -> List<Line> {
   all
 }
 
-// The line has its plot's code and one cell for each trait. A cell has a value just when the plot
-// is planted and its accepted entry has one, and it's that value.
-spec fn is_faithful(trial: Trial, book: Scorebook, stop: Stop, line: Line) -> Bool {
-  spot = book.route.spot(stop)
+// The line describes its own plot and that plot's accepted entry, and has one cell for each trait.
+pub spec fn is_faithful(trial: Trial, book: Scorebook, stop: Int, line: Line) -> Bool {
+  spot = book.route.spots[stop]
   plot = trial.rows[spot.row][spot.column]
   line.code == plot.code
+    and line.variety == plot.variety
+    and line.row == spot.row + 1
+    and line.column == spot.column + 1
+    and names_its_entry(trial, book, stop, line)
     and line.cells.size == trial.traits.size
-    and every at in 0..line.cells.size {
-      if not plot.empty
-          and book.accepted[stop] is some(id)
-          and book.entries[id].marks[at] is :value(value) {
-        line.cells[at] == :value(value)
+    and every at, cell in line.cells {
+      if plot.empty {
+        cell is :reason(:empty)
+      } else if book.accepted[stop] is some(id) {
+        book.entries[id].marks.get(at) is some(marked) and shows(cell, marked)
+      } else if is_waiting(book, stop) {
+        cell is :reason(:unconfirmed)
       } else {
-        line.cells[at] is :reason(_)
+        cell is :reason(:not_scored)
       }
     }
 }
 
+spec fn names_its_entry(trial: Trial, book: Scorebook, stop: Int, line: Line) -> Bool {
+  id = book.accepted[stop]
+    else return line.entry is none and line.basis is none and line.moved_from is none
+
+  entry = book.entries[id]
+  line.entry is some(number)
+    and number == id + 1
+    and line.basis == entry.basis
+    and match line.moved_from {
+      none => entry.named == stop
+      some(code) => entry.named != stop and is_code_of(trial, book.route, entry.named, code)
+    }
+}
+
+pub spec fn is_code_of(trial: Trial, path: Route, stop: Int, code: Str) -> Bool {
+  path.spots.get(stop) is some(spot) and trial.has_code(spot, code)
+}
+
+// The cell has the scorer's own value, or their own reason.
+pub spec fn shows(cell: Cell, marked: Mark) -> Bool {
+  match (cell, marked) {
+    (:value(shown), :value(given)) => shown == given
+    (:reason(shown), :reason(given)) => shown.name == given.name
+    else => false
+  }
+}
+
+// A rating that was made when the plot was named hasn't been settled yet.
+spec fn is_waiting(book: Scorebook, stop: Int) -> Bool {
+  any id in 0..book.fates.size {
+    book.fates[id] is :pending and book.entries[id].named == stop
+  }
+}
+
 fn line_for(trial: Trial, book: Scorebook, stop: Stop, is_awaiting_scan: Bool) -> Line {
+  proved require is_awaiting_scan == is_waiting(book, stop)
   claim is_faithful(trial, book, stop, result)
 
   spot = book.route.spot(stop)

@@ -1,3 +1,4 @@
+import ./mark { Reason }
 import ./trial { Trait }
 
 const one_row = Trial {
@@ -39,4 +40,18 @@ test "a moved value says where it came from" {
   book.move(1, :one_plot_ahead)
   expect heights(book)[..3] == [:value(70), :reason(:not_scored), :value(80)]
   expect lines(one_row, book).map(line => line.moved_from) == [none, none, "B", none]
+}
+
+test "a cell has the scorer's own reason, unless the breeder calls the plot empty" {
+  reason = each(Reason.all)
+  var book = book_with(List.filled(4, Mark.reason(reason)))
+  for id in 0..4 { book.keep(id) }
+  expect json.encode(heights(book)[2..])
+    == "[\{\"reason\":\"{reason.name}\"},\{\"reason\":\"empty\"}]"
+}
+
+test "a plot whose rating was set aside is waiting for no scan" {
+  var book = book_with([:value(70)])
+  book.set_aside(0)
+  expect heights(book)[0] == :reason(:not_scored)
 }

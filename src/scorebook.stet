@@ -111,6 +111,11 @@ pub fn Scorebook.add_scan(edit self, found: Stop) {
 pub fn Scorebook.is_open(self, stop: Stop) -> Bool { @accepted[stop] is none }
 
 pub fn Scorebook.pending(self) -> List<Size> {
+  claim every id in result { id < @fates.size and @fates[id] is :pending }
+  claim every id, fate in @fates {
+    if fate is :pending { result.has(id) }
+  }
+
   var ids = List<Size>()
   for id, fate in @fates {
     if fate is :pending { ids.push(id) }

@@ -3,7 +3,7 @@ import json { Json }
 import server/http { Created, Reply, Request, Response, SignedIn }
 import server/private_rows { Private }
 import server/verbs { Verbs }
-import ./access
+import ./access { Record }
 import ./history
 import ./paging { Listed, Wanted }
 import ./progress { Progress }
@@ -65,16 +65,37 @@ data Table is Json {
 }
 
 fn show_table(caller: SignedIn<Text>, request: Request, id: Str) -> Table {
-  database.read(request, state => {
-    record = access.breeder(caller).record(state, id)
-    Table {
-      trial: record.trial.name,
-      scorer: record.walk.scorer_name,
-      status: status_of(record.progress),
-      traits: record.trial.trait_names(),
-      plots: results.lines(record.trial, record.progress.book),
+  database.read(request, state => table_of(access.breeder(caller).record(state, id)))
+}
+
+fn table_of(record: Record) -> Table {
+  claim result.plots.size == record.progress.book.route.size()
+  claim every stop, line in result.plots {
+    results.is_faithful(record.trial, record.progress.book, stop, line)
+  }
+
+  // The cells are under the right headings.
+  claim result.traits.size == record.trial.traits.size
+  claim every at, name in result.traits { name == record.trial.traits[at].name }
+
+  // A table that says it's complete leaves nothing for the breeder to wait for, or to score again.
+  claim if result.status is :complete {
+    every line in result.plots {
+      every cell in line.cells { cell is not :reason(:unconfirmed | :not_scored) }
     }
-  })
+  }
+
+  // A walk that wasn't closed is only over for its scorer once its table is complete.
+  claim (result.status is :closed) == record.progress.is_closed
+  claim (result.status is :in_progress) == (record.progress.task() is not :done)
+
+  Table {
+    trial: record.trial.name,
+    scorer: record.walk.scorer_name,
+    status: status_of(record.progress),
+    traits: record.trial.trait_names(),
+    plots: results.lines(record.trial, record.progress.book),
+  }
 }
 
 data History is Json { traits: List<Text>, events: List<history.Item> }
