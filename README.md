@@ -78,6 +78,12 @@ A cell is `{"value": 82.00}` or `{"reason": "dead"}`. A scorer's reasons are `em
 `damaged` and `unreachable`. The service adds `unconfirmed`, for a plot whose rating is waiting for
 the next scan, and `not_scored`.
 
+In the history, a `rated` event has its entry's `outcome` as of now: `pending`, `kept`, `moved`,
+`superseded` if its plot already had an accepted entry, such as a repeat, or `set_aside` if its plot
+isn't known. A `settled` event lists the entries that its check decided, each under that same
+outcome. Its `slip` is the one that the check acted on, even if every entry that it would have moved
+was superseded.
+
 ## What's proved
 
 - An entry counts for a plot other than the one that was named only if the first scan after it

@@ -5,6 +5,7 @@ import json { Json }
 import ./alignment { Alignment }
 import ./progress { Cause, Event }
 import ./results { Cell, cell_of }
+import ./review { Settlement }
 import ./route { Slip, Stop }
 import ./scorebook { Basis, Fate, Scorebook }
 import ./state { Happening }
@@ -40,7 +41,15 @@ pub data Rated {
 pub data CheckOpened { cause: Trigger, better_fit: Text? = none }
 pub data Scanned { found: Text?, stake_missing: Bool }
 pub data RepeatsAsked { plots: List<Text> }
-pub data Settled { kept: List<Int>, slip: Slip?, moved: List<Int>, set_aside: List<Int> }
+
+// The entries that a check decided, each under its outcome.
+pub data Settled {
+  kept: List<Int>,
+  slip: Slip?,
+  moved: List<Int>,
+  superseded: List<Int>,
+  set_aside: List<Int>,
+}
 
 // `book` is what `happenings` led to.
 pub fn items(trial: Trial, book: Scorebook, happenings: [Happening]) -> List<Item> {
@@ -76,13 +85,21 @@ fn describe(trial: Trial, book: Scorebook, event: Event, entries_before: Size) -
     })
     :repeats_asked(stops) =>
       :repeats_asked(RepeatsAsked { plots: stops.map(stop => code(trial, book, stop)) })
-    :settled(settlement) => :settled(Settled {
-      kept: numbers(settlement.kept),
-      slip: settlement.moved?.slip,
-      moved: numbers(settlement.moved?.entries else []),
-      set_aside: numbers(settlement.set_aside),
-    })
+    :settled(settlement) => :settled(settled(book, settlement))
     :closed => :closed
+  }
+}
+
+// The stored settlement says what the check meant to do. But an entry that it meant to keep or move
+// is superseded if that plot already has one, so the lists go by what the book did.
+fn settled(book: Scorebook, settlement: Settlement) -> Settled {
+  placed = settlement.kept + (settlement.moved?.entries else [])
+  Settled {
+    kept: numbers(placed.filter(id => book.fates[id] is :kept)),
+    slip: settlement.moved?.slip,
+    moved: numbers(placed.filter(id => book.fates[id] is :moved(_))),
+    superseded: numbers(placed.filter(id => book.fates[id] is :superseded)),
+    set_aside: numbers(settlement.set_aside),
   }
 }
 

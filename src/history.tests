@@ -1,0 +1,42 @@
+import ./made_up_field { Design, Field }
+import ./progress { Arrival, Progress }
+import ./review { Moved }
+import ./scorebook { Entry }
+
+fn rated(named: Stop, basis: Basis = :counted) -> Event {
+  :rated(Entry { named, basis, marks: [] })
+}
+
+fn found_and_rated(stop: Stop) -> List<Event> {
+  [:arrived(Arrival { stop, basis: :scanned }), rated(stop, :scanned)]
+}
+
+fn history_of(events: [Event]) -> List<Description> {
+  trial = Field(1, Design { rows: 1 }).trial
+  var so_far = Progress(trial.route())
+  for event in events { so_far.apply(event) }
+  happenings = events.map(event => Happening { at: Moment.epoch(), event })
+  items(trial, so_far.book, happenings).map(item => item.what.value)
+}
+
+test "an entry whose plot a repeat has taken is listed as superseded, and not as kept or moved" {
+  moved = Moved { slip: :one_plot_ahead, entries: [4, 5] }
+  told = history_of(
+    found_and_rated(0)
+      + List.filled_by(5, at => rated(at + 1))
+      + [Event.check_opened(:asked), :scanned(6), :repeats_asked([6, 2])]
+      + found_and_rated(6)
+      + found_and_rated(2)
+      + [Event.settled(Settlement { kept: [1, 2], moved, set_aside: [3] })]
+  )
+
+  outcomes = told.filter_map(each => if each is :rated(entry) { entry.outcome } else { none })
+  expect outcomes == [:kept, :kept, :superseded, :set_aside, :moved, :superseded, :kept, :kept]
+  expect told.last() == :settled(Settled {
+    kept: [2],
+    slip: :one_plot_ahead,
+    moved: [5],
+    superseded: [3, 6],
+    set_aside: [4],
+  })
+}
