@@ -53,8 +53,18 @@ pub fn Breeder.record(self, state: State, walk_id: Str) -> Record {
   Record { walk, trial: walked, progress }
 }
 
-pub fn Breeder.happenings(self, state: State, walk_id: Str) -> List<Happening> {
-  state.history.all().under(walk_id).values().map(stored => error.found(@open(stored)))
+// The events that led to `so_far`, with their times.
+pub fn Breeder.happenings(self, state: State, walk_id: Str, so_far: Progress) -> List<Happening> {
+  proved require has_history(state, @reader, walk_id, so_far.events)
+  claim if succeeds {
+    result.size == so_far.events.size
+      and every at, told in result { told.event == so_far.events[at] }
+  }
+
+  List.filled_by(so_far.step - 1, at => {
+    stored = state.history.get((walk_id, at + 1)) else panic("a walk's history has no gaps")
+    error.found(@open(stored))
+  })
 }
 
 // A walk, as its scorer may use it. It holds the varieties and every rating, so its fields are

@@ -3,8 +3,8 @@
 import format { Flat }
 import json { Json }
 import ./alignment { Alignment }
-import ./progress { Cause, Event }
-import ./results { Cell, cell_of }
+import ./progress { Cause, Event, Progress, decides, entries_in, is_carried_out }
+import ./results { Cell, Line, cell_of, is_code_of, is_faithful, shows }
 import ./review { Settlement }
 import ./route { Slip, Stop }
 import ./scorebook { Basis, Fate, Scorebook }
@@ -51,11 +51,37 @@ pub data Settled {
   set_aside: List<Int>,
 }
 
-// `book` is what `happenings` led to.
-pub fn items(trial: Trial, book: Scorebook, happenings: [Happening]) -> List<Item> {
+pub fn items(trial: Trial, so_far: Progress, happenings: [Happening]) -> List<Item> {
+  proved require happenings.size == so_far.events.size
+  proved require every at, happening in happenings { happening.event == so_far.events[at] }
+  claim result.size == happenings.size
+  claim every at, item in result {
+    item.step == at + 1
+      and item.at == happenings[at].at
+      and tells(trial, so_far, at, item.what.value)
+  }
+
+  // Whatever a check lists an entry as is that entry's outcome.
+  claim every one in result {
+    every other in result {
+      if one.what.value is :settled(check) and other.what.value is :rated(told) {
+        every outcome: Outcome {
+          if check.lists(told.entry, outcome) { told.outcome == outcome }
+        }
+      }
+    }
+  }
+
   var all = List<Item>(), entries_before = 0
   for at, happening in happenings {
-    what = describe(trial, book, happening.event, entries_before)
+    invariant all.size == at and entries_before == entries_in(so_far.events[..at]).size
+    invariant every done, item in all {
+      item.step == done + 1
+        and item.at == happenings[done].at
+        and tells(trial, so_far, done, item.what.value)
+    }
+
+    what = describe(trial, so_far.book, happening.event, entries_before)
     all.push(Item { step: at + 1, at: happening.at, what: Flat(what) })
     if happening.event is :rated(_) { entries_before += 1 }
   }
@@ -64,6 +90,9 @@ pub fn items(trial: Trial, book: Scorebook, happenings: [Happening]) -> List<Ite
 }
 
 fn describe(trial: Trial, book: Scorebook, event: Event, entries_before: Size) -> Description {
+  proved require if event is :settled(settlement) { is_carried_out(settlement, book.fates) }
+  claim is_true_to(trial, book, event, entries_before, result)
+
   match event {
     :arrived(arrival) =>
       :arrived(Arrived { plot: code(trial, book, arrival.stop), basis: arrival.basis })
@@ -93,6 +122,9 @@ fn describe(trial: Trial, book: Scorebook, event: Event, entries_before: Size) -
 // The stored settlement says what the check meant to do. But an entry that it meant to keep or move
 // is superseded if that plot already has one, so the lists go by what the book did.
 fn settled(book: Scorebook, settlement: Settlement) -> Settled {
+  proved require is_carried_out(settlement, book.fates)
+  claim lists_by_outcome(book, settlement, result)
+
   placed = settlement.kept + (settlement.moved?.entries else [])
   Settled {
     kept: numbers(placed.filter(id => book.fates[id] is :kept)),
@@ -131,4 +163,92 @@ fn name_of(fitting: Alignment) -> Str {
     :slipped(slip) => slip.name
     :lost => "lost"
   }
+}
+
+// The description is true to the walk's event at that position.
+spec fn tells(trial: Trial, so_far: Progress, at: Int, what: Description) -> Bool {
+  event = so_far.events.get(at) else return false
+  is_true_to(trial, so_far.book, event, entries_in(so_far.events[..at]).size, what)
+}
+
+spec fn is_true_to(
+  trial: Trial,
+  book: Scorebook,
+  event: Event,
+  entries_before: Int,
+  what: Description,
+) -> Bool {
+  match (event, what) {
+    (:arrived(arrival), :arrived(told)) =>
+      is_code_of(trial, book.route, arrival.stop, told.plot) and told.basis == arrival.basis
+    (:rated(entry), :rated(told)) => told.entry == entries_before + 1
+      and is_code_of(trial, book.route, entry.named, told.plot)
+      and told.basis == entry.basis
+      and told.cells.size == entry.marks.size
+      and (every at, cell in told.cells { shows(cell, entry.marks[at]) })
+      and book.fates.get(entries_before) is some(fate)
+      and is_outcome(told.outcome, fate)
+      and match (fate, told.moved_to) {
+        (:moved(move), some(to)) => is_code_of(trial, book.route, move.to, to)
+        (_, to) => fate is not :moved(_) and to is none
+      }
+    (:scanned(none), :scanned(told)) => told.stake_missing and told.found is none
+    (:scanned(some(stop)), :scanned(told)) => not told.stake_missing
+      and told.found is some(found)
+      and is_code_of(trial, book.route, stop, found)
+    (:settled(settlement), :settled(told)) => lists_by_outcome(book, settlement, told)
+    (:check_opened(_), :check_opened(_))
+      | (:repeats_asked(_), :repeats_asked(_))
+      | (:closed, :closed) => true
+    else => false
+  }
+}
+
+spec fn is_outcome(outcome: Outcome, fate: Fate) -> Bool {
+  (outcome, fate) is (:pending, :pending)
+    | (:kept, :kept)
+    | (:moved, :moved(_))
+    | (:superseded, :superseded)
+    | (:set_aside, :set_aside)
+}
+
+// Each entry that the check decided is in the list for its fate, and in no other.
+spec fn lists_by_outcome(book: Scorebook, settlement: Settlement, told: Settled) -> Bool {
+  told.slip == settlement.moved?.slip and every number: Int {
+    every outcome: Outcome {
+      told.lists(number, outcome)
+        == (decides(settlement, number - 1)
+          and book.fates.get(number - 1) is some(fate)
+          and is_outcome(outcome, fate))
+    }
+  }
+}
+
+spec fn Settled.lists(self, entry: Int, outcome: Outcome) -> Bool {
+  match outcome {
+    :pending => false
+    :kept => @kept.has(entry)
+    :moved => @moved.has(entry)
+    :superseded => @superseded.has(entry)
+    :set_aside => @set_aside.has(entry)
+  }
+}
+
+// A line of the table and the entry that it names tell the same story.
+pub proof fn agrees_with_table(
+  trial: Trial,
+  so_far: Progress,
+  at: Size,
+  told: Rated,
+  stop: Stop,
+  line: Line,
+) {
+  require trial.has_route(so_far.book.route) and stop < so_far.book.route.spots.size
+  require tells(trial, so_far, at, :rated(told)) and is_faithful(trial, so_far.book, stop, line)
+  require line.entry == told.entry
+  claim (told.outcome is :kept and told.plot == line.code)
+    or (told.outcome is :moved and told.moved_to == line.code)
+  claim line.cells.is_prefix_of(told.cells) or trial.plot_at(so_far.book.route.spots[stop]).empty
+
+  progress.finds_entry(so_far.events, at)
 }

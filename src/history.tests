@@ -1,5 +1,5 @@
 import ./made_up_field { Design, Field }
-import ./progress { Arrival, Progress }
+import ./progress { Arrival }
 import ./review { Moved }
 import ./scorebook { Entry }
 
@@ -16,7 +16,7 @@ fn history_of(events: [Event]) -> List<Description> {
   var so_far = Progress(trial.route())
   for event in events { so_far.apply(event) }
   happenings = events.map(event => Happening { at: Moment.epoch(), event })
-  items(trial, so_far.book, happenings).map(item => item.what.value)
+  items(trial, so_far, happenings).map(item => item.what.value)
 }
 
 test "an entry whose plot a repeat has taken is listed as superseded, and not as kept or moved" {

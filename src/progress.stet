@@ -4,8 +4,8 @@
 // events too, so a change to how it decides never alters a table that's already been delivered.
 import ./alignment { Alignment }
 import ./review { Findings, Settlement }
-import ./route { Route, Stop }
-import ./scorebook { Basis, Entry, Scorebook }
+import ./route { Route, Slip, Stop }
+import ./scorebook { Basis, Entry, Fate, Scorebook }
 
 pub type Cause = suspected(Alignment) | routine | asked
 
@@ -59,10 +59,54 @@ pub type Progress {
     entry.basis is :counted or @book.fates[id] is :kept | :superseded
   }
 
+  // Each check's decision was carried out, and nothing else decides a counted entry's fate.
+  claim every event in @events {
+    if event is :settled(settlement) { is_carried_out(settlement, @book.fates) }
+  }
+  claim every id, entry in @book.entries {
+    if entry.basis is :counted and @book.fates[id] is not :pending {
+      any event in @events { event is :settled(settlement) and decides(settlement, id) }
+    }
+  }
+
+pub spec fn decides(settlement: Settlement, id: Int) -> Bool {
+  (any each in settlement.kept { each == id })
+    or (any each in settlement.set_aside { each == id })
+    or (settlement.moved is some(run) and any each in run.entries { each == id })
+}
+
+pub spec fn is_carried_out(settlement: Settlement, fates: [Fate]) -> Bool {
+  are_kept(settlement.kept, fates)
+    and (if settlement.moved is some(run) { are_moved(run.entries, run.slip, fates) } else { true })
+    and are_set_aside(settlement.set_aside, fates)
+}
+
+spec fn are_kept(ids: [Size], fates: [Fate]) -> Bool {
+  every id in ids { fates.get(id) is some(:kept | :superseded) }
+}
+
+spec fn are_moved(ids: [Size], slip: Slip, fates: [Fate]) -> Bool {
+  every id in ids {
+    fates.get(id) is some(fate)
+      and (fate is :superseded or (fate is :moved(move) and move.slip == slip))
+  }
+}
+
+spec fn are_set_aside(ids: [Size], fates: [Fate]) -> Bool {
+  every id in ids { fates.get(id) is some(:set_aside) }
+}
+
 pub spec fn entries_in(events: [Event]) -> [Entry] {
   last = events.last() else return []
   earlier = entries_in(events[..events.size - 1])
   if last is :rated(entry) { earlier + [entry] } else { earlier }
+}
+
+// A rating's id is the number of ratings before it.
+pub proof fn finds_entry(events: [Event], at: Size) {
+  claim if events.get(at) is some(:rated(entry)) {
+    entries_in(events).get(entries_in(events[..at]).size) == entry
+  }
 }
 
 // For each scan that found a stake, the entry that was made just before it, and the stake's plot.
@@ -168,10 +212,41 @@ fn Progress.note_scan(edit self, found: Stop?) {
 }
 
 fn settle(edit book: Scorebook, settlement: Settlement) {
-  for id in settlement.kept { book.keep(id) }
-  if settlement.moved is some(moved) {
-    for id in moved.entries { book.move(id, moved.slip) }
+  claim is_carried_out(settlement, book.fates)
+  claim only_settles(settlement, old book, book)
+
+  for done, id in settlement.kept {
+    invariant only_settles(settlement, old book, book)
+    invariant are_kept(settlement.kept[..done], book.fates)
+
+    book.keep(id)
   }
 
-  for id in settlement.set_aside { book.set_aside(id) }
+  if settlement.moved is some(moved) {
+    for done, id in moved.entries {
+      invariant only_settles(settlement, old book, book) and are_kept(settlement.kept, book.fates)
+      invariant are_moved(moved.entries[..done], moved.slip, book.fates)
+
+      book.move(id, moved.slip)
+    }
+  }
+
+  spec placed = book.fates
+  for done, id in settlement.set_aside {
+    invariant only_settles(settlement, old book, book)
+    invariant every other, fate in placed { fate is :pending or book.fates[other] == fate }
+    invariant are_set_aside(settlement.set_aside[..done], book.fates)
+
+    book.set_aside(id)
+  }
+}
+
+// Nothing has changed but the fates of pending entries that the settlement names.
+spec fn only_settles(settlement: Settlement, before: Scorebook, after: Scorebook) -> Bool {
+  after.route == before.route
+    and after.entries == before.entries
+    and after.scans == before.scans
+    and every id, fate in before.fates {
+      after.fates.get(id) == fate or (fate is :pending and decides(settlement, id))
+    }
 }

@@ -106,7 +106,11 @@ fn show_history(caller: SignedIn<Text>, request: Request, id: Str) -> History {
     record = breeder.record(state, id)
     History {
       traits: record.trial.trait_names(),
-      events: history.items(record.trial, record.progress.book, breeder.happenings(state, id)),
+      events: history.items(
+        record.trial,
+        record.progress,
+        breeder.happenings(state, id, record.progress),
+      ),
     }
   })
 }
