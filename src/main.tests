@@ -5,6 +5,7 @@ import server/access_test { Customer }
 import server/request_search
 import server/scenarios { Reply, TestClient, anonymous, as_user, kill, power_loss, start }
 import server/two_worlds
+import ./audit
 import ./trial { Number, Plot, Trial, Value }
 
 fn with_server(scenario: fn()) { scenarios.run(main, scenario) }
@@ -228,6 +229,25 @@ test "a walk that's closed early has a reason wherever it has no value" with sce
     expect [1, 2, 3].map(stop => ended.text_at("plots.{stop}.cells.0.reason"))
       == ["empty", "unconfirmed", "not_scored"]
     expect scene.history().int_at("events.size") == 5
+  })
+}
+
+test "the table and the history agree with what a careless scorer sent" (seed: u16) with scenarios {
+  with_server(() => _ = audit.walk_and_audit(sign_up("ann"), sign_up("sam"), seed))
+}
+
+test "the audited walks reach every outcome and every reason" with scenarios {
+  with_server(() => {
+    (ann, sam) = (sign_up("ann"), sign_up("sam"))
+    var seen = Set<Text>()
+    for seed in 0..12 { seen.extend(audit.walk_and_audit(ann, sam, seed)) }
+    for outcome in ["pending", "kept", "moved", "superseded", "set_aside"] {
+      expect seen.has(outcome)
+    }
+
+    for reason in ["empty", "dead", "damaged", "unreachable", "unconfirmed", "not_scored"] {
+      expect seen.has(audit.because(reason))
+    }
   })
 }
 
