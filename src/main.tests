@@ -133,37 +133,45 @@ fn Scene.table(self) -> Reply { @breeder.get("/walks/{@walk}/table") }
 // Two rows of eight plots, numbered along the route. Each has grown to twice its earlier height.
 const earlier_heights = [40, 31, 47, 36, 52, 28, 44, 33, 50, 38, 27, 46, 35, 53, 30, 42]
 
-fn measured_trial() -> Text {
+fn measured_trial(variety: Str = "Variety", scale: Int = 1) -> Text {
   plots = List.filled_by(16, stop => Plot {
     code: "{stop}",
     stake: "S{stop}",
-    variety: "Variety-{stop}",
-    earlier: Map.of_pairs([("height", Value(Number.units(earlier_heights[stop] * 100)))]),
+    variety: "{variety}-{stop}",
+    earlier: Map.of_pairs([("height", Value(Number.units(earlier_heights[stop] * scale * 100)))]),
   })
 
   sample = json.try_decode<Trial>(small_trial) else panic("the sample is a trial")
   json.encode(Trial { ..sample, rows: [plots[..8], plots[8..].reversed()] })
 }
 
-// Follows the prompts to the end, but walks past plot 5 the first time. Returns all of the prompts.
-fn Scene.walk_with_a_skip(self) -> List<Reply> {
-  var prompts: List<Reply> = [@next()], at = 0, ahead = 0, has_skipped = false
-  loop {
-    prompt = copy prompts[prompts.size - 1]
-    task = prompt.text_at("task")
-    if task == "done" { return prompts }
-    if task != "scan" {
-      named = prompt.text_at("plot.code").to_int() else panic("codes are numbers")
-      if task == "find" { ahead = 0 }
-      if named == 5 and not has_skipped {
-        ahead = 1
-        has_skipped = true
-      }
+// A scorer who follows the prompts, but walks past plot 5 the first time. They make every height
+// `bias` too large.
+data Skipper { bias: Int = 0, at: Int = 0, ahead: Int = 0, has_skipped: Bool = false }
 
-      at = named + ahead
+fn Skipper.answer(edit self, scene: Scene, prompt: Reply) -> Reply {
+  task = prompt.text_at("task")
+  if task != "scan" {
+    named = prompt.text_at("plot.code").to_int() else panic("codes are numbers")
+    if task == "find" { @ahead = 0 }
+    if named == 5 and not @has_skipped {
+      @ahead = 1
+      @has_skipped = true
     }
 
-    prompts.push(if task == "rate" { @rate(2 * earlier_heights[at]) } else { @scan("S{at}") })
+    @at = named + @ahead
+  }
+
+  if task == "rate" { scene.rate(2 * earlier_heights[@at] + @bias) } else { scene.scan("S{@at}") }
+}
+
+// Follows the prompts to the end, and returns all of them.
+fn Scene.walk_with_a_skip(self) -> List<Reply> {
+  var prompts: List<Reply> = [@next()], skipper = Skipper {}
+  loop {
+    prompt = copy prompts[prompts.size - 1]
+    if prompt.text_at("task") == "done" { return prompts }
+    prompts.push(skipper.answer(self, prompt))
   }
 }
 
@@ -281,6 +289,152 @@ test "a scorer can't tell which varieties and measurements a trial has" with sce
     scene = Scene { breeder: ann, scorer: sam, walk: assigned.text_at("id") }
     _ = scene.scan("S101")
     _ = scene.rate(82)
+  })
+}
+
+fn assign(breeder: TestClient, trial: Reply, scorer: TestClient, name: Str) -> Scene {
+  body = json.object().put("scorer", name).finish()
+  assigned = breeder.post("/trials/{trial.text_at("id")}/walks", body)
+  Scene { breeder, scorer, walk: assigned.text_at("id") }
+}
+
+// Sends each kind of answer that the prompt's step refuses, and returns the refusals.
+fn Scene.try_refusals(self, prompt: Reply, wrong_stake: Str) -> List<Text> {
+  (task, step) = (prompt.text_at("task"), prompt.int_at("step"))
+  rating = `"values":{"height":82,"health":5}`
+  var answers: List<(Text, Int, Text)> = [
+    ("ratings", step - 1, rating),
+    ("scans", step, `"stake":"unknown"`),
+    ("ratings", step, rating.replace("82", "301")),
+    ("ratings", step, `"values":{"height":82}`),
+    ("ratings", step, rating + `,"reasons":{"yield":"dead"}`),
+    ("ratings", step, rating + `,"reasons":{"height":"dead"}`),
+  ]
+
+  if task != "rate" { answers.push(("ratings", step, rating)) }
+  if task != "scan" { answers.push(("scans", step, "\"stake\":\"{wrong_stake}\"")) }
+  answers.map(((kind, sent_step, fields)) => {
+    refused = @scorer.post("/assignments/{@walk}/{kind}", "\{\"step\":{sent_step},{fields}}")
+    expect refused.status() is 400 | 409
+    "{refused.status()} {refused.body}"
+  })
+}
+
+// All that a scorer is sent on a walk with a skip, if they try each refusal at every step.
+fn Scene.transcript(self, bias: Int = 0) -> List<Text> {
+  var sent = List<Text>(), skipper = Skipper { bias }, prompt = @next()
+  loop {
+    sent.push(prompt.body)
+    sent.extend(@try_refusals(prompt, if prompt.int_at("step") == 1 { "S1" } else { "S0" }))
+    if prompt.text_at("task") == "done" { return sent }
+    prompt = skipper.answer(self, prompt)
+  }
+}
+
+// When a check comes has to depend on how the numbers rise and fall, so the secrets below keep that
+// pattern. This field is too large for `two_worlds`, so it compares two walks on one server.
+test "a suspected slip and its repeats show no variety, measurement or rating" with scenarios {
+  with_server(() => {
+    (ann, sam) = (sign_up("ann"), sign_up("sam"))
+    first = assign(ann, ann.post("/trials", measured_trial()), sam, "sam")
+    usual = first.transcript()
+    expect first.history().contains("suspected") and first.history().contains("repeats_asked")
+
+    other_trial = ann.post("/trials", measured_trial("Another name", scale: 4))
+    expect assign(ann, other_trial, sam, "sam").transcript() == usual
+    expect assign(ann, other_trial, sam, "sam").transcript(bias: 64) == usual
+  })
+}
+
+// Walks past the small trial's empty plot, and then asks for a check.
+fn Scene.slip_and_ask(self, bias: Int = 0) -> Reply {
+  _ = @scan("S101")
+  for height in [82, 70, 88] { _ = @rate(height + bias) }
+  @answer("checks", "")
+}
+
+// Answers that check and the steps after it, and tries the refusals before each answer.
+fn Scene.mend_slip(self, answers: Int) {
+  heights = Map.of_pairs([("103", 70), ("203", 88), ("202", 60), ("201", 96)])
+  var prompt = @next(), code = "203"
+  for _ in 0..answers {
+    _ = @try_refusals(prompt, "S101")
+    task = prompt.text_at("task")
+    if task == "done" { return }
+    if task != "scan" { code = prompt.text_at("plot.code") }
+    prompt = match (task, heights.get(code)) {
+      ("rate", some(height)) => @rate(height)
+      ("rate", none) => @report_empty()
+      else => @scan("S{code}")
+    }
+  }
+}
+
+const to_the_end = 100
+
+// The scorer tries every route where the scene ends: at the scan, at a repeat, or after the walk.
+test "a check can't tell a scorer which varieties and measurements a trial has" with scenarios {
+  set_time_limit(5m)
+  answers = each(0, 1, 2, to_the_end)
+  var other_secrets = json.decode<Trial>(small_trial)
+  for edit row in other_secrets.rows {
+    for edit plot in row {
+      plot.variety = "Zephyr"
+      for _, edit value in plot.earlier { value = Value(Number.units(value.units * 4)) }
+    }
+  }
+
+  two_worlds.run(with_server, worlds => {
+    (ann, sam) = (sign_up("ann"), sign_up("sam"))
+    created = worlds.secretly_either(
+      owner: ann,
+      outsiders: [sam, anonymous()],
+      () => ann.post("/trials", small_trial),
+      () => ann.post("/trials", json.encode(other_secrets)),
+    )
+
+    scene = assign(ann, created, sam, "sam")
+    _ = scene.slip_and_ask()
+    scene.mend_slip(answers)
+    expect scene.next().text_at("task") == ["scan", "find", "rate", "done"][min(answers, 3)]
+    expect scene.history().contains("repeats_asked") == (answers > 0)
+  })
+}
+
+test "a scorer can't tell what was rated on another walk, even their own" with scenarios {
+  set_time_limit(5m)
+  is_own = each(true, false)
+  two_worlds.run(with_server, worlds => {
+    (ann, sam, bo) = (sign_up("ann"), sign_up("sam"), sign_up("bo"))
+    created = ann.post("/trials", small_trial)
+    other = if is_own { assign(ann, created, sam, "sam") } else { assign(ann, created, bo, "bo") }
+    _ = other.scan("S101")
+    _ = worlds.secretly_either(
+      owner: ann,
+      outsiders: [sam, anonymous()],
+      () => other.rate(82),
+      () => other.report_empty(),
+    )
+
+    scene = assign(ann, created, sam, "sam")
+    _ = scene.slip_and_ask()
+    scene.mend_slip(to_the_end)
+  })
+}
+
+test "a repeat doesn't remind the scorer of what they said the first time" with scenarios {
+  set_time_limit(5m)
+  two_worlds.run(with_server, worlds => {
+    (ann, sam) = (sign_up("ann"), sign_up("sam"))
+    scene = assign(ann, ann.post("/trials", small_trial), sam, "sam")
+    _ = worlds.secretly_either(
+      owner: ann,
+      outsiders: [sam, anonymous()],
+      () => scene.slip_and_ask(),
+      () => scene.slip_and_ask(bias: 1),
+    )
+
+    scene.mend_slip(to_the_end)
   })
 }
 
