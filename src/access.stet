@@ -3,6 +3,7 @@ import error
 import server/http { SignedIn }
 import server/private_rows { Private, Reader }
 import server/saved_state { Tx }
+import ./blindness
 import ./guide { Answer, Sent }
 import ./progress { Event, Progress }
 import ./prompt { Prompt, prompt_for }
@@ -106,6 +107,12 @@ pub fn Assignment.answer(take self, edit state: State, tx: Tx, step: Int, sent: 
 
   // The history gains a record of just what was sent, and then only the service's own decisions.
   claim if succeeds { (old self).has_recorded(sent, state) }
+
+  // It refuses just as blindness.stet supposes, and a refusal saves nothing.
+  spec expected = blindness.refusal((old self).trial, (old self).progress, step, sent)
+  claim if fails refused {
+    identical(expected, some(refused)) and identical(state, old state)
+  }
 
   // Every row that was there stays, and no other walk gains one.
   claim state.history.has_same_origin((old state).history)

@@ -66,6 +66,12 @@ pub fn Trial.plot_at(self, spot: Spot) -> read Plot { @rows[spot.row][spot.colum
 
 pub fn Trial.find_stake(self, barcode: Str) -> Spot? {
   claim if result is some(spot) { @has_stake(spot, barcode) }
+  claim if result is some(first) {
+    every spot: Spot {
+      if comes_before(spot, first) { not @has_stake(spot, barcode) }
+    }
+  }
+
   claim if result is none {
     every spot: Spot { not @has_stake(spot, barcode) }
   }
