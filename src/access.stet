@@ -99,7 +99,11 @@ fn open_for_scorer(stored: Private<Walk>, caller: SignedIn<Text>) -> (Reader, Wa
   (reader, walk)
 }
 
-pub fn Assignment.prompt(self) -> Prompt { prompt_at(@trial, @progress) }
+pub fn Assignment.prompt(self) -> Prompt {
+  claim result == prompt_for(@trial, @progress.book.route, @progress.step, @progress.task())
+
+  prompt_at(@trial, @progress)
+}
 
 // Saves the events that follow from the answer, and returns the next prompt.
 pub fn Assignment.answer(take self, edit state: State, tx: Tx, step: Int, sent: Sent) -> Prompt {
@@ -107,6 +111,15 @@ pub fn Assignment.answer(take self, edit state: State, tx: Tx, step: Int, sent: 
 
   // The history gains a record of just what was sent, and then only the service's own decisions.
   claim if succeeds { (old self).has_recorded(sent, state) }
+
+  // The reply is a prompt for the walk's new step, with nothing added to it.
+  claim if succeeds {
+    any next: Progress {
+      has_history(state, (old self).reader, (old self).walk_id, next.events)
+        and result
+          == prompt_for((old self).trial, (old self).progress.book.route, next.step, next.task())
+    }
+  }
 
   // It refuses just as blindness.stet supposes, and a refusal saves nothing.
   spec expected = blindness.refusal((old self).trial, (old self).progress, step, sent)

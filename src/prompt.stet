@@ -19,6 +19,14 @@ pub data Prompt is Json {
 }
 
 pub fn prompt_for(trial: Trial, path: Route, step: Int, task: Task) -> Prompt {
+  // It names the plot that the answer will be recorded for, so the service causes no slip itself.
+  claim result.step == step and match (task, result.task, result.plot) {
+    (:find(stop), :find, some(sign)) => points_to(trial, path, stop, sign)
+    (:rate(arrival), :rate, some(sign)) => points_to(trial, path, arrival.stop, sign)
+    (:scan, :scan, none) | (:done, :done, none) => true
+    else => false
+  }
+
   match task {
     :find(stop) => Prompt {
       step,
@@ -47,6 +55,11 @@ pub fn prompt_for(trial: Trial, path: Route, step: Int, task: Task) -> Prompt {
     }
     :done => Prompt { step, task: :done, instruction: "The walk is over. Thank you." }
   }
+}
+
+spec fn points_to(trial: Trial, path: Route, stop: Int, sign: Sign) -> Bool {
+  spot = path.spots.get(stop) else return false
+  trial.has_code(spot, sign.code) and sign.row == spot.row + 1 and sign.column == spot.column + 1
 }
 
 fn sign_of(trial: Trial, path: Route, stop: Stop) -> Sign {
