@@ -108,7 +108,21 @@ read what, answers that race, crashes and full disks, that a walk ends within th
 and a whole walk of the largest trial through the built server.
 
 Noticing a slip and finding where it began are statistical, and are only tested, with made-up fields
-and scorers. With earlier measurements that correlate at 0.7 with the truth, a lone slip costs
-about five to eight more ratings, and about one slip in a hundred leaves a score on the wrong plot.
-With weaker measurements it costs more ratings, and misses more. Two slips that cancel out between
-scans can only be noticed from the measurements and the empty plots.
+and scorers. **A slip that ends before the next scan is often missed,** as when a scorer skips or
+doubles a plot and gets back in step at the row's end. The scan then finds nothing wrong, and only
+the earlier measurements and the empty plots can show it. The table still says `complete`.
+
+Each line below is 80 walks through 12 rows of 20 plots with two traits, where 3% of the plots are
+empty. In each walk, the scorer skips or doubles one plot. src/whole_walks.tests checks the figures.
+
+| The slip lasts until | Earlier measurements' correlation with the truth | Walks with a score on the wrong plot | Wrong plots in all | More ratings a walk |
+|-|-|-:|-:|-:|
+| a scan | 0.9 | 0 of 80 | 0 | 5 |
+| a scan | 0.7 | 0 of 80 | 0 | 9 |
+| a scan | no measurements | 0 of 80 | 0 | 29 |
+| the row's end | 0.9 | 15 of 80 | 47 | 4 |
+| the row's end | 0.7 | 27 of 80 | 118 | 5 |
+| the row's end | no measurements | 60 of 80 | 573 | 5 |
+
+Other made-up fields give somewhat different figures. On those, a slip that lasts until a scan has
+left a score on the wrong plot in up to about one walk in a hundred.

@@ -7,6 +7,7 @@ import ./route { Slip, Stop }
 data Habits {
   slip: Slip? = none,  // Made once, when the plot at `slips_at` is named.
   slips_at: Stop = 0,
+  recovers_at_turn: Bool = false,  // Whether that slip ends with its row, or lasts until a scan.
   miscounts: F64 = 0.0,  // The chance at each plot of skipping one, or of rating one again.
   missing_stakes: F64 = 0.0,
 }
@@ -38,6 +39,7 @@ fn walk_field(seed: Int, design: Design, habits: Habits) -> Outcome {
       }
       :rate(arrival) => {
         if arrival.basis is :counted {
+          if habits.recovers_at_turn and path.starts_row(arrival.stop) { slip = none }
           if arrival.stop == habits.slips_at and not has_slipped {
             slip = habits.slip
             has_slipped = true
@@ -116,6 +118,47 @@ test "a slip at the very end is caught" {
 
 test "a scorer who miscounts now and then still gets nearly every plot right" {
   expect total_of(20, Design { correlation: 0.7 }, Habits { miscounts: 0.01 }).misplaced <= 5
+}
+
+data Cost { spoiled_walks: Int, misplaced: Int, extra_ratings: Int }
+
+// Walks 12 rows of 20 plots 80 times. In each walk, the scorer skips or doubles one plot, anywhere
+// in a row but at its start.
+fn cost_of_lone_slips(correlation: F64?, recovers_at_turn: Bool) -> Cost {
+  all = List.filled_by(80, seed => {
+    slip: Slip = if seed % 2 == 0 { :one_plot_ahead } else { :one_plot_behind }
+    slips_at = Stop(20 * (seed % 11) + 1 + seed % 19)
+    design = Design { rows: 12, columns: 20, correlation }
+    walk_field(seed, design, Habits { slip, slips_at, recovers_at_turn })
+  })
+
+  Cost {
+    spoiled_walks: all.count(each => each.misplaced > 0),
+    misplaced: all.sum(each => each.misplaced),
+    extra_ratings: all.sum(each => each.extra_ratings),
+  }
+}
+
+// README.md quotes the figures of these two tests, so they're exact. If one changes, change it
+// there.
+
+test "a slip that lasts until a scan costs ratings, and not scores" {
+  set_time_limit(120s)
+  (correlation, extra_ratings) =
+    each<(F64?, Int)>((some(0.9), 396), (some(0.7), 704), (none, 2_357))
+  expect cost_of_lone_slips(correlation, recovers_at_turn: false)
+    == Cost { spoiled_walks: 0, misplaced: 0, extra_ratings }
+}
+
+test "a slip that ends with its row often leaves scores on the wrong plots" {
+  set_time_limit(120s)
+  (correlation, cost) = each<(F64?, Cost)>(
+    (some(0.9), Cost { spoiled_walks: 15, misplaced: 47, extra_ratings: 315 }),
+    (some(0.7), Cost { spoiled_walks: 27, misplaced: 118, extra_ratings: 430 }),
+    (none, Cost { spoiled_walks: 60, misplaced: 573, extra_ratings: 376 }),
+  )
+
+  expect cost_of_lone_slips(correlation, recovers_at_turn: true) == cost
 }
 
 type Side = Int where 1 <= it <= 6
