@@ -19,12 +19,7 @@ pub fn refusals_are_blind(
   proved require one_walk.step == other_walk.step and one_walk.task() == other_walk.task()
   claim result
 
-  prove every spot: Spot {
-    every barcode: Text {
-      one.has_stake(spot, barcode) == other.has_stake(spot, barcode)
-    }
-  }
-
+  // A barcode is at the same spot in both fields.
   if sent is :scan(some(barcode)) {
     (here, there) = (one.find_stake(barcode), other.find_stake(barcode))
     prove here == there

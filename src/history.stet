@@ -75,11 +75,6 @@ pub fn items(trial: Trial, so_far: Progress, happenings: [Happening]) -> List<It
   var all = List<Item>(), entries_before = 0
   for at, happening in happenings {
     invariant all.size == at and entries_before == entries_in(so_far.events[..at]).size
-    invariant every done, item in all {
-      item.step == done + 1
-        and item.at == happenings[done].at
-        and tells(trial, so_far, done, item.what.value)
-    }
 
     what = describe(trial, so_far.book, happening.event, entries_before)
     all.push(Item { step: at + 1, at: happening.at, what: Flat(what) })

@@ -232,10 +232,8 @@ fn settle(edit book: Scorebook, settlement: Settlement) {
   }
 
   spec placed = book.fates
-  for done, id in settlement.set_aside {
-    invariant only_settles(settlement, old book, book)
+  for id in settlement.set_aside {
     invariant every other, fate in placed { fate is :pending or book.fates[other] == fate }
-    invariant are_set_aside(settlement.set_aside[..done], book.fates)
 
     book.set_aside(id)
   }

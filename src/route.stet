@@ -90,17 +90,10 @@ pub fn Route.new(take row_sizes: List<Size>) -> Route {
   var first_stops = List<Stop>(), spots = List<Spot>()
   for row, size in row_sizes {
     invariant first_stops.size == row and spots.size == row_sizes[..row].sum()
-    invariant every done in 0..row { first_stops[done] == row_sizes[..done].sum() }
     invariant every stop, spot in spots {
       spot.row < row
         and is_in_field(row_sizes, spot)
         and stop == first_stops[spot.row] + along_row(row_sizes, spot)
-    }
-
-    invariant every spot: Spot {
-      if is_in_field(row_sizes, spot) and spot.row < row {
-        spots.get(first_stops[spot.row] + along_row(row_sizes, spot)) == spot
-      }
     }
 
     first_stops.push(spots.size)

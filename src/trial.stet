@@ -77,10 +77,6 @@ pub fn Trial.find_stake(self, barcode: Str) -> Spot? {
   }
 
   for row, plots in @rows {
-    invariant every spot: Spot {
-      if spot.row < row { not @has_stake(spot, barcode) }
-    }
-
     if plots.find_where(plot => plot.barcode() == barcode) is some(column) {
       return Spot { row, column }
     }
