@@ -61,6 +61,9 @@ pub fn take_answer(trial: Trial, take progress: Progress, step: Int, answer: Ans
   claim if succeeds { step == (old progress).step }
   claim if succeeds and answer is not :ask_for_check { result.progress.step > step }
 
+  // The answer that the task asks for is never refused.
+  claim if step == (old progress).step and is_wanted((old progress).task(), answer) { succeeds }
+
   // The answer is recorded as it was given, and is all that the events say of the field.
   claim if succeeds { records((old progress).task(), answer, result.events) }
   claim if succeeds {
@@ -86,6 +89,15 @@ pub fn take_answer(trial: Trial, take progress: Progress, step: Int, answer: Ans
   }
 
   turn
+}
+
+spec fn is_wanted(task: Task, answer: Answer) -> Bool {
+  match (task, answer) {
+    (:find(stop), :scan(found)) => found is none or found == stop
+    (:rate(_), :rating(_)) | (:scan, :scan(_)) => true
+    (_, :ask_for_check) => task is not :done
+    else => false
+  }
 }
 
 // The first event is the answer to the task, and the rest are the service's own decisions. A
