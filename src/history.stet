@@ -192,9 +192,9 @@ spec fn is_true_to(
       and told.found is some(found)
       and is_code_of(trial, book.route, stop, found)
     (:settled(settlement), :settled(told)) => lists_by_outcome(book, settlement, told)
-    (:check_opened(_), :check_opened(_))
-      | (:repeats_asked(_), :repeats_asked(_))
-      | (:closed, :closed) => true
+    (:repeats_asked(stops), :repeats_asked(told)) => told.plots.size == stops.size
+      and every at, plot in told.plots { is_code_of(trial, book.route, stops[at], plot) }
+    (:check_opened(_), :check_opened(_)) | (:closed, :closed) => true
     else => false
   }
 }
