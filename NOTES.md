@@ -2,6 +2,9 @@
 
 ## Open questions about the spec
 
+- **Should there be more scans, to catch a slip that ends with its row?** There aren't, so a scorer
+  who skips or doubles a plot and gets back in step at the turn often leaves scores on the wrong
+  plots, in a table that says `complete`. README.md has the figures.
 - **Is a plot's code what its stake's barcode holds?** The breeder may give each plot a separate
   `stake`, which scorers are never sent. Without one the barcode is the code, and a scorer could
   type that in from anywhere.
@@ -14,7 +17,8 @@
   jump, at the end of each run of plots, and about every 60 plots. Otherwise a slip that the marks
   don't show would spoil the rest of the field.
 - **What if the scorer finds plants on a plot that the breeder calls empty?** The table says
-  `empty`, and the rating is only in the history.
+  `empty`, and the rating is only in the history. So is any other reason that they give, such as
+  `dead`.
 - **Who may be a breeder or a scorer?** Anyone may sign up, and may assign a walk to any other
   member, who isn't asked first.
 
@@ -33,7 +37,10 @@
 - The slips that can be mended by moving scores are one or two plots either way, one row either way,
   a reversed row, and a reversed row next to the right one. After any other, the plots are rated
   again.
-- A slip that had put itself right before the scan isn't moved, and its plots are rated again.
+- A slip that had put itself right before the scan isn't moved. If it's noticed, its plots are rated
+  again.
+- The middle plot of a reversed row is its own mirror image, so its entry can be `moved` to the plot
+  that was named. Its line in the table then has no `moved_from`.
 - Repeats that clearly disagree stop a move, even one that the scan confirms.
 - A rating that follows a `find` is accepted at once, so a repeat takes the place of the original.
   Otherwise, of two entries for one plot, the one that was accepted first stands.

@@ -86,26 +86,76 @@ was superseded.
 
 ## What's proved
 
+The proofs run from a request's fields to a reply's. Reading and writing the JSON is only tested,
+and so is that each GET route sends the table, history or prompt that these proofs are about. They
+cover the calls that return, and take the store's library at its word.
+
+**Moves**
 - An entry counts for a plot other than the one that was named only if the first scan after it
-  found the scorer at the wrong plot, and one slip explains both that scan and the move. Which plot
-  each slip leads to, and which plot has a barcode, are only tested.
-- No entry counts for two plots, and no later entry or scan replaces a plot's accepted entry.
-- No route changes or removes anything in a walk's stored history. Replaying it is only tested.
-- The table has a line for each plot of the route, with a cell for each trait. A cell has the
-  accepted entry's value if the plot is planted and the entry has one, and otherwise a reason. Which
-  reason it gives, and that the route visits each plot once, are only tested.
-- Unless the breeder closes it, a walk isn't over until every plot has an accepted entry.
-- The prompt for a given step and task is the same whatever the varieties, earlier measurements,
-  empty plots and barcodes are, and it's made without any rating. That a scorer's other replies hold
-  none of those is only tested. Being asked for a check does tell a scorer that something may not
-  fit, and codes and the trial's name are shown as the breeder wrote them.
+  that found a stake put the scorer at the wrong plot, and one slip explains both that scan and the
+  move. What each slip means is stated in rows and columns, apart from the code that applies it.
+- A scan is recorded for the plot whose stake has the barcode that was sent, and goes with the
+  rating just before it. No two plots of a trial that passes validation share a barcode or a code.
+- A rating that follows a `find` is never moved or set aside.
+- The route visits each plot once, and a prompt names the plot that its answer is recorded for.
+
+None of that says that a score ends up where it was really made. Which of the entries before a scan
+had slipped is a judgment, as the last section says.
+
+**Original entries**
+- A rating is stored with just the values and reasons that were sent, each under its own trait.
+  Whatever else an answer stores is one of the service's own decisions. A refused answer stores
+  nothing.
+- No route changes or removes a trial, a walk or an event, or puts an event anywhere but at the end
+  of its walk's history.
+- A walk is replayed from just its own stored events, and has each of their ratings and scans, and
+  no others. That the steps are read in order is checked on every call.
 - An answer is only taken for the walk's current step, and a rating or a scan moves that step on.
+  The scan or the properly filled rating that the step asks for isn't refused by these checks.
+
+**The table**
+- It has a line for each plot, with a cell for each trait. A cell is `empty` if the breeder calls
+  the plot empty. Otherwise it has the accepted entry's own value or reason. With no accepted entry
+  it's `unconfirmed` if a rating for which the plot was named is waiting, and `not_scored` if not.
+- No entry counts for two plots. An entry's outcome, once it isn't `pending`, never changes, and no
+  later entry or scan replaces a plot's accepted entry.
+- Unless the breeder closes it, a walk isn't over until every plot has an accepted entry. A
+  `complete` table has no `unconfirmed` or `not_scored` cell.
+
+**The history**
+- It shows each stored event once and in order, with the plots, values and reasons that were stored.
+  The cause that it gives for a check is only tested.
+- A `settled` event lists each entry that it decided under that entry's `outcome`, and under no
+  other. That a check decides every entry that was waiting is only tested.
+- The entry that a line of the table names is `kept` at that plot or `moved` to it, and has the
+  line's cells, unless the breeder calls the plot empty.
+
+**Blindness**
+- The prompt for a given step and task is the same whatever the varieties, earlier measurements,
+  empty plots and barcodes are, and it's made without any rating.
+- At a given step and task, an answer gets the same refusal, or none, whatever the varieties,
+  earlier measurements, empty plots and stored ratings are. Refusals do say whether a barcode is in
+  the trial, and where.
+
+Which task comes next isn't covered. When a check comes, and which plots are repeated, depend on the
+measurements and the walk's own ratings, so they tell a scorer that something may not fit. Codes and
+the trial's name are shown as the breeder wrote them.
 
 ## What's checked as it runs, or only tested
 
-Every change is checked against rules on who may add trials, walks and history. Tests cover who may
-read what, answers that race, crashes and full disks, that a walk ends within three ratings a plot,
-and a whole walk of the largest trial through the built server.
+Every change is checked against the rules on who may add trials, walks and history, and on how many.
+
+These are only tested:
+- Who may read what, answers that race, crashes and full disks.
+- That a scorer is sent the same on every route, through a check, its repeats and its refusals, when
+  the varieties or another walk's ratings differ, or when the measurements or their own ratings
+  differ but rise and fall alike.
+- That the JSON of the table and the history agrees with what a careless scorer sent, and that the
+  entry which was made at a scanned stake counts for that plot or for none (src/audit.tests).
+- That a walk ends within three ratings a plot, and a whole walk of the largest trial through the
+  built server.
+
+## How often a slip is missed
 
 Noticing a slip and finding where it began are statistical, and are only tested, with made-up fields
 and scorers. **A slip that ends before the next scan is often missed,** as when a scorer skips or
