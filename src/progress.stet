@@ -216,7 +216,6 @@ fn settle(edit book: Scorebook, settlement: Settlement) {
   claim only_settles(settlement, old book, book)
 
   for done, id in settlement.kept {
-    invariant only_settles(settlement, old book, book)
     invariant are_kept(settlement.kept[..done], book.fates)
 
     book.keep(id)
