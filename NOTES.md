@@ -20,7 +20,8 @@
   `empty`, and the rating is only in the history. So is any other reason that they give, such as
   `dead`.
 - **Who may be a breeder or a scorer?** Anyone may sign up, and may assign a walk to any other
-  member, who isn't asked first.
+  member, who isn't asked first. So a stranger can fill a scorer's list, and with enough accounts can
+  use up the room for new trials. Only their number limits what walks and their histories take.
 
 ## Rules that must always hold
 

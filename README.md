@@ -16,6 +16,7 @@ breeder gets the corrected table, and a history with every original entry.
     tmp/main
 
 It listens on 127.0.0.1:8080 and keeps its data in data/. `HOST`, `PORT` and `DATA` change those.
+The data has to fit in memory, whose limit is the machine's, or else `STET_MEMORY`, such as `2G`.
 This example needs curl and python3:
 
 ```sh
@@ -57,6 +58,10 @@ A trial has up to 12 `traits`, and up to 5,000 plots in `rows`, each listed from
 has a `code`, and may have a `stake` (its barcode, if that isn't the code), a `variety`,
 `"empty": true` and `earlier` measurements by trait. Those can be on any scale that rises with the
 trait's own. Numbers have at most two decimal places.
+
+Trials may take a quarter of the memory limit, and no breeder may hold more of that than is left
+free. A trial that doesn't fit gets 409 `no_room`. For each GB, a lone breeder has room for about
+12 of the very largest trials, or 850 with 500 plots and two measurements each.
 
 | A scorer's route | |
 |-|-|
@@ -147,6 +152,7 @@ Every change is checked against the rules on who may add trials, walks and histo
 
 These are only tested:
 - Who may read what, answers that race, crashes and full disks.
+- That uploading trials can't stop a walk or a restart (test/crowding.py).
 - That a scorer is sent the same on every route, through a check, its repeats and its refusals, when
   the varieties or another walk's ratings differ, or when the measurements or their own ratings
   differ but rise and fall alike.

@@ -1,4 +1,5 @@
 // The stored data, and the rules that every change to it has to pass.
+import bytes
 import server/private_rows { Private }
 import server/saved_state { Tx }
 import server/store
@@ -7,6 +8,17 @@ import ./trial { Trial }
 
 const max_trials_per_breeder = 1_000
 const max_walks_per_trial = 100
+
+// The memory that trials take, in bytes. `in_all` has just one key, which is "".
+pub data TrialSizes { by_breeder: store.Index<Text>, in_all: store.Index<Text> }
+
+pub TrialSizes is store.Indexes<(Text, Text), Private<Frozen<Trial>>> {
+  fn add_keys(edit self, key: (Text, Text), stored: Private<Frozen<Trial>>) {
+    size = bytes.memory_size(stored.read_for_index(@in_all)) else panic("a trial can be measured")
+    @by_breeder.add_amount(key.0, size)
+    @in_all.add_amount("", size)
+  }
+}
 
 // One scorer's pass through a trial. `scorer` is a member's id.
 pub data Walk { trial: Text, scorer: Text, scorer_name: Text }
@@ -25,13 +37,22 @@ pub data Happening { at: Moment, event: Event }
 // Every row belongs to a breeder, and can only be looked into through access.stet.
 pub type State {
   // By breeder and id. A trial is large, and is Frozen so that a request needn't copy it.
-  pub trials: store.Table<(Text, Text), Private<Frozen<Trial>>> = store.Table(),
+  pub trials: store.Table<(Text, Text), Private<Frozen<Trial>>, store.InMemory, TrialSizes> =
+    store.Table(),
   pub walks: store.Table<Text, Private<Walk>, store.InMemory, WalkIndexes> = store.Table(),
   // By walk and step.
   pub history: store.Table<(Text, Int), Private<Happening>> = store.Table(),
 }
 
 pub State is store.Tables
+
+// Trials are never removed, so they get only a quarter of the memory. The rest is for the walks,
+// and for reading the data back at a start. No breeder may hold more of that quarter than is left
+// free. This isn't among the rules below, since they can't ask for the memory limit.
+pub fn State.trials_fit(self, breeder: Str, memory_limit: Int) -> Bool {
+  free = memory_limit / 4 - @trials.sum_by(it => it.in_all, "")
+  @trials.sum_by(it => it.by_breeder, breeder) <= free
+}
 
 pub const database = saved_state.Database<State>.new()
 

@@ -83,3 +83,12 @@ test "only a walk's scorer adds to its history, though its breeder may close it"
   expect not is_allowed(each("ann", "bo"), state => put_event(edit state, 2, :scanned(1)))
   expect not is_allowed("sam", state => put_event(edit state, 2, :scanned(1), breeder: "sam"))
 }
+
+test "trials take at most a quarter of the memory, and a breeder no more than they leave free" {
+  var state = State {}
+  for id in ["t0", "t1"] { put_trial(edit state, "ann", id) }
+  put_trial(edit state, "bo", "t0")
+  size = state.trials.sum_by(it => it.by_breeder, "bo")
+  expect state.trials_fit("ann", 4 * 5 * size) and not state.trials_fit("ann", 4 * 5 * size - 1)
+  expect state.trials_fit("bo", 4 * 4 * size) and not state.trials_fit("bo", 4 * 4 * size - 1)
+}

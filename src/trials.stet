@@ -1,5 +1,7 @@
 // The breeder's routes for their trials.
+import error
 import json { Json }
+import runtime
 import server/http { Created, Reply, Request, Response, SignedIn }
 import server/private_rows { Private }
 import server/verbs { Verbs }
@@ -25,9 +27,14 @@ fn summary(id: Str, trial: Trial) -> Summary {
 
 fn create(caller: SignedIn<Text>, request: Request, trial: Trial) -> Response {
   trial.validate()
+  memory_limit = runtime.read(:memory_limit)
   database.write(request, caller, (state, tx) => {
     id = tx.new_id()
     state.trials.insert((tx.user_id, id), Private(tx.user_id, Frozen.of(trial)))
+    if memory_limit is some(limit) and not state.trials_fit(tx.user_id, limit) {
+      fail error.conflict("there's no room for more of your trials", code: "no_room")
+    }
+
     Created(summary(id, trial)).respond()
   })
 }
