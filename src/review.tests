@@ -51,6 +51,12 @@ test "nothing is moved if the repeats disagree" {
   expect checked(run(0, 20) + run(21, 36), 35, rate_again: nonsense).moved is none
 }
 
+fn all_dead(edit _field: Field, _stop: Stop) -> List<Mark> { [:reason(:dead), :reason(:dead)] }
+
+test "measurements aren't moved if the repeats find only dead plants" {
+  expect checked(run(0, 20) + run(21, 36), 35, rate_again: all_dead).moved is none
+}
+
 test "nothing is moved if the stake is missing" {
   settlement = checked(run(0, 20) + run(21, 36), none)
   expect settlement.moved is none and settlement.kept.is_empty()
