@@ -66,3 +66,38 @@ test "no mark is so odd that it decides alone" (heights: [Height; 6], odd: Heigh
   found = supports(heights.map(height => Int(height)), rating(0, odd))
   expect found.all(support => -4.0 <= support <= 3.0)
 }
+
+type TraitCount = Int where 1 <= it <= 12
+
+// The values fit the earlier measurements perfectly, which mustn't make up for what the scorer saw.
+test "two ratings clearly disagree if one measures plants that the other says aren't alive" (
+  count: TraitCount,
+  are_dead: [Bool; 12],
+) {
+  traits = List.filled_by(count, at => Trait { name: "{at}", min: 0, max: 300 })
+  plots = earlier_heights.map(height => {
+    Plot { code: "{height}", earlier: Map.of(traits, each => (Text(each.name), whole(height))) }
+  })
+
+  field = Trial { name: "Row", traits, rows: [plots] }
+  var book = Scorebook(field.route()), sample = List<Placed>()
+  for stop, height in earlier_heights {
+    marks = List.filled(count, Mark.value(whole(height)))
+    sample.push(Placed {
+      entry: book.add_entry(Entry { named: stop, basis: :counted, marks }),
+      stop,
+    })
+  }
+
+  stop = each(0..6)
+  alive = copy book.entries[stop]
+  lifeless = Entry {
+    ..alive,
+    marks: List.filled_by(count, at => Mark.reason(if are_dead[at] { :dead } else { :empty })),
+  }
+
+  (original, repeat) = each((alive, lifeless), (lifeless, alive))
+  id = book.add_entry(repeat)
+  book.keep(id)
+  expect Model.fit(field, book, sample).support(original, stop) <= -2.0
+}
