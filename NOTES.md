@@ -42,7 +42,8 @@
   again.
 - The middle plot of a reversed row is its own mirror image, so its entry can be `moved` to the plot
   that was named. Its line in the table then has no `moved_from`.
-- Repeats that clearly disagree stop a move, even one that the scan confirms.
+- Repeats that clearly disagree stop a move, even one that the scan confirms. A value disagrees with
+  `dead` and `empty`, but not with `damaged` or `unreachable`.
 - A rating that follows a `find` is accepted at once, so a repeat takes the place of the original.
   Otherwise, of two entries for one plot, the one that was accepted first stands.
 - A plot that has been rated twice in vain has to be found by its stake.

@@ -177,7 +177,7 @@ empty. In each walk, the scorer skips or doubles one plot. src/whole_walks.tests
 | a scan | 0.7 | 0 of 80 | 0 | 9 |
 | a scan | no measurements | 0 of 80 | 0 | 29 |
 | the row's end | 0.9 | 15 of 80 | 47 | 4 |
-| the row's end | 0.7 | 27 of 80 | 118 | 5 |
+| the row's end | 0.7 | 26 of 80 | 112 | 5 |
 | the row's end | no measurements | 60 of 80 | 573 | 5 |
 
 Other made-up fields give somewhat different figures. On those, a slip that lasts until a scan has

@@ -108,6 +108,12 @@ pub fn Model.support(self, entry: Entry, stop: Stop) -> F64 {
 
   var total = 0.0, compared = 0.0
   for at, model in @traits {
+    if accepted is some(seen) and are_at_odds(entry.marks[at], seen.marks[at]) {
+      total += stray_share.ln()
+      compared += 1.0
+      continue
+    }
+
     :value(value) = entry.marks[at] else continue
     if accepted is some(seen) and seen.marks[at] is :value(again) and model.repeat is some(repeat) {
       total += repeat.support(to_float(again), to_float(value))
@@ -121,6 +127,11 @@ pub fn Model.support(self, entry: Entry, stop: Stop) -> F64 {
 
   emptiness_support(says_empty(entry.marks), is_empty)
     + total * independent_traits / max(compared, independent_traits)
+}
+
+// One mark measures plants that the other says aren't alive. At one plot, only a stray does that.
+fn are_at_odds(one: Mark, other: Mark) -> Bool {
+  (one, other) is (:value(_), :reason(:empty | :dead)) | (:reason(:empty | :dead), :value(_))
 }
 
 fn says_empty(marks: [Mark]) -> Bool { marks.all(mark => mark is :reason(:empty)) }

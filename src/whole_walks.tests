@@ -145,7 +145,7 @@ fn cost_of_lone_slips(correlation: F64?, recovers_at_turn: Bool) -> Cost {
 test "a slip that lasts until a scan costs ratings, and not scores" {
   set_time_limit(120s)
   (correlation, extra_ratings) =
-    each<(F64?, Int)>((some(0.9), 396), (some(0.7), 704), (none, 2_357))
+    each<(F64?, Int)>((some(0.9), 396), (some(0.7), 704), (none, 2_324))
   expect cost_of_lone_slips(correlation, recovers_at_turn: false)
     == Cost { spoiled_walks: 0, misplaced: 0, extra_ratings }
 }
@@ -154,7 +154,7 @@ test "a slip that ends with its row often leaves scores on the wrong plots" {
   set_time_limit(120s)
   (correlation, cost) = each<(F64?, Cost)>(
     (some(0.9), Cost { spoiled_walks: 15, misplaced: 47, extra_ratings: 315 }),
-    (some(0.7), Cost { spoiled_walks: 27, misplaced: 118, extra_ratings: 430 }),
+    (some(0.7), Cost { spoiled_walks: 26, misplaced: 112, extra_ratings: 439 }),
     (none, Cost { spoiled_walks: 60, misplaced: 573, extra_ratings: 376 }),
   )
 
