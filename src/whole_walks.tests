@@ -10,6 +10,8 @@ data Habits {
   recovers_at_turn: Bool = false,  // Whether that slip ends with its row, or lasts until a scan.
   miscounts: F64 = 0.0,  // The chance at each plot of skipping one, or of rating one again.
   missing_stakes: F64 = 0.0,
+  // Whether the stake is missing at the scan that follows the slip.
+  slips_to_no_stake: Bool = false,
 }
 
 data Outcome {
@@ -30,7 +32,8 @@ fn walk_field(seed: Int, design: Design, habits: Habits) -> Outcome {
       :done => break
       :scan => {
         if walk.check?.cause is some(:suspected(_)) { alarms += 1 }
-        :scan(if is_missing { none } else { really_at.last() })
+        has_no_stake = is_missing or (habits.slips_to_no_stake and slip is not none)
+        :scan(if has_no_stake { none } else { really_at.last() })
       }
       :find(stop) => {
         slip = none
@@ -114,6 +117,11 @@ test "a slip that the marks don't show is caught by a routine scan" {
 test "a slip at the very end is caught" {
   slip = each(Slip.one_plot_ahead, :one_plot_behind)
   expect total_of(20, Design {}, Habits { slip, slips_at: each(117, 118, 119) }).misplaced == 0
+}
+
+test "a plot that's skipped just before a scan is caught, even if that stake is missing" {
+  habits = Habits { slip: :one_plot_ahead, slips_at: 59, slips_to_no_stake: true }
+  expect total_of(20, Design { correlation: 0.7 }, habits).misplaced == 0
 }
 
 test "a scorer who miscounts now and then still gets nearly every plot right" {
