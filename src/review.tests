@@ -62,6 +62,29 @@ test "nothing is moved if the stake is missing" {
   expect settlement.moved is none and settlement.kept.is_empty()
 }
 
+test "with no stake, a repeat that clearly disagrees isn't outvoted by the others" (seed: u16) {
+  var field = Field(seed)
+  var book = field.book_of(run(0, 30))
+  var findings = Findings { was_suspected: each(true, false), found: none }
+  findings.repeated = repeats_for(field.trial, book, findings)
+  odd = findings.repeated[each(0..3)]
+  for named in findings.repeated {
+    var marks = book.entries[named].marks
+    if named == odd {
+      marks = if marks[0] is :value(_) {
+        [:reason(:dead), :reason(:damaged)]
+      } else {
+        [:value(90), :value(5)]
+      }
+    }
+
+    id = book.add_entry(Entry { named, basis: :scanned, marks })
+    book.keep(id)
+  }
+
+  expect settle(field.trial, book, findings).kept.is_empty()
+}
+
 test "a false alarm keeps every entry" { expect checked(run(0, 30), 29).kept.size == 30 }
 
 test "a slip that had put itself right is set aside, since no scan confirms it" {

@@ -8,6 +8,7 @@ data Habits {
   slip: Slip? = none,  // Made once, when the plot at `slips_at` is named.
   slips_at: Stop = 0,
   recovers_at_turn: Bool = false,  // Whether that slip ends with its row, or lasts until a scan.
+  asks_at: Stop? = none,  // They ask for a check once, when this plot is named.
   miscounts: F64 = 0.0,  // The chance at each plot of skipping one, or of rating one again.
   missing_stakes: F64 = 0.0,
   // Whether the stake is missing at the scan that follows the slip.
@@ -25,7 +26,7 @@ fn walk_field(seed: Int, design: Design, habits: Habits) -> Outcome {
   var field = Field(seed, design)
   path = field.trial.route()
   var walk = Progress(path), really_at = List<Stop>()
-  var slip: Slip? = none, offset = 0, has_slipped = false, alarms = 0
+  var slip: Slip? = none, offset = 0, has_slipped = false, has_asked = false, alarms = 0
   loop {
     is_missing = field.rng.chance(habits.missing_stakes)
     answer: Answer = match walk.task() {
@@ -39,6 +40,10 @@ fn walk_field(seed: Int, design: Design, habits: Habits) -> Outcome {
         slip = none
         offset = 0
         :scan(if is_missing { none } else { stop })
+      }
+      :rate(arrival) if arrival.stop == habits.asks_at and not has_asked => {
+        has_asked = true
+        :ask_for_check
       }
       :rate(arrival) => {
         if arrival.basis is :counted {
@@ -167,6 +172,21 @@ test "a slip that ends with its row often leaves scores on the wrong plots" {
   )
 
   expect cost_of_lone_slips(correlation, recovers_at_turn: true) == cost
+}
+
+type Place = Int where 1 <= it <= 40
+type FewPlots = Int where 1 <= it <= 3
+
+// The check has as many repeats as there are slipped entries, so chance plays no part.
+test "a slip in the last three plots before a missing stake leaves no score on the wrong plot" (
+  seed: u16,
+  slip: Slip,
+  slips_at: Place,
+  length: FewPlots,
+) {
+  design = Design { rows: 5, columns: 9, correlation: each(some(0.9), some(0.4), none) }
+  habits = Habits { slip, slips_at, asks_at: slips_at + length, slips_to_no_stake: true }
+  expect walk_field(seed, design, habits).misplaced == 0
 }
 
 type Side = Int where 1 <= it <= 6
