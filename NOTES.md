@@ -12,7 +12,9 @@
   any other, which is the best landmark that the service has.
 - **What if a stake is missing?** The walk goes on without it, and no score is moved. A plot that
   the scorer was sent to find is taken on their word, and its `basis` in the table says so. In a
-  check, the waiting entries stand if the repeats agree with them, and are rated again if not.
+  check, the last three plots are repeated in place of the scan. Unless those repeats agree, with
+  none that clearly doesn't, all of the waiting plots are rated again. If they do, only the plots
+  that seem to have slipped are.
 - **May the service ask for scans when it suspects nothing?** It does, at the first plot, after any
   jump, at the end of each run of plots, and about every 60 plots. Otherwise a slip that the marks
   don't show would spoil the rest of the field.

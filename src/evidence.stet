@@ -100,7 +100,7 @@ fn fit_trait(trial: Trial, book: Scorebook, sample: [Placed], at: Size) -> Trait
 }
 
 // Compares the entry with the plot's accepted one, such as a repeat rating, or else with what the
-// breeder supplied.
+// breeder supplied. It never mixes the two, or an earlier measurement could speak for a repeat.
 pub fn Model.support(self, entry: Entry, stop: Stop) -> F64 {
   plot = @trial.plot_at(@book.route.spot(stop))
   accepted = @book.accepted_entry(stop)
@@ -108,30 +108,33 @@ pub fn Model.support(self, entry: Entry, stop: Stop) -> F64 {
 
   var total = 0.0, compared = 0.0
   for at, model in @traits {
-    if accepted is some(seen) and are_at_odds(entry.marks[at], seen.marks[at]) {
-      total += stray_share.ln()
-      compared += 1.0
-      continue
+    by_trait = match accepted {
+      some(seen) => model.repeat_support(seen.marks[at], entry.marks[at])
+      none => model.earlier_support(plot.earlier.get(@trial.traits[at].name), entry.marks[at])
     }
 
-    :value(value) = entry.marks[at] else continue
-    if accepted is some(seen) and seen.marks[at] is :value(again) and model.repeat is some(repeat) {
-      total += repeat.support(to_float(again), to_float(value))
-      compared += 1.0
-    } else if plot.earlier.get(@trial.traits[at].name) is some(measured)
-        and model.earlier is some(earlier) {
-      total += earlier.support(to_float(measured), to_float(value))
-      compared += 1.0
-    }
+    total += by_trait else continue
+    compared += 1.0
   }
 
   emptiness_support(says_empty(entry.marks), is_empty)
     + total * independent_traits / max(compared, independent_traits)
 }
 
-// One mark measures plants that the other says aren't alive. At one plot, only a stray does that.
-fn are_at_odds(one: Mark, other: Mark) -> Bool {
-  (one, other) is (:value(_), :reason(:empty | :dead)) | (:reason(:empty | :dead), :value(_))
+// This and the next return none if there's nothing to compare.
+fn TraitModel.repeat_support(self, again: Mark, marked: Mark) -> F64? {
+  match (again, marked) {
+    (:value(reference), :value(value)) =>
+      (try @repeat).support(to_float(reference), to_float(value))
+    // Only a stray measures plants that the other mark says aren't alive.
+    (:value(_), :reason(:empty | :dead)) | (:reason(:empty | :dead), :value(_)) => stray_share.ln()
+    else => none
+  }
+}
+
+fn TraitModel.earlier_support(self, measured: Value?, marked: Mark) -> F64? {
+  :value(value) = marked else return none
+  (try @earlier).support(to_float(try measured), to_float(value))
 }
 
 fn says_empty(marks: [Mark]) -> Bool { marks.all(mark => mark is :reason(:empty)) }

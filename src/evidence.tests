@@ -49,6 +49,11 @@ test "an unmeasured plot says nothing, until it has a repeat rating" {
   expect supports(grown, rating(0, 110), rating(7, 62))[7] < 0.0
 }
 
+test "a repeat that couldn't be made says nothing, however well the earlier measurement fits" {
+  repeat = Entry { named: 3, basis: :scanned, marks: [:reason(each(:damaged, :unreachable))] }
+  expect supports(grown, rating(0, 110), repeat)[3] == 0.0
+}
+
 test "an empty plot fits only an entry that says so" {
   found = supports(grown, Entry { named: 0, basis: :counted, marks: [:reason(:empty)] })
   expect found[6] > 0.0 and found[0] < 0.0

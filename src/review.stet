@@ -34,8 +34,14 @@ pub data Findings {
 
 // Returns the plots to rate again, in the order to visit them. Each is still open.
 pub fn repeats_for(trial: Trial, book: Scorebook, findings: Findings) -> List<Stop> {
+  // The repeats stand in for a missing stake. A slip that has lasted until now is in the latest
+  // entries, wherever it began.
+  if findings.found is none {
+    return book.pending().reversed().first_items(max_repeats).map(id => book.entries[id].named)
+  }
+
   reading = Reading(trial, book, findings.found)
-  is_clean = findings.found is not none and reading.beliefs.all(each => each.alignment is :on_route)
+  is_clean = reading.beliefs.all(each => each.alignment is :on_route)
   if is_clean and not findings.was_suspected { return [] }
 
   // A slip is tested at the scanned plot, and on both sides of where it seems to have begun.
@@ -68,12 +74,12 @@ pub fn settle(trial: Trial, book: Scorebook, findings: Findings) -> Settlement {
   pending = book.pending()
   last = pending.last() else panic("a check has pending entries")
 
+  is_route_borne_out = repeats_agree_as_named(reading, book, findings.repeated)
+  if findings.found is none and not is_route_borne_out { return Settlement { set_aside: pending } }
+
   // If nothing but the earlier measurements speaks against the route, the repeats outweigh them.
-  if findings.found is none or findings.found == book.entries[last].named {
-    retested = pending.filter(id => findings.repeated.has(book.entries[id].named))
-    agreement = retested.sum(id => support_as_named(reading, book, id))
-    if agreement > 0.0 { return Settlement { kept: pending } }
-    if findings.found is none { return Settlement { set_aside: pending } }
+  if findings.found == book.entries[last].named and is_route_borne_out {
+    return Settlement { kept: pending }
   }
 
   slipped = confirmed_slip(book, reading.beliefs)
@@ -103,19 +109,29 @@ fn support_as_named(reading: Reading, book: Scorebook, id: Size) -> F64 {
   reading.model.support(book.entries[id], book.entries[id].named)
 }
 
+fn repeats_agree_as_named(reading: Reading, book: Scorebook, repeated: [Stop]) -> Bool {
+  retested = book.pending().filter(id => repeated.has(book.entries[id].named))
+  supports = retested.map(id => support_as_named(reading, book, id))
+  supports.sum() > 0.0 and not clearly_disagree(supports)
+}
+
 fn destination(book: Scorebook, id: Size, slip: Slip) -> Stop {
   book.confirmed_move(id, slip)?.to else panic("the slip is confirmed")
 }
 
 // A scan of the wrong stake looks like a slip, so the repeats can still veto a move.
 fn repeats_agree(reading: Reading, book: Scorebook, moved: Moved, repeated: [Stop]) -> Bool {
-  var agreement = 0.0
-  for id in moved.entries {
+  supports = moved.entries.filter_map(id => {
     to = destination(book, id, moved.slip)
-    if repeated.has(to) { agreement += reading.model.support(book.entries[id], to) }
-  }
+    if repeated.has(to) { reading.model.support(book.entries[id], to) } else { none }
+  })
 
-  agreement > veto_below
+  not clearly_disagree(supports)
+}
+
+// Two neighbors are often alike, so repeats that agree can't outvote one that clearly doesn't.
+fn clearly_disagree(supports: [F64]) -> Bool {
+  supports.sum() <= veto_below or supports.any(support => support <= veto_below)
 }
 
 // The entries of a slip that lasted up to the scan, if the scan confirms it. No scan can confirm a

@@ -57,12 +57,20 @@ test "measurements aren't moved if the repeats find only dead plants" {
   expect checked(run(0, 20) + run(21, 36), 35, rate_again: all_dead).moved is none
 }
 
+fn dead_at_35(edit field: Field, stop: Stop) -> List<Mark> {
+  if stop == 35 { [:reason(:dead), :reason(:damaged)] } else { field.rate(stop) }
+}
+
+test "nothing is moved if the scanned plot's repeat disagrees, even though the others agree" {
+  expect checked(run(0, 20) + run(21, 36), 35, rate_again: dead_at_35).moved is none
+}
+
 test "nothing is moved if the stake is missing" {
   settlement = checked(run(0, 20) + run(21, 36), none)
   expect settlement.moved is none and settlement.kept.is_empty()
 }
 
-test "with no stake, a repeat that clearly disagrees isn't outvoted by the others" (seed: u16) {
+fn kept_despite_one_odd_repeat(seed: Int) -> List<Size> {
   var field = Field(seed)
   var book = field.book_of(run(0, 30))
   var findings = Findings { was_suspected: each(true, false), found: none }
@@ -82,7 +90,15 @@ test "with no stake, a repeat that clearly disagrees isn't outvoted by the other
     book.keep(id)
   }
 
-  expect settle(field.trial, book, findings).kept.is_empty()
+  settle(field.trial, book, findings).kept
+}
+
+test "with no stake, a repeat that clearly disagrees isn't outvoted by the others" (seed: u16) {
+  expect kept_despite_one_odd_repeat(seed).is_empty()
+}
+
+test "nor is it outvoted by an earlier measurement that fits well" {
+  expect kept_despite_one_odd_repeat(121).is_empty()
 }
 
 test "a false alarm keeps every entry" { expect checked(run(0, 30), 29).kept.size == 30 }
