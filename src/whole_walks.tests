@@ -129,6 +129,15 @@ test "a plot that's skipped just before a scan is caught, even if that stake is 
   expect total_of(20, Design { correlation: 0.7 }, habits).misplaced == 0
 }
 
+test "a reversed row is caught, even if the scorer asks for a check at its very middle" {
+  design = Design { rows: 4, columns: 11, correlation: none }
+  expect walk_field(each(0..5), design, Habits {
+    slip: :reversed,
+    slips_at: 11,
+    asks_at: 17,
+  }).misplaced == 0
+}
+
 test "a scorer who miscounts now and then still gets nearly every plot right" {
   expect total_of(20, Design { correlation: 0.7 }, Habits { miscounts: 0.01 }).misplaced <= 5
 }
