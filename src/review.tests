@@ -1,6 +1,7 @@
 import ./made_up_field { Design, Field, run }
 import ./mark { Mark }
 import ./scorebook { Entry }
+import ./trial { Plot, Trait }
 
 // Runs a check of entries that were really made at `stops`, and in which the scan finds `found`.
 // `rate_again` is what the scorer says at each repeat.
@@ -126,4 +127,26 @@ test "a routine scan that finds nothing wrong needs no repeats" {
   findings = Findings { was_suspected: false, found: 39 }
   expect repeats_for(field.trial, book, findings).is_empty()
   expect settle(field.trial, book, findings).kept.size == 40
+}
+
+type RowSize = Int where 1 <= it <= 7
+
+// The marks are all alike, so only the scan can show the slip. The check may come at any plot.
+test "a scan that a slip could have passed is followed by a repeat that would show it" (
+  row_sizes: [RowSize; 3],
+) {
+  rows = row_sizes.map(size => List.filled(size, Plot { code: "any" }))
+  field = Trial { name: "Ragged", traits: [Trait { name: "height", min: 0, max: 300 }], rows }
+  path = field.route()
+  var book = Scorebook(path)
+  for last in 0..path.size() {
+    _ = book.add_entry(Entry { named: last, basis: :counted, marks: [:value(80)] })
+    var scanned = copy book
+    scanned.add_scan(last)
+    repeats = repeats_for(field, scanned, Findings { was_suspected: false, found: last })
+
+    hidden = Slip.all.filter(slip => path.slipped(last, slip) == last)
+    misplaced = run(0, last).filter(stop => hidden.any(slip => path.slipped(stop, slip) != stop))
+    expect repeats.first() == misplaced.last() and repeats.all(stop => misplaced.has(stop))
+  }
 }
