@@ -50,7 +50,9 @@
   Otherwise, of two entries for one plot, the one that was accepted first stands.
 - A plot that has been rated twice in vain has to be found by its stake.
 - A check waits one plot if the scorer is in the very middle of a row, where a scan can't show that
-  the row is reversed.
+  the row is reversed. If it can't wait, because the scorer asked for it or the run of plots ends
+  there, it goes on as if the stake were missing, and repeats the last three plots that a reversal
+  would misplace.
 - Closing a walk leaves the ratings since the last scan `unconfirmed`, for good.
 - A scorer can't take back a rating, and a breeder can't score their own trial.
 - Trials, walks and accounts can't be changed or deleted. A breeder has at most 1,000 trials, and a

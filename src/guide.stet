@@ -183,7 +183,8 @@ fn cause_for_check(trial: Trial, progress: Progress, stop: Stop) -> Cause? {
   }
 }
 
-// A scan there can't show that the row is being walked from the wrong end.
+// A scan there can't show that the row is being walked from the wrong end, so it would cost
+// repeats.
 fn is_middle_of_row(path: Route, stop: Stop) -> Bool {
-  path.slipped(stop, :reversed) == stop and not path.starts_row(stop)
+  path.is_middle(stop) and not path.starts_row(stop)
 }

@@ -34,11 +34,10 @@ pub data Findings {
 
 // Returns the plots to rate again, in the order to visit them. Each is still open.
 pub fn repeats_for(trial: Trial, book: Scorebook, findings: Findings) -> List<Stop> {
-  // The repeats stand in for a missing stake. A slip that has lasted until now is in the latest
-  // entries, wherever it began.
-  if findings.found is none {
-    return book.pending().reversed().first_items(max_repeats).map(id => book.entries[id].named)
-  }
+  // Repeats stand in for a scan that can't show a slip. One that has lasted until now is in the
+  // latest entries, wherever it began.
+  untested = untested_by_scan(book, findings.found)
+  if not untested.is_empty() { return untested.last_items(max_repeats).reversed() }
 
   reading = Reading(trial, book, findings.found)
   is_clean = reading.beliefs.all(each => each.alignment is :on_route)
@@ -64,6 +63,16 @@ pub fn repeats_for(trial: Trial, book: Scorebook, findings: Findings) -> List<St
   worst_first.first_items(max_repeats).map(id => book.entries[id].named).sorted().reversed()
 }
 
+// The waiting plots whose entries could be wrong without the scan showing it. That's all of them if
+// the stake is missing. And the very middle of a row is the same plot from either end, so a scan
+// there says nothing of the plots that a reversal would misplace.
+fn untested_by_scan(book: Scorebook, found: Stop?) -> List<Stop> {
+  named = book.pending().map(id => book.entries[id].named)
+  stop = found else return named
+  if stop != named.last() or not book.route.is_middle(stop) { return [] }
+  named.filter(each => not book.route.is_middle(each))
+}
+
 pub data Moved { slip: Slip, entries: List<Size> }
 
 // What becomes of each pending entry.
@@ -75,10 +84,10 @@ pub fn settle(trial: Trial, book: Scorebook, findings: Findings) -> Settlement {
   last = pending.last() else panic("a check has pending entries")
 
   is_route_borne_out = repeats_agree_as_named(reading, book, findings.repeated)
-  if findings.found is none and not is_route_borne_out { return Settlement { set_aside: pending } }
-
-  // If nothing but the earlier measurements speaks against the route, the repeats outweigh them.
-  if findings.found == book.entries[last].named and is_route_borne_out {
+  if not untested_by_scan(book, findings.found).is_empty() {
+    if not is_route_borne_out { return Settlement { set_aside: pending } }
+  } else if findings.found == book.entries[last].named and is_route_borne_out {
+    // Nothing but the earlier measurements speaks against the route, and the repeats outweigh them.
     return Settlement { kept: pending }
   }
 

@@ -126,6 +126,9 @@ pub fn Route.stop_at(self, spot: Spot) -> Stop? {
 
 pub fn Route.starts_row(self, stop: Stop) -> Bool { @first_stops[@spot(stop).row] == stop }
 
+// Whether the plot is as far from one end of its row as from the other.
+pub fn Route.is_middle(self, stop: Stop) -> Bool { @slipped(stop, :reversed) == stop }
+
 // Where a scorer who has slipped is when `named` is named. It's none if that's outside the field.
 pub fn Route.slipped(self, named: Stop, slip: Slip) -> Stop? {
   require named < @size()
