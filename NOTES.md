@@ -4,7 +4,15 @@
 
 - **Should there be more scans, to catch a slip that ends with its row?** There aren't, so a scorer
   who skips or doubles a plot and gets back in step at the turn often leaves scores on the wrong
-  plots, in a table that says `complete`. README.md has the figures.
+  plots, in a table that says `complete`. README.md has the figures. A single reversed row is missed
+  in the same way. The alternative is a scan at the end of every row.
+- **Should three repeats be enough when a scan can't show a slip?** They are, with no stake or at the
+  very middle of a row. They sometimes agree by chance, and the slipped scores then stand. The
+  alternatives are to scan the next plot, or always to rate the waiting plots again.
+- **Should a scorer be able to ask for a check between finding a plot and rating it?** They get the
+  same prompt back, and their rating is accepted at once, even if they've left the plot since.
+- **Should a repeat that says `unreachable` or `damaged` replace a value?** It does, like any other
+  repeat, and the value is then only in the history.
 - **Is a plot's code what its stake's barcode holds?** The breeder may give each plot a separate
   `stake`, which scorers are never sent. Without one the barcode is the code, and a scorer could
   type that in from anywhere.

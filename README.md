@@ -176,9 +176,15 @@ empty. In each walk, the scorer skips or doubles one plot. src/whole_walks.tests
 | a scan | 0.9 | 0 of 80 | 0 | 5 |
 | a scan | 0.7 | 0 of 80 | 0 | 9 |
 | a scan | no measurements | 0 of 80 | 0 | 29 |
+| a scan with no stake | 0.9 | 0 of 80 | 0 | 29 |
+| a scan with no stake | 0.7 | 0 of 80 | 0 | 33 |
+| a scan with no stake | no measurements | 4 of 80 | 88 | 44 |
 | the row's end | 0.9 | 15 of 80 | 47 | 4 |
 | the row's end | 0.7 | 26 of 80 | 112 | 5 |
 | the row's end | no measurements | 60 of 80 | 573 | 5 |
 
 Other made-up fields give somewhat different figures. On those, a slip that lasts until a scan has
-left a score on the wrong plot in up to about one walk in a hundred.
+left a score on the wrong plot in about one walk in a hundred, and in up to six if most plots get
+the same mark, or the scorer's repeats are rough. Where repeats have to stand in for the scan, as
+with no stake or at the very middle of a reversed row, they've agreed by chance in up to about one
+walk in ten.

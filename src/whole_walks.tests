@@ -146,12 +146,12 @@ data Cost { spoiled_walks: Int, misplaced: Int, extra_ratings: Int }
 
 // Walks 12 rows of 20 plots 80 times. In each walk, the scorer skips or doubles one plot, anywhere
 // in a row but at its start.
-fn cost_of_lone_slips(correlation: F64?, recovers_at_turn: Bool) -> Cost {
+fn cost_of_lone_slips(correlation: F64?, habits: Habits) -> Cost {
   all = List.filled_by(80, seed => {
     slip: Slip = if seed % 2 == 0 { :one_plot_ahead } else { :one_plot_behind }
     slips_at = Stop(20 * (seed % 11) + 1 + seed % 19)
     design = Design { rows: 12, columns: 20, correlation }
-    walk_field(seed, design, Habits { slip, slips_at, recovers_at_turn })
+    walk_field(seed, design, Habits { ..habits, slip, slips_at })
   })
 
   Cost {
@@ -161,15 +161,26 @@ fn cost_of_lone_slips(correlation: F64?, recovers_at_turn: Bool) -> Cost {
   }
 }
 
-// README.md quotes the figures of these two tests, so they're exact. If one changes, change it
+// README.md quotes the figures of these three tests, so they're exact. If one changes, change it
 // there.
 
 test "a slip that lasts until a scan costs ratings, and not scores" {
   set_time_limit(120s)
   (correlation, extra_ratings) =
     each<(F64?, Int)>((some(0.9), 396), (some(0.7), 704), (none, 2_324))
-  expect cost_of_lone_slips(correlation, recovers_at_turn: false)
+  expect cost_of_lone_slips(correlation, Habits {})
     == Cost { spoiled_walks: 0, misplaced: 0, extra_ratings }
+}
+
+test "with no stake and no measurements, a slip's repeats sometimes agree by chance" {
+  set_time_limit(120s)
+  (correlation, cost) = each<(F64?, Cost)>(
+    (some(0.9), Cost { spoiled_walks: 0, misplaced: 0, extra_ratings: 2_310 }),
+    (some(0.7), Cost { spoiled_walks: 0, misplaced: 0, extra_ratings: 2_660 }),
+    (none, Cost { spoiled_walks: 4, misplaced: 88, extra_ratings: 3_513 }),
+  )
+
+  expect cost_of_lone_slips(correlation, Habits { slips_to_no_stake: true }) == cost
 }
 
 test "a slip that ends with its row often leaves scores on the wrong plots" {
@@ -180,7 +191,7 @@ test "a slip that ends with its row often leaves scores on the wrong plots" {
     (none, Cost { spoiled_walks: 60, misplaced: 573, extra_ratings: 376 }),
   )
 
-  expect cost_of_lone_slips(correlation, recovers_at_turn: true) == cost
+  expect cost_of_lone_slips(correlation, Habits { recovers_at_turn: true }) == cost
 }
 
 type Place = Int where 1 <= it <= 40
