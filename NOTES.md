@@ -6,8 +6,8 @@
   who skips or doubles a plot and gets back in step at the turn often leaves scores on the wrong
   plots, in a table that says `complete`. README.md has the figures. A single reversed row is missed
   in the same way. The alternative is a scan at the end of every row.
-- **Should three repeats be enough when a scan can't show a slip?** They are, with no stake or at the
-  very middle of a row. They sometimes agree by chance, and the slipped scores then stand. The
+- **Should three repeats be enough when a scan can't show a slip?** They are, with no stake or at
+  the very middle of a row. They sometimes agree by chance, and the slipped scores then stand. The
   alternatives are to scan the next plot, or always to rate the waiting plots again.
 - **Should a scorer be able to ask for a check between finding a plot and rating it?** They get the
   same prompt back, and their rating is accepted at once, even if they've left the plot since.
@@ -30,8 +30,9 @@
   `empty`, and the rating is only in the history. So is any other reason that they give, such as
   `dead`.
 - **Who may be a breeder or a scorer?** Anyone may sign up, and may assign a walk to any other
-  member, who isn't asked first. So a stranger can fill a scorer's list, and with enough accounts can
-  use up the room for new trials. Only their number limits what walks and their histories take.
+  member, who isn't asked first. So a stranger can fill a scorer's list, and with enough accounts
+  can use up the room for new trials. Walks and their histories have no quota on memory, so a
+  stranger could still fill it with millions of requests. The alternative is sign-up by invitation.
 
 ## Rules that must always hold
 
