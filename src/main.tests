@@ -6,7 +6,7 @@ import server/request_search
 import server/scenarios { Reply, TestClient, anonymous, as_user, kill, power_loss, start }
 import server/two_worlds
 import ./audit
-import ./trial { Number, Plot, Trial, Value }
+import ./trial { Number, Plot, Trait, Trial, Value }
 
 fn with_server(scenario: fn()) { scenarios.run(main, scenario) }
 
@@ -199,8 +199,7 @@ test "the history has each entry as it was made, and the scan that let it be mov
   with_server(() => {
     scene = begin_walk(measured_trial())
     prompts = scene.walk_with_a_skip()
-    told = scene.history()
-    kinds = List.filled_by(told.int_at("events.size"), at => told.text_at("events.{at}.event"))
+    (told, kinds) = (scene.history(), scene.event_kinds())
     expect kinds.count(kind => kind == "rated")
       == prompts.count(each => each.text_at("task") == "rate")
 
@@ -214,6 +213,95 @@ test "the history has each entry as it was made, and the scan that let it be mov
     expect kinds[check + 1..check + 3] == ["scanned", "repeats_asked"]
     expect told.text_at("events.{kinds.find("settled") else 0}.slip") == "one_plot_ahead"
     expect scene.scorer.get("/walks/{scene.walk}/history").status() == 404
+  })
+}
+
+// Plots P1 to P70, which are in one row unless the first has fewer. It has no earlier measurements.
+fn long_field(first_row: Size = 70) -> Text {
+  plots = List.filled_by(70, stop => Plot { code: "P{stop + 1}" })
+  var rows: List<List<Plot>> = [plots[..first_row]]
+  if first_row < 70 { rows.push(plots[first_row..].reversed()) }
+  json.encode(Trial { name: "Long", traits: [Trait { name: "height", min: 0, max: 300 }], rows })
+}
+
+// P59 to P62 are alike, so repeats there agree even after a slip.
+fn true_height(plot: Int) -> Int {
+  if 59 <= plot <= 62 { 100 } else { 50 + 37 * plot % 100 }
+}
+
+// A scorer in the long field, who gives the true height of the plot that they're at.
+data Walker { no_stake: List<Int>, skips: Int? = none, at: Int = 0 }
+
+fn Walker.answer(edit self, scene: Scene) {
+  prompt = scene.next()
+  task = prompt.text_at("task")
+  if task == "find" {
+    @at = prompt.text_at("plot.code")[1..].to_int() else panic("codes end in numbers")
+  } else if task == "rate" and prompt.text_at("instruction") != "Rate this plot." {
+    @at += 1
+    if @at == @skips {
+      @at += 1
+      @skips = none
+    }
+  }
+
+  reply = if task == "rate" {
+    scene.answer("ratings", ",\"values\":\{\"height\":{true_height(@at)}}")
+  } else if @no_stake.has(@at) {
+    scene.answer("scans", `,"stake_missing":true`)
+  } else {
+    scene.scan("P{@at}")
+  }
+
+  expect reply.status() == 200
+}
+
+// The current prompt, such as "find P1" or "scan".
+fn Scene.order(self) -> Text {
+  prompt = @next()
+  task = prompt.text_at("task")
+  if task == "scan" or task == "done" { task } else { "{task} {prompt.text_at("plot.code")}" }
+}
+
+// Answers at least one prompt, and stops at `last`. Returns the prompts that the answers brought.
+fn Walker.walk_to(edit self, scene: Scene, last: Str) -> List<Text> {
+  var orders = List<Text>()
+  while orders.last() != last {
+    @answer(scene)
+    orders.push(scene.order())
+  }
+
+  orders
+}
+
+fn Scene.expect_true_heights(self) {
+  corrected = @table()
+  expect corrected.text_at("status") == "complete"
+  expect List.filled_by(70, stop => corrected.json_at("plots.{stop}.cells.0"))
+    == List.filled_by(70, stop => "\{\"value\":{true_height(stop + 1)}.00}")
+}
+
+fn Scene.event_kinds(self) -> List<Text> {
+  told = @history()
+  List.filled_by(told.int_at("events.size"), at => told.text_at("events.{at}.event"))
+}
+
+test "one missing stake doesn't hide a skip, even where the last plots are alike" with scenarios {
+  with_server(() => {
+    scene = begin_walk(long_field())
+    var walker = Walker { no_stake: [62], skips: 30 }
+    _ = walker.walk_to(scene, "scan")
+    expect walker.at == 62
+    second_try = walker.walk_to(scene, "scan")
+    _ = walker.walk_to(scene, "done")
+    scene.expect_true_heights()
+    expect second_try == ["rate P62", "scan"]
+
+    (told, kinds) = (scene.history(), scene.event_kinds())
+    first = kinds.find("scanned") else panic("there was no scan")
+    expect kinds[first..first + 3] == ["scanned", "rated", "scanned"]
+    expect told.json_at("events.{first}.stake_missing") == "true"
+    expect told.text_at("events.{first + 2}.found") == "P63"
   })
 }
 
