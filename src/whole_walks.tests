@@ -1,8 +1,8 @@
 // Made-up scorers walk whole fields, and the result is compared with where they really were.
 import ./guide { Answer, take_answer }
 import ./made_up_field { Design, Field }
-import ./progress { Progress }
-import ./route { Slip, Stop }
+import ./progress { Event, Progress }
+import ./route { Route, Slip, Stop }
 
 data Habits {
   slip: Slip? = none,  // Made once, when the plot at `slips_at` is named.
@@ -11,8 +11,9 @@ data Habits {
   asks_at: Stop? = none,  // They ask for a check once, when this plot is named.
   miscounts: F64 = 0.0,  // The chance at each plot of skipping one, or of rating one again.
   missing_stakes: F64 = 0.0,
-  // Whether the stake is missing at the scan that follows the slip.
-  slips_to_no_stake: Bool = false,
+  // How many of the scans that follow the slip find no stake. A check has at most two.
+  missing_after_slip: Int = 0,
+  alike_from: Stop? = none,  // They give this plot and all later ones the same marks.
 }
 
 data Outcome {
@@ -27,14 +28,16 @@ fn walk_field(seed: Int, design: Design, habits: Habits) -> Outcome {
   path = field.trial.route()
   var walk = Progress(path), really_at = List<Stop>()
   var slip: Slip? = none, offset = 0, has_slipped = false, has_asked = false, alarms = 0
+  var left_missing = habits.missing_after_slip, events = List<Event>()
   loop {
     is_missing = field.rng.chance(habits.missing_stakes)
     answer: Answer = match walk.task() {
       :done => break
       :scan => {
         if walk.check?.cause is some(:suspected(_)) { alarms += 1 }
-        has_no_stake = is_missing or (habits.slips_to_no_stake and slip is not none)
-        :scan(if has_no_stake { none } else { really_at.last() })
+        follows_slip = slip is not none and left_missing > 0
+        if follows_slip { left_missing -= 1 }
+        :scan(if is_missing or follows_slip { none } else { really_at.last() })
       }
       :find(stop) => {
         slip = none
@@ -61,7 +64,8 @@ fn walk_field(seed: Int, design: Design, habits: Habits) -> Outcome {
         stop = if slip is some(made) { path.slipped(arrival.stop, made) } else { arrival.stop }
         if stop is some(base) and 0 <= base + offset < path.size() {
           really_at.push(base + offset)
-          :rating(field.rate(base + offset))
+          is_alike = habits.alike_from is some(first) and base + offset >= first
+          :rating(if is_alike { [:value(110), :value(8)] } else { field.rate(base + offset) })
         } else {
           offset = 0
           :ask_for_check  // They've run out of field.
@@ -69,11 +73,14 @@ fn walk_field(seed: Int, design: Design, habits: Habits) -> Outcome {
       }
     }
 
-    walk = take_answer(field.trial, walk, walk.step, answer).progress
+    turn = take_answer(field.trial, walk, walk.step, answer)
+    events.extend(turn.events)
+    walk = turn.progress
     expect walk.book.entries.size <= 3 * path.size()
   }
 
   expect walk.book.pending().is_empty()
+  audit_missing_stakes(path, events)
   var misplaced = 0
   for stop, accepted in walk.book.accepted {
     if really_at[accepted else panic("a plot was left out")] != stop { misplaced += 1 }
@@ -81,6 +88,28 @@ fn walk_field(seed: Int, design: Design, habits: Habits) -> Outcome {
 
   moved = walk.book.fates.count(fate => fate is :moved(_))
   Outcome { misplaced, moved, extra_ratings: really_at.size - path.size(), alarms }
+}
+
+// Repeats never stand in for a scan while the service could try the next stake in the row. It tries
+// one, and no more.
+fn audit_missing_stakes(path: Route, events: [Event]) {
+  var walk = Progress(path), may_try_another = false
+  for at, event in events {
+    if event is :check_opened(cause) { may_try_another = cause is not :asked }
+    if event is :scanned(none) {
+      if may_try_another
+          and walk.next_by_counting() is some(next)
+          and path.spot(next).row == path.spot(next - 1).row {
+        expect events[at + 1] is :rated(_) | :check_opened(:asked)
+      } else {
+        expect events[at + 1] is :repeats_asked(_)
+      }
+
+      may_try_another = false
+    }
+
+    walk.apply(event)
+  }
 }
 
 fn total_of(walks: Size, design: Design, habits: Habits) -> Outcome {
@@ -125,7 +154,7 @@ test "a slip at the very end is caught" {
 }
 
 test "a plot that's skipped just before a scan is caught, even if that stake is missing" {
-  habits = Habits { slip: :one_plot_ahead, slips_at: 59, slips_to_no_stake: true }
+  habits = Habits { slip: :one_plot_ahead, slips_at: 59, missing_after_slip: 2 }
   expect total_of(20, Design { correlation: 0.7 }, habits).misplaced == 0
 }
 
@@ -180,7 +209,7 @@ test "with no stake and no measurements, a slip's repeats sometimes agree by cha
     (none, Cost { spoiled_walks: 4, misplaced: 88, extra_ratings: 3_513 }),
   )
 
-  expect cost_of_lone_slips(correlation, Habits { slips_to_no_stake: true }) == cost
+  expect cost_of_lone_slips(correlation, Habits { missing_after_slip: 2 }) == cost
 }
 
 test "a slip that ends with its row often leaves scores on the wrong plots" {
@@ -205,8 +234,24 @@ test "a slip in the last three plots before a missing stake leaves no score on t
   length: FewPlots,
 ) {
   design = Design { rows: 5, columns: 9, correlation: each(some(0.9), some(0.4), none) }
-  habits = Habits { slip, slips_at, asks_at: slips_at + length, slips_to_no_stake: true }
+  habits = Habits { slip, slips_at, asks_at: slips_at + length, missing_after_slip: 2 }
   expect walk_field(seed, design, habits).misplaced == 0
+}
+
+type RowSize = Int where 2 <= it <= 130
+type EarlyPlace = Int where 1 <= it <= 60
+
+// Every repeat near the routine scan agrees, so only a stake can show the slip. That scan comes at
+// the 61st plot, or at the 62nd if the 61st is the middle of its row.
+test "one missing stake lets no miscount through, if its row has another plot" (
+  columns: RowSize,
+  slips_at: EarlyPlace,
+) {
+  slip = each(Slip.all.filter(made => made.plots != 0))
+  design = Design { rows: 70 / columns + 1, columns, correlation: none, empty_share: 0.0 }
+  habits = Habits { slip, slips_at, missing_after_slip: 1, alike_from: 3 }
+  scan_ends_row = columns == 61
+  expect walk_field(0, design, habits).misplaced == 0 or scan_ends_row
 }
 
 type Side = Int where 1 <= it <= 6
