@@ -2,8 +2,6 @@
 
 ## Open questions about the spec
 
-- **Should three repeats be enough when a stake is missing?** They are. They sometimes agree by
-  chance, and the slipped scores then stand. The alternative is to scan the next plot.
 - **Should a scorer be able to ask for a check between finding a plot and rating it?** They get the
   same prompt back, and their rating is accepted at once, even if they've left the plot since.
 
@@ -28,9 +26,13 @@
   the barcode is the code, which a scorer could type in from anywhere.
 - A plot that the scorer was sent to find, and whose stake is missing, is taken on their word. Its
   `basis` in the table says so.
-- In a check with no stake, the last three plots are repeated in place of the scan, and no score is
-  moved. Unless those repeats agree, with none that clearly doesn't, all of the waiting plots are
-  rated again. If they do, only the plots that seem to have slipped are.
+- If a check that the service opened finds no stake, and the walk can go on by counting to the next
+  plot in the same row, the ratings go on waiting. The scorer rates that plot and scans there, and
+  this second scan decides them all. The history shows one check with both scans.
+- If the second stake is missing too, there's no such next plot, or the scorer asked for the check,
+  the last three plots are repeated in place of the scan, and no score is moved. Unless those
+  repeats agree, with none that clearly doesn't, all of the waiting plots are rated again. If they
+  do, only the plots that seem to have slipped are.
 - The slips that can be mended by moving scores are one or two plots either way, one row either way,
   a reversed row, and a reversed row next to the right one. After any other, the plots are rated
   again.
@@ -44,10 +46,12 @@
   even if it says `unreachable` or `damaged`. Otherwise, of two entries for one plot, the one that
   was accepted first stands.
 - A plot that has been rated twice in vain has to be found by its stake.
-- A check waits one plot if the scorer is in the very middle of a row, where a scan can't show that
-  the row is reversed. If it can't wait, because the scorer asked for it or the run of plots ends
-  there, it goes on as if the stake were missing, and repeats the last three plots that a reversal
-  would misplace.
+- A scorer who asks for a check on the way to a second scan is asked for that scan at once, at the
+  plot that they rated last.
+- A scan, even a second one, waits one plot if the scorer is in the very middle of a row, where it
+  can't show that the row is reversed. If it can't wait, because the scorer asked for it or the run
+  of plots ends there, the last three plots that a reversal would misplace are repeated in its
+  place, as for a missing stake.
 - The scorer isn't told which plots are empty, and reports one like any other.
 - A plot that the breeder calls empty has `empty` cells, whatever was entered. If its accepted
   entry, moved or not, has a value or `dead` for any trait, its line has `"found_planted": true`.

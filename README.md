@@ -79,6 +79,9 @@ gets 409 `wrong_step`. A prompt's `task` is one of these:
 - `scan`: scan the stake of the plot that was rated last, whichever that is.
 - `done`: the walk is over.
 
+If the service's own check finds no stake, the scorer rates the next plot in the row and scans
+there, and that scan decides all of the waiting ratings. NOTES.md says when repeats come instead.
+
 A cell is `{"value": 82.00}` or `{"reason": "dead"}`. A scorer's reasons are `empty`, `dead`,
 `damaged` and `unreachable`. The service adds `unconfirmed`, for a plot whose rating is waiting for
 the next scan, and `not_scored`.
@@ -158,6 +161,7 @@ These are only tested:
   differ but rise and fall alike.
 - That the JSON of the table and the history agrees with what a careless scorer sent, and that the
   entry which was made at a scanned stake counts for that plot or for none (src/audit.tests).
+- That a check with no stake tries the next plot's, and when it turns to repeats.
 - That a walk ends within three ratings a plot, and a whole walk of the largest trial through the
   built server.
 
@@ -176,15 +180,19 @@ empty. In each walk, the scorer skips or doubles one plot. src/whole_walks.tests
 | a scan | 0.9 | 0 of 80 | 0 | 5 |
 | a scan | 0.7 | 0 of 80 | 0 | 9 |
 | a scan | no measurements | 0 of 80 | 0 | 29 |
-| a scan with no stake | 0.9 | 0 of 80 | 0 | 29 |
-| a scan with no stake | 0.7 | 0 of 80 | 0 | 33 |
-| a scan with no stake | no measurements | 4 of 80 | 88 | 44 |
+| a scan with one stake missing | 0.9 | 0 of 80 | 0 | 6 |
+| a scan with one stake missing | 0.7 | 0 of 80 | 0 | 10 |
+| a scan with one stake missing | no measurements | 0 of 80 | 0 | 31 |
+| a scan with the next stake missing too | 0.9 | 0 of 80 | 0 | 32 |
+| a scan with the next stake missing too | 0.7 | 0 of 80 | 0 | 35 |
+| a scan with the next stake missing too | no measurements | 3 of 80 | 123 | 45 |
 | the row's end | 0.9 | 15 of 80 | 47 | 4 |
 | the row's end | 0.7 | 26 of 80 | 112 | 5 |
 | the row's end | no measurements | 60 of 80 | 573 | 5 |
 
 Other made-up fields give somewhat different figures. On those, a slip that lasts until a scan has
 left a score on the wrong plot in about one walk in a hundred, and in up to six if most plots get
-the same mark, or the scorer's repeats are rough. Where repeats have to stand in for the scan, as
-with no stake or at the very middle of a reversed row, they've agreed by chance in up to about one
-walk in ten.
+the same mark, or the scorer's repeats are rough. Repeats still have to stand in for the scan if
+two stakes in a row are missing, if a missing one ends its row or its run of plots, if the scorer
+asked for a check that finds none, and at the very middle of a reversed row. They've then agreed by
+chance in up to about one walk in ten.

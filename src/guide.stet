@@ -149,7 +149,7 @@ fn Turn.arrive(edit self, stop: Stop, found: Stop?) {
 fn Turn.rate(edit self, trial: Trial, arrival: Arrival, marks: [Mark]) {
   @record(:rated(Entry { named: arrival.stop, basis: arrival.basis, marks }))
   if arrival.basis is :counted {
-    if cause_for_check(trial, @progress, arrival.stop) is some(cause) {
+    if @progress.check is none and cause_for_check(trial, @progress) is some(cause) {
       @record(:check_opened(cause))
     }
   } else if @progress.check is some(check) and check.to_repeat.is_empty() {
@@ -158,7 +158,10 @@ fn Turn.rate(edit self, trial: Trial, arrival: Arrival, marks: [Mark]) {
 }
 
 fn Turn.scan(edit self, trial: Trial, found: Stop?) {
+  goes_on = found is none and can_try_next_stake(@progress)
   @record(:scanned(found))
+  if goes_on { return }
+
   repeats = review.repeats_for(trial, @progress.book, @findings())
   if repeats.is_empty() { @settle(trial) } else { @record(:repeats_asked(repeats)) }
 }
@@ -171,11 +174,11 @@ fn Turn.findings(self) -> review.Findings {
   @progress.check?.findings else panic("the check has had its scan")
 }
 
-// Whether to check the pending entries, now that the plot at `stop` has been rated by counting.
-fn cause_for_check(trial: Trial, progress: Progress, stop: Stop) -> Cause? {
-  is_last_chance = progress.next_by_counting() is none
-  if is_middle_of_row(progress.book.route, stop) and not is_last_chance { return none }
+// Whether to check the pending entries, now that another plot has been rated by counting.
+fn cause_for_check(trial: Trial, progress: Progress) -> Cause? {
+  if progress.should_delay_scan() { return none }
   if review.suspicion(trial, progress.book) is some(better) { return :suspected(better) }
+  is_last_chance = progress.next_by_counting() is none
   if is_last_chance or progress.book.pending().size >= plots_between_scans {
     :routine
   } else {
@@ -183,8 +186,10 @@ fn cause_for_check(trial: Trial, progress: Progress, stop: Stop) -> Cause? {
   }
 }
 
-// A scan there can't show that the row is being walked from the wrong end, so it would cost
-// repeats.
-fn is_middle_of_row(path: Route, stop: Stop) -> Bool {
-  path.is_middle(stop) and not path.starts_row(stop)
+// Repeats can agree by chance, so the next plot's stake is a better stand-in for a missing one. But
+// not past a turn, where a scorer who has slipped may get back in step.
+fn can_try_next_stake(progress: Progress) -> Bool {
+  progress.check?.stage is some(:first_scan)
+    and progress.next_by_counting() is some(next)
+    and not progress.book.route.starts_row(next)
 }

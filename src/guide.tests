@@ -69,3 +69,42 @@ test "a scorer can ask for a check" {
   checked = take_answer(field.trial, asked, asked.step, :scan(5)).progress
   expect checked.book.pending().is_empty() and checked.task() == walk.task()
 }
+
+fn answered(field: Field, walk: Progress, answer: Answer) -> Progress {
+  take_answer(field.trial, walk, walk.step, answer).progress
+}
+
+fn by_counting(stop: Stop) -> Task { :rate(Arrival { stop, basis: :counted }) }
+
+test "the scan after a missing stake waits until the middle of a row has been passed" {
+  var field = Field(1, Design { rows: 1, columns: 123 })
+  var walk = walked_to(edit field, 100)
+  walk = answered(field, walk, :scan(none))
+  for stop in [61, 62] {
+    expect walk.task() == by_counting(stop)
+    marks = field.rate(stop)
+    walk = answered(field, walk, :rating(marks))
+  }
+
+  expect walk.task() is :scan
+  expect answered(field, walk, :scan(62)).task() == by_counting(63)
+}
+
+test "a scorer who asks for a check in place of going on gets a scan, and then repeats" {
+  var field = Field(1)
+  walk = walked_to(edit field, 100)
+  going_on = answered(field, walk, :scan(none))
+  asked = answered(field, going_on, :ask_for_check)
+  expect going_on.task() == by_counting(61) and asked.task() is :scan
+  expect answered(field, asked, :scan(none)).check?.to_repeat == [60, 59, 58]
+}
+
+test "a suspicion outlasts a missing stake, so a scan that finds nothing wrong still has repeats" {
+  var field = Field(1)
+  var walk = walked_to(edit field, 8)
+  walk.apply(:check_opened(:suspected(:lost)))
+  walk = answered(field, walk, :scan(none))
+  (answer, last) = each<(Answer, Stop)>((:rating(field.rate(9)), 9), (:ask_for_check, 8))
+  walk = answered(field, walk, answer)
+  expect answered(field, walk, :scan(last)).task() is :find(_)
+}

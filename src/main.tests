@@ -305,6 +305,58 @@ test "one missing stake doesn't hide a skip, even where the last plots are alike
   })
 }
 
+test "the next plot's stake stands in for a missing one, at no cost in ratings" with scenarios {
+  with_server(() => {
+    scene = begin_walk(long_field())
+    var walker = Walker { no_stake: [61] }
+    _ = walker.walk_to(scene, "rate P61")
+    expect walker.walk_to(scene, "rate P62") == ["scan", "rate P62"]
+
+    kill()
+    start([])
+    expect walker.walk_to(scene, "scan") == ["scan"]
+    waiting = scene.table()
+    for stop in 1..62 {
+      expect waiting.text_at("plots.{stop}.cells.0.reason") == "unconfirmed"
+    }
+
+    expect walker.walk_to(scene, "rate P63") == ["rate P63"]
+    _ = walker.walk_to(scene, "done")
+    scene.expect_true_heights()
+    expect scene.event_kinds().count(kind => kind == "rated") == 70
+  })
+}
+
+fn repeats(plots: [Int]) -> List<Text> { plots.flat_map(plot => ["find P{plot}", "rate P{plot}"]) }
+
+test "repeats follow a second missing stake" with scenarios {
+  with_server(() => {
+    scene = begin_walk(long_field())
+    var walker = Walker { no_stake: [61, 62] }
+    _ = walker.walk_to(scene, "scan")
+    expect walker.walk_to(scene, "rate P60") == ["rate P62", "scan"] + repeats([62, 61, 60])
+  })
+}
+
+test "repeats follow a missing stake at once if it ends its row" with scenarios {
+  with_server(() => {
+    scene = begin_walk(long_field(first_row: 61))
+    var walker = Walker { no_stake: [61] }
+    _ = walker.walk_to(scene, "scan")
+    expect walker.walk_to(scene, "rate P59") == repeats([61, 60, 59])
+  })
+}
+
+test "repeats follow a missing stake at once if the scorer asked for the check" with scenarios {
+  with_server(() => {
+    scene = begin_walk(long_field())
+    var walker = Walker { no_stake: [10] }
+    _ = walker.walk_to(scene, "rate P11")
+    expect scene.answer("checks", "").text_at("task") == "scan"
+    expect walker.walk_to(scene, "rate P8") == repeats([10, 9, 8])
+  })
+}
+
 test "a walk that's closed early has a reason wherever it has no value" with scenarios {
   with_server(() => {
     scene = begin_walk()

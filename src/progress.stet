@@ -31,8 +31,13 @@ const max_counted_ratings = 2
 
 type Position = unknown | arrived(Arrival) | rated(Stop)
 
+// If the first scan finds no stake, the scorer may go on along the row, to a last scan. A check
+// that they ask for has only that one.
+pub type Stage = first_scan | going_on | last_scan | repeating
+
 pub data Check {
   cause: Cause,
+  stage: Stage,
   findings: Findings? = none,  // None until the scan.
   to_repeat: List<Stop> = [],
 }
@@ -132,7 +137,7 @@ pub fn Progress.task(self) -> Task {
 
   if @is_closed { return :done }
   if @position is :arrived(arrival) { return :rate(arrival) }
-  if @check is some(check) {
+  if @check is some(check) and check.stage is not :going_on {
     return if check.to_repeat.first() is some(stop) { :find(stop) } else { :scan }
   }
 
@@ -151,6 +156,13 @@ pub fn Progress.next_by_counting(self) -> Stop? {
   } else {
     none
   }
+}
+
+// A scan at the very middle of a row can't show that the row is being walked from the wrong end,
+// and would cost repeats. So it waits one plot, if the scorer can go on.
+pub fn Progress.should_delay_scan(self) -> Bool {
+  next = @next_by_counting() else return false
+  @book.route.is_middle(next - 1) and not @book.route.starts_row(next - 1)
 }
 
 pub fn Progress.apply(edit self, event: Event) {
@@ -172,6 +184,7 @@ pub fn Progress.apply(edit self, event: Event) {
     }
     :repeats_asked(stops) => {
       edit check = @check else panic("repeats are part of a check")
+      check.stage = :repeating
       check.to_repeat = stops
     }
     :settled(settlement) => {
@@ -191,24 +204,38 @@ fn enter(edit book: Scorebook, entry: Entry) {
 fn Progress.note_rating(edit self, entry: Entry) {
   @times_named[entry.named] += 1
 
-  can_count_on = @check is none and entry.basis is not :stake_missing
+  is_repeat = @check?.stage is some(:repeating)
+  can_count_on = not is_repeat and entry.basis is not :stake_missing
   @position = if can_count_on { :rated(entry.named) } else { :unknown }
-  if edit @check is some(check) {
+
+  is_scan_delayed = @should_delay_scan()
+  edit check = @check else return
+  if is_repeat {
     check.to_repeat.retain(stop => stop != entry.named)
     edit findings = check.findings else panic("repeats follow the scan")
     findings.repeated.push(entry.named)
+  } else if not is_scan_delayed {
+    check.stage = :last_scan
   }
 }
 
-// With no entries to check, it's enough to have the scorer find their place again.
 fn Progress.open_check(edit self, cause: Cause) {
-  if @book.fates.last() is some(:pending) { @check = Check { cause } } else { @position = :unknown }
+  if edit @check is some(check) {
+    check.stage = :last_scan  // The scorer won't go on. What was suspected still is.
+  } else if @book.fates.last() is some(:pending) {
+    @check = Check { cause, stage: if cause is :asked { :last_scan } else { :first_scan } }
+  } else {
+    @position = :unknown  // With no entries to check, it's enough to find their place again.
+  }
 }
 
 fn Progress.note_scan(edit self, found: Stop?) {
   edit check = @check else panic("a scan is part of a check")
   check.findings = Findings { was_suspected: check.cause is :suspected(_), found }
-  if not (@position is :rated(last) and found == last) { @position = :unknown }
+  match found {
+    none => check.stage = :going_on  // Unless the next event asks for repeats.
+    some(stop) => if @position != :rated(stop) { @position = :unknown }
+  }
 }
 
 fn settle(edit book: Scorebook, settlement: Settlement) {

@@ -58,3 +58,19 @@ test "a plot that was rated twice in vain has to be found by its stake" {
 test "with nothing to check, the scorer just finds their place again" {
   expect after(found(0) + [Event.check_opened(:asked)]).task() == :find(1)
 }
+
+test "repeats that were stored just after a missing stake go on, though the row has another plot" {
+  var progress = after(found(0) + counted(1, 3))
+  for event in [Event.check_opened(:routine), :scanned(none), :repeats_asked([2, 1])] {
+    progress.apply(event)
+  }
+
+  for stop in [2, 1] {
+    expect progress.task() == :find(stop)
+    for event in found(stop) { progress.apply(event) }
+  }
+
+  expect progress.check?.findings?.repeated == [2, 1]
+  progress.apply(:settled(Settlement { kept: [1, 2] }))
+  expect progress.task() == :find(3)
+}

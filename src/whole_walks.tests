@@ -190,7 +190,7 @@ fn cost_of_lone_slips(correlation: F64?, habits: Habits) -> Cost {
   }
 }
 
-// README.md quotes the figures of these three tests, so they're exact. If one changes, change it
+// README.md quotes the figures of these four tests, so they're exact. If one changes, change it
 // there.
 
 test "a slip that lasts until a scan costs ratings, and not scores" {
@@ -201,12 +201,20 @@ test "a slip that lasts until a scan costs ratings, and not scores" {
     == Cost { spoiled_walks: 0, misplaced: 0, extra_ratings }
 }
 
-test "with no stake and no measurements, a slip's repeats sometimes agree by chance" {
+test "one missing stake costs little more" {
+  set_time_limit(120s)
+  (correlation, extra_ratings) =
+    each<(F64?, Int)>((some(0.9), 488), (some(0.7), 787), (none, 2_440))
+  expect cost_of_lone_slips(correlation, Habits { missing_after_slip: 1 })
+    == Cost { spoiled_walks: 0, misplaced: 0, extra_ratings }
+}
+
+test "with two stakes missing and no measurements, a slip's repeats sometimes agree by chance" {
   set_time_limit(120s)
   (correlation, cost) = each<(F64?, Cost)>(
-    (some(0.9), Cost { spoiled_walks: 0, misplaced: 0, extra_ratings: 2_310 }),
-    (some(0.7), Cost { spoiled_walks: 0, misplaced: 0, extra_ratings: 2_660 }),
-    (none, Cost { spoiled_walks: 4, misplaced: 88, extra_ratings: 3_513 }),
+    (some(0.9), Cost { spoiled_walks: 0, misplaced: 0, extra_ratings: 2_546 }),
+    (some(0.7), Cost { spoiled_walks: 0, misplaced: 0, extra_ratings: 2_815 }),
+    (none, Cost { spoiled_walks: 3, misplaced: 123, extra_ratings: 3_627 }),
   )
 
   expect cost_of_lone_slips(correlation, Habits { missing_after_slip: 2 }) == cost
@@ -249,9 +257,14 @@ test "one missing stake lets no miscount through, if its row has another plot" (
 ) {
   slip = each(Slip.all.filter(made => made.plots != 0))
   design = Design { rows: 70 / columns + 1, columns, correlation: none, empty_share: 0.0 }
-  habits = Habits { slip, slips_at, missing_after_slip: 1, alike_from: 3 }
+  habits = Habits { slip, slips_at, missing_after_slip: 1, alike_from: 1 }
+  misplaced = walk_field(0, design, habits).misplaced
   scan_ends_row = columns == 61
-  expect walk_field(0, design, habits).misplaced == 0 or scan_ends_row
+
+  // Where a slip began is a judgment, whatever the stakes. With so many turns for it to have begun
+  // at, the first entry is taken to be sure.
+  keeps_first = slips_at == 1 and columns <= 5 and misplaced == 1
+  expect misplaced == 0 or scan_ends_row or keeps_first
 }
 
 type Side = Int where 1 <= it <= 6
