@@ -357,6 +357,50 @@ test "repeats follow a missing stake at once if the scorer asked for the check" 
   })
 }
 
+test "a check between finding a plot and rating it has the plot found again" with scenarios {
+  with_server(() => {
+    scene = begin_walk(long_field())
+    path = "/assignments/{scene.walk}"
+    expect scene.scan("P1").int_at("step") == 2
+    expect scene.scorer.post("{path}/checks", `{"step":2}`).int_at("step") > 2
+    expect scene.order() == "find P1"
+    for (kind, body) in [
+      ("checks", `{"step":2}`),
+      ("ratings", `{"step":2,"values":{"height":87}}`),
+    ] {
+      refused = scene.scorer.post("{path}/{kind}", body)
+      expect refused.status() == 409 and refused.text_at("error") == "wrong_step"
+    }
+
+    finding = scene.next()
+    expect scene.answer("checks", "").body == finding.body
+    expect scene.scan("P2").text_at("error") == "wrong_plot"
+
+    var walker = Walker { no_stake: [] }
+    expect walker.walk_to(scene, "rate P2") == ["rate P1", "rate P2"]
+    delivered = scene.table()
+    expect delivered.json_at("plots.0.cells.0") == `{"value":87.00}`
+    expect delivered.int_at("plots.0.entry") == 1
+      and delivered.text_at("plots.0.basis") == "scanned"
+    expect scene.event_kinds() == ["arrived", "check_opened", "arrived", "rated"]
+    expect scene.history().text_at("events.1.cause") == "asked"
+  })
+}
+
+test "so does one before a repeat whose stake is missing, and the repeats go on" with scenarios {
+  with_server(() => {
+    scene = begin_walk(long_field())
+    var walker = Walker { no_stake: [61, 62] }
+    _ = walker.walk_to(scene, "find P62")
+    expect walker.walk_to(scene, "rate P62") == ["rate P62"]
+    _ = scene.answer("checks", "")
+    expect scene.order() == "find P62"
+    expect walker.walk_to(scene, "rate P60") == ["rate P62"] + repeats([61, 60])
+    _ = walker.walk_to(scene, "done")
+    scene.expect_true_heights()
+  })
+}
+
 test "a walk that's closed early has a reason wherever it has no value" with scenarios {
   with_server(() => {
     scene = begin_walk()
