@@ -64,6 +64,17 @@ pub fn take_answer(trial: Trial, take progress: Progress, step: Int, answer: Ans
   // The answer that the task asks for is never refused.
   claim if step == (old progress).step and is_wanted((old progress).task(), answer) { succeeds }
 
+  // A scorer who is unsure of their place is never left to rate. If they'd found a plot, they're
+  // sent to the same one. And if a stake is already being asked for, nothing changes.
+  claim if succeeds and answer is :ask_for_check {
+    match (old progress).task() {
+      :rate(arrival) => result.events == [Event.check_opened(:asked)]
+        and result.progress.task() is not :rate(_)
+        and (arrival.basis is :counted or result.progress.task() == :find(arrival.stop))
+      else => result.events.is_empty() and result.progress.task() == (old progress).task()
+    }
+  }
+
   // The answer is recorded as it was given, and is all that the events say of the field.
   claim if succeeds { records((old progress).task(), answer, result.events) }
   claim if succeeds {

@@ -9,6 +9,7 @@ data Habits {
   slips_at: Stop = 0,
   recovers_at_turn: Bool = false,  // Whether that slip ends with its row, or lasts until a scan.
   asks_at: Stop? = none,  // They ask for a check once, when this plot is named.
+  asks_every: Int? = none,  // They also ask for one in place of every so many answers.
   miscounts: F64 = 0.0,  // The chance at each plot of skipping one, or of rating one again.
   missing_stakes: F64 = 0.0,
   // How many of the scans that follow the slip find no stake. A check has at most two.
@@ -28,11 +29,13 @@ fn walk_field(seed: Int, design: Design, habits: Habits) -> Outcome {
   path = field.trial.route()
   var walk = Progress(path), really_at = List<Stop>()
   var slip: Slip? = none, offset = 0, has_slipped = false, has_asked = false, alarms = 0
-  var left_missing = habits.missing_after_slip, events = List<Event>()
+  var left_missing = habits.missing_after_slip, events = List<Event>(), answers = 0
   loop {
+    answers += 1
     is_missing = field.rng.chance(habits.missing_stakes)
     answer: Answer = match walk.task() {
       :done => break
+      _ if habits.asks_every is some(period) and answers % period == 0 => :ask_for_check
       :scan => {
         if walk.check?.cause is some(:suspected(_)) { alarms += 1 }
         follows_slip = slip is not none and left_missing > 0
@@ -76,6 +79,7 @@ fn walk_field(seed: Int, design: Design, habits: Habits) -> Outcome {
     turn = take_answer(field.trial, walk, walk.step, answer)
     events.extend(turn.events)
     walk = turn.progress
+    if answer is :ask_for_check { expect walk.task() is :find(_) | :scan }
     expect walk.book.entries.size <= 3 * path.size()
   }
 
@@ -268,6 +272,7 @@ test "one missing stake lets no miscount through, if its row has another plot" (
 }
 
 type Side = Int where 1 <= it <= 6
+type Period = Int where 3 <= it <= 12  // Finding a plot and rating it take two answers.
 type Percent = Int where 0 <= it <= 100
 
 // `walk_field` tests that it ends, with an entry for every plot.
@@ -278,8 +283,10 @@ test "even a hopeless walk ends within three ratings a plot" (
   miscounts: Percent,
   missing: Percent,
   slip: Slip?,
+  asks_every: Period?,
 ) {
   habits = Habits {
+    asks_every: asks_every.map(period => Int(period)),
     slip,
     slips_at: columns,
     miscounts: F64(miscounts) / 100.0,
