@@ -2,8 +2,7 @@
 
 ## Open questions about the spec
 
-- **Should a scorer be able to ask for a check between finding a plot and rating it?** They get the
-  same prompt back, and their rating is accepted at once, even if they've left the plot since.
+There are none.
 
 ## Rules that must always hold
 
@@ -45,6 +44,9 @@
 - A rating that follows a `find` is accepted at once, so a repeat takes the place of the original,
   even if it says `unreachable` or `damaged`. Otherwise, of two entries for one plot, the one that
   was accepted first stands.
+- A check that's asked for between a `find` and its rating brings a `find` for the same plot, at a
+  later step, and is in the history as `asked`. That goes for a plot whose stake was missing, and
+  for a repeat, whose check then carries on. At a `find` or a `scan`, asking changes nothing.
 - A plot that has been rated twice in vain has to be found by its stake.
 - A scorer who asks for a check on the way to a second scan is asked for that scan at once, at the
   plot that they rated last.

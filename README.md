@@ -105,6 +105,8 @@ cover the calls that return, and take the store's library at its word.
 - A scan is recorded for the plot whose stake has the barcode that was sent, and goes with the
   rating just before it. No two plots of a trial that passes validation share a barcode or a code.
 - A rating that follows a `find` is never moved or set aside.
+- A scorer who asks for a check in place of a rating isn't asked to rate next. If they had just
+  found a plot, they're sent to find the same one. At a `find` or a `scan`, asking changes nothing.
 - The route visits each plot once, and a prompt names the plot that its answer is recorded for.
 
 None of that says that a score ends up where it was really made. Which of the entries before a scan

@@ -91,8 +91,8 @@ pub fn take_answer(trial: Trial, take progress: Progress, step: Int, answer: Ans
     (:find(stop), :scan(found)) => turn.arrive(stop, found)
     (:rate(arrival), :rating(marks)) => turn.rate(trial, arrival, marks)
     (:scan, :scan(found)) => turn.scan(trial, found)
-    (:rate(Arrival { basis: :counted, .. }), :ask_for_check) => turn.record(:check_opened(:asked))
-    (:find(_) | :rate(_) | :scan, :ask_for_check) => {}  // A stake is, or just was, being scanned.
+    (:rate(_), :ask_for_check) => turn.record(:check_opened(:asked))
+    (:find(_) | :scan, :ask_for_check) => {}  // A stake is being asked for already.
     (:done, _) => fail error.conflict("the walk is over", code: "walk_over")
     (:rate(_), :scan(_)) => fail error.conflict("this step needs a rating", code: "wrong_task")
     (:find(_) | :scan, :rating(_)) =>

@@ -29,7 +29,7 @@ pub type Task =
 // A plot that's been rated this often in vain is found by its stake, so that every walk ends.
 const max_counted_ratings = 2
 
-type Position = unknown | arrived(Arrival) | rated(Stop)
+type Position = unknown | arrived(Arrival) | sent_back(Stop) | rated(Stop)
 
 // If the first scan finds no stake, the scorer may go on along the row, to a last scan. A check
 // that they ask for has only that one.
@@ -137,6 +137,7 @@ pub fn Progress.task(self) -> Task {
 
   if @is_closed { return :done }
   if @position is :arrived(arrival) { return :rate(arrival) }
+  if @position is :sent_back(stop) { return :find(stop) }
   if @check is some(check) and check.stage is not :going_on {
     return if check.to_repeat.first() is some(stop) { :find(stop) } else { :scan }
   }
@@ -220,7 +221,9 @@ fn Progress.note_rating(edit self, entry: Entry) {
 }
 
 fn Progress.open_check(edit self, cause: Cause) {
-  if edit @check is some(check) {
+  if @position is :arrived(arrival) {
+    @position = :sent_back(arrival.stop)  // If that's for a repeat, its check carries on.
+  } else if edit @check is some(check) {
     check.stage = :last_scan  // The scorer won't go on. What was suspected still is.
   } else if @book.fates.last() is some(:pending) {
     @check = Check { cause, stage: if cause is :asked { :last_scan } else { :first_scan } }
