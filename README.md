@@ -84,7 +84,8 @@ there, and that scan decides all of the waiting ratings. NOTES.md says when repe
 
 A cell is `{"value": 82.00}` or `{"reason": "dead"}`. A scorer's reasons are `empty`, `dead`,
 `damaged` and `unreachable`. The service adds `unconfirmed`, for a plot whose rating is waiting for
-the next scan, and `not_scored`.
+the next scan, and `not_scored`. A plot that the breeder calls empty always has `empty` cells, and
+its line has `"found_planted": true` if its accepted entry has a value or `dead` for any trait.
 
 In the history, a `rated` event has its entry's `outcome` as of now: `pending`, `kept`, `moved`,
 `superseded` if its plot already had an accepted entry, such as a repeat, or `set_aside` if its plot
@@ -127,6 +128,8 @@ had slipped is a judgment, as the last section says.
 - It has a line for each plot, with a cell for each trait. A cell is `empty` if the breeder calls
   the plot empty. Otherwise it has the accepted entry's own value or reason. With no accepted entry
   it's `unconfirmed` if a rating for which the plot was named is waiting, and `not_scored` if not.
+- A line has `found_planted`, as `true`, just when the breeder calls its plot empty and its accepted
+  entry has a value or `dead`.
 - No entry counts for two plots. An entry's outcome, once it isn't `pending`, never changes, and no
   later entry or scan replaces a plot's accepted entry.
 - Unless the breeder closes it, a walk isn't over until every plot has an accepted entry. A

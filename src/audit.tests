@@ -15,6 +15,7 @@ data TableLine is Json {
   entry: Int?,
   basis: Text?,
   moved_from: Text?,
+  found_planted: RawJson?,
 }
 
 data Told is Json {
@@ -165,6 +166,13 @@ fn audit_table(field: Field, delivered: Table, ratings: [Told]) {
     expect line.entry == accepted?.entry and line.basis == accepted?.basis
     expect line.moved_from == if accepted?.plot == line.code { none } else { accepted?.plot }
     expect accepted is not none or delivered.status == "closed"
+
+    no_plants = ["empty", "damaged", "unreachable"].map(because)
+    hides_plants = plot.empty
+      and accepted is some(rated)
+      and texts(rated.cells).any(cell => not no_plants.has(cell))
+    expect line.found_planted.map(flag => Text(flag.text()))
+      == if hides_plants { "true" } else { none }
 
     is_waiting = ratings.any(each => each.outcome == "pending" and each.plot == line.code)
     expect texts(line.cells)

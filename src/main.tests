@@ -401,6 +401,33 @@ test "so does one before a repeat whose stake is missing, and the repeats go on"
   })
 }
 
+test "the table says when plants are found on an empty plot, and the scorer isn't told"
+    with scenarios {
+  (sheet, is_planted) = each<(Text, Bool)>(
+    (`"values":{"height":80},"reasons":{"health":"damaged"}`, true),
+    (`"reasons":{"height":"dead","health":"dead"}`, true),
+    (`"reasons":{"height":"empty","health":"dead"}`, true),
+    (`"reasons":{"height":"empty","health":"empty"}`, false),
+    (`"reasons":{"height":"damaged","health":"unreachable"}`, false),
+  )
+
+  lone = Trial { ..json.decode<Trial>(small_trial), rows: [[Plot { code: "E", empty: true }]] }
+  empty_cells = `[{"reason":"empty"},{"reason":"empty"}]`
+  with_server(() => {
+    scene = begin_walk(json.encode(lone))
+    _ = scene.scan("E")
+    before = scene.table()
+    expect not before.contains("found_planted") and before.json_at("plots.0.cells") == empty_cells
+    expect scene.answer("ratings", ",{sheet}").body
+      == `{"step":3,"task":"done","instruction":"The walk is over. Thank you."}`
+
+    after = scene.table()
+    expect after.json_at("plots.0.cells") == empty_cells
+    expect after.contains("found_planted") == is_planted
+    if is_planted { expect after.json_at("plots.0.found_planted") == "true" }
+  })
+}
+
 test "a walk that's closed early has a reason wherever it has no value" with scenarios {
   with_server(() => {
     scene = begin_walk()

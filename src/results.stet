@@ -21,6 +21,8 @@ pub data Line {
   entry: Int?,        // The accepted one, as the history numbers it.
   basis: Basis?,
   moved_from: Text?,  // The code of the plot that was named for that entry, if it's another.
+  // True if the breeder calls the plot empty and that entry has plants, and otherwise left out.
+  found_planted: Bool?,
 }
 
 pub Line is Json
@@ -51,6 +53,7 @@ pub spec fn is_faithful(trial: Trial, book: Scorebook, stop: Int, line: Line) ->
     and line.row == spot.row + 1
     and line.column == spot.column + 1
     and names_its_entry(trial, book, stop, line)
+    and flags_plants(plot, book, stop, line)
     and line.cells.size == trial.traits.size
     and every at, cell in line.cells {
       if plot.empty {
@@ -77,6 +80,14 @@ spec fn names_its_entry(trial: Trial, book: Scorebook, stop: Int, line: Line) ->
       none => entry.named == stop
       some(code) => entry.named != stop and is_code_of(trial, book.route, entry.named, code)
     }
+}
+
+// An empty plot's cells hide its entry, so its line says if that has a value or `dead`.
+spec fn flags_plants(plot: Plot, book: Scorebook, stop: Int, line: Line) -> Bool {
+  hides_plants = plot.empty
+    and book.accepted[stop] is some(id)
+    and any marked in book.entries[id].marks { marked is :value(_) or marked == :reason(:dead) }
+  if hides_plants { line.found_planted == true } else { line.found_planted is none }
 }
 
 pub spec fn is_code_of(trial: Trial, path: Route, stop: Int, code: Str) -> Bool {
@@ -119,7 +130,16 @@ fn line_for(trial: Trial, book: Scorebook, stop: Stop, is_awaiting_scan: Bool) -
     } else {
       none
     },
+    found_planted: if plot.empty and accepted is some(entry) and has_plants(entry) {
+      true
+    } else {
+      none
+    },
   }
+}
+
+fn has_plants(entry: Entry) -> Bool {
+  entry.marks.any(marked => marked is :value(_) | :reason(:dead))
 }
 
 fn cell_for(plot: Plot, accepted: Entry?, at: Size, is_awaiting_scan: Bool) -> Cell {

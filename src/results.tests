@@ -55,3 +55,21 @@ test "a plot whose rating was set aside is waiting for no scan" {
   book.set_aside(0)
   expect heights(book)[0] == :reason(:not_scored)
 }
+
+fn flags(book: Scorebook) -> List<Bool?> { lines(one_row, book).map(line => line.found_planted) }
+
+test "plants count for the empty plot that their entry was moved to, and only once it's accepted" {
+  var book = book_with([:value(70), :value(80), :value(90)])
+  expect flags(book) == [none, none, none, none]
+  book.add_scan(3)
+  book.move(2, :one_plot_ahead)
+  expect flags(book) == [none, none, none, true]
+}
+
+test "plants that were entered for an empty plot aren't flagged unless they count for it" {
+  var book = book_with([:value(70), :value(80), :value(90), :value(5)])
+  expect flags(book) == [none, none, none, none]
+  book.add_scan(2)
+  if each(true, false) { book.move(3, :one_plot_behind) } else { book.set_aside(3) }
+  expect flags(book) == [none, none, none, none]
+}
