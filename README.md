@@ -17,7 +17,13 @@ breeder gets the corrected table, and a history with every original entry.
 
 It listens on 127.0.0.1:8080 and keeps its data in data/. `HOST`, `PORT` and `DATA` change those.
 The data has to fit in memory, whose limit is the machine's, or else `STET_MEMORY`, such as `2G`.
-This example needs curl and python3:
+
+**Set `JOIN_CODE` wherever strangers can reach the service.** Without it anyone can sign up, and can
+use up the room for trials for good. It needs at least 16 characters, or the service won't start.
+Make it hard to guess, and put no whitespace at its ends, which a header can't carry. Accounts that
+were made before it was set still work.
+
+This example needs curl and python3, and has no join code:
 
 ```sh
 url=127.0.0.1:8080
@@ -42,7 +48,9 @@ breeder /walks/$walk/history
 ## The API
 
 `POST /join` and `POST /login` take a `name` and a `password`, and return the bearer `token` that
-the other routes need. `POST /logout` ends it. A list has `items`, and a `next` to pass as `?from=`.
+the other routes need. `POST /logout` ends it. If `JOIN_CODE` is set, `POST /join` also needs that
+code in a `Join-Code` header, or it gets 403 `wrong_join_code`. A list has `items`, and a `next` to
+pass as `?from=`.
 
 | A breeder's route | |
 |-|-|
@@ -154,12 +162,18 @@ Which task comes next isn't covered. When a check comes, and which plots are rep
 measurements and the walk's own ratings, so they tell a scorer that something may not fit. Codes and
 the trial's name are shown as the breeder wrote them.
 
+**Joining**
+- Only `POST /join` calls the library's sign-up with a password. If the service has a join code,
+  that route first finds a header that's equal to it. Reading `JOIN_CODE`, which header it is, and
+  that the right code is let in are only tested.
+
 ## What's checked as it runs, or only tested
 
 Every change is checked against the rules on who may add trials, walks and history, and on how many.
 
 These are only tested:
 - Who may read what, answers that race, crashes and full disks.
+- That the join code is never in a reply, a log or the stored data.
 - That uploading trials can't stop a walk or a restart (test/crowding.py).
 - That a scorer is sent the same on every route, through a check, its repeats and its refusals, when
   the varieties or another walk's ratings differ, or when the measurements or their own ratings

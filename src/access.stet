@@ -1,6 +1,8 @@
 // Who may see what. Handlers look inside stored rows only through these functions.
 import error
-import server/http { SignedIn }
+import settings { Secret }
+import sha256
+import server/http { Request, SignedIn }
 import server/private_rows { Private, Reader }
 import server/saved_state { Tx }
 import ./blindness
@@ -9,6 +11,39 @@ import ./progress { Event, Progress }
 import ./prompt { Prompt, prompt_for }
 import ./state { Happening, State, Walk }
 import ./trial { Trial }
+
+const min_join_code_length = 16
+
+// Who may make an account. With no code, anyone may.
+pub type SignUp { code: Secret? }
+
+pub fn SignUp.from_settings() -> SignUp {
+  code = settings.secret("JOIN_CODE")
+
+  // An empty variable reads as none, and mustn't open sign-up to everyone.
+  is_set = code is not none or Env.names().has("JOIN_CODE")
+  if is_set and (code?.expose().char_count() else 0) < min_join_code_length {
+    fail settings.invalid("JOIN_CODE", "must have at least {min_join_code_length} characters")
+  }
+
+  SignUp { code }
+}
+
+pub fn SignUp.require_code(self, request: Request) {
+  claim if succeeds and @code is some(code) {
+    any Request.header_bytes(_, _) returned sent {
+      sent is some(bytes) and bytes == code.expose().bytes
+    }
+  }
+
+  code = @code else return
+
+  // A header that's sent twice is refused like any other wrong code.
+  sent = request.header_bytes("join-code") catch error.Error { status: 400, .. } { none }
+  if not (sent is some(bytes) and sha256.constant_time_eq(bytes, code.expose().bytes)) {
+    fail error.forbidden("joining needs the right Join-Code header", code: "wrong_join_code")
+  }
+}
 
 // Someone who is looking at their own trials.
 pub check Breeder { reader: Reader }

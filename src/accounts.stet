@@ -1,8 +1,10 @@
 // Signing up, and logging in and out. An account can't be deleted, since the history of its walks
 // has to be kept.
+import settings
 import server/http { Anyone, NoLimit, Request, Response, SignedIn }
 import server/members
 import server/verbs { Verbs }
+import ./access { SignUp }
 import ./state { database }
 
 pub fn add_routes(edit router: http.Router<Text>) {
@@ -17,6 +19,10 @@ pub fn add_routes(edit router: http.Router<Text>) {
 
 // server/members limits the rate of these two itself.
 fn join(_: Anyone<NoLimit>, request: Request) -> Response {
+  claim before members.sign_up_by_name(_, _) { SignUp.require_code returned _ }
+
+  // This comes first, so that a stranger can't learn which names are taken.
+  settings.Given<SignUp>.get().require_code(request)
   members.sign_up_by_name(request, database)
 }
 
