@@ -2,7 +2,8 @@
 
 ## Open questions about the spec
 
-There are none.
+- **Should wrong join codes be slowed down?** They aren't. Each gets its 403 before sign-up's own
+  rate limit is reached, so the code has to be hard to guess, and not just long.
 
 ## Rules that must always hold
 
