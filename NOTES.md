@@ -2,8 +2,7 @@
 
 ## Open questions about the spec
 
-- **Should wrong join codes be slowed down?** They aren't. Each gets its 403 before sign-up's own
-  rate limit is reached, so the code has to be hard to guess, and not just long.
+None.
 
 ## Rules that must always hold
 
@@ -14,14 +13,20 @@
 4. A scorer is never sent a variety name, an earlier measurement or a rating, even their own.
 5. Only a trial's breeder sees its data, and only a walk's scorer answers for it.
 6. An answer that's sent twice counts once, so the service never causes a slip itself.
-7. Every walk ends, even in a field with no stakes at all.
+7. Every walk ends, even in a field with no stakes at all, and however often plots are sent back.
 8. While a join code is set, nobody gets an account without it, and it's never in a reply or a log.
+9. A plot's accepted entry is only ever replaced after its breeder sent it back, by a rating that
+   followed a `find` for that plot, and at most once for each sending.
+10. Nothing that the breeder sends back makes a scorer's answer be refused, lost or counted for
+    another plot.
+11. With `scan_row_ends`, no rating is still waiting for a scan when the scorer is told to turn.
 
 ## Other rules
 
 - The service asks for a scan even when it suspects nothing: at the first plot, after any jump, at
-  the end of each run of plots, and about every 60 plots. It asks for none at a row's end as such,
-  so a slip that ends with its row is often missed.
+  the end of each run of plots, and about every 60 plots. With `scan_row_ends`, it also opens a
+  `routine` check at each row's end where a rating is waiting, unless another check is opened there.
+  Without that, a slip that ends with its row is often missed.
 - A plot's barcode is its `stake`, which scorers are never sent. That's optional, and without one
   the barcode is the code, which a scorer could type in from anywhere.
 - A plot that the scorer was sent to find, and whose stake is missing, is taken on their word. Its
@@ -44,7 +49,7 @@
   `dead` and `empty`, but not with `damaged` or `unreachable`.
 - A rating that follows a `find` is accepted at once, so a repeat takes the place of the original,
   even if it says `unreachable` or `damaged`. Otherwise, of two entries for one plot, the one that
-  was accepted first stands.
+  was accepted first stands, until the breeder sends the plot back.
 - A check that's asked for between a `find` and its rating brings a `find` for the same plot, at a
   later step, and is in the history as `asked`. That goes for a plot whose stake was missing, and
   for a repeat, whose check then carries on. At a `find` or a `scan`, asking changes nothing.
@@ -59,12 +64,22 @@
 - A plot that the breeder calls empty has `empty` cells, whatever was entered. If its accepted
   entry, moved or not, has a value or `dead` for any trait, its line has `"found_planted": true`.
   Other lines don't have that field, and the scorer is told nothing.
-- Closing a walk leaves the ratings since the last scan `unconfirmed`, for good.
+- A plot with an accepted entry can be sent back, even an empty one, unless the walk is `closed` or
+  the plot has had three second looks. One that ended `unreachable` counts, and one that's still
+  awaited doesn't. A refused request sends back none of its plots.
+- Second looks come when the walk would otherwise be over, each as an ordinary `find` and `rate`.
+  Next is the awaiting plot that's first on the route, but a prompt that's been given stands.
+- Sending back leaves the scorer's prompt and step as they are, unless the prompt is `done`. So in
+  the history, where `step` numbers every event, it can be ahead of the step that the scorer sent.
+- A second look's rating replaces the plot's entry at once and whole, and opens no check. If it says
+  `unreachable` for every trait, it's `superseded` and the old entry stands.
+- Closing a walk leaves the ratings since the last scan `unconfirmed`, and second looks `awaited`,
+  for good. Closing a `complete` walk changes nothing, so its plots can still be sent back.
 - A scorer can't take back a rating, and a breeder can't score their own trial.
 - With `JOIN_CODE` set, joining needs exactly that code in a `Join-Code` header, and otherwise gets
   403 `wrong_join_code`, whether or not the name is taken. Logging in needs no code. A `JOIN_CODE`
   of under 16 characters, even an empty one, stops the service from starting. Without one, anyone
-  may join.
+  may join. Wrong codes aren't slowed down.
 - Members are trusted. Any of them may assign a walk to any other, who isn't asked first. Trials
   have a quota on memory, and walks and their histories have none.
 - Trials, walks and accounts can't be changed or deleted. A breeder has at most 1,000 trials, and a
