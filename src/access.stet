@@ -85,7 +85,7 @@ pub fn Breeder.record(self, state: State, walk_id: Str) -> Record {
   stored = error.found(state.walks.get(walk_id))
   walk = error.found(@open(stored))
   walked = trial_of(state, @reader, walk)
-  progress = replay(state, @reader, walk_id, walked)
+  progress = replay(state, @reader, walk_id, walk, walked)
   Record { walk, trial: walked, progress }
 }
 
@@ -113,7 +113,7 @@ pub fn assignment(state: State, caller: SignedIn<Text>, walk_id: Str) -> Assignm
 
   (reader, walk) = open_for_scorer(error.found(state.walks.get(walk_id)), caller)
   walked = trial_of(state, reader, walk)
-  progress = replay(state, reader, walk_id, walked)
+  progress = replay(state, reader, walk_id, walk, walked)
   Assignment { walk_id, reader, trial: walked, progress }
 }
 
@@ -215,10 +215,10 @@ fn trial_of(state: State, reader: Reader, walk: Walk) -> Frozen<Trial> {
   stored.read(reader) else panic("a walk belongs to its trial's breeder")
 }
 
-fn replay(state: State, reader: Reader, walk_id: Str, walked: Trial) -> Progress {
+fn replay(state: State, reader: Reader, walk_id: Str, walk: Walk, walked: Trial) -> Progress {
   claim has_history(state, reader, walk_id, result.events) and walked.has_route(result.book.route)
 
-  var so_far = Progress(walked.route())
+  var so_far = Progress(walked.route(), walk.scan_row_ends)
   for row in state.history.all().under(walk_id) {
     invariant walked.has_route(so_far.book.route)
     invariant every step: Int {

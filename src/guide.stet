@@ -189,12 +189,9 @@ fn Turn.findings(self) -> review.Findings {
 fn cause_for_check(trial: Trial, progress: Progress) -> Cause? {
   if progress.should_delay_scan() { return none }
   if review.suspicion(trial, progress.book) is some(better) { return :suspected(better) }
-  is_last_chance = progress.next_by_counting() is none
-  if is_last_chance or progress.book.pending().size >= plots_between_scans {
-    :routine
-  } else {
-    none
-  }
+  next = progress.next_by_counting() else return :routine  // This is the last chance.
+  if progress.scan_row_ends and progress.book.route.starts_row(next) { return :routine }
+  if progress.book.pending().size >= plots_between_scans { :routine } else { none }
 }
 
 // Repeats can agree by chance, so the next plot's stake is a better stand-in for a missing one. But

@@ -119,13 +119,36 @@ test "a breeder assigns a walk to another member" with scenarios {
   })
 }
 
+test "a walk shows whether it scans each row's end, which it doesn't unless it's asked to"
+    with scenarios {
+  (option, shown) = each<(Text, Text)>(
+    ("", "false"),
+    (`,"scan_row_ends":false`, "false"),
+    (`,"scan_row_ends":true`, "true"),
+  )
+
+  with_server(() => {
+    (ann, _) = (sign_up("ann"), sign_up("sam"))
+    path = "/trials/{ann.post("/trials", small_trial).text_at("id")}/walks"
+    expect ann.post(path, "\{\"scorer\":\"sam\"{option}}").json_at("scan_row_ends") == shown
+
+    kill()
+    start([])
+    expect ann.get(path).json_at("items.0.scan_row_ends") == shown
+  })
+}
+
 data Scene { breeder: TestClient, scorer: TestClient, walk: Text }
 
-fn begin_walk(trial_json: Str = small_trial, name: Str = "ann") -> Scene {
+fn begin_walk(
+  trial_json: Str = small_trial,
+  name: Str = "ann",
+  scan_row_ends: Bool = false,
+) -> Scene {
   (breeder, scorer) = (sign_up(name), sign_up("{name}-scorer"))
   path = "/trials/{breeder.post("/trials", trial_json).text_at("id")}/walks"
-  assigned = breeder.post(path, json.object().put("scorer", "{name}-scorer").finish())
-  Scene { breeder, scorer, walk: assigned.text_at("id") }
+  body = json.object().put("scorer", "{name}-scorer").put("scan_row_ends", scan_row_ends).finish()
+  Scene { breeder, scorer, walk: breeder.post(path, body).text_at("id") }
 }
 
 fn Scene.next(self) -> Reply { @scorer.get("/assignments/{@walk}") }
@@ -294,13 +317,19 @@ fn true_height(plot: Int) -> Int {
   if 59 <= plot <= 62 { 100 } else { 50 + 37 * plot % 100 }
 }
 
-// A scorer in the long field, who gives the true height of the plot that they're at.
-data Walker { no_stake: List<Int>, skips: Int? = none, at: Int = 0 }
+// A scorer who gives the height of the plot that they're at, by default in the long field.
+data Walker {
+  no_stake: List<Int> = [],
+  skips: Int? = none,
+  recovers_at_turn: Bool = false,
+  heights: List<Int> = List.filled_by(70, stop => true_height(stop + 1)),
+  at: Int = 0,
+}
 
 fn Walker.answer(edit self, scene: Scene) {
   prompt = scene.next()
   task = prompt.text_at("task")
-  if task == "find" {
+  if task == "find" or (@recovers_at_turn and prompt.text_at("instruction").starts_with("Turn")) {
     @at = prompt.text_at("plot.code")[1..].to_int() else panic("codes end in numbers")
   } else if task == "rate" and prompt.text_at("instruction") != "Rate this plot." {
     @at += 1
@@ -311,7 +340,7 @@ fn Walker.answer(edit self, scene: Scene) {
   }
 
   reply = if task == "rate" {
-    scene.answer("ratings", ",\"values\":\{\"height\":{true_height(@at)}}")
+    scene.answer("ratings", ",\"values\":\{\"height\":{@heights[@at - 1]}}")
   } else if @no_stake.has(@at) {
     scene.answer("scans", `,"stake_missing":true`)
   } else {
@@ -339,12 +368,7 @@ fn Walker.walk_to(edit self, scene: Scene, last: Str) -> List<Text> {
   orders
 }
 
-fn Scene.expect_true_heights(self) {
-  corrected = @table()
-  expect corrected.text_at("status") == "complete"
-  expect List.filled_by(70, stop => corrected.json_at("plots.{stop}.cells.0"))
-    == List.filled_by(70, stop => "\{\"value\":{true_height(stop + 1)}.00}")
-}
+fn Scene.expect_true_heights(self) { @expect_complete(Walker {}.heights) }
 
 fn Scene.event_kinds(self) -> List<Text> {
   told = @history()
@@ -463,6 +487,74 @@ test "so does one before a repeat whose stake is missing, and the repeats go on"
     expect walker.walk_to(scene, "rate P60") == ["rate P62"] + repeats([61, 60])
     _ = walker.walk_to(scene, "done")
     scene.expect_true_heights()
+  })
+}
+
+// Two rows of six plots, P1 to P12 along the route.
+fn field_g() -> Text {
+  plots = List.filled_by(12, stop => Plot { code: "P{stop + 1}" })
+  traits: List<Trait> = [Trait { name: "height", min: 0, max: 300 }]
+  json.encode(Trial { name: "G", traits, rows: [plots[..6], plots[6..].reversed()] })
+}
+
+const g_heights: List<Int> = [87, 124, 61, 98, 135, 72, 109, 146, 83, 120, 57, 94]
+
+fn ratings(first: Int, last: Int) -> List<Text> {
+  List.filled_by(last - first + 1, at => "rate P{first + at}")
+}
+
+fn Scene.expect_complete(self, heights: [Int]) {
+  delivered = @table()
+  expect delivered.text_at("status") == "complete"
+  expect List.filled_by(heights.size, stop => delivered.json_at("plots.{stop}.cells.0"))
+    == heights.map(height => "\{\"value\":{height}.00}")
+}
+
+fn Scene.check_causes(self) -> List<Text> {
+  told = @history()
+  var causes = List<Text>()
+  for at, kind in @event_kinds() {
+    if kind == "check_opened" { causes.push(told.text_at("events.{at}.cause")) }
+  }
+
+  causes
+}
+
+test "with scan_row_ends, a routine scan comes before the turn" with scenarios {
+  scan_row_ends = each(true, false)
+  with_server(() => {
+    scene = begin_walk(field_g(), scan_row_ends: scan_row_ends)
+    expect scene.order() == "find P1"
+    var walker = Walker { heights: g_heights }
+    at_turn: List<Text> = if scan_row_ends { ["scan"] } else { [] }
+    expect walker.walk_to(scene, "done")
+      == ratings(1, 6) + at_turn + ratings(7, 12) + ["scan", "done"]
+    expect scene.check_causes() == List.filled(at_turn.size + 1, Text("routine"))
+    scene.expect_complete(g_heights)
+  })
+}
+
+test "repeats follow that scan at once if it finds no stake" with scenarios {
+  with_server(() => {
+    scene = begin_walk(field_g(), scan_row_ends: true)
+    var walker = Walker { heights: g_heights, no_stake: [6] }
+    expect walker.walk_to(scene, "scan") == ratings(1, 6) + ["scan"]
+    expect walker.walk_to(scene, "rate P4") == repeats([6, 5, 4])
+    _ = walker.walk_to(scene, "done")
+    scene.expect_complete(g_heights)
+  })
+}
+
+test "a skip that ends at the turn is only caught with scan_row_ends" with scenarios {
+  scan_row_ends = each(true, false)
+  with_server(() => {
+    scene = begin_walk(field_g(), scan_row_ends: scan_row_ends)
+    var walker = Walker { heights: g_heights, skips: 3, recovers_at_turn: true }
+    _ = walker.walk_to(scene, "scan")
+    expect walker.at == if scan_row_ends { 7 } else { 12 }
+    _ = walker.walk_to(scene, "done")
+    spoiled = g_heights[..2] + [98, 135, 72, 109] + g_heights[6..]
+    scene.expect_complete(if scan_row_ends { g_heights } else { spoiled })
   })
 }
 

@@ -44,6 +44,7 @@ pub data Check {
 
 pub type Progress {
   pub readonly book: Scorebook,
+  pub readonly scan_row_ends: Bool,
   pub readonly step: Int = 1,  // The number that the next event will have.
   pub readonly check: Check? = none,
   pub readonly is_closed: Bool = false,
@@ -122,11 +123,11 @@ spec fn scans_in(events: [Event]) -> [(Int, Int)] {
   scans_in(before) + [(entries_in(before).size - 1, Int(found))]
 }
 
-pub fn Progress.new(take path: Route) -> Progress {
+pub fn Progress.new(take path: Route, scan_row_ends: Bool = false) -> Progress {
   claim result.events.is_empty() and result.book.route == old path
 
   times_named = List.filled(path.size(), 0)
-  Progress { book: Scorebook(path), times_named }
+  Progress { book: Scorebook(path), scan_row_ends, times_named }
 }
 
 pub fn Progress.task(self) -> Task {

@@ -21,7 +21,7 @@ pub TrialSizes is store.Indexes<(Text, Text), Private<Frozen<Trial>>> {
 }
 
 // One scorer's pass through a trial. `scorer` is a member's id.
-pub data Walk { trial: Text, scorer: Text, scorer_name: Text }
+pub data Walk { trial: Text, scorer: Text, scorer_name: Text, scan_row_ends: Bool = false }
 
 pub data WalkIndexes { trial: store.Index<Text>, scorer: store.Index<Text> }
 

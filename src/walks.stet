@@ -19,8 +19,12 @@ pub fn add_routes(edit router: http.Router<Text>) {
   router.write("POST /walks/:id/close", close)
 }
 
-data NewWalk is Json { scorer: Label }
-data Summary is Json { id: Text, scorer: Text }
+data NewWalk is Json { scorer: Label, scan_row_ends: Bool = false }
+data Summary is Json { id: Text, scorer: Text, scan_row_ends: Bool }
+
+fn summary(id: Str, walk: Walk) -> Summary {
+  Summary { id, scorer: walk.scorer_name, scan_row_ends: walk.scan_row_ends }
+}
 
 fn assign(caller: SignedIn<Text>, request: Request, id: Str, new: NewWalk) -> Response {
   database.write(request, caller, (state, tx) => {
@@ -31,9 +35,15 @@ fn assign(caller: SignedIn<Text>, request: Request, id: Str, new: NewWalk) -> Re
     }
 
     walk_id = tx.new_id()
-    walk = Walk { trial: id, scorer: scorer.id, scorer_name: scorer.name }
+    walk = Walk {
+      trial: id,
+      scorer: scorer.id,
+      scorer_name: scorer.name,
+      scan_row_ends: new.scan_row_ends,
+    }
+
     state.walks.insert(walk_id, Private(tx.user_id, walk))
-    Created(Summary { id: walk_id, scorer: scorer.name }).respond()
+    Created(summary(walk_id, walk)).respond()
   })
 }
 
@@ -43,7 +53,7 @@ fn list(caller: SignedIn<Text>, request: Request, id: Str, wanted: Wanted) -> Li
     breeder.require_trial(state, id)
     rows = state.walks.all_with_key(it => it.trial, id)
     page = rows.page(wanted.from, wanted.limit, (walk_id, stored) => {
-      Summary { id: walk_id, scorer: (try breeder.open(stored)).scorer_name }
+      summary(walk_id, try breeder.open(stored))
     })
 
     Listed { items: page.items, next: page.next }

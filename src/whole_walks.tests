@@ -14,7 +14,8 @@ data Habits {
   missing_stakes: F64 = 0.0,
   // How many of the scans that follow the slip find no stake. A check has at most two.
   missing_after_slip: Int = 0,
-  alike_from: Stop? = none,  // They give this plot and all later ones the same marks.
+  alike_from: Stop? = none,     // They give this plot and all later ones the same marks.
+  scan_row_ends: Bool = false,  // As their breeder chose.
 }
 
 data Outcome {
@@ -27,7 +28,7 @@ data Outcome {
 fn walk_field(seed: Int, design: Design, habits: Habits) -> Outcome {
   var field = Field(seed, design)
   path = field.trial.route()
-  var walk = Progress(path), really_at = List<Stop>()
+  var walk = Progress(path, habits.scan_row_ends), really_at = List<Stop>()
   var slip: Slip? = none, offset = 0, has_slipped = false, has_asked = false, alarms = 0
   var left_missing = habits.missing_after_slip, events = List<Event>(), answers = 0
   loop {
@@ -53,6 +54,10 @@ fn walk_field(seed: Int, design: Design, habits: Habits) -> Outcome {
       }
       :rate(arrival) => {
         if arrival.basis is :counted {
+          if habits.scan_row_ends and path.starts_row(arrival.stop) {
+            expect walk.book.pending().is_empty()
+          }
+
           if habits.recovers_at_turn and path.starts_row(arrival.stop) { slip = none }
           if arrival.stop == habits.slips_at and not has_slipped {
             slip = habits.slip
@@ -275,7 +280,8 @@ type Side = Int where 1 <= it <= 6
 type Period = Int where 3 <= it <= 12  // Finding a plot and rating it take two answers.
 type Percent = Int where 0 <= it <= 100
 
-// `walk_field` tests that it ends, with an entry for every plot.
+// `walk_field` tests that it ends, with an entry for every plot, and that with `scan_row_ends` no
+// rating is waiting at a turn.
 test "even a hopeless walk ends within three ratings a plot" (
   seed: u16,
   rows: Side,
@@ -286,6 +292,7 @@ test "even a hopeless walk ends within three ratings a plot" (
   asks_every: Period?,
 ) {
   habits = Habits {
+    scan_row_ends: each(false, true),
     asks_every: asks_every.map(period => Int(period)),
     slip,
     slips_at: columns,
