@@ -34,7 +34,7 @@ breeder() { curl -s -w '\n' -H "Authorization: Bearer $ann" "$url$@"; }
 scorer() { curl -s -w '\n' -H "Authorization: Bearer $sam" "$url$@"; }
 
 trial=$(breeder /trials --json @samples/small-trial.json | field id)
-walk=$(breeder /trials/$trial/walks --json '{"scorer":"sam"}' | field id)
+walk=$(breeder /trials/$trial/walks --json '{"scorer":"sam","scan_row_ends":true}' | field id)
 
 scorer /assignments/$walk
 scorer /assignments/$walk/scans --json '{"step":1,"stake":"S101"}'
@@ -56,11 +56,16 @@ pass as `?from=`.
 |-|-|
 | `POST /trials` | Adds a trial, like [samples/small-trial.json](samples/small-trial.json) |
 | `GET /trials`, `GET /trials/:id` | Lists their trials, or returns one |
-| `POST /trials/:id/walks` | Assigns a walk to the member named in `scorer` |
-| `GET /trials/:id/walks` | Lists a trial's walks |
+| `POST /trials/:id/walks` | Assigns a walk to the member named in `scorer`, with an optional `scan_row_ends` |
+| `GET /trials/:id/walks` | Lists a trial's walks, each with its `scorer` and `scan_row_ends` |
 | `GET /walks/:id/table` | The plots in the route's order, each with a cell for each trait |
 | `GET /walks/:id/history` | Every entry and what became of it, and every scan and decision |
 | `POST /walks/:id/close` | Ends a walk early |
+
+**Assign walks with `"scan_row_ends": true`.** The scorer then scans a stake at each row's end before
+they turn. In rows of 20 plots that took 13 scans a walk in place of 5, and a slip that would have
+ended at the turn spoiled 2 of 240 walks in place of 101. It's false unless you send it. The last
+section has the figures.
 
 A trial has up to 12 `traits`, and up to 5,000 plots in `rows`, each listed from column 1. A plot
 has a `code`, and may have a `stake` (its barcode, if that isn't the code), a `variety`,
@@ -190,6 +195,7 @@ Noticing a slip and finding where it began are statistical, and are only tested,
 and scorers. **A slip that ends before the next scan is often missed,** as when a scorer skips or
 doubles a plot and gets back in step at the row's end. The scan then finds nothing wrong, and only
 the earlier measurements and the empty plots can show it. The table still says `complete`.
+`scan_row_ends` puts a scan before each turn, and is off except in the lines that name it.
 
 Each line below is 80 walks through 12 rows of 20 plots with two traits, where 3% of the plots are
 empty. In each walk, the scorer skips or doubles one plot. src/whole_walks.tests checks the figures.
@@ -208,6 +214,20 @@ empty. In each walk, the scorer skips or doubles one plot. src/whole_walks.tests
 | the row's end | 0.9 | 15 of 80 | 47 | 4 |
 | the row's end | 0.7 | 26 of 80 | 112 | 5 |
 | the row's end | no measurements | 60 of 80 | 573 | 5 |
+| the row's end, with `scan_row_ends` | 0.9 | 1 of 80 | 4 | 5 |
+| the row's end, with `scan_row_ends` | 0.7 | 1 of 80 | 1 | 7 |
+| the row's end, with `scan_row_ends` | no measurements | 0 of 80 | 0 | 13 |
+| the same, and its check finds no stake | 0.9 | 2 of 80 | 5 | 13 |
+| the same, and its check finds no stake | 0.7 | 4 of 80 | 8 | 15 |
+| the same, and its check finds no stake | no measurements | 6 of 80 | 66 | 17 |
+
+This is what `scan_row_ends` costs a scorer who makes no slip, in a walk of those fields with a
+correlation of 0.9. The scans include those for a `find`.
+
+| Stakes that are missing | Scans without it | Scans with it | More ratings without it | More ratings with it |
+|-|-:|-:|-:|-:|
+| none | 5 | 13 | 0 | 0 |
+| one in ten | 6 | 18 | 0 | 4 |
 
 Other made-up fields give somewhat different figures. On those, a slip that lasts until a scan has
 left a score on the wrong plot in about one walk in a hundred, and in up to six if most plots get

@@ -23,6 +23,7 @@ data Outcome {
   moved: Int,
   extra_ratings: Int,
   alarms: Int,
+  scans: Int,  // For a check, or to find a plot.
 }
 
 fn walk_field(seed: Int, design: Design, habits: Habits) -> Outcome {
@@ -96,7 +97,8 @@ fn walk_field(seed: Int, design: Design, habits: Habits) -> Outcome {
   }
 
   moved = walk.book.fates.count(fate => fate is :moved(_))
-  Outcome { misplaced, moved, extra_ratings: really_at.size - path.size(), alarms }
+  scans = events.count(event => event is :scanned(_) | :arrived(_))
+  Outcome { misplaced, moved, extra_ratings: really_at.size - path.size(), alarms, scans }
 }
 
 // Repeats never stand in for a scan while the service could try the next stake in the row. It tries
@@ -128,6 +130,7 @@ fn total_of(walks: Size, design: Design, habits: Habits) -> Outcome {
     moved: all.sum(each => each.moved),
     extra_ratings: all.sum(each => each.extra_ratings),
     alarms: all.sum(each => each.alarms),
+    scans: all.sum(each => each.scans),
   }
 }
 
@@ -199,7 +202,7 @@ fn cost_of_lone_slips(correlation: F64?, habits: Habits) -> Cost {
   }
 }
 
-// README.md quotes the figures of these four tests, so they're exact. If one changes, change it
+// README.md quotes the figures of these six tests, so they're exact. If one changes, change it
 // there.
 
 test "a slip that lasts until a scan costs ratings, and not scores" {
@@ -238,6 +241,34 @@ test "a slip that ends with its row often leaves scores on the wrong plots" {
   )
 
   expect cost_of_lone_slips(correlation, Habits { recovers_at_turn: true }) == cost
+}
+
+test "with scan_row_ends it seldom does, unless the stake at that row's end is missing" {
+  set_time_limit(120s)
+  (missing_after_slip, correlation, cost) = each<(Int, F64?, Cost)>(
+    (0, some(0.9), Cost { spoiled_walks: 1, misplaced: 4, extra_ratings: 375 }),
+    (0, some(0.7), Cost { spoiled_walks: 1, misplaced: 1, extra_ratings: 585 }),
+    (0, none, Cost { spoiled_walks: 0, misplaced: 0, extra_ratings: 1_060 }),
+    (2, some(0.9), Cost { spoiled_walks: 2, misplaced: 5, extra_ratings: 1_012 }),
+    (2, some(0.7), Cost { spoiled_walks: 4, misplaced: 8, extra_ratings: 1_174 }),
+    (2, none, Cost { spoiled_walks: 6, misplaced: 66, extra_ratings: 1_335 }),
+  )
+
+  habits = Habits { recovers_at_turn: true, scan_row_ends: true, missing_after_slip }
+  expect cost_of_lone_slips(correlation, habits) == cost
+}
+
+test "scan_row_ends costs a faithful scorer a scan a row, and repeats where a stake is missing" {
+  set_time_limit(120s)
+  (scan_row_ends, missing_stakes, scans, extra_ratings) = each<(Bool, F64, Int, Int)>(
+    (false, 0.0, 400, 0),
+    (true, 0.0, 1_040, 0),
+    (false, 0.1, 457, 27),
+    (true, 0.1, 1_450, 336),
+  )
+
+  outcome = total_of(80, Design { rows: 12, columns: 20 }, Habits { scan_row_ends, missing_stakes })
+  expect (outcome.scans, outcome.extra_ratings, outcome.misplaced) == (scans, extra_ratings, 0)
 }
 
 type Place = Int where 1 <= it <= 40
