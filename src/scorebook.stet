@@ -19,14 +19,24 @@ pub data Move { to: Stop, slip: Slip, scan: Size }
 // An entry is `superseded` if its plot already had one, and `set_aside` if its plot isn't known.
 pub type Fate = pending | kept | moved(Move) | superseded | set_aside
 
+// What came of sending a plot back. If it's `unreachable`, the old entry stands.
+pub type SecondLook = awaited | replaced | unreachable
+pub SecondLook is Json
+
+// A plot's second looks. `latest` is none if it was never sent back.
+pub data Looks { latest: SecondLook? = none, finished: Int = 0 }
+
 pub type Scorebook {
   pub readonly route: Route,
   pub readonly entries: List<Entry> = [],
-  pub readonly fates: List<Fate> = [],  // By entry.
+  pub readonly fates: List<Fate> = [],         // By entry.
+  pub readonly replaced_by: List<Size?> = [],  // By entry, the later one that took its place.
   pub readonly scans: List<Scan> = [],
   pub readonly accepted: List<Size?>,  // By stop, the entry that counts for it.
+  pub readonly looks: List<Looks>,     // By stop.
 }
   claim @fates.size == @entries.size and @accepted.size == @route.size()
+  claim @replaced_by.size == @entries.size and @looks.size == @route.size()
 
   // No entry is moved without a scan that confirms its slip.
   claim every id in 0..@fates.size {
@@ -37,21 +47,34 @@ pub type Scorebook {
   // it never counts for two.
   claim every stop in 0..@accepted.size {
     if @accepted[stop] is some(id) {
-      id < @entries.size and counts_for(@entries[id], @fates[id], stop)
+      id < @entries.size and counts_for(@entries[id], @fates[id], stop) and @replaced_by[id] is none
     }
   }
 
-  // An entry that was kept or moved does count for that plot.
+  // An entry that was kept or moved does count for that plot, until it's replaced.
   claim every id in 0..@fates.size {
-    match @fates[id] {
+    @replaced_by[id] is not none or match @fates[id] {
       :kept => @accepted.get(@entries[id].named) == some(id)
       :moved(move) => @accepted.get(move.to) == some(id)
       :pending | :superseded | :set_aside => true
     }
   }
 
-  // Entries and scans are only ever added. An entry's fate, once it has one, and a plot's accepted
-  // entry are final.
+  // What replaced an entry was a rating of the same plot, which the scorer had been sent to find.
+  claim every id in 0..@fates.size {
+    if @replaced_by[id] is some(new) {
+      new < @entries.size
+        and @entries[new].basis is not :counted
+        and @fates[new] is :kept
+        and counts_for(@entries[id], @fates[id], @entries[new].named)
+    }
+  }
+
+  // Only a plot that has an accepted entry is sent back.
+  claim every stop in 0..@looks.size { @looks[stop].latest is none or @accepted[stop] is not none }
+
+  // Entries and scans are only ever added. An entry's fate, once it has one, is final. So is a
+  // plot's accepted entry, except at a second look.
   claim every method { continues(old self, self) }
 
 // The first scan since the entry was made found the scorer at the wrong plot, and the same slip
@@ -81,15 +104,30 @@ spec fn continues(before: Scorebook, after: Scorebook) -> Bool {
     and after.scans[..before.scans.size] == before.scans
     and before.fates.size <= after.fates.size
     and (every id, fate in before.fates { fate is :pending or after.fates[id] == fate })
+    and (every id, new in before.replaced_by {
+      new is none or after.replaced_by.get(id) == some(new)
+    })
     and before.accepted.size == after.accepted.size
     and every stop in 0..before.accepted.size {
-      before.accepted[stop] is none or after.accepted[stop] == before.accepted[stop]
+      before.accepted[stop] is none
+        or after.accepted[stop] == before.accepted[stop]
+        or is_replaced(before, after, stop)
     }
+}
+
+// The plot was awaiting a second look and no longer is, and its old entry points to the new one.
+spec fn is_replaced(before: Scorebook, after: Scorebook, stop: Int) -> Bool {
+  before.looks[stop].latest is some(:awaited)
+    and after.looks[stop].latest is some(:replaced)
+    and before.accepted[stop] is some(id)
+    and after.accepted[stop] is some(new)
+    and after.replaced_by[id] == new
 }
 
 pub fn Scorebook.new(take route: Route) -> Scorebook {
   accepted: List<Size?> = List.filled(route.size(), none)
-  Scorebook { route, accepted }
+  looks = List.filled(route.size(), Looks {})
+  Scorebook { route, accepted, looks }
 }
 
 // Adds a pending entry, and returns its id.
@@ -98,6 +136,7 @@ pub fn Scorebook.add_entry(edit self, take entry: Entry) -> Size {
 
   @entries.push(entry)
   @fates.push(:pending)
+  @replaced_by.push(none)
   @entries.size - 1
 }
 
@@ -168,6 +207,34 @@ pub fn Scorebook.set_aside(edit self, id: Size) {
   require id < @fates.size and @fates[id] is :pending
 
   @fates[id] = :set_aside
+}
+
+pub fn Scorebook.awaits_look(self, stop: Stop) -> Bool { @looks[stop].latest is some(:awaited) }
+
+// The plot keeps its accepted entry until the second look.
+pub fn Scorebook.send_back(edit self, stop: Stop) {
+  require not @is_open(stop)
+
+  @looks[stop].latest = :awaited
+}
+
+// Accepts a pending entry in place of its plot's old one, unless the plot couldn't be reached.
+pub fn Scorebook.finish_look(edit self, id: Size) {
+  require id < @fates.size and @fates[id] is :pending
+  require @entries[id].basis is not :counted and @awaits_look(@entries[id].named)
+
+  stop = @entries[id].named
+  @looks[stop].finished += 1
+  if @entries[id].marks.all(marked => marked is :reason(:unreachable)) {
+    @fates[id] = :superseded
+    @looks[stop].latest = :unreachable
+  } else {
+    earlier = @accepted[stop] else panic("a plot that was sent back has an entry")
+    @replaced_by[earlier] = id
+    @fates[id] = :kept
+    @accepted[stop] = id
+    @looks[stop].latest = :replaced
+  }
 }
 
 pub fn Scorebook.accepted_entry(self, stop: Stop) -> read Entry? { @entries[try @accepted[stop]] }

@@ -53,3 +53,31 @@ test "a plot that's rated twice keeps the entry that was accepted first" {
   book.move(2, :one_plot_behind)
   expect book.fates == [:pending, :kept, :superseded] and book.pending() == [0]
 }
+
+fn Scorebook.look_again(edit self, stop: Stop, take marks: List<Mark>) {
+  @finish_look(@add_entry(Entry { named: stop, basis: :scanned, marks }))
+}
+
+test "a second look replaces a plot's entry, which keeps its fate" {
+  var book = book_with(2)
+  book.add_scan(2)
+  book.move(1, :one_plot_ahead)
+  moved = book.fates[1]
+  book.send_back(2)
+  expect book.awaits_look(2) and book.accepted[2] == 1
+
+  book.look_again(2, [:reason(:unreachable), each(Mark.value(70), :reason(:damaged))])
+  expect book.accepted[2] == 2 and book.replaced_by == [none, 2, none]
+  expect book.fates == [:pending, moved, :kept]
+  expect book.looks[2] == Looks { latest: :replaced, finished: 1 }
+}
+
+test "the old entry stands if a second look can't reach the plot for any trait" {
+  var book = book_with(1)
+  book.keep(0)
+  book.send_back(0)
+  book.look_again(0, [:reason(:unreachable), :reason(:unreachable)])
+  expect book.accepted[0] == 0 and book.replaced_by == [none, none]
+  expect book.fates == [:kept, :superseded]
+  expect book.looks[0] == Looks { latest: :unreachable, finished: 1 }
+}
