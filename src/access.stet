@@ -97,7 +97,7 @@ pub fn Breeder.happenings(self, state: State, walk_id: Str, so_far: Progress) ->
       and every at, told in result { told.event == so_far.events[at] }
   }
 
-  List.filled_by(so_far.step - 1, at => {
+  List.filled_by(so_far.next_event - 1, at => {
     stored = state.history.get((walk_id, at + 1)) else panic("a walk's history has no gaps")
     error.found(@open(stored))
   })
@@ -171,12 +171,13 @@ pub fn Assignment.answer(take self, edit state: State, tx: Tx, step: Int, sent: 
 
   Assignment { walk_id, reader, trial: walked, progress: so_far } = take self
   answer = sent.read(walked, so_far.book.route)
+  first = so_far.next_event
   turn = guide.take_answer(walked, so_far, step, answer)
   for at, event in turn.events {
     invariant has_history(state, reader, walk_id, (old self).progress.events + turn.events[..at])
 
     happening = Happening { at: tx.now, event }
-    state.history.insert((walk_id, step + at), Private(reader.owner, happening))
+    state.history.insert((walk_id, first + at), Private(reader.owner, happening))
   }
 
   prove has_history(state, reader, walk_id, (old self).progress.events + turn.events)
@@ -196,7 +197,7 @@ spec fn Assignment.has_recorded(self, sent: Sent, state: State) -> Bool {
   }
 }
 
-// The walk's stored rows are just these events, under the steps 1, 2, 3 and so on.
+// The walk's stored rows are just these events, under the numbers 1, 2, 3 and so on.
 spec fn has_history(state: State, reader: Reader, walk_id: Str, events: [Event]) -> Bool {
   every step: Int {
     match state.history.row((walk_id, step)) {
@@ -222,7 +223,7 @@ fn replay(state: State, reader: Reader, walk_id: Str, walk: Walk, walked: Trial)
   for row in state.history.all().under(walk_id) {
     invariant walked.has_route(so_far.book.route)
     invariant every step: Int {
-      if 1 <= step < so_far.step {
+      if 1 <= step < so_far.next_event {
         state.history.row((walk_id, step)) is some(stored)
           and stored.read(reader) is some(told)
           and so_far.events[step - 1] == told.event
@@ -237,7 +238,7 @@ fn replay(state: State, reader: Reader, walk_id: Str, walk: Walk, walked: Trial)
       }
     }
 
-    if row.key().1 != so_far.step { panic("a walk's history has no gaps") }
+    if row.key().1 != so_far.next_event { panic("a walk's history has no gaps") }
     happening = row.value().read(reader) else panic("a walk's history belongs to its breeder")
     so_far.apply(happening.event)
   }

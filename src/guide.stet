@@ -138,7 +138,7 @@ spec fn is_decision(event: Event) -> Bool {
 }
 
 fn Turn.record(edit self, take event: Event) {
-  claim @progress.step == old @progress.step + 1
+  claim (old event) is :sent_back(_) or @progress.step == old @progress.step + 1
 
   @progress.apply(event)
   @events.push(event)

@@ -21,6 +21,7 @@ pub type Description =
   | repeats_asked(RepeatsAsked)
   | settled(Settled)
   | closed
+  | sent_back(SentBack)
 
 pub Description is Json { tag = :member("event") }
 
@@ -36,11 +37,13 @@ pub data Rated {
   cells: List<Cell>,
   outcome: Outcome,
   moved_to: Text?,
+  replaced_by: Int?,  // The entry that took its place, at a second look.
 }
 
 pub data CheckOpened { cause: Trigger, better_fit: Text? = none }
 pub data Scanned { found: Text?, stake_missing: Bool }
 pub data RepeatsAsked { plots: List<Text> }
+pub data SentBack { plots: List<Text> }
 
 // The entries that a check decided, each under its outcome.
 pub data Settled {
@@ -100,6 +103,7 @@ fn describe(trial: Trial, book: Scorebook, event: Event, entries_before: Size) -
         cells: entry.marks.map(cell_of),
         outcome: outcome_of(fate),
         moved_to: if fate is :moved(move) { code(trial, book, move.to) } else { none },
+        replaced_by: book.replaced_by[entries_before].map(id => id + 1),
       })
     }
     :check_opened(cause) => :check_opened(check_opened(cause))
@@ -111,6 +115,7 @@ fn describe(trial: Trial, book: Scorebook, event: Event, entries_before: Size) -
       :repeats_asked(RepeatsAsked { plots: stops.map(stop => code(trial, book, stop)) })
     :settled(settlement) => :settled(settled(book, settlement))
     :closed => :closed
+    :sent_back(stops) => :sent_back(SentBack { plots: stops.map(stop => code(trial, book, stop)) })
   }
 }
 
@@ -187,16 +192,26 @@ spec fn is_true_to(
         (:moved(move), some(to)) => is_code_of(trial, book.route, move.to, to)
         (_, to) => fate is not :moved(_) and to is none
       }
+      and match (book.replaced_by.get(entries_before), told.replaced_by) {
+        (some(some(id)), some(number)) => number == id + 1
+        (some(none), none) => true
+        else => false
+      }
     (:scanned(none), :scanned(told)) => told.stake_missing and told.found is none
     (:scanned(some(stop)), :scanned(told)) => not told.stake_missing
       and told.found is some(found)
       and is_code_of(trial, book.route, stop, found)
     (:settled(settlement), :settled(told)) => lists_by_outcome(book, settlement, told)
-    (:repeats_asked(stops), :repeats_asked(told)) => told.plots.size == stops.size
-      and every at, plot in told.plots { is_code_of(trial, book.route, stops[at], plot) }
+    (:repeats_asked(stops), :repeats_asked(told)) => are_codes_of(trial, book, stops, told.plots)
+    (:sent_back(stops), :sent_back(told)) => are_codes_of(trial, book, stops, told.plots)
     (:check_opened(_), :check_opened(_)) | (:closed, :closed) => true
     else => false
   }
+}
+
+spec fn are_codes_of(trial: Trial, book: Scorebook, stops: [Stop], codes: [Text]) -> Bool {
+  codes.size == stops.size
+    and every at, plot in codes { is_code_of(trial, book.route, stops[at], plot) }
 }
 
 spec fn is_outcome(outcome: Outcome, fate: Fate) -> Bool {
@@ -243,6 +258,7 @@ pub proof fn agrees_with_table(
   require line.entry == told.entry
   claim (told.outcome is :kept and told.plot == line.code)
     or (told.outcome is :moved and told.moved_to == line.code)
+  claim told.replaced_by is none
   claim line.cells.is_prefix_of(told.cells) or trial.plot_at(so_far.book.route.spots[stop]).empty
 
   progress.finds_entry(so_far.events, at)

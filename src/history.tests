@@ -40,3 +40,11 @@ test "an entry whose plot a repeat has taken is listed as superseded, and not as
     set_aside: [4],
   })
 }
+
+test "a replaced entry keeps its outcome, and says which entry took its place" {
+  look = Entry { named: 0, basis: :scanned, marks: [:value(80)] }
+  told = history_of(found_and_rated(0) + [Event.sent_back([0]), :rated(look)])
+  expect told[1] is :rated(Rated { entry: 1, outcome: :kept, replaced_by: some(2), .. })
+  expect told[2] == :sent_back(SentBack { plots: ["P0-0"] })
+  expect told[3] is :rated(Rated { entry: 2, outcome: :kept, replaced_by: none, .. })
+}

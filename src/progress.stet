@@ -18,7 +18,8 @@ pub type Event =
   | scanned(Stop?)  // The stake where the last entry was made, or none if it was missing.
   | repeats_asked(List<Stop>)
   | settled(Settlement)
-  | closed  // By the breeder, before the end.
+  | closed                 // By the breeder, before the end.
+  | sent_back(List<Stop>)  // By the breeder, for a second look.
 
 pub type Task =
   | find(Stop)  // Go to this plot, and scan its stake.
@@ -29,7 +30,7 @@ pub type Task =
 // A plot that's been rated this often in vain is found by its stake, so that every walk ends.
 const max_counted_ratings = 2
 
-type Position = unknown | arrived(Arrival) | sent_back(Stop) | rated(Stop)
+type Position = unknown | arrived(Arrival) | finding(Stop) | rated(Stop)
 
 // If the first scan finds no stake, the scorer may go on along the row, to a last scan. A check
 // that they ask for has only that one.
@@ -45,14 +46,15 @@ pub data Check {
 pub type Progress {
   pub readonly book: Scorebook,
   pub readonly scan_row_ends: Bool,
-  pub readonly step: Int = 1,  // The number that the next event will have.
+  pub readonly next_event: Int = 1,  // The number that it will have in the history.
+  pub readonly step: Int = 1,        // What the scorer's next answer has to carry.
   pub readonly check: Check? = none,
   pub readonly is_closed: Bool = false,
   position: Position = :unknown,
   times_named: List<Int>,                                        // By stop.
   pub readonly events: ProofOnly<List<Event>> = proof_only([]),  // All that have been applied.
 }
-  claim @step == @events.size + 1
+  claim @next_event == @events.size + 1
 
   // The book has each rating and each scan of those events, as it was made, and no others.
   claim @book.entries == entries_in(@events)
@@ -131,20 +133,23 @@ pub fn Progress.new(take path: Route, scan_row_ends: Bool = false) -> Progress {
 }
 
 pub fn Progress.task(self) -> Task {
-  // The scorer isn't sent home while a plot has no accepted entry, unless the breeder says so.
+  // The scorer isn't sent home while a plot has no accepted entry, or awaits a second look, unless
+  // the breeder says so.
   claim if result is :done and not @is_closed {
-    every entry in @book.accepted { entry is not none }
+    (every entry in @book.accepted { entry is not none })
+      and every looks in @book.looks { looks.latest is not some(:awaited) }
   }
 
   if @is_closed { return :done }
   if @position is :arrived(arrival) { return :rate(arrival) }
-  if @position is :sent_back(stop) { return :find(stop) }
+  if @position is :finding(stop) { return :find(stop) }
   if @check is some(check) and check.stage is not :going_on {
     return if check.to_repeat.first() is some(stop) { :find(stop) } else { :scan }
   }
 
   if @next_by_counting() is some(stop) { return :rate(Arrival { stop, basis: :counted }) }
-  if @book.accepted.find_where(entry => entry is none) is some(stop) { :find(stop) } else { :done }
+  if @book.accepted.find_where(entry => entry is none) is some(stop) { return :find(stop) }
+  if @book.first_awaiting_look() is some(stop) { :find(stop) } else { :done }
 }
 
 // The plot after the one that was just rated, if the scorer can go on to it with no scan.
@@ -168,10 +173,11 @@ pub fn Progress.should_delay_scan(self) -> Bool {
 }
 
 pub fn Progress.apply(edit self, event: Event) {
-  claim @step == old @step + 1
+  claim event is :sent_back(_) or @step == old @step + 1
   claim @events == old @events + [event] and @book.route == old @book.route
 
-  @step += 1
+  if event is :sent_back(_) { @hold_prompt() } else { @step += 1 }
+  @next_event += 1
   @events = proof_only(@events + [event])
   match event {
     :arrived(arrival) => @position = :arrived(arrival)
@@ -194,13 +200,24 @@ pub fn Progress.apply(edit self, event: Event) {
       @check = none
     }
     :closed => @is_closed = true
+    :sent_back(stops) => for stop in stops { @book.send_back(stop) }
   }
 }
 
-// An entry that was reached by counting waits for the next check. Any other is accepted at once.
+// The scorer's answer may be on its way, so what's sent back mustn't change their task or its step.
+fn Progress.hold_prompt(edit self) {
+  match @task() {
+    :find(stop) => @position = :finding(stop)  // Or an earlier plot could jump the queue.
+    :rate(_) | :scan => {}
+    :done => @step += 1
+  }
+}
+
+// An entry that was reached by counting waits for the next check. Any other is decided at once.
 fn enter(edit book: Scorebook, entry: Entry) {
   id = book.add_entry(entry)
-  if entry.basis is not :counted { book.keep(id) }
+  if entry.basis is :counted { return }
+  if book.awaits_look(entry.named) { book.finish_look(id) } else { book.keep(id) }
 }
 
 fn Progress.note_rating(edit self, entry: Entry) {
@@ -223,7 +240,7 @@ fn Progress.note_rating(edit self, entry: Entry) {
 
 fn Progress.open_check(edit self, cause: Cause) {
   if @position is :arrived(arrival) {
-    @position = :sent_back(arrival.stop)  // If that's for a repeat, its check carries on.
+    @position = :finding(arrival.stop)  // If that's for a repeat, its check carries on.
   } else if edit @check is some(check) {
     check.stage = :last_scan  // The scorer won't go on. What was suspected still is.
   } else if @book.fates.last() is some(:pending) {

@@ -74,3 +74,27 @@ test "repeats that were stored just after a missing stake go on, though the row 
   progress.apply(:settled(Settlement { kept: [1, 2] }))
   expect progress.task() == :find(3)
 }
+
+fn whole_walk() -> List<Event> {
+  found(0) + counted(1, 8) + check_with(7, Settlement { kept: [1, 2, 3, 4, 5, 6, 7] })
+}
+
+test "second looks open a finished walk again, and even neighbors are found by their stakes" {
+  (over, sent) = (after(whole_walk()), whole_walk() + [Event.sent_back([2, 3])])
+  expect over.task() is :done
+  expect after(sent).task() == :find(2) and after(sent).step > over.step
+  expect after(sent + found(2)).task() == :find(3)
+}
+
+test "a second look that's been asked for stays ahead of earlier plots that are sent back later" {
+  sent = whole_walk() + [Event.sent_back([4, 6])]
+  sent_again = sent + [Event.sent_back([0, 3])]
+  expect after(sent_again).task() == :find(4) and after(sent_again).step == after(sent).step
+  expect after(sent_again + found(4)).task() == :find(0)
+}
+
+test "a second look waits for the rest of the walk" {
+  (before, sent) = (after(found(0)), after(found(0) + [Event.sent_back([0])]))
+  expect sent.task() == by_counting(1) and sent.step == before.step
+  expect sent.next_event == before.next_event + 1
+}

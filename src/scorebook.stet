@@ -211,6 +211,10 @@ pub fn Scorebook.set_aside(edit self, id: Size) {
 
 pub fn Scorebook.awaits_look(self, stop: Stop) -> Bool { @looks[stop].latest is some(:awaited) }
 
+pub fn Scorebook.first_awaiting_look(self) -> Stop? {
+  @looks.find_where(looks => looks.latest is some(:awaited))
+}
+
 // The plot keeps its accepted entry until the second look.
 pub fn Scorebook.send_back(edit self, stop: Stop) {
   require not @is_open(stop)

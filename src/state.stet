@@ -40,7 +40,7 @@ pub type State {
   pub trials: store.Table<(Text, Text), Private<Frozen<Trial>>, store.InMemory, TrialSizes> =
     store.Table(),
   pub walks: store.Table<Text, Private<Walk>, store.InMemory, WalkIndexes> = store.Table(),
-  // By walk and step.
+  // By walk and the event's number.
   pub history: store.Table<(Text, Int), Private<Happening>> = store.Table(),
 }
 
@@ -117,17 +117,18 @@ pub State is saved_state.Stored {
     kept_has_no_gaps = tx.keeps_rule("history only grows at its end", has_no_gaps)
     proved require kept_has_no_gaps
 
-    by_scorer = history.all_changes(before.history, ((walk_id, _), _, row) => {
+    by_right_person = history.all_changes(before.history, ((walk_id, _), _, row) => {
       stored = row else return false
       assigned = walks.get(walk_id) else return false
-      walk = assigned.read(private_rows.read_as(stored.owner)) else return false
-      is_closing = stored.read(user)?.event is some(:closed)
-      walk.scorer == tx.user_id or is_closing
+      owner = private_rows.read_as(stored.owner)
+      walk = assigned.read(owner) else return false
+      is_breeders = stored.read(owner)?.event is some(:closed | :sent_back(_))
+      if is_breeders { stored.owner == tx.user_id } else { walk.scorer == tx.user_id }
     })
 
     tx.guard_rule(
-      "only a walk's scorer adds to its history, though its breeder may close it",
-      by_scorer,
+      "only a walk's breeder closes it or sends plots back, and only its scorer adds other events",
+      by_right_person,
     )
   }
 }

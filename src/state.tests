@@ -84,6 +84,15 @@ test "only a walk's scorer adds to its history, though its breeder may close it"
   expect not is_allowed("sam", state => put_event(edit state, 2, :scanned(1), breeder: "sam"))
 }
 
+test "only a walk's breeder closes it or sends plots back" {
+  event = each(Event.closed, :sent_back([0]))
+  expect is_allowed("ann", state => put_event(edit state, 2, event))
+  user = each<Text>("sam", "bo")
+  for owner in [Text("ann"), user] {
+    expect not is_allowed(user, state => put_event(edit state, 2, event, owner))
+  }
+}
+
 test "trials take at most a quarter of the memory, and a breeder no more than they leave free" {
   var state = State {}
   for id in ["t0", "t1"] { put_trial(edit state, "ann", id) }

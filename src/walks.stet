@@ -131,7 +131,7 @@ fn close(caller: SignedIn<Text>, request: Request, id: Str) -> Response {
     so_far = access.breeder(caller).record(state, id).progress
     if so_far.task() is not :done {
       closing = Happening { at: tx.now, event: :closed }
-      state.history.insert((id, so_far.step), Private(tx.user_id, closing))
+      state.history.insert((id, so_far.next_event), Private(tx.user_id, closing))
     }
 
     http.empty(204)
