@@ -340,7 +340,7 @@ fn Walker.answer(edit self, scene: Scene) {
   }
 
   reply = if task == "rate" {
-    scene.answer("ratings", ",\"values\":\{\"height\":{@heights[@at - 1]}}")
+    scene.rate_height(@heights[@at - 1])
   } else if @no_stake.has(@at) {
     scene.answer("scans", `,"stake_missing":true`)
   } else {
@@ -582,6 +582,183 @@ test "the table says when plants are found on an empty plot, and the scorer isn'
     expect after.json_at("plots.0.cells") == empty_cells
     expect after.contains("found_planted") == is_planted
     if is_planted { expect after.json_at("plots.0.found_planted") == "true" }
+  })
+}
+
+fn Scene.send_back(self, plots: [Text]) -> Reply {
+  @breeder.post("/walks/{@walk}/send-back", json.object().put("plots", plots).finish())
+}
+
+fn Scene.rate_height(self, height: Int) -> Reply {
+  @answer("ratings", ",\"values\":\{\"height\":{height}}")
+}
+
+fn Scene.give_reason(self, reason: Str) -> Reply {
+  @answer("ratings", ",\"reasons\":\{\"height\":\"{reason}\"}")
+}
+
+fn completed_walk(heights: [Int] = g_heights) -> Scene {
+  scene = begin_walk(field_g())
+  var walker = Walker { heights }
+  _ = walker.walk_to(scene, "done")
+  scene.expect_complete(heights)
+  scene
+}
+
+// The first cell of a plot's line, its entry, and its `second_look` or else "-".
+fn Scene.line(self, plot: Int) -> (Text, Int, Text) {
+  (delivered, at) = (@table(), "plots.{plot - 1}")
+  was_sent_back = delivered.json_at(at).contains("second_look")
+  look: Text = if was_sent_back { delivered.text_at("{at}.second_look") } else { "-" }
+  (delivered.json_at("{at}.cells.0"), delivered.int_at("{at}.entry"), look)
+}
+
+// The history's events of one kind, as JSON.
+fn Scene.events(self, kind: Str) -> List<Text> {
+  told = @history()
+  all = List.filled_by(told.int_at("events.size"), at => told.json_at("events.{at}"))
+  all.filter(event => event.contains("\"event\":\"{kind}\""))
+}
+
+fn is_conflict(reply: Reply, code: Str) -> Bool {
+  reply.status() == 409 and reply.text_at("error") == code
+}
+
+test "a typo is mended by sending its plot back, and the history keeps it" with scenarios {
+  with_server(() => {
+    scene = completed_walk(g_heights[..2] + [161] + g_heights[3..])
+    typo = scene.events("rated")[2]
+    expect typo.contains(`"cells":[{"value":161.00}],"outcome":"kept"`)
+    for _ in 0..2 {
+      expect scene.send_back(["P9", "P3", "P9"]).status() == 204
+      expect scene.events("sent_back") is [sent] and sent.contains(`"plots":["P3","P9"]`)
+      expect scene.table().text_at("status") == "in_progress"
+      expect scene.line(3) == (`{"value":161.00}`, 3, "awaited")
+    }
+
+    kill()
+    start([])
+    var walker = Walker { heights: g_heights }
+    expect scene.order() == "find P3"
+    expect walker.walk_to(scene, "done") == ["rate P3", "find P9", "rate P9", "done"]
+    scene.expect_complete(g_heights)
+    expect scene.line(3) == (`{"value":61.00}`, 13, "replaced") and scene.line(4).2 == "-"
+    expect scene.table().text_at("plots.2.basis") == "scanned"
+    expect scene.events("rated")[2] == typo.replace(`"kept"`, `"kept","replaced_by":13`)
+  })
+}
+
+test "sending back in the middle of a walk leaves the scorer's prompt and step" with scenarios {
+  with_server(() => {
+    scene = begin_walk(field_g(), scan_row_ends: true)
+    var walker = Walker { heights: g_heights }
+    _ = walker.walk_to(scene, "rate P8")
+    prompt = scene.next()
+    expect is_conflict(scene.send_back(["P2", "P7"]), "not_accepted") and scene.line(2).2 == "-"
+    expect scene.send_back(["P2"]).status() == 204 and scene.next().body == prompt.body
+
+    path = "/assignments/{scene.walk}/ratings"
+    rating = "\{\"step\":{prompt.int_at("step")},\"values\":\{\"height\":146}}"
+    expect scene.scorer.post(path, rating).status() == 200
+    expect is_conflict(scene.scorer.post(path, rating), "wrong_step")
+    walker.at = 8
+    expect walker.walk_to(scene, "done") == ratings(10, 12) + ["scan"] + repeats([2]) + ["done"]
+    expect scene.line(8) == (`{"value":146.00}`, 8, "-")
+    scene.expect_complete(g_heights)
+  })
+}
+
+test "a second look that's been asked for is finished before earlier plots" with scenarios {
+  with_server(() => {
+    scene = completed_walk()
+    _ = scene.send_back(["P5"])
+    prompt = scene.next()
+    expect scene.send_back(["P4", "P1"]).status() == 204
+    expect scene.next().body == prompt.body and scene.order() == "find P5"
+    expect is_conflict(scene.scan("P4"), "wrong_plot")
+
+    expect scene.scan("P5").text_at("task") == "rate"
+    expect scene.answer("checks", "").status() == 200 and scene.order() == "find P5"
+    var walker = Walker { heights: g_heights }
+    expect walker.walk_to(scene, "done") == [Text("rate P5")] + repeats([1, 4]) + ["done"]
+  })
+}
+
+test "a plot gets three second looks, and one that can't reach it replaces nothing" with scenarios {
+  with_server(() => {
+    scene = completed_walk()
+    _ = scene.send_back(["P6"])
+    _ = scene.answer("scans", `,"stake_missing":true`)
+    _ = scene.give_reason("unreachable")
+    expect scene.events("rated")[12].contains(`"outcome":"superseded"`)
+    expect scene.line(6) == (`{"value":72.00}`, 6, "unreachable")
+    scene.expect_complete(g_heights)
+
+    _ = scene.send_back(["P6"])
+    _ = scene.scan("P6")
+    _ = scene.give_reason("dead")
+    expect scene.line(6) == (`{"reason":"dead"}`, 14, "replaced")
+
+    // The third look doesn't count while it's still awaited.
+    for _ in 0..2 { expect scene.send_back(["P6"]).status() == 204 }
+    _ = scene.scan("P6")
+    _ = scene.rate_height(70)
+    expect scene.line(6) == (`{"value":70.00}`, 15, "replaced")
+    entries = scene.events("rated")
+    expect entries[5].contains(`"replaced_by":14`) and entries[13].contains(`"replaced_by":15`)
+    expect entries.count(entry => entry.contains("replaced_by")) == 2
+
+    expect is_conflict(scene.send_back(["P5", "P6"]), "too_often")
+    expect scene.table().text_at("status") == "complete"
+  })
+}
+
+test "only the breeder sends plots back, and only the trial's, until they close the walk"
+    with scenarios {
+  with_server(() => {
+    scene = completed_walk()
+    expect scene.send_back([]).status() == 400
+    refused = scene.send_back(["P1", "P13"])
+    expect refused.status() == 400 and refused.text_at("field") == "plots[1]"
+    for other in [scene.scorer, sign_up("bo")] {
+      for body in [`{"plots":["P1"]}`, `{"plots":[]}`, `{"plots":7}`] {
+        expect other.post("/walks/{scene.walk}/send-back", body).status() == 404
+      }
+    }
+
+    scene.expect_complete(g_heights)
+    expect scene.send_back(["P1"]).status() == 204
+    expect scene.breeder.post("/walks/{scene.walk}/close", "").status() == 204
+    expect scene.table().text_at("status") == "closed" and scene.order() == "done"
+    expect scene.line(1) == (`{"value":87.00}`, 1, "awaited")
+    expect is_conflict(scene.send_back(["P2"]), "walk_over")
+  })
+}
+
+test "a sending's refusals come in order" with scenarios {
+  with_server(() => {
+    scene = begin_walk()
+    expect scene.send_back(["101", "S101"]).status() == 400
+    expect is_conflict(scene.send_back(["101"]), "not_accepted")
+    _ = scene.breeder.post("/walks/{scene.walk}/close", "")
+    expect scene.send_back(["101", "S101"]).status() == 400
+    expect is_conflict(scene.send_back(["101"]), "walk_over")
+  })
+}
+
+test "a second look at an empty plot decides whether it's found planted" with scenarios {
+  lone = Trial { ..json.decode<Trial>(small_trial), rows: [[Plot { code: "E", empty: true }]] }
+  with_server(() => {
+    scene = begin_walk(json.encode(lone))
+    _ = scene.scan("E")
+    _ = scene.answer("ratings", `,"values":{"height":80,"health":7}`)
+    expect scene.send_back(["E"]).status() == 204
+    expect scene.table().json_at("plots.0.found_planted") == "true"
+
+    _ = scene.scan("E")
+    _ = scene.answer("ratings", `,"reasons":{"height":"empty","health":"unreachable"}`)
+    expect scene.line(1) == (`{"reason":"empty"}`, 2, "replaced")
+    expect not scene.table().contains("found_planted")
   })
 }
 
@@ -881,6 +1058,7 @@ fn set_up_customer(name: Str) -> Customer {
   _ = scene.answer("ratings", `,"reasons":{"height":"dead","health":"dead"}`)
   _ = scene.scan("S102")
   _ = scene.answer("ratings", `,"reasons":{"height":"unreachable","health":"unreachable"}`)
+  _ = scene.send_back(["101"])
 
   // The two swap roles, so that each of them has something in every list.
   other_trial = scene.scorer.post("/trials", small_trial.replace("North", name)).text_at("id")

@@ -2,7 +2,7 @@
 import json { Json }
 import ./mark { Mark }
 import ./route { Route, Stop }
-import ./scorebook { Basis, Entry, Scorebook }
+import ./scorebook { Basis, Entry, Scorebook, SecondLook }
 import ./trial { Plot, Trial, Value }
 
 // A scorer's reasons, and two of the service's own.
@@ -23,6 +23,7 @@ pub data Line {
   moved_from: Text?,  // The code of the plot that was named for that entry, if it's another.
   // True if the breeder calls the plot empty and that entry has plants, and otherwise left out.
   found_planted: Bool?,
+  second_look: SecondLook?,  // For the latest time that the plot was sent back, if it ever was.
 }
 
 pub Line is Json
@@ -54,6 +55,7 @@ pub spec fn is_faithful(trial: Trial, book: Scorebook, stop: Int, line: Line) ->
     and line.column == spot.column + 1
     and names_its_entry(trial, book, stop, line)
     and flags_plants(plot, book, stop, line)
+    and line.second_look == book.looks[stop].latest
     and line.cells.size == trial.traits.size
     and every at, cell in line.cells {
       if plot.empty {
@@ -135,6 +137,7 @@ fn line_for(trial: Trial, book: Scorebook, stop: Stop, is_awaiting_scan: Bool) -
     } else {
       none
     },
+    second_look: book.looks[stop].latest,
   }
 }
 

@@ -8,6 +8,7 @@ import ./history
 import ./paging { Listed, Wanted }
 import ./progress { Progress }
 import ./results { Line }
+import ./second_looks
 import ./state { database, Happening, Walk }
 import ./trial { Label, invalid }
 
@@ -17,6 +18,11 @@ pub fn add_routes(edit router: http.Router<Text>) {
   router.read("GET /walks/:id/table", show_table)
   router.read("GET /walks/:id/history", show_history)
   router.write("POST /walks/:id/close", close)
+
+  // The list may have every code of the largest trial, so it gets the same room.
+  router.with(http.Options { max_body: 10 << 20, cpu: 5s }, group => {
+    group.write("POST /walks/:id/send-back", send_back)
+  })
 }
 
 data NewWalk is Json { scorer: Label, scan_row_ends: Bool = false }
@@ -132,6 +138,27 @@ fn close(caller: SignedIn<Text>, request: Request, id: Str) -> Response {
     if so_far.task() is not :done {
       closing = Happening { at: tx.now, event: :closed }
       state.history.insert((id, so_far.next_event), Private(tx.user_id, closing))
+    }
+
+    http.empty(204)
+  })
+}
+
+data NewSending is Json { plots: List<Text> }
+
+// The body is read later, so that anyone but the breeder gets 404 whatever they send.
+fn send_back(
+  caller: SignedIn<Text>,
+  request: Request,
+  id: Str,
+  new: http.Later<NewSending>,
+) -> Response {
+  database.write(request, caller, (state, tx) => {
+    record = access.breeder(caller).record(state, id)
+    stops = second_looks.to_send_back(record.trial, record.progress, new.read().plots)
+    if not stops.is_empty() {
+      sending = Happening { at: tx.now, event: :sent_back(stops) }
+      state.history.insert((id, record.progress.next_event), Private(tx.user_id, sending))
     }
 
     http.empty(204)
