@@ -983,6 +983,20 @@ test "a repeat doesn't remind the scorer of what they said the first time" with 
   })
 }
 
+test "a second look is asked for in the same words as a first" with scenarios {
+  with_server(() => {
+    scene = begin_walk(field_g())
+    first = [scene.next(), scene.scan("P1")]
+    var walker = Walker { heights: g_heights, at: 1 }
+    _ = walker.walk_to(scene, "done")
+    _ = scene.send_back(["P1"])
+    for at, again in [scene.next(), scene.scan("P1")] {
+      expect again.body
+        == first[at].body.replace("\"step\":{at + 1}", "\"step\":{again.int_at("step")}")
+    }
+  })
+}
+
 const first_rating = `{"step":2,"values":{"height":82,"health":5}}`
 
 test "a rating that's sent three times at once counts once" with scenarios {
@@ -1031,6 +1045,61 @@ test "whatever fails, an acknowledged rating is kept, and a retry doesn't save i
 
     expect scene.scorer.post(path, first_rating).status() == if was_saved { 409 } else { 200 }
     expect scene.history().int_at("events.size") == 2
+  })
+}
+
+test "a rating that races with two sendings counts for its own plot, and so does the sending"
+    with scenarios {
+  with_server(() => {
+    scene = begin_walk()
+    _ = scene.scan("S101")
+    _ = scene.rate(82)
+    rating = first_rating.replace(`"step":2`, `"step":3`)
+    statuses = simulate(only: [], () => {
+      tasks.map_index(3, at => {
+        if at > 0 { return scene.send_back(["101"]).status() }
+        scene.scorer.post("/assignments/{scene.walk}/ratings", rating).status()
+      })
+    })
+
+    expect statuses == [200, 204, 204] and scene.events("sent_back").size == 1
+    expect scene.events("rated") is [_, raced] and raced.contains(`"plot":"102"`)
+    expect scene.order() == "rate 103" and scene.line(1) == (`{"value":82.00}`, 1, "awaited")
+  })
+}
+
+test "a plot that's sent back as its second look is rated is replaced once for each sending"
+    with scenarios {
+  with_server(() => {
+    scene = completed_walk()
+    _ = scene.send_back(["P5"])
+    rating = "\{\"step\":{scene.scan("P5").int_at("step")},\"values\":\{\"height\":70}}"
+    (rated, sent) = simulate(
+      only: [],
+      () => tasks.all(
+        () => scene.scorer.post("/assignments/{scene.walk}/ratings", rating),
+        () => scene.send_back(["P5"]),
+      ),
+    )
+
+    expect rated.status() == 200 and sent.status() == 204
+    is_sent_again = scene.events("sent_back").size == 2
+    expect scene.order() == if is_sent_again { "find P5" } else { "done" }
+    expect scene.line(5)
+      == (`{"value":70.00}`, 13, if is_sent_again { "awaited" } else { "replaced" })
+  })
+}
+
+test "whatever fails, an acknowledged sending is kept, and the scorer's step stays" with scenarios {
+  with_server(() => {
+    scene = begin_walk()
+    _ = scene.scan("S101")
+    prompt = scene.rate(82)
+    reply = simulate(() => scene.send_back(["101"]))
+    if reply.end is :status(204) { expect scene.line(1).2 == "awaited" }
+
+    expect scene.send_back(["101"]).status() == 204 and scene.events("sent_back").size == 1
+    expect scene.next().body == prompt.body
   })
 }
 
