@@ -75,6 +75,12 @@ pub fn take_answer(trial: Trial, take progress: Progress, step: Int, answer: Ans
     }
   }
 
+  // A rating that isn't reached by counting is only ever asked for straight after its plot's
+  // `find`.
+  claim if succeeds and result.progress.task() is :rate(arrival) and arrival.basis is not :counted {
+    (old progress).task() == :find(arrival.stop) and answer is :scan(_)
+  }
+
   // The answer is recorded as it was given, and is all that the events say of the field.
   claim if succeeds { records((old progress).task(), answer, result.events) }
   claim if succeeds {

@@ -176,6 +176,18 @@ pub fn Progress.apply(edit self, event: Event) {
   claim event is :sent_back(_) or @step == old @step + 1
   claim @events == old @events + [event] and @book.route == old @book.route
 
+  // A sending leaves the scorer's task and step, unless they were done, and decides no entry.
+  claim if event is :sent_back(_) {
+    @book.fates == old @book.fates
+      and @book.accepted == old @book.accepted
+      and ((old self).task() is :done or (@task() == (old self).task() and @step == old @step))
+  }
+
+  // An accepted entry is only replaced at a second look, and there's one of those for each sending.
+  claim tracks_looks(old @book, event, @book)
+  claim replaces_only_at_looks(old @book, event, @book)
+  claim takes_second_rating(old @book, event, @book)
+
   if event is :sent_back(_) { @hold_prompt() } else { @step += 1 }
   @next_event += 1
   @events = proof_only(@events + [event])
@@ -202,6 +214,53 @@ pub fn Progress.apply(edit self, event: Event) {
     :closed => @is_closed = true
     :sent_back(stops) => for stop in stops { @book.send_back(stop) }
   }
+}
+
+// A plot comes to await a second look just when it's sent back, until it's next found and rated.
+spec fn tracks_looks(before: Scorebook, event: Event, after: Scorebook) -> Bool {
+  opaque
+
+  after.looks.size == before.looks.size and every stop, was in before.looks {
+    now = after.looks[stop]
+    if event is :sent_back(stops) and stops.has(stop) {
+      now.latest is some(:awaited) and now.finished == was.finished
+    } else if is_second_rating(before, event, stop) {
+      now.latest is some(:replaced | :unreachable) and now.finished == was.finished + 1
+    } else {
+      now == was
+    }
+  }
+}
+
+spec fn replaces_only_at_looks(before: Scorebook, event: Event, after: Scorebook) -> Bool {
+  opaque
+
+  every stop, id in before.accepted {
+    id is none or after.accepted.get(stop) == some(id) or is_second_rating(before, event, stop)
+  }
+}
+
+// A second look's rating takes the old entry's place, unless every trait was unreachable.
+spec fn takes_second_rating(before: Scorebook, event: Event, after: Scorebook) -> Bool {
+  opaque
+
+  :rated(entry) = event else return true
+  if not is_second_rating(before, event, entry.named) { return true }
+  (stop, id) = (entry.named, before.entries.size)
+  if every marked in entry.marks { marked is :reason(:unreachable) } {
+    after.looks[stop].latest is some(:unreachable)
+      and after.fates[id] is :superseded
+      and after.accepted == before.accepted
+  } else {
+    after.looks[stop].latest is some(:replaced) and after.accepted[stop] == id
+  }
+}
+
+spec fn is_second_rating(before: Scorebook, event: Event, stop: Int) -> Bool {
+  event is :rated(entry)
+    and entry.named == stop
+    and entry.basis is not :counted
+    and before.looks.get(stop)?.latest is some(:awaited)
 }
 
 // The scorer's answer may be on its way, so what's sent back mustn't change their task or its step.
