@@ -218,10 +218,11 @@ fn trial_of(state: State, reader: Reader, walk: Walk) -> Frozen<Trial> {
 
 fn replay(state: State, reader: Reader, walk_id: Str, walk: Walk, walked: Trial) -> Progress {
   claim has_history(state, reader, walk_id, result.events) and walked.has_route(result.book.route)
+  claim result.scan_row_ends == walk.scan_row_ends
 
   var so_far = Progress(walked.route(), walk.scan_row_ends)
   for row in state.history.all().under(walk_id) {
-    invariant walked.has_route(so_far.book.route)
+    invariant walked.has_route(so_far.book.route) and so_far.scan_row_ends == walk.scan_row_ends
     invariant every step: Int {
       if 1 <= step < so_far.next_event {
         state.history.row((walk_id, step)) is some(stored)

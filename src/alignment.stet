@@ -64,6 +64,8 @@ pub type Reading {
 // Entries that don't follow the earlier measurements may have slipped, or those measurements may
 // just say little. So this fits a model to each explanation, and takes the likelier one.
 pub fn Reading.new(trial: Trial, book: Scorebook, found: Stop?) -> Reading {
+  claim covers(result.beliefs, book.pending())
+
   accepted = recently_accepted(book)
   as_named = book.pending().map(entry => Placed { entry, stop: book.entries[entry].named })
   plain = weigh(Model.fit(trial, book, accepted + as_named), book, found)
@@ -93,12 +95,19 @@ fn recently_accepted(book: Scorebook) -> List<Placed> {
   placed
 }
 
+// There's a belief for each of those entries, in their order.
+spec fn covers(beliefs: [Belief], ids: [Size]) -> Bool {
+  beliefs.size == ids.size and every at, belief in beliefs { belief.entry == ids[at] }
+}
+
 // A number for each of `alignments`.
 type Weights = List<F64>
 
 // The forward-backward algorithm. The scorer was on the route before the first pending entry, since
 // those always follow a scan.
 fn weigh(take model: Model, book: Scorebook, found: Stop?) -> Reading {
+  claim covers(result.beliefs, book.pending())
+
   pending = book.pending()
   var fits = List<Weights>(), chances = List<Weights>()
   for entry in pending {
@@ -119,6 +128,9 @@ fn weigh(take model: Model, book: Scorebook, found: Stop?) -> Reading {
 
   var beliefs = List<Belief>(), from_later = List.filled(alignments.size, 1.0)
   for at, entry in reverse pending {
+    invariant beliefs.size == pending.size - at
+    invariant every done, belief in beliefs { belief.entry == pending[pending.size - 1 - done] }
+
     weights = normalized(times(forward[at], from_later))
     best = weights.find_max_by(weight => weight) else panic("there are alignments")
     (alignment, confidence) = (alignments[best], weights[best])

@@ -81,6 +81,9 @@ pub fn take_answer(trial: Trial, take progress: Progress, step: Int, answer: Ans
     (old progress).task() == :find(arrival.stop) and answer is :scan(_)
   }
 
+  // With `scan_row_ends`, an answer never takes the scorer into the next row with a rating waiting.
+  claim if succeeds and (old progress).waits_at_turns() { result.progress.waits_at_turns() }
+
   // The answer is recorded as it was given, and is all that the events say of the field.
   claim if succeeds { records((old progress).task(), answer, result.events) }
   claim if succeeds {
@@ -151,6 +154,11 @@ fn Turn.record(edit self, take event: Event) {
 }
 
 fn Turn.arrive(edit self, stop: Stop, found: Stop?) {
+  claim if succeeds and @progress.task() is :rate(arrival) { arrival.stop == stop }
+  claim if (old @progress).task() is :find(_) and (old @progress).waits_at_turns() {
+    @progress.waits_at_turns()
+  }
+
   actual = found else return @record(:arrived(Arrival { stop, basis: :stake_missing }))
   if actual != stop {
     spot = @progress.book.route.spot(actual)
@@ -164,6 +172,11 @@ fn Turn.arrive(edit self, stop: Stop, found: Stop?) {
 }
 
 fn Turn.rate(edit self, trial: Trial, arrival: Arrival, marks: [Mark]) {
+  claim if @progress.task() is :rate(next) { next.basis is :counted }
+  claim if (old @progress).task() == :rate(arrival) and (old @progress).waits_at_turns() {
+    @progress.waits_at_turns()
+  }
+
   @record(:rated(Entry { named: arrival.stop, basis: arrival.basis, marks }))
   if arrival.basis is :counted {
     if @progress.check is none and cause_for_check(trial, @progress) is some(cause) {
@@ -175,6 +188,11 @@ fn Turn.rate(edit self, trial: Trial, arrival: Arrival, marks: [Mark]) {
 }
 
 fn Turn.scan(edit self, trial: Trial, found: Stop?) {
+  claim if (old @progress).task() is :scan { @progress.waits_at_turns() }
+  claim if (old @progress).task() is :scan and @progress.task() is :rate(next) {
+    next.basis is :counted
+  }
+
   goes_on = found is none and can_try_next_stake(@progress)
   @record(:scanned(found))
   if goes_on { return }
@@ -184,6 +202,8 @@ fn Turn.scan(edit self, trial: Trial, found: Stop?) {
 }
 
 fn Turn.settle(edit self, trial: Trial) {
+  claim every fate in @progress.book.fates { fate is not :pending }
+
   @record(:settled(review.settle(trial, @progress.book, @findings())))
 }
 
@@ -193,6 +213,10 @@ fn Turn.findings(self) -> review.Findings {
 
 // Whether to check the pending entries, now that another plot has been rated by counting.
 fn cause_for_check(trial: Trial, progress: Progress) -> Cause? {
+  claim if result is none and progress.scan_row_ends {
+    progress.next_by_counting() is some(next) and not progress.book.route.is_first_in_row(next)
+  }
+
   if progress.should_delay_scan() { return none }
   if review.suspicion(trial, progress.book) is some(better) { return :suspected(better) }
   next = progress.next_by_counting() else return :routine  // This is the last chance.

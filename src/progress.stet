@@ -54,7 +54,7 @@ pub type Progress {
   times_named: List<Int>,                                        // By stop.
   pub readonly events: ProofOnly<List<Event>> = proof_only([]),  // All that have been applied.
 }
-  claim @next_event == @events.size + 1
+  claim @next_event == @events.size + 1 and @times_named.size == @book.route.size()
 
   // The book has each rating and each scan of those events, as it was made, and no others.
   claim @book.entries == entries_in(@events)
@@ -127,6 +127,7 @@ spec fn scans_in(events: [Event]) -> [(Int, Int)] {
 
 pub fn Progress.new(take path: Route, scan_row_ends: Bool = false) -> Progress {
   claim result.events.is_empty() and result.book.route == old path
+  claim result.scan_row_ends == scan_row_ends and result.waits_at_turns()
 
   times_named = List.filled(path.size(), 0)
   Progress { book: Scorebook(path), scan_row_ends, times_named }
@@ -152,6 +153,20 @@ pub fn Progress.task(self) -> Task {
   if @book.first_awaiting_look() is some(stop) { :find(stop) } else { :done }
 }
 
+// With `scan_row_ends`, a scorer who has a rating waiting is in a check, or counts on in the same
+// row.
+pub spec fn Progress.waits_at_turns(self) -> Bool {
+  opaque
+
+  is_waiting = any fate in @book.fates { fate is :pending }
+  not (@scan_row_ends and is_waiting) or match @task() {
+    :rate(Arrival { stop, basis: :counted }) => not @book.route.is_first_in_row(stop)
+      and @position is :rated(_)
+      and (@check is not none or @book.fates.last() is some(:pending))
+    else => @is_closed or (@check is some(check) and check.stage is not :going_on)
+  }
+}
+
 // The plot after the one that was just rated, if the scorer can go on to it with no scan.
 pub fn Progress.next_by_counting(self) -> Stop? {
   :rated(last) = @position else return none
@@ -168,6 +183,10 @@ pub fn Progress.next_by_counting(self) -> Stop? {
 // A scan at the very middle of a row can't show that the row is being walked from the wrong end,
 // and would cost repeats. So it waits one plot, if the scorer can go on.
 pub fn Progress.should_delay_scan(self) -> Bool {
+  claim if result {
+    @next_by_counting() is some(next) and not @book.route.is_first_in_row(next)
+  }
+
   next = @next_by_counting() else return false
   @book.route.is_middle(next - 1) and not @book.route.starts_row(next - 1)
 }
@@ -175,12 +194,24 @@ pub fn Progress.should_delay_scan(self) -> Bool {
 pub fn Progress.apply(edit self, event: Event) {
   claim event is :sent_back(_) or @step == old @step + 1
   claim @events == old @events + [event] and @book.route == old @book.route
+  claim @scan_row_ends == old @scan_row_ends
+
+  // Only an arrival has the scorer rate a plot that they didn't count to.
+  claim if @task() is :rate(arrival) and arrival.basis is not :counted {
+    event == :arrived(arrival) or (old self).task() == :rate(arrival)
+  }
 
   // A sending leaves the scorer's task and step, unless they were done, and decides no entry.
   claim if event is :sent_back(_) {
     @book.fates == old @book.fates
       and @book.accepted == old @book.accepted
       and ((old self).task() is :done or (@task() == (old self).task() and @step == old @step))
+  }
+
+  // These events come without a rating or a scan. The guide claims the same of the others.
+  claim if event is :sent_back(_) | :closed | :check_opened(:asked)
+      and (old self).waits_at_turns() {
+    @waits_at_turns()
   }
 
   // An accepted entry is only replaced at a second look, and there's one of those for each sending.
@@ -212,7 +243,7 @@ pub fn Progress.apply(edit self, event: Event) {
       @check = none
     }
     :closed => @is_closed = true
-    :sent_back(stops) => for stop in stops { @book.send_back(stop) }
+    :sent_back(stops) => @book.send_back(stops)
   }
 }
 

@@ -2,6 +2,7 @@
 // of each pending entry. Where the evidence is unclear, an entry is set aside and its plot is
 // rated again, since a few more plots cost less than a wrong score.
 import ./alignment { Alignment, Belief, Reading }
+import ./progress { decides }
 import ./route { Slip, Stop }
 import ./scorebook { Scorebook }
 import ./trial { Trial }
@@ -79,6 +80,11 @@ pub data Moved { slip: Slip, entries: List<Size> }
 pub data Settlement { kept: List<Size> = [], moved: Moved? = none, set_aside: List<Size> = [] }
 
 pub fn settle(trial: Trial, book: Scorebook, findings: Findings) -> Settlement {
+  // No entry is left waiting.
+  claim every id, fate in book.fates {
+    if fate is :pending { decides(result, id) }
+  }
+
   reading = Reading(trial, book, findings.found)
   pending = book.pending()
   last = pending.last() else panic("a check has pending entries")
@@ -96,6 +102,12 @@ pub fn settle(trial: Trial, book: Scorebook, findings: Findings) -> Settlement {
   is_doubtful = doubts(reading.beliefs)
   var settlement = Settlement {}, movable = List<Size>()
   for at, belief in reading.beliefs {
+    invariant settlement.moved is none and (slipped is not none or movable.is_empty())
+    invariant every done in 0..at {
+      id = reading.beliefs[done].entry
+      settlement.kept.has(id) or settlement.set_aside.has(id) or movable.has(id)
+    }
+
     if is_doubtful[at] {
       settlement.set_aside.push(belief.entry)
     } else if belief.alignment is :on_route {

@@ -53,6 +53,10 @@ spec fn along_row(row_sizes: [Size], spot: Spot) -> Int {
   if spot.row % 2 == 0 { spot.column } else { (row_sizes.get(spot.row) else 0) - 1 - spot.column }
 }
 
+pub spec fn Route.is_first_in_row(self, stop: Int) -> Bool {
+  @spots.get(stop) is some(spot) and along_row(@row_sizes, spot) == 0
+}
+
 // What each slip means in the field: a scorer who has made it is at `actual` when `named` is named.
 // This mustn't use Slip's columns or the code below, or a mistake there would change it too.
 pub spec fn Route.leads_to(self, named: Int, slip: Slip, actual: Int) -> Bool {
@@ -124,7 +128,11 @@ pub fn Route.stop_at(self, spot: Spot) -> Stop? {
   @first_stops[spot.row] + turned(spot.row, spot.column, row_size)
 }
 
-pub fn Route.starts_row(self, stop: Stop) -> Bool { @first_stops[@spot(stop).row] == stop }
+pub fn Route.starts_row(self, stop: Stop) -> Bool {
+  claim result == @is_first_in_row(stop)
+
+  @first_stops[@spot(stop).row] == stop
+}
 
 // Whether the plot is as far from one end of its row as from the other.
 pub fn Route.is_middle(self, stop: Stop) -> Bool { @slipped(stop, :reversed) == stop }

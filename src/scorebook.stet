@@ -215,11 +215,23 @@ pub fn Scorebook.first_awaiting_look(self) -> Stop? {
   @looks.find_where(looks => looks.latest is some(:awaited))
 }
 
-// The plot keeps its accepted entry until the second look.
-pub fn Scorebook.send_back(edit self, stop: Stop) {
-  require not @is_open(stop)
+// Each plot keeps its accepted entry until its second look.
+pub fn Scorebook.send_back(edit self, stops: [Stop]) {
+  require every stop in stops { stop < @accepted.size and @accepted[stop] is not none }
+  claim are_sent_back(stops, old @looks, @looks)
 
-  @looks[stop].latest = :awaited
+  for done, stop in stops {
+    invariant are_sent_back(stops[..done], old @looks, @looks)
+
+    @looks[stop].latest = :awaited
+  }
+}
+
+spec fn are_sent_back(stops: [Stop], before: [Looks], after: [Looks]) -> Bool {
+  after.size == before.size and every stop, was in before {
+    after[stop].finished == was.finished
+      and after[stop].latest == if stops.has(stop) { :awaited } else { was.latest }
+  }
 }
 
 // Accepts a pending entry in place of its plot's old one, unless the plot couldn't be reached.

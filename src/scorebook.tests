@@ -63,7 +63,7 @@ test "a second look replaces a plot's entry, which keeps its fate" {
   book.add_scan(2)
   book.move(1, :one_plot_ahead)
   moved = book.fates[1]
-  book.send_back(2)
+  book.send_back([2])
   expect book.awaits_look(2) and book.accepted[2] == 1
 
   book.look_again(2, [:reason(:unreachable), each(Mark.value(70), :reason(:damaged))])
@@ -75,7 +75,7 @@ test "a second look replaces a plot's entry, which keeps its fate" {
 test "the old entry stands if a second look can't reach the plot for any trait" {
   var book = book_with(1)
   book.keep(0)
-  book.send_back(0)
+  book.send_back([0])
   book.look_again(0, [:reason(:unreachable), :reason(:unreachable)])
   expect book.accepted[0] == 0 and book.replaced_by == [none, none]
   expect book.fates == [:kept, :superseded]
