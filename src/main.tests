@@ -648,6 +648,27 @@ test "a typo is mended by sending its plot back, and the history keeps it" with 
   })
 }
 
+test "a moved entry that's replaced leaves the table, and is still moved in the history"
+    with scenarios {
+  with_server(() => {
+    scene = begin_walk(measured_trial())
+    _ = scene.walk_with_a_skip()
+    (moved, settled) = (scene.events("rated")[7], scene.events("settled"))
+    expect scene.send_back(["8"]).status() == 204
+    expect scene.table().text_at("plots.8.moved_from") == "7"
+
+    _ = scene.answer("scans", `,"stake_missing":true`)
+    expect scene.rate(101).text_at("task") == "done"
+    entry = scene.events("rated").size
+    expect scene.line(9) == (`{"value":101.00}`, entry, "replaced")
+    expect scene.table().text_at("plots.8.basis") == "stake_missing"
+    expect not scene.table().json_at("plots.8").contains("moved_from")
+    expect scene.events("rated")[7]
+      == moved.replace(`"moved_to":"8"`, "\"moved_to\":\"8\",\"replaced_by\":{entry}")
+    expect scene.events("settled") == settled
+  })
+}
+
 test "sending back in the middle of a walk leaves the scorer's prompt and step" with scenarios {
   with_server(() => {
     scene = begin_walk(field_g(), scan_row_ends: true)

@@ -1,5 +1,5 @@
 #!/usr/bin/env python3
-"""Walks the largest trial through the built server, with slips, and a kill on the way."""
+"""Walks the largest trial through the built server, with slips, a kill and second looks."""
 import http.client
 import json
 import os
@@ -32,7 +32,7 @@ class Server:
         route = f"{method} {path.split('/')[-1][:12]}"
         slowest[route] = max(slowest.get(route, 0), time.monotonic() - began)
         assert response.status < 300, (path, response.status, reply)
-        return json.loads(reply)
+        return json.loads(reply) if reply else None
 
     def kill(self):
         self.process.kill()
@@ -102,6 +102,24 @@ try:
     assert [[cell["value"] for cell in line["cells"]] for line in table["plots"]] == truth
     events = server.call(f"/walks/{walk}/history", ann)["events"]
     assert sum(event.get("cause") == "suspected" for event in events) == 4
+
+    # Every plot is sent back in one request, and the first row has its second looks.
+    codes = [label("code", stop) for stop in range(PLOTS)]
+    server.call(f"/walks/{walk}/send-back", ann, {"plots": codes[::-1]})
+    prompt = server.call(assignment, sam)
+    for stop in range(COLUMNS):
+        assert (prompt["task"], prompt["plot"]["code"]) == ("find", codes[stop])
+        scan = {"step": prompt["step"], "stake": label("stake", stop)}
+        prompt = server.call(f"{assignment}/scans", sam, scan)
+        rating = {"step": prompt["step"], "values": dict.fromkeys(names, 300)}
+        prompt = server.call(f"{assignment}/ratings", sam, rating)
+
+    lines = server.call(f"/walks/{walk}/table", ann)["plots"]
+    looks = [(line["second_look"], [cell["value"] for cell in line["cells"]]) for line in lines]
+    assert looks[:COLUMNS] == [("replaced", [300] * TRAITS)] * COLUMNS
+    assert looks[COLUMNS:] == [("awaited", values) for values in truth[COLUMNS:]]
+    assert server.call(f"/walks/{walk}/history", ann)["events"][len(events)]["plots"] == codes
+
     assert len(server.call(f"/trials/{trial}", ann)["rows"]) == ROWS
     assert len(server.call("/assignments?limit=200", sam)["items"]) == 100
 
