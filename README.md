@@ -8,7 +8,8 @@ one row and down the next, and compares the recent answers with the breeder's em
 earlier measurements, along the route and along shifted and reversed versions of it. When another
 alignment fits better, it asks for a stake scan and up to three repeat ratings. It then moves the
 scores that it's sure of, has the doubtful and the skipped plots rated again, and goes on. The
-breeder gets the corrected table, and a history with every original entry.
+breeder gets the corrected table, and a history with every original entry, and can send plots back
+for a second look.
 
 ## Running it
 
@@ -60,12 +61,13 @@ pass as `?from=`.
 | `GET /trials/:id/walks` | Lists a trial's walks, each with its `scorer` and `scan_row_ends` |
 | `GET /walks/:id/table` | The plots in the route's order, each with a cell for each trait |
 | `GET /walks/:id/history` | Every entry and what became of it, and every scan and decision |
+| `POST /walks/:id/send-back` | Has the scorer take a second look at the `plots` whose codes it lists |
 | `POST /walks/:id/close` | Ends a walk early |
 
-**Assign walks with `"scan_row_ends": true`.** The scorer then scans a stake at each row's end before
-they turn. In rows of 20 plots that took 13 scans a walk in place of 5, and a slip that would have
-ended at the turn spoiled 2 of 240 walks in place of 101. It's false unless you send it. The last
-section has the figures.
+**Assign walks with `"scan_row_ends": true`.** The scorer then scans a stake at each row's end
+before they turn. In 12 rows of 20 plots that took 13 scans a walk in place of 5, and a slip that
+would have ended at the turn spoiled 2 of 240 walks in place of 101. It's false unless you send it.
+The last section has the figures.
 
 A trial has up to 12 `traits`, and up to 5,000 plots in `rows`, each listed from column 1. A plot
 has a `code`, and may have a `stake` (its barcode, if that isn't the code), a `variety`,
@@ -90,7 +92,7 @@ gets 409 `wrong_step`. A prompt's `task` is one of these:
 - `find`: go to its `plot`, and scan the stake. Another stake gets a 409 that says where it is.
 - `rate`: rate its `traits` for its `plot`.
 - `scan`: scan the stake of the plot that was rated last, whichever that is.
-- `done`: the walk is over.
+- `done`: the walk is over, unless its breeder sends plots back.
 
 If the service's own check finds no stake, the scorer rates the next plot in the row and scans
 there, and that scan decides all of the waiting ratings. NOTES.md says when repeats come instead.
@@ -106,11 +108,32 @@ isn't known. A `settled` event lists the entries that its check decided, each un
 outcome. Its `slip` is the one that the check acted on, even if every entry that it would have moved
 was superseded.
 
+### Sending plots back
+
+A breeder who doubts some scores sends `{"plots": ["P9", "P3"]}`, during the walk or after it, and
+gets 204. A plot that's listed twice, or already awaits a second look, counts once. Anyone else gets
+404. A refused request changes nothing, and the other refusals come in this order:
+
+- 400 for an empty list, or a code that isn't the trial's.
+- 409 `walk_over` if the walk is `closed`.
+- 409 `not_accepted` if a listed plot has no accepted entry yet.
+- 409 `too_often` if a listed plot has had three second looks in this walk.
+
+When the walk would otherwise be over, the scorer gets a `find` and a `rate` for each of those
+plots, and isn't told why. A scorer who has finished isn't notified, and has to get the prompt
+again. The new rating replaces the old entry, unless it says `unreachable` for every trait.
+
+The table is `in_progress` while a look is awaited. The line of a plot that was ever sent back has
+`second_look`, for the latest time: `awaited`, `replaced` or `unreachable`. The history has a
+`sent_back` event with the `plots` that a request newly sent back. A replaced entry keeps its cells
+and its `outcome`, and gains `replaced_by`, the new entry's number.
+
 ## What's proved
 
 The proofs run from a request's fields to a reply's. Reading and writing the JSON is only tested,
-and so is that each GET route sends the table, history or prompt that these proofs are about. They
-cover the calls that return, and take the store's library at its word.
+and so is that each GET route sends the table, history or prompt that these proofs are about, and
+that a breeder's `scan_row_ends` and sendings are stored. They cover the calls that return, and take
+the store's library at its word.
 
 **Moves**
 - An entry counts for a plot other than the one that was named only if the first scan after it
@@ -126,6 +149,24 @@ cover the calls that return, and take the store's library at its word.
 None of that says that a score ends up where it was really made. Which of the entries before a scan
 had slipped is a judgment, as the last section says.
 
+**Row ends**
+- With `scan_row_ends`, no rating is waiting for a scan when the scorer is told to turn. That holds
+  of a new walk, and every answer, sending and closing keeps it so.
+
+**Second looks**
+- A request that isn't refused sends back just the listed plots that don't await a look yet, each
+  once and in the route's order. It never does so in a closed walk, or for a plot that has no
+  accepted entry or has had three looks. Which refusal comes when, and that a good request gets
+  none, are only tested.
+- A sending leaves the scorer's task and step as they are, unless they were done, and changes no
+  entry's outcome and no plot's accepted entry.
+- A plot's accepted entry is only replaced while the plot awaits a look, by a rating that followed a
+  `find` for it. A plot only awaits one after a sending that has it, and that rating ends the wait.
+- That rating does replace the entry, unless it says `unreachable` for every trait. Then it's
+  `superseded`, and the old entry stands.
+
+That looks come last and in the route's order, and open no check, is only tested.
+
 **Original entries**
 - A rating is stored with just the values and reasons that were sent, each under its own trait.
   Whatever else an answer stores is one of the service's own decisions. A refused answer stores
@@ -133,7 +174,7 @@ had slipped is a judgment, as the last section says.
 - No route changes or removes a trial, a walk or an event, or puts an event anywhere but at the end
   of its walk's history.
 - A walk is replayed from just its own stored events, and has each of their ratings and scans, and
-  no others. That the steps are read in order is checked on every call.
+  no others. That the events are read in order is checked on every call.
 - An answer is only taken for the walk's current step, and a rating or a scan moves that step on.
   The scan or the properly filled rating that the step asks for isn't refused by these checks.
 
@@ -141,20 +182,22 @@ had slipped is a judgment, as the last section says.
 - It has a line for each plot, with a cell for each trait. A cell is `empty` if the breeder calls
   the plot empty. Otherwise it has the accepted entry's own value or reason. With no accepted entry
   it's `unconfirmed` if a rating for which the plot was named is waiting, and `not_scored` if not.
+- A line's `second_look` is what came of its plot's latest sending, if there was one.
 - A line has `found_planted`, as `true`, just when the breeder calls its plot empty and its accepted
   entry has a value or `dead`.
-- No entry counts for two plots. An entry's outcome, once it isn't `pending`, never changes, and no
-  later entry or scan replaces a plot's accepted entry.
-- Unless the breeder closes it, a walk isn't over until every plot has an accepted entry. A
-  `complete` table has no `unconfirmed` or `not_scored` cell.
+- No entry counts for two plots. An entry's outcome, once it isn't `pending`, never changes, and
+  nothing but a second look replaces a plot's accepted entry.
+- Unless the breeder closes it, a walk isn't over until every plot has an accepted entry, and none
+  awaits a second look. A `complete` table has no `unconfirmed` or `not_scored` cell.
 
 **The history**
 - It shows each stored event once and in order, with the plots, values and reasons that were stored.
   The cause that it gives for a check is only tested.
 - A `settled` event lists each entry that it decided under that entry's `outcome`, and under no
-  other. That a check decides every entry that was waiting is only tested.
-- The entry that a line of the table names is `kept` at that plot or `moved` to it, and has the
-  line's cells, unless the breeder calls the plot empty.
+  other. A check decides every entry that was waiting.
+- The entry that a line of the table names is `kept` at that plot or `moved` to it, and has no
+  `replaced_by`. It has the line's cells, unless the breeder calls the plot empty.
+- An entry's `replaced_by` names a `kept` rating of the plot that it had counted for.
 
 **Blindness**
 - The prompt for a given step and task is the same whatever the varieties, earlier measurements,
@@ -164,8 +207,8 @@ had slipped is a judgment, as the last section says.
   the trial, and where.
 
 Which task comes next isn't covered. When a check comes, and which plots are repeated, depend on the
-measurements and the walk's own ratings, so they tell a scorer that something may not fit. Codes and
-the trial's name are shown as the breeder wrote them.
+measurements and the walk's own ratings, so they tell a scorer that something may not fit. So does a
+second look. Codes and the trial's name are shown as the breeder wrote them.
 
 **Joining**
 - Only `POST /join` calls the library's sign-up with a password. If the service has a join code,
@@ -186,8 +229,10 @@ These are only tested:
 - That the JSON of the table and the history agrees with what a careless scorer sent, and that the
   entry which was made at a scanned stake counts for that plot or for none (src/audit.tests).
 - That a check with no stake tries the next plot's, and when it turns to repeats.
-- That a walk ends within three ratings a plot, and a whole walk of the largest trial through the
-  built server.
+- That a walk with sendings at any moment goes just as it would have without them, until it would be
+  over (src/second_looks.tests).
+- That a walk ends within three ratings a plot, apart from second looks, and a whole walk of the
+  largest trial through the built server.
 
 ## How often a slip is missed
 
