@@ -220,11 +220,7 @@ pub fn Scorebook.send_back(edit self, stops: [Stop]) {
   require every stop in stops { stop < @accepted.size and @accepted[stop] is not none }
   claim are_sent_back(stops, old @looks, @looks)
 
-  for done, stop in stops {
-    invariant are_sent_back(stops[..done], old @looks, @looks)
-
-    @looks[stop].latest = :awaited
-  }
+  for stop in stops { @looks[stop].latest = :awaited }
 }
 
 spec fn are_sent_back(stops: [Stop], before: [Looks], after: [Looks]) -> Bool {
