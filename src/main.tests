@@ -1091,23 +1091,26 @@ test "a rating that races with two sendings counts for its own plot, and so does
 
 test "a plot that's sent back as its second look is rated is replaced once for each sending"
     with scenarios {
+  lone = Trial { ..json.decode<Trial>(field_g()), rows: [[Plot { code: "P1" }]] }
   with_server(() => {
-    scene = completed_walk()
-    _ = scene.send_back(["P5"])
-    rating = "\{\"step\":{scene.scan("P5").int_at("step")},\"values\":\{\"height\":70}}"
+    scene = begin_walk(json.encode(lone))
+    _ = scene.scan("P1")
+    _ = scene.rate_height(87)
+    _ = scene.send_back(["P1"])
+    rating = "\{\"step\":{scene.scan("P1").int_at("step")},\"values\":\{\"height\":70}}"
     (rated, sent) = simulate(
       only: [],
       () => tasks.all(
         () => scene.scorer.post("/assignments/{scene.walk}/ratings", rating),
-        () => scene.send_back(["P5"]),
+        () => scene.send_back(["P1"]),
       ),
     )
 
     expect rated.status() == 200 and sent.status() == 204
     is_sent_again = scene.events("sent_back").size == 2
-    expect scene.order() == if is_sent_again { "find P5" } else { "done" }
-    expect scene.line(5)
-      == (`{"value":70.00}`, 13, if is_sent_again { "awaited" } else { "replaced" })
+    expect scene.order() == if is_sent_again { "find P1" } else { "done" }
+    expect scene.line(1)
+      == (`{"value":70.00}`, 2, if is_sent_again { "awaited" } else { "replaced" })
   })
 }
 
