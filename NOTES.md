@@ -2,7 +2,11 @@
 
 ## Open questions about the spec
 
-None.
+- **What should a handover do with ratings that are still waiting for a scan?** The ticket's cases
+  have none. Only the old scorer knew where they stood, so the new one's scans can't confirm those
+  ratings, and could move them wrongly (rule 1). They're set aside, and their plots are rated again.
+  That can be some 60 plots, or one row with `scan_row_ends`. Three repeats in place of the scan
+  would cost less, but would sometimes keep a slip.
 
 ## Rules that must always hold
 
@@ -11,7 +15,8 @@ None.
 3. Each plot ends with one accepted value or a reason for each trait, and no entry counts for two
    plots.
 4. A scorer is never sent a variety name, an earlier measurement or a rating, even their own.
-5. Only a trial's breeder sees its data, and only a walk's scorer answers for it.
+5. Only a trial's breeder sees its data, and only a walk's present scorer gets its prompt or answers
+   for it.
 6. An answer that's sent twice counts once, so the service never causes a slip itself.
 7. Every walk ends, even in a field with no stakes at all, and however often plots are sent back.
 8. While a join code is set, nobody gets an account without it, and it's never in a reply or a log.
@@ -20,6 +25,9 @@ None.
 10. Nothing that the breeder sends back makes a scorer's answer be refused, lost or counted for
     another plot.
 11. With `scan_row_ends`, no rating is still waiting for a scan when the scorer is told to turn.
+12. A handover changes no plot's accepted entry, and such a plot isn't rated again unless it's sent
+    back.
+13. The history always names the person who really made an entry.
 
 ## Other rules
 
@@ -73,6 +81,15 @@ None.
   the history, where `step` numbers every event, it can be ahead of the step that the scorer sent.
 - A second look's rating replaces the plot's entry at once and whole, and opens no check. If it says
   `unreachable` for every trait, it's `superseded` and the old entry stands.
+- After a handover the prompt is a `find` at a later step, or still `done`. If the old scorer had
+  been sent to find a plot and hadn't rated it, it's that plot. Otherwise it's the first with no
+  accepted entry.
+- A handover sets aside the ratings that are waiting for a scan, even if the walk is handed straight
+  back, and they count as rated in vain. The history has a `settled` event for that, just before
+  `handed_over`. But a check that has got as far as its repeats carries on with the new scorer.
+- Handing a `closed` walk to its present scorer gets 409 `walk_over`, like any other name.
+- A walk that's handed over is listed among the new scorer's by when it was first assigned.
+- An old scorer gets 404 even for an answer that they repeat under its `Idempotency-Key`.
 - Closing a walk leaves the ratings since the last scan `unconfirmed`, and second looks `awaited`,
   for good. Closing a `complete` walk changes nothing, so its plots can still be sent back.
 - A scorer can't take back a rating, and a breeder can't score their own trial.
@@ -80,7 +97,7 @@ None.
   403 `wrong_join_code`, whether or not the name is taken. Logging in needs no code. A `JOIN_CODE`
   of under 16 characters, even an empty one, stops the service from starting. Without one, anyone
   may join. Wrong codes aren't slowed down.
-- Members are trusted. Any of them may assign a walk to any other, who isn't asked first. Trials
-  have a quota on memory, and walks and their histories have none.
-- Trials, walks and accounts can't be changed or deleted. A breeder has at most 1,000 trials, and a
-  trial at most 100 walks.
+- Members are trusted. Any of them may assign or hand a walk to any other, who isn't asked first.
+  Trials have a quota on memory, and walks and their histories have none.
+- Trials, walks and accounts can't be changed or deleted, apart from a walk's scorer. A breeder has
+  at most 1,000 trials, and a trial at most 100 walks.
