@@ -1,7 +1,7 @@
-// Takes a scorer's answer, and decides which events follow from it.
+// Takes a scorer's answer or a handover, and decides which events follow from it.
 import error
 import ./mark { Mark, Sheet }
-import ./progress { Arrival, Cause, Event, Progress, Task }
+import ./progress { Arrival, Cause, Event, Handover, Progress, Task }
 import ./review
 import ./route { Route, Spot, Stop }
 import ./scorebook { Entry }
@@ -52,7 +52,7 @@ pub spec fn Sent.means(self, trial: Trial, path: Route, answer: Answer) -> Bool 
   }
 }
 
-// The events that one answer led to, and the progress after them.
+// The events that one answer or handover led to, and the progress after them.
 pub type Turn { pub readonly progress: Progress, pub readonly events: List<Event> = [] }
 
 // `step` is the one that the scorer was shown.
@@ -144,6 +144,20 @@ pub spec fn records(task: Task, answer: Answer, events: [Event]) -> Bool {
 
 spec fn is_decision(event: Event) -> Bool {
   event is :check_opened(_) | :repeats_asked(_) | :settled(_)
+}
+
+// Only the old scorer's own scan could confirm the ratings that are waiting, so those are set
+// aside. If they've answered it and just the repeats are left, the new scorer does those.
+pub fn hand_over(take progress: Progress, take handover: Handover) -> Turn {
+  waiting = progress.book.pending()
+  is_repeating = progress.check?.stage is some(:repeating)
+  var turn = Turn { progress }
+  if not waiting.is_empty() and not is_repeating {
+    turn.record(:settled(review.Settlement { set_aside: waiting }))
+  }
+
+  turn.record(:handed_over(handover))
+  turn
 }
 
 fn Turn.record(edit self, take event: Event) {

@@ -108,3 +108,41 @@ test "a suspicion outlasts a missing stake, so a scan that finds nothing wrong s
   walk = answered(field, walk, answer)
   expect answered(field, walk, :scan(last)).task() is :find(_)
 }
+
+const to_kim = Handover { from: "sam", to: "kim" }
+
+test "a new scorer is sent to find the plot that the old one had found, or would have counted to" {
+  var field = Field(1)
+  start = Progress(field.trial.route())
+  arrived = answered(field, start, :scan(each(some(0), none)))
+  for (walk, stop) in [(start, 0), (arrived, 0), (walked_to(edit field, 0), 1)] {
+    handed = hand_over(walk, to_kim)
+    expect handed.events == [Event.handed_over(to_kim)]
+    expect handed.progress.task() == :find(stop) and handed.progress.step > walk.step
+  }
+}
+
+test "a handover sets aside the ratings that wait for a scan, even if it's been asked for" {
+  var field = Field(1)
+  counting = walked_to(edit field, 5)
+  at_scan = walked_to(edit field, 100)
+  going_on = answered(field, at_scan, :scan(none))
+  for walk in [counting, at_scan, going_on] {
+    handed = hand_over(walk, to_kim).progress
+    expect handed.book.fates[1..].all(fate => fate is :set_aside)
+    expect handed.book.accepted == walk.book.accepted
+    expect handed.task() == :find(1) and handed.check is none
+  }
+}
+
+test "a check that has got as far as its repeats carries on with the new scorer" {
+  var field = Field(1)
+  counting = walked_to(edit field, 5)
+  asked = answered(field, counting, :ask_for_check)
+  repeating = answered(field, asked, :scan(none))
+  for walk in [repeating, answered(field, repeating, :scan(5))] {
+    handed = hand_over(walk, to_kim).progress
+    expect handed.task() == :find(5) and handed.check?.to_repeat == [5, 4, 3]
+    expect handed.book.fates == walk.book.fates
+  }
+}

@@ -3,7 +3,7 @@
 import format { Flat }
 import json { Json }
 import ./alignment { Alignment }
-import ./progress { Cause, Event, Progress, decides, entries_in, is_carried_out }
+import ./progress { Cause, Event, Handover, Progress, decides, entries_in, is_carried_out }
 import ./results { Cell, Line, cell_of, is_code_of, is_faithful, shows }
 import ./review { Settlement }
 import ./route { Slip, Stop }
@@ -22,6 +22,7 @@ pub type Description =
   | settled(Settled)
   | closed
   | sent_back(SentBack)
+  | handed_over(Handover)
 
 pub Description is Json { tag = :member("event") }
 
@@ -116,6 +117,7 @@ fn describe(trial: Trial, book: Scorebook, event: Event, entries_before: Size) -
     :settled(settlement) => :settled(settled(book, settlement))
     :closed => :closed
     :sent_back(stops) => :sent_back(SentBack { plots: stops.map(stop => code(trial, book, stop)) })
+    :handed_over(handover) => :handed_over(handover)
   }
 }
 
@@ -204,6 +206,7 @@ spec fn is_true_to(
     (:settled(settlement), :settled(told)) => lists_by_outcome(book, settlement, told)
     (:repeats_asked(stops), :repeats_asked(told)) => are_codes_of(trial, book, stops, told.plots)
     (:sent_back(stops), :sent_back(told)) => are_codes_of(trial, book, stops, told.plots)
+    (:handed_over(handover), :handed_over(told)) => told == handover
     (:check_opened(_), :check_opened(_)) | (:closed, :closed) => true
     else => false
   }

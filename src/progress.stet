@@ -11,6 +11,9 @@ pub type Cause = suspected(Alignment) | routine | asked
 
 pub data Arrival { stop: Stop, basis: Basis }
 
+// The names of a walk's old scorer and its new one.
+pub data Handover { from: Text, to: Text }
+
 pub type Event =
   | arrived(Arrival)
   | rated(Entry)
@@ -20,6 +23,7 @@ pub type Event =
   | settled(Settlement)
   | closed                 // By the breeder, before the end.
   | sent_back(List<Stop>)  // By the breeder, for a second look.
+  | handed_over(Handover)  // By the breeder.
 
 pub type Task =
   | find(Stop)  // Go to this plot, and scan its stake.
@@ -244,6 +248,7 @@ pub fn Progress.apply(edit self, event: Event) {
     }
     :closed => @is_closed = true
     :sent_back(stops) => @book.send_back(stops)
+    :handed_over(_) => @lose_place()
   }
 }
 
@@ -300,6 +305,15 @@ fn Progress.hold_prompt(edit self) {
     :find(stop) => @position = :finding(stop)  // Or an earlier plot could jump the queue.
     :rate(_) | :scan => {}
     :done => @step += 1
+  }
+}
+
+// A new scorer isn't where the old one stood, so they can't rate that plot or count on from it.
+fn Progress.lose_place(edit self) {
+  match @position {
+    :arrived(arrival) => @position = :finding(arrival.stop)
+    :rated(_) => @position = :unknown
+    :finding(_) | :unknown => {}
   }
 }
 

@@ -98,3 +98,9 @@ test "a second look waits for the rest of the walk" {
   expect sent.task() == by_counting(1) and sent.step == before.step
   expect sent.next_event == before.next_event + 1
 }
+
+test "a handover leaves a finished walk done, and a second look that's been asked for ahead" {
+  handover = [Event.handed_over(Handover { from: "sam", to: "kim" })]
+  expect after(whole_walk() + handover).task() is :done
+  expect after(whole_walk() + [Event.sent_back([4]), :sent_back([0])] + handover).task() == :find(4)
+}
