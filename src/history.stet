@@ -33,7 +33,8 @@ pub data Arrived { plot: Text, basis: Basis }
 
 pub data Rated {
   entry: Int,
-  plot: Text,  // The one that was named.
+  scorer: Text,  // The name of whoever made it.
+  plot: Text,    // The one that was named.
   basis: Basis,
   cells: List<Cell>,
   outcome: Outcome,
@@ -55,7 +56,8 @@ pub data Settled {
   set_aside: List<Int>,
 }
 
-pub fn items(trial: Trial, so_far: Progress, happenings: [Happening]) -> List<Item> {
+// `present` is the name of the walk's present scorer.
+pub fn items(trial: Trial, so_far: Progress, present: Str, happenings: [Happening]) -> List<Item> {
   proved require happenings.size == so_far.events.size
   proved require every at, happening in happenings { happening.event == so_far.events[at] }
   claim result.size == happenings.size
@@ -76,11 +78,12 @@ pub fn items(trial: Trial, so_far: Progress, happenings: [Happening]) -> List<It
     }
   }
 
+  scorers = scorers_of(happenings, present)
   var all = List<Item>(), entries_before = 0
   for at, happening in happenings {
     invariant all.size == at and entries_before == entries_in(so_far.events[..at]).size
 
-    what = describe(trial, so_far.book, happening.event, entries_before)
+    what = describe(trial, so_far.book, happening.event, entries_before, scorers[at])
     all.push(Item { step: at + 1, at: happening.at, what: Flat(what) })
     if happening.event is :rated(_) { entries_before += 1 }
   }
@@ -88,7 +91,25 @@ pub fn items(trial: Trial, so_far: Progress, happenings: [Happening]) -> List<It
   all
 }
 
-fn describe(trial: Trial, book: Scorebook, event: Event, entries_before: Size) -> Description {
+// Who had the walk as each event came. A walk stores just its present scorer, so this goes back
+// from them through the handovers.
+fn scorers_of(happenings: [Happening], present: Str) -> List<Text> {
+  var scorers = List.filled(happenings.size, Text("")), scorer = Text(present)
+  for at, happening in reverse happenings {
+    if happening.event is :handed_over(handover) { scorer = handover.from }
+    scorers[at] = scorer
+  }
+
+  scorers
+}
+
+fn describe(
+  trial: Trial,
+  book: Scorebook,
+  event: Event,
+  entries_before: Size,
+  scorer: Str,
+) -> Description {
   proved require if event is :settled(settlement) { is_carried_out(settlement, book.fates) }
   claim is_true_to(trial, book, event, entries_before, result)
 
@@ -99,6 +120,7 @@ fn describe(trial: Trial, book: Scorebook, event: Event, entries_before: Size) -
       fate = book.fates[entries_before]
       :rated(Rated {
         entry: entries_before + 1,
+        scorer,
         plot: code(trial, book, entry.named),
         basis: entry.basis,
         cells: entry.marks.map(cell_of),

@@ -11,12 +11,12 @@ fn found_and_rated(stop: Stop) -> List<Event> {
   [:arrived(Arrival { stop, basis: :scanned }), rated(stop, :scanned)]
 }
 
-fn history_of(events: [Event]) -> List<Description> {
+fn history_of(events: [Event], present: Str = "sam") -> List<Description> {
   trial = Field(1, Design { rows: 1 }).trial
   var so_far = Progress(trial.route())
   for event in events { so_far.apply(event) }
   happenings = events.map(event => Happening { at: Moment.epoch(), event })
-  items(trial, so_far, happenings).map(item => item.what.value)
+  items(trial, so_far, present, happenings).map(item => item.what.value)
 }
 
 test "an entry whose plot a repeat has taken is listed as superseded, and not as kept or moved" {
@@ -47,4 +47,22 @@ test "a replaced entry keeps its outcome, and says which entry took its place" {
   expect told[1] is :rated(Rated { entry: 1, outcome: :kept, replaced_by: some(2), .. })
   expect told[2] == :sent_back(SentBack { plots: ["P0-0"] })
   expect told[3] is :rated(Rated { entry: 2, outcome: :kept, replaced_by: none, .. })
+}
+
+fn handed_over(from: Str, to: Str) -> List<Event> { [:handed_over(Handover { from, to })] }
+
+test "each entry names whoever had the walk when it was made" {
+  events = found_and_rated(0)
+    + handed_over("sam", "kim")
+    + found_and_rated(1)
+    + handed_over("kim", "bo")
+    + handed_over("bo", "sam")
+    + found_and_rated(2)
+    + handed_over("sam", "eve")
+    + found_and_rated(3)
+
+  told = history_of(events, present: "eve")
+  scorers = told.filter_map(each => if each is :rated(entry) { Text(entry.scorer) } else { none })
+  expect scorers == ["sam", "kim", "sam", "eve"]
+  expect told[2] == :handed_over(Handover { from: "sam", to: "kim" })
 }

@@ -295,6 +295,7 @@ test "the history has each entry as it was made, and the scan that let it be mov
     expect scene.table().int_at("plots.8.entry") == 8 and told.int_at("events.8.entry") == 8
     expect told.text_at("events.8.plot") == "7" and told.text_at("events.8.moved_to") == "8"
     expect told.json_at("events.8.cells.0") == `{"value":100.00}`
+    expect told.text_at("events.8.scorer") == "ann-scorer"
 
     check = kinds.find("check_opened") else panic("there was no check")
     expect told.text_at("events.{check}.better_fit") == "one_plot_ahead"

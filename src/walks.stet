@@ -125,6 +125,7 @@ fn show_history(caller: SignedIn<Text>, request: Request, id: Str) -> History {
       events: history.items(
         record.trial,
         record.progress,
+        record.walk.scorer_name,
         breeder.happenings(state, id, record.progress),
       ),
     }
