@@ -20,7 +20,7 @@ pub TrialSizes is store.Indexes<(Text, Text), Private<Frozen<Trial>>> {
   }
 }
 
-// One scorer's pass through a trial. `scorer` is a member's id.
+// One pass through a trial. `scorer` is the id of the member who has it now.
 pub data Walk { trial: Text, scorer: Text, scorer_name: Text, scan_row_ends: Bool = false }
 
 pub data WalkIndexes { trial: store.Index<Text>, scorer: store.Index<Text> }
@@ -79,8 +79,16 @@ pub State is saved_state.Stored {
       message: "You have too many trials.",
     )
 
-    walks_are_fixed = walks.all_old_rows(before.walks, _ => false)
-    kept_walks_are_fixed = tx.keeps_rule("a walk is never changed or removed", walks_are_fixed)
+    walks_are_fixed = walks.all_changes(before.walks, (_, old_row, row) => {
+      stored = old_row else return true
+      owner = private_rows.read_as(stored.owner)
+      stored.read(owner) is some(was)
+        and row?.read(owner) is some(walk)
+        and walk == Walk { ..was, scorer: walk.scorer, scorer_name: walk.scorer_name }
+    })
+
+    kept_walks_are_fixed =
+      tx.keeps_rule("a walk is never removed, and only its scorer changes", walks_are_fixed)
     proved require kept_walks_are_fixed
 
     user = private_rows.read_as(tx.user_id)
@@ -117,18 +125,48 @@ pub State is saved_state.Stored {
     kept_has_no_gaps = tx.keeps_rule("history only grows at its end", has_no_gaps)
     proved require kept_has_no_gaps
 
-    by_right_person = history.all_changes(before.history, ((walk_id, _), _, row) => {
+    by_right_person = history.all_changes(before.history, ((walk_id, step), _, row) => {
       stored = row else return false
       assigned = walks.get(walk_id) else return false
       owner = private_rows.read_as(stored.owner)
       walk = assigned.read(owner) else return false
-      is_breeders = stored.read(owner)?.event is some(:closed | :sent_back(_))
+      is_breeders = match stored.read(owner)?.event {
+        some(:closed | :sent_back(_) | :handed_over(_)) => true
+        // A handover may set entries aside first, but accepts none.
+        some(:settled(settlement)) => settlement.kept.is_empty()
+          and settlement.moved is none
+          and history.get((walk_id, step + 1))?.read(owner)?.event is some(:handed_over(_))
+        else => false
+      }
+
       if is_breeders { stored.owner == tx.user_id } else { walk.scorer == tx.user_id }
     })
 
     tx.guard_rule(
-      "only a walk's breeder closes it or sends plots back, and only its scorer adds other events",
+      "only a walk's breeder closes it, hands it over or sends plots back, and its scorer does the rest",
       by_right_person,
+    )
+
+    // The history works out who made each entry from the handovers, so these two keep them true.
+    is_recorded = walks.all_changes(before.walks, (walk_id, old_row, _) => {
+      last = history.count_under(walk_id)
+      old_row is none
+        or (not before.history.has((walk_id, last))
+          and history.get((walk_id, last))?.read(user)?.event is some(:handed_over(_)))
+    })
+
+    tx.guard_rule("a walk only changes its scorer by a handover", is_recorded)
+
+    has_true_names = history.all_changes(before.history, ((walk_id, step), _, row) => {
+      some(:handed_over(handover)) = row?.read(user)?.event else return true
+      before.walks.get(walk_id)?.read(user)?.scorer_name == handover.from
+        and walks.get(walk_id)?.read(user)?.scorer_name == handover.to
+        and not history.has((walk_id, step + 1))
+    })
+
+    tx.guard_rule(
+      "a handover ends its change, and names the old scorer and the new",
+      has_true_names,
     )
   }
 }

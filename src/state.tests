@@ -1,4 +1,6 @@
 // These tests break each rule in `State.rules` on purpose, which the routes never do.
+import ./progress { Handover }
+import ./review { Moved, Settlement }
 
 // Returns whether the rules let `user_id` make this edit, in a State where Ann has one trial,
 // and Sam has begun a walk through it.
@@ -47,9 +49,57 @@ test "a breeder has at most 1,000 trials" {
   expect not is_allowed("ann", state => for i in 1..1_001 { put_trial(edit state, "ann", "t{i}") })
 }
 
-test "a walk is never changed or removed" {
-  expect not is_allowed("ann", state => put_walk(edit state, "ann", "w0", "bo"))
+fn handover(from: Str, to: Str) -> Event { :handed_over(Handover { from, to }) }
+
+// Whether `user_id` may give Sam's walk to `scorer`, and add these events to its history.
+fn may_hand_over(user_id: Str, scorer: Str, events: [Event], breeder: Str = "ann") -> Bool {
+  is_allowed(user_id, state => {
+    put_walk(edit state, breeder, "w0", scorer)
+    for at, event in events { put_event(edit state, 2 + at, event, breeder) }
+  })
+}
+
+test "a walk is never removed, and only its scorer changes" {
   expect not is_allowed("ann", state => state.walks.remove("w0"))
+
+  walk = Walk { trial: "t0", scorer: "bo", scorer_name: "bo" }
+  changed = each(walk, Walk { ..walk, trial: "t1" }, Walk { ..walk, scan_row_ends: true })
+  was_allowed = is_allowed("ann", state => {
+    put_trial(edit state, "ann", "t1")
+    state.walks.put("w0", Private("ann", changed))
+    put_event(edit state, 2, handover("sam", "bo"))
+  })
+
+  expect was_allowed == (changed == walk)
+}
+
+test "only a walk's breeder hands it over, and to someone else" {
+  expect may_hand_over("ann", "bo", [handover("sam", "bo")])
+  expect not may_hand_over("ann", "ann", [handover("sam", "ann")])
+  user = each<Text>("sam", "bo")
+  for owner in [Text("ann"), user] {
+    expect not may_hand_over(user, "bo", [handover("sam", "bo")], owner)
+  }
+}
+
+test "a walk changes its scorer just when its history says so" {
+  expect not may_hand_over("ann", "bo", [])
+  expect not may_hand_over("ann", "bo", [:closed])
+  expect not may_hand_over("ann", "sam", [handover("sam", "bo")])
+  expect not may_hand_over("ann", "bo", [handover("eve", "bo")])
+  expect not may_hand_over("ann", "bo", [handover("sam", "eve")])
+  expect not may_hand_over("ann", "bo", [handover("sam", "bo"), handover("sam", "bo")])
+}
+
+test "a breeder only sets entries aside as part of a handover, and never accepts one" {
+  (setting_aside, to_bo) = (Event.settled(Settlement { set_aside: [0] }), handover("sam", "bo"))
+  expect may_hand_over("ann", "bo", [setting_aside, to_bo])
+  expect not is_allowed("ann", state => put_event(edit state, 2, setting_aside))
+
+  moved = Moved { slip: :one_plot_ahead, entries: [0] }
+  for accepting in [Settlement { kept: [0] }, Settlement { moved }] {
+    expect not may_hand_over("ann", "bo", [:settled(accepting), to_bo])
+  }
 }
 
 test "a trial's breeder assigns its walks, and to someone else" {
