@@ -784,6 +784,168 @@ test "a second look at an empty plot decides whether it's found planted" with sc
   })
 }
 
+// A new walk through field G that's assigned to sam, as sam and as kim see it.
+fn begin_relay(scan_row_ends: Bool = false) -> (Scene, Scene) {
+  (ann, sam, kim) = (sign_up("ann"), sign_up("sam"), sign_up("kim"))
+  path = "/trials/{ann.post("/trials", field_g()).text_at("id")}/walks"
+  body = json.object().put("scorer", "sam").put("scan_row_ends", scan_row_ends).finish()
+  scene = Scene { breeder: ann, scorer: sam, walk: ann.post(path, body).text_at("id") }
+  (scene, Scene { ..scene, scorer: kim })
+}
+
+fn Scene.hand_over(self, name: Str) -> Reply {
+  @breeder.post("/walks/{@walk}/hand-over", json.object().put("scorer", name).finish())
+}
+
+// Follows the prompts through field G with no slip, up to `last`. Returns them, from the current
+// one.
+fn Scene.follow_to(self, last: Str) -> List<Text> {
+  var walker = Walker { heights: g_heights }
+  [@order()] + walker.walk_to(self, last)
+}
+
+fn Scene.listed_walk(self) -> Text {
+  @breeder.get("/trials/{@breeder.get("/trials").text_at("items.0.id")}/walks").json_at("items.0")
+}
+
+fn Scene.assigned(self) -> List<Text> {
+  listed = @scorer.get("/assignments")
+  List.filled_by(listed.int_at("items.size"), at => listed.text_at("items.{at}.id"))
+}
+
+fn Scene.expect_shut_out(self, step: Int) {
+  expect @assigned().is_empty() and @next().status() == 404
+  for (kind, fields) in [
+    ("scans", `,"stake":"P1"`),
+    ("ratings", `,"values":{"height":87}`),
+    ("checks", ""),
+  ] {
+    expect @scorer.post("/assignments/{@walk}/{kind}", "\{\"step\":{step}{fields}}").status() == 404
+  }
+}
+
+// One field of each of the history's events of a kind.
+fn Scene.told(self, kind: Str, field: Str) -> List<Text> {
+  @events(kind).map(event => Text(json.parse(event).at(field).text()))
+}
+
+fn Scene.scorers(self) -> List<Text> { @told("rated", "scorer") }
+
+fn times(count: Size, name: Str) -> List<Text> { List.filled(count, Text(name)) }
+
+test "a walk that's handed over leaves its old scorer, and goes to the new one" with scenarios {
+  with_server(() => {
+    (sam, kim) = begin_relay()
+    listed = sam.listed_walk()
+    expect sam.hand_over("kim").status() == 204 and kim.assigned() == [kim.walk]
+    sam.expect_shut_out(kim.next().int_at("step"))
+    expect kim.follow_to("done") == [Text("find P1")] + ratings(1, 12) + ["scan", "done"]
+    expect kim.table().text_at("scorer") == "kim"
+    expect kim.listed_walk() == listed.replace(`"scorer":"sam"`, `"scorer":"kim"`)
+    expect ["event", "from", "to"].map(field => kim.history().text_at("events.0.{field}"))
+      == ["handed_over", "sam", "kim"]
+  })
+}
+
+test "the new scorer finds the plot where the work goes on, even after a restart" with scenarios {
+  with_server(() => {
+    (sam, kim) = begin_relay(scan_row_ends: true)
+    _ = sam.follow_to("rate P7")
+    expect sam.hand_over("kim").status() == 204
+
+    kill()
+    start([])
+    expect kim.follow_to("done") == [Text("find P7")] + ratings(7, 12) + ["scan", "done"]
+    kim.expect_complete(g_heights)
+    for plot in 1..=12 { expect kim.line(plot).1 == plot }
+    expect kim.table().text_at("plots.6.basis") == "scanned"
+    expect kim.scorers() == times(6, "sam") + times(6, "kim")
+    expect kim.listed_walk().contains(`"scan_row_ends":true`)
+  })
+}
+
+test "naming the present scorer changes nothing, and a new one has to find their plot again"
+    with scenarios {
+  with_server(() => {
+    (sam, kim) = begin_relay()
+    (prompt, told) = (sam.scan("P1"), sam.history())
+    expect sam.order() == "rate P1" and prompt.int_at("step") == 2
+    expect sam.hand_over("sam").status() == 204
+    expect sam.next().body == prompt.body and sam.history().body == told.body
+
+    expect sam.hand_over("kim").status() == 204
+    expect kim.order() == "find P1" and kim.next().int_at("step") > 2
+    expect is_conflict(kim.scan("P2"), "wrong_plot")
+  })
+}
+
+test "a complete walk stays complete, and its new scorer takes the second looks" with scenarios {
+  with_server(() => {
+    (sam, kim) = begin_relay()
+    _ = sam.follow_to("done")
+    expect sam.hand_over("kim").status() == 204 and kim.order() == "done"
+    kim.expect_complete(g_heights)
+
+    _ = kim.send_back(["P3"])
+    expect kim.follow_to("done") == repeats([3]) + ["done"]
+    expect kim.line(3) == (`{"value":61.00}`, 13, "replaced")
+    expect kim.scorers() == times(12, "sam") + ["kim"]
+    expect kim.events("rated")[2].contains(`"replaced_by":13`)
+  })
+}
+
+test "a walk can be handed back" with scenarios {
+  with_server(() => {
+    (sam, kim) = begin_relay()
+    _ = sam.follow_to("done")
+    _ = sam.send_back(["P4", "P9"])
+    _ = sam.follow_to("find P9")
+    step = sam.next().int_at("step")
+    for name in ["kim", "sam"] { expect sam.hand_over(name).status() == 204 }
+    expect sam.told("handed_over", "from") == ["sam", "kim"]
+    expect sam.told("handed_over", "to") == ["kim", "sam"]
+    expect sam.assigned() == [sam.walk] and sam.next().int_at("step") > step
+    kim.expect_shut_out(sam.next().int_at("step"))
+    expect sam.follow_to("done") == repeats([9]) + ["done"]
+    expect sam.scorers() == times(14, "sam")
+  })
+}
+
+test "a handover's refusals come in order, and change nothing" with scenarios {
+  with_server(() => {
+    (sam, kim) = begin_relay()
+    path = "/walks/{sam.walk}/hand-over"
+    for other in [sam.scorer, kim.scorer] {
+      for body in [`{"scorer":"kim"}`, `{"scorer":"nobody"}`, `{"scorer":7}`] {
+        expect other.post(path, body).status() == 404
+      }
+    }
+
+    for name in ["ann", "nobody", ""] { expect sam.hand_over(name).status() == 400 }
+    _ = sam.breeder.post("/walks/{sam.walk}/close", "")
+    for name in ["kim", "sam"] { expect is_conflict(sam.hand_over(name), "walk_over") }
+    for name in ["ann", "nobody"] { expect sam.hand_over(name).status() == 400 }
+    expect sam.table().text_at("scorer") == "sam" and sam.event_kinds() == ["closed"]
+  })
+}
+
+test "a slip that the old scorer leaves behind doesn't reach the table" with scenarios {
+  with_server(() => {
+    (sam, kim) = begin_relay(scan_row_ends: true)
+    var walker = Walker { heights: g_heights, skips: 3 }
+    _ = walker.walk_to(sam, "rate P5")
+    expect sam.hand_over("kim").status() == 204
+    expect kim.event_kinds().last_items(2) == ["settled", "handed_over"]
+    expect kim.events("settled")[0].contains(`"set_aside":[2,3,4]`)
+    expect kim.table().text_at("plots.1.cells.0.reason") == "not_scored"
+
+    expect kim.follow_to("done")
+      == [Text("find P2")] + ratings(2, 6) + ["scan"] + ratings(7, 12) + ["scan", "done"]
+    kim.expect_complete(g_heights)
+    expect kim.scorers() == times(4, "sam") + times(11, "kim")
+  })
+}
+
 test "a walk that's closed early has a reason wherever it has no value" with scenarios {
   with_server(() => {
     scene = begin_walk()
@@ -1154,13 +1316,27 @@ fn set_up_customer(name: Str) -> Customer {
   _ = scene.answer("ratings", `,"reasons":{"height":"unreachable","health":"unreachable"}`)
   _ = scene.send_back(["101"])
 
+  // Someone else has the walk for a while, and leaves a second one when that's handed over.
+  relief = sign_up("{name}-relief")
+  for scorer in ["{name}-relief", "{name}-scorer"] { _ = scene.hand_over(scorer) }
+  second = assign(
+    scene.breeder,
+    scene.breeder.post("/trials", small_trial.replace("North", name)),
+    relief,
+    "{name}-relief",
+  )
+  to_scorer = json.object().put("scorer", "{name}-scorer").finish()
+
   // The two swap roles, so that each of them has something in every list.
   other_trial = scene.scorer.post("/trials", small_trial.replace("North", name)).text_at("id")
   _ = scene.scorer.post("/trials/{other_trial}/walks", json.object().put("scorer", name).finish())
   spare = log_in(name)
   Customer {
     people: [scene.breeder, scene.scorer],
-    leavers: [(spare, spare.new_request("POST", "/logout", ""))],
+    leavers: [
+      (spare, spare.new_request("POST", "/logout", "")),
+      (relief, scene.breeder.new_request("POST", "/walks/{second.walk}/hand-over", to_scorer)),
+    ],
   }
 }
 
@@ -1168,7 +1344,10 @@ test "each route keeps breeders apart" with scenarios {
   set_time_limit(5m)
 
   // Any member can be asked to score, by their name.
-  access_test.run(with_server, set_up_customer, [:shared_input("POST /trials/:id/walks", "scorer")])
+  access_test.run(with_server, set_up_customer, [
+    :shared_input("POST /trials/:id/walks", "scorer"),
+    :shared_input("POST /walks/:id/hand-over", "scorer"),
+  ])
 }
 
 test "no sequence of requests breaks a rule" (seed: request_search.Seed) with scenarios {

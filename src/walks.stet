@@ -1,12 +1,16 @@
 // The breeder's routes for the walks through their trials.
+import error
 import json { Json }
 import server/http { Created, Reply, Request, Response, SignedIn }
+import server/members { Member }
 import server/private_rows { Private }
+import server/saved_state { Tx }
 import server/verbs { Verbs }
 import ./access { Record }
+import ./guide
 import ./history
 import ./paging { Listed, Wanted }
-import ./progress { Progress }
+import ./progress { Handover, Progress }
 import ./results { Line }
 import ./second_looks
 import ./state { database, Happening, Walk }
@@ -18,6 +22,7 @@ pub fn add_routes(edit router: http.Router<Text>) {
   router.read("GET /walks/:id/table", show_table)
   router.read("GET /walks/:id/history", show_history)
   router.write("POST /walks/:id/close", close)
+  router.write("POST /walks/:id/hand-over", hand_over)
 
   // The list may have every code of the largest trial, so it gets the same room.
   router.with(http.Options { max_body: 10 << 20, cpu: 5s }, group => {
@@ -32,14 +37,19 @@ fn summary(id: Str, walk: Walk) -> Summary {
   Summary { id, scorer: walk.scorer_name, scan_row_ends: walk.scan_row_ends }
 }
 
+fn scorer_named(tx: Tx, name: Str) -> Member {
+  scorer = tx.members.by_name(name) else fail invalid("scorer", "isn't a member's name")
+  if scorer.id == tx.user_id {
+    fail invalid("scorer", "can't be the breeder, who knows the varieties")
+  }
+
+  scorer
+}
+
 fn assign(caller: SignedIn<Text>, request: Request, id: Str, new: NewWalk) -> Response {
   database.write(request, caller, (state, tx) => {
     access.breeder(caller).require_trial(state, id)
-    scorer = tx.members.by_name(new.scorer) else fail invalid("scorer", "isn't a member's name")
-    if scorer.id == tx.user_id {
-      fail invalid("scorer", "can't be the breeder, who knows the varieties")
-    }
-
+    scorer = scorer_named(tx, new.scorer)
     walk_id = tx.new_id()
     walk = Walk {
       trial: id,
@@ -162,6 +172,36 @@ fn send_back(
       state.history.insert((id, record.progress.next_event), Private(tx.user_id, sending))
     }
 
+    http.empty(204)
+  })
+}
+
+data NewHandover is Json { scorer: Label }
+
+// This reads its body later too.
+fn hand_over(
+  caller: SignedIn<Text>,
+  request: Request,
+  id: Str,
+  new: http.Later<NewHandover>,
+) -> Response {
+  database.write(request, caller, (state, tx) => {
+    Record { walk, progress: so_far, .. } = access.breeder(caller).record(state, id)
+    scorer = scorer_named(tx, new.read().scorer)
+    if so_far.is_closed {
+      fail error.conflict("the walk was closed", code: "walk_over")
+    }
+
+    if scorer.id == walk.scorer { return http.empty(204) }
+
+    first = so_far.next_event
+    turn = guide.hand_over(so_far, Handover { from: walk.scorer_name, to: scorer.name })
+    for at, event in turn.events {
+      state.history.insert((id, first + at), Private(tx.user_id, Happening { at: tx.now, event }))
+    }
+
+    handed = Walk { ..walk, scorer: scorer.id, scorer_name: scorer.name }
+    state.walks.put(id, Private(tx.user_id, handed))
     http.empty(204)
   })
 }
