@@ -117,6 +117,10 @@ pub fn assignment(state: State, caller: SignedIn<Text>, walk_id: Str) -> Assignm
   Assignment { walk_id, reader, trial: walked, progress }
 }
 
+pub fn require_scorer(state: State, caller: SignedIn<Text>, walk_id: Str) {
+  _ = open_for_scorer(error.found(state.walks.get(walk_id)), caller)
+}
+
 // The name of the trial that one of the caller's walks goes through.
 pub fn assigned_trial_name(state: State, caller: SignedIn<Text>, stored: Private<Walk>) -> Text {
   (reader, walk) = open_for_scorer(stored, caller)

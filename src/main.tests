@@ -929,6 +929,18 @@ test "a handover's refusals come in order, and change nothing" with scenarios {
   })
 }
 
+test "an old scorer who repeats an answer under its key isn't sent the stored prompt"
+    with scenarios {
+  with_server(() => {
+    (sam, _) = begin_relay()
+    keyed = sam.scorer.with_header("Idempotency-Key", "first-scan-of-the-walk")
+    (path, body) = ("/assignments/{sam.walk}/scans", `{"step":1,"stake":"P1"}`)
+    for _ in 0..2 { expect keyed.post(path, body).text_at("task") == "rate" }
+    _ = sam.hand_over("kim")
+    expect keyed.post(path, body).status() == 404
+  })
+}
+
 test "a slip that the old scorer leaves behind doesn't reach the table" with scenarios {
   with_server(() => {
     (sam, kim) = begin_relay(scan_row_ends: true)

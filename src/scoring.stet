@@ -86,6 +86,9 @@ fn answer(caller: SignedIn<Text>, request: Request, id: Str, step: Int, sent: Se
     taken_step == step and identical(taken, sent)
   }
 
+  // A request that repeats an idempotency key skips the change below, and gets its stored prompt.
+  // The walk may have been handed over since then.
+  access.require_scorer(database.state(), caller, id)
   database.write(request, caller, (state, tx) => {
     assignment = access.assignment(state, caller, id)
     http.json_of(200, assignment.answer(edit state, tx, step, sent))
