@@ -1302,6 +1302,59 @@ test "whatever fails, an acknowledged sending is kept, and the scorer's step sta
   })
 }
 
+test "a rating that races with a handover is saved under its own scorer's name, or refused"
+    with scenarios {
+  with_server(() => {
+    (sam, kim) = begin_relay()
+    _ = sam.scan("P1")
+    (rated, handed) = simulate(
+      only: [],
+      () => tasks.all(
+        () => sam.scorer.post(
+          "/assignments/{sam.walk}/ratings",
+          `{"step":2,"values":{"height":87}}`,
+        ),
+        () => sam.hand_over("kim"),
+      ),
+    )
+
+    expect handed.status() == 204 and rated.status() is 200 | 404
+    was_saved = rated.status() == 200
+    expect kim.scorers() == times(if was_saved { 1 } else { 0 }, "sam")
+    expect kim.order() == if was_saved { "find P2" } else { "find P1" }
+  })
+}
+
+test "handovers that race are recorded one after another" with scenarios {
+  with_server(() => {
+    (sam, kim) = begin_relay()
+    names = ["kim", "sam", "kim"]
+    statuses = simulate(only: [], () => tasks.map_index(3, at => sam.hand_over(names[at]).status()))
+    present = sam.table().text_at("scorer")
+    expect statuses == [204, 204, 204]
+    expect sam.told("handed_over", "from") + [present]
+      == [Text("sam")] + sam.told("handed_over", "to")
+    expect sam.assigned().size + kim.assigned().size == 1
+    expect (kim.next().status() == 200) == (present == "kim")
+  })
+}
+
+test "whatever fails, a handover is saved whole or not at all" with scenarios {
+  with_server(() => {
+    (sam, kim) = begin_relay()
+    _ = sam.follow_to("rate P3")
+    (prompt, before) = (sam.next(), sam.event_kinds())
+    reply = simulate(() => sam.hand_over("kim"))
+    if sam.next().status() == 200 {
+      expect reply.end is not :status(204)
+      expect sam.next().body == prompt.body and sam.event_kinds() == before
+    }
+
+    expect sam.hand_over("kim").status() == 204 and kim.order() == "find P2"
+    expect kim.event_kinds() == before + ["settled", "handed_over"]
+  })
+}
+
 test "a corrected table and its history outlast a power failure" with scenarios {
   with_server(() => {
     scene = begin_walk(measured_trial())

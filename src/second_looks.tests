@@ -3,7 +3,7 @@
 import ./guide { Answer, take_answer }
 import ./made_up_field { Design, Field }
 import ./mark { Mark }
-import ./progress { Arrival, Task }
+import ./progress { Arrival, Handover, Task }
 import ./scorebook { Basis, SecondLook }
 
 // `looks` is the model: by stop, what came of each time that the plot was sent back.
@@ -63,8 +63,12 @@ fn Meddled.look_again(edit self, stop: Stop) -> Bool {
   rating: Task = :rate(Arrival { stop, basis })
   loop {
     @answer(:find(stop), :scan(if basis is :scanned { stop } else { none }))
-    if @field.rng.chance(0.8) { break }
-    @answer(rating, :ask_for_check)
+    if @field.rng.chance(0.7) { break }
+    if @field.rng.chance(0.6) {
+      @answer(rating, :ask_for_check)
+    } else {
+      @walk = guide.hand_over(@walk, Handover { from: "sam", to: "kim" }).progress
+    }
   }
 
   var marks = @field.rate(stop)

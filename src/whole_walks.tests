@@ -1,8 +1,10 @@
 // Made-up scorers walk whole fields, and the result is compared with where they really were.
 import ./guide { Answer, take_answer }
 import ./made_up_field { Design, Field }
-import ./progress { Event, Progress }
+import ./mark { Mark }
+import ./progress { Event, Handover, Progress }
 import ./route { Route, Slip, Stop }
+import ./trial { Number }
 
 data Habits {
   slip: Slip? = none,  // Made once, when the plot at `slips_at` is named.
@@ -14,8 +16,10 @@ data Habits {
   missing_stakes: F64 = 0.0,
   // How many of the scans that follow the slip find no stake. A check has at most two.
   missing_after_slip: Int = 0,
-  alike_from: Stop? = none,     // They give this plot and all later ones the same marks.
+  alike_from: Stop? = none,  // They give this plot and all later ones the same marks.
   scan_row_ends: Bool = false,  // As their breeder chose.
+  handovers: List<Int> = [],  // The turns at which someone else takes over, in place of an answer.
+  bias: Int = 0,  // How much taller every second scorer finds each plot.
 }
 
 data Outcome {
@@ -32,8 +36,18 @@ fn walk_field(seed: Int, design: Design, habits: Habits) -> Outcome {
   var walk = Progress(path, habits.scan_row_ends), really_at = List<Stop>()
   var slip: Slip? = none, offset = 0, has_slipped = false, has_asked = false, alarms = 0
   var left_missing = habits.missing_after_slip, events = List<Event>(), answers = 0
+  var handovers = 0, first_own_entry = 0
   loop {
     answers += 1
+    if habits.handovers.has(answers) {
+      handed = checked_handover(walk)
+      events.extend(handed.events)
+      walk = handed.progress
+      handovers += 1
+      first_own_entry = walk.book.entries.size
+      continue
+    }
+
     is_missing = field.rng.chance(habits.missing_stakes)
     answer: Answer = match walk.task() {
       :done => break
@@ -54,6 +68,7 @@ fn walk_field(seed: Int, design: Design, habits: Habits) -> Outcome {
         :ask_for_check
       }
       :rate(arrival) => {
+        expect walk.book.accepted[arrival.stop] is none
         if arrival.basis is :counted {
           if habits.scan_row_ends and path.starts_row(arrival.stop) {
             expect walk.book.pending().is_empty()
@@ -74,13 +89,22 @@ fn walk_field(seed: Int, design: Design, habits: Habits) -> Outcome {
         if stop is some(base) and 0 <= base + offset < path.size() {
           really_at.push(base + offset)
           is_alike = habits.alike_from is some(first) and base + offset >= first
-          :rating(if is_alike { [:value(110), :value(8)] } else { field.rate(base + offset) })
+          marks: List<Mark> = if is_alike {
+            [:value(110), :value(8)]
+          } else {
+            field.rate(base + offset)
+          }
+
+          :rating(taller(marks, handovers % 2 * habits.bias))
         } else {
           offset = 0
           :ask_for_check  // They've run out of field.
         }
       }
     }
+
+    // A scan for a check says nothing of where an earlier scorer had been.
+    if walk.task() is :scan { expect walk.book.pending().all(id => id >= first_own_entry) }
 
     turn = take_answer(field.trial, walk, walk.step, answer)
     events.extend(turn.events)
@@ -101,6 +125,26 @@ fn walk_field(seed: Int, design: Design, habits: Habits) -> Outcome {
   Outcome { misplaced, moved, extra_ratings: really_at.size - path.size(), alarms, scans }
 }
 
+fn checked_handover(walk: Progress) -> guide.Turn {
+  handed = guide.hand_over(walk, Handover { from: "sam", to: "kim" })
+  expect handed.progress.book.accepted == walk.book.accepted and handed.progress.step > walk.step
+  expect if walk.task() is :done {
+    handed.progress.task() is :done
+  } else {
+    handed.progress.task() is :find(_)
+  }
+
+  handed
+}
+
+fn taller(take marks: List<Mark>, centimeters: Int) -> List<Mark> {
+  if marks[0] is :value(height) {
+    marks[0] = :value(Number.units(height.units + 100 * centimeters))
+  }
+
+  marks
+}
+
 // Repeats never stand in for a scan while the service could try the next stake in the row. It tries
 // one, and no more.
 fn audit_missing_stakes(path: Route, events: [Event]) {
@@ -112,6 +156,7 @@ fn audit_missing_stakes(path: Route, events: [Event]) {
           and walk.next_by_counting() is some(next)
           and path.spot(next).row == path.spot(next - 1).row {
         expect events[at + 1] is :rated(_) | :check_opened(:asked)
+          or events[at + 1..].first_items(2) is [:settled(_), :handed_over(_)]
       } else {
         expect events[at + 1] is :repeats_asked(_)
       }
@@ -181,6 +226,14 @@ test "a reversed row is caught, even if the scorer asks for a check at its very 
 
 test "a scorer who miscounts now and then still gets nearly every plot right" {
   expect total_of(20, Design { correlation: 0.7 }, Habits { miscounts: 0.01 }).misplaced <= 5
+}
+
+// The handovers come before the slip, while it lasts, during its check's repeats and after them.
+test "a slip near a handover is mended, though the new scorer finds every plot taller" {
+  habits = Habits { slip: :one_plot_ahead, slips_at: 41, bias: each(0, 8) }
+  for turn in 36..60 {
+    expect walk_field(turn, Design {}, Habits { ..habits, handovers: [turn] }).misplaced == 0
+  }
 }
 
 data Cost { spoiled_walks: Int, misplaced: Int, extra_ratings: Int }
@@ -310,9 +363,10 @@ test "one missing stake lets no miscount through, if its row has another plot" (
 type Side = Int where 1 <= it <= 6
 type Period = Int where 3 <= it <= 12  // Finding a plot and rating it take two answers.
 type Percent = Int where 0 <= it <= 100
+type Turn = Int where 1 <= it <= 60
 
-// `walk_field` tests that it ends, with an entry for every plot, and that with `scan_row_ends` no
-// rating is waiting at a turn.
+// `walk_field` tests that it ends, with an entry for every plot, that no plot with one is rated
+// again, and that with `scan_row_ends` no rating is waiting at a turn.
 test "even a hopeless walk ends within three ratings a plot" (
   seed: u16,
   rows: Side,
@@ -321,8 +375,10 @@ test "even a hopeless walk ends within three ratings a plot" (
   missing: Percent,
   slip: Slip?,
   asks_every: Period?,
+  handovers: List<Turn>,
 ) {
   habits = Habits {
+    handovers: handovers.map(turn => Int(turn)),
     scan_row_ends: each(false, true),
     asks_every: asks_every.map(period => Int(period)),
     slip,

@@ -1,5 +1,5 @@
 #!/usr/bin/env python3
-"""Walks the largest trial through the built server, with slips, a kill and second looks."""
+"""Walks the largest trial in the built server, with slips, a kill, handovers and second looks."""
 import http.client
 import json
 import os
@@ -69,9 +69,9 @@ def largest_trial():
 
 server = Server()
 try:
-    ann, sam = (
+    ann, sam, kim = (
         server.call("/join", body={"name": name, "password": "a long password"})["token"]
-        for name in ("ann", "sam")
+        for name in ("ann", "sam", "kim")
     )
     trial = server.call("/trials", ann, largest_trial())["id"]
     walk = server.call(f"/trials/{trial}/walks", ann, {"scorer": "sam"})["id"]
@@ -79,8 +79,8 @@ try:
         server.call(f"/trials/{trial}/walks", ann, {"scorer": "sam"})
 
     slips = {137: 1, 1250: -1, 2777: 2, 4911: 1}
-    assignment = f"/assignments/{walk}"
-    prompt, at, ahead, was_killed = server.call(assignment, sam), 0, 0, False
+    assignment, rated_by = f"/assignments/{walk}", []
+    scorer, prompt, at, ahead = sam, server.call(assignment, sam), 0, 0
     while prompt["task"] != "done":
         if prompt["task"] != "scan":
             named = stop_of(prompt["plot"]["code"])
@@ -88,20 +88,29 @@ try:
             at = named + ahead
         if prompt["task"] == "rate":
             kind, answer = "ratings", {"values": dict(zip(names, truth[at]))}
+            rated_by.append("sam" if scorer == sam else "kim")
         else:
             kind, answer = "scans", {"stake": label("stake", at)}
-        prompt = server.call(f"{assignment}/{kind}", sam, {"step": prompt["step"], **answer})
+        prompt = server.call(f"{assignment}/{kind}", scorer, {"step": prompt["step"], **answer})
 
-        if at > PLOTS // 2 and not was_killed:
+        if at > PLOTS // 2 and scorer == sam:
             server.kill()
-            server, was_killed = Server(), True
+            server = Server()
             assert server.call(assignment, sam) == prompt, "the walk lost its place"
+
+            server.call(f"/walks/{walk}/hand-over", ann, {"scorer": "kim"})
+            scorer, prompt = kim, server.call(assignment, kim)
+            assert prompt["task"] == "find"
 
     table = server.call(f"/walks/{walk}/table", ann)
     assert table["status"] == "complete"
     assert [[cell["value"] for cell in line["cells"]] for line in table["plots"]] == truth
     events = server.call(f"/walks/{walk}/history", ann)["events"]
     assert sum(event.get("cause") == "suspected" for event in events) == 4
+    assert [event["scorer"] for event in events if event["event"] == "rated"] == rated_by
+
+    server.call(f"/walks/{walk}/hand-over", ann, {"scorer": "sam"})
+    events = server.call(f"/walks/{walk}/history", ann)["events"]
 
     # Every plot is sent back in one request, and the first row has its second looks.
     codes = [label("code", stop) for stop in range(PLOTS)]
