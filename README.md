@@ -9,7 +9,7 @@ earlier measurements, along the route and along shifted and reversed versions of
 alignment fits better, it asks for a stake scan and up to three repeat ratings. It then moves the
 scores that it's sure of, has the doubtful and the skipped plots rated again, and goes on. The
 breeder gets the corrected table, and a history with every original entry, and can send plots back
-for a second look.
+for a second look, or hand the walk over to another scorer.
 
 ## Running it
 
@@ -62,6 +62,7 @@ pass as `?from=`.
 | `GET /walks/:id/table` | The plots in the route's order, each with a cell for each trait |
 | `GET /walks/:id/history` | Every entry and what became of it, and every scan and decision |
 | `POST /walks/:id/send-back` | Has the scorer take a second look at the `plots` whose codes it lists |
+| `POST /walks/:id/hand-over` | Gives the walk to the member named in `scorer` |
 | `POST /walks/:id/close` | Ends a walk early |
 
 **Assign walks with `"scan_row_ends": true`.** The scorer then scans a stake at each row's end
@@ -102,11 +103,11 @@ A cell is `{"value": 82.00}` or `{"reason": "dead"}`. A scorer's reasons are `em
 the next scan, and `not_scored`. A plot that the breeder calls empty always has `empty` cells, and
 its line has `"found_planted": true` if its accepted entry has a value or `dead` for any trait.
 
-In the history, a `rated` event has its entry's `outcome` as of now: `pending`, `kept`, `moved`,
-`superseded` if its plot already had an accepted entry, such as a repeat, or `set_aside` if its plot
-isn't known. A `settled` event lists the entries that its check decided, each under that same
-outcome. Its `slip` is the one that the check acted on, even if every entry that it would have moved
-was superseded.
+In the history, a `rated` event has the `scorer` who made its entry, and its `outcome` as of now:
+`pending`, `kept`, `moved`, `superseded` if its plot already had an accepted entry, such as a
+repeat, or `set_aside` if its plot isn't known. A `settled` event lists the entries that a check or
+a handover decided, each under that same outcome. Its `slip` is the one that the check acted on,
+even if every entry that it would have moved was superseded.
 
 ### Sending plots back
 
@@ -127,6 +128,22 @@ The table is `in_progress` while a look is awaited. The line of a plot that was 
 `second_look`, for the latest time: `awaited`, `replaced` or `unreachable`. The history has a
 `sent_back` event with the `plots` that a request newly sent back. A replaced entry keeps its cells
 and its `outcome`, and gains `replaced_by`, the new entry's number.
+
+### Handing a walk over
+
+The breeder sends `{"scorer": "kim"}`, during the walk or after it, and gets 204. Naming the present
+scorer changes nothing. Anyone else gets 404. Then comes 400 for a name that isn't a member's or is
+the breeder's own, and then 409 `walk_over` if the walk is `closed`.
+
+The walk keeps its id and its `scan_row_ends`, and moves to the new scorer's assignments. Its routes
+give the old scorer 404. The new one starts with a `find` for the plot where the work goes on, or
+`done` if the walk is `complete`, and takes any second looks. The table and the trial's list of
+walks name them, and the history has a `handed_over` event with the names in `from` and `to`.
+
+**If there's time, have the old scorer ask for a check and scan before the handover.** Nobody else
+can confirm where they stood, so ratings that are still waiting for a scan are `set_aside`, and the
+new scorer rates those plots again. That can be some 60 plots, or one row with `scan_row_ends`. A
+check that has got as far as its repeats carries on with the new scorer.
 
 ## What's proved
 
@@ -151,7 +168,7 @@ had slipped is a judgment, as the last section says.
 
 **Row ends**
 - With `scan_row_ends`, no rating is waiting for a scan when the scorer is told to turn. That holds
-  of a new walk, and every answer, sending and closing keeps it so.
+  of a new walk, and every answer, sending, handover and closing keeps it so.
 
 **Second looks**
 - A request that isn't refused sends back just the listed plots that don't await a look yet, each
@@ -167,12 +184,28 @@ had slipped is a judgment, as the last section says.
 
 That looks come last and in the route's order, and open no check, is only tested.
 
+**Handovers**
+- A handover stores the new scorer, and adds an event with the old name and the new. A prompt is
+  only made, or an answer taken, for the walk's stored scorer.
+- It changes no plot's accepted entry or second look. It sets aside the entries that are waiting,
+  unless their check has repeats to do, and changes no other outcome.
+- It moves the step on, and a finished walk stays finished. Otherwise the new scorer starts with a
+  `find`, unless no plot is left to rate. If the old scorer had been sent to find a plot and hadn't
+  rated it, it's that plot. If not, it's one that has no accepted entry or awaits a second look, or
+  the one that they were to rate next.
+- An entry's `scorer` is whoever next handed the walk on, or else its present scorer. Nothing that's
+  added later changes that name, so long as each change of scorer has an event with the old name.
+
+That last condition, and that only the present scorer adds an entry, are checked on every change.
+These are only tested: the refusals, an answer that's repeated under an `Idempotency-Key`, and that
+no later prompt asks for a plot with an accepted entry unless it was sent back.
+
 **Original entries**
 - A rating is stored with just the values and reasons that were sent, each under its own trait.
   Whatever else an answer stores is one of the service's own decisions. A refused answer stores
   nothing.
-- No route changes or removes a trial, a walk or an event, or puts an event anywhere but at the end
-  of its walk's history.
+- No route changes or removes a trial, a walk or an event, apart from a walk's scorer, or puts an
+  event anywhere but at the end of its walk's history.
 - A walk is replayed from just its own stored events, and has each of their ratings and scans, and
   no others. That the events are read in order is checked on every call.
 - An answer is only taken for the walk's current step, and a rating or a scan moves that step on.
@@ -280,3 +313,8 @@ the same mark, or the scorer's repeats are rough. Repeats still have to stand in
 two stakes in a row are missing, if a missing one ends its row or its run of plots, if the scorer
 asked for a check that finds none, and at the very middle of a reversed row. They've then agreed by
 chance in up to about one walk in ten.
+
+The checks don't tell one scorer's marks from another's. That was measured once, with no stake
+missing, a handover near the slip, and a new scorer who found every plot taller by up to three times
+the field's spread. A slip that lasted until a scan left a score on the wrong plot in up to 4 of 400
+walks, against up to 2 with no handover.

@@ -3,11 +3,12 @@ import error
 import settings { Secret }
 import sha256
 import server/http { Request, SignedIn }
+import server/members { Member }
 import server/private_rows { Private, Reader }
 import server/saved_state { Tx }
 import ./blindness
 import ./guide { Answer, Sent }
-import ./progress { Event, Progress }
+import ./progress { Event, Handover, Progress }
 import ./prompt { Prompt, prompt_for }
 import ./state { Happening, State, Walk }
 import ./trial { Trial }
@@ -80,6 +81,7 @@ pub fn Breeder.record(self, state: State, walk_id: Str) -> Record {
   claim if succeeds {
     has_history(state, @reader, walk_id, result.progress.events)
       and result.trial.has_route(result.progress.book.route)
+      and state.walks.row(walk_id)?.read(@reader) == result.walk
   }
 
   stored = error.found(state.walks.get(walk_id))
@@ -103,6 +105,42 @@ pub fn Breeder.happenings(self, state: State, walk_id: Str, so_far: Progress) ->
   })
 }
 
+pub fn Breeder.hand_over(
+  self,
+  edit state: State,
+  tx: Tx,
+  walk_id: Str,
+  take record: Record,
+  to: Member,
+) {
+  proved require has_history(state, @reader, walk_id, record.progress.events)
+  spec was = old record
+
+  // The walk is the new scorer's, and its history says who had it until now.
+  claim state.walks.row(walk_id)?.read(@reader)
+    == Walk { ..was.walk, scorer: to.id, scorer_name: to.name }
+  claim any added: List<Event> {
+    has_history(state, @reader, walk_id, was.progress.events + added)
+      and added.last() == :handed_over(Handover { from: was.walk.scorer_name, to: to.name })
+  }
+
+  // Every other walk, and all history so far, stays as it was.
+  claim state.walks.differs_only_at((old state).walks, walk_id)
+  claim only_adds_history(old state, state, walk_id)
+
+  Record { walk, progress: so_far, .. } = take record
+  first = so_far.next_event
+  turn = guide.hand_over(so_far, Handover { from: walk.scorer_name, to: to.name })
+  for at, event in turn.events {
+    invariant has_history(state, @reader, walk_id, was.progress.events + turn.events[..at])
+
+    state.history.insert((walk_id, first + at), Private(@id(), Happening { at: tx.now, event }))
+  }
+
+  prove has_history(state, @reader, walk_id, was.progress.events + turn.events)
+  state.walks.put(walk_id, Private(@id(), Walk { ..walk, scorer: to.id, scorer_name: to.name }))
+}
+
 // A walk, as its scorer may use it. It holds the varieties and every rating, so its fields are
 // private, and all that comes out of it is a Prompt.
 pub check Assignment { walk_id: Text, reader: Reader, trial: Frozen<Trial>, progress: Progress }
@@ -110,6 +148,9 @@ pub check Assignment { walk_id: Text, reader: Reader, trial: Frozen<Trial>, prog
 // Anyone but the walk's scorer gets 404, as if it didn't exist.
 pub fn assignment(state: State, caller: SignedIn<Text>, walk_id: Str) -> Assignment {
   claim if succeeds { result.walk_id == walk_id and result.is_current(state) }
+  claim if succeeds {
+    state.walks.row(walk_id)?.read(result.reader)?.scorer == caller.id
+  }
 
   (reader, walk) = open_for_scorer(error.found(state.walks.get(walk_id)), caller)
   walked = trial_of(state, reader, walk)
@@ -129,7 +170,9 @@ pub fn assigned_trial_name(state: State, caller: SignedIn<Text>, stored: Private
 
 fn open_for_scorer(stored: Private<Walk>, caller: SignedIn<Text>) -> (Reader, Walk) {
   claim if succeeds {
-    result.1.scorer == caller.id and result.0.owner == stored.owner
+    result.1.scorer == caller.id
+      and result.0.owner == stored.owner
+      and stored.read(result.0) == result.1
   }
 
   reader = private_rows.read_as(stored.owner)
@@ -166,12 +209,7 @@ pub fn Assignment.answer(take self, edit state: State, tx: Tx, step: Int, sent: 
     identical(expected, some(refused)) and identical(state, old state)
   }
 
-  // Every row that was there stays, and no other walk gains one.
-  claim state.history.has_same_origin((old state).history)
-  claim every key: (Text, Int) {
-    before = (old state).history.row(key)
-    identical(state.history.row(key), before) or (before is none and key.0 == (old self).walk_id)
-  }
+  claim only_adds_history(old state, state, (old self).walk_id)
 
   Assignment { walk_id, reader, trial: walked, progress: so_far } = take self
   answer = sent.read(walked, so_far.book.route)
@@ -208,6 +246,14 @@ spec fn has_history(state: State, reader: Reader, walk_id: Str, events: [Event])
       none => not (1 <= step <= events.size)
       some(stored) => stored.read(reader) is some(told) and events.get(step - 1) == told.event
     }
+  }
+}
+
+// Every row of history that was there stays, and no other walk gains one.
+spec fn only_adds_history(before: State, after: State, walk_id: Str) -> Bool {
+  after.history.has_same_origin(before.history) and every key: (Text, Int) {
+    was = before.history.row(key)
+    identical(after.history.row(key), was) or (was is none and key.0 == walk_id)
   }
 }
 

@@ -149,10 +149,59 @@ spec fn is_decision(event: Event) -> Bool {
 // Only the old scorer's own scan could confirm the ratings that are waiting, so those are set
 // aside. If they've answered it and just the repeats are left, the new scorer does those.
 pub fn hand_over(take progress: Progress, take handover: Handover) -> Turn {
+  spec before = old progress
+  claim result.progress.events == before.events + result.events
+  claim result.events.last() == :handed_over(old handover)
+
+  // No plot's accepted entry changes, and no plot is sent back or loses its second look.
+  claim result.progress.book.accepted == before.book.accepted
+    and result.progress.book.entries == before.book.entries
+    and result.progress.book.looks == before.book.looks
+
+  // A waiting entry is set aside, unless its check has repeats to do. Such a check carries on.
+  claim every id, fate in before.book.fates {
+    now = result.progress.book.fates[id]
+    if fate is :pending and (before.check?.to_repeat.size else 0) == 0 {
+      now is :set_aside
+    } else {
+      now == fate or fate is :pending
+    }
+  }
+
+  claim if before.check is some(check) and check.stage is :repeating and check.to_repeat.size > 0 {
+    result.progress.check == check and result.progress.book.fates == before.book.fates
+  }
+
+  // An answer that was on its way is refused, and a finished walk stays finished.
+  claim result.progress.step > before.step
+  claim if before.task() is :done { result.progress.task() is :done }
+
+  // The new scorer starts with a `find`, for the same plot if the old one had been sent to one.
+  claim result.progress.task() is :find(_) | :done
+  claim match before.task() {
+    :find(stop) => result.progress.task() == :find(stop)
+    :rate(arrival) if arrival.basis is not :counted => result.progress.task() == :find(arrival.stop)
+    :rate(_) | :scan | :done => true
+  }
+
+  // They're never sent to a plot that's finished with, unless the old scorer was to rate it.
+  claim if result.progress.task() is :find(stop) {
+    before.book.accepted.get(stop) == some(none)
+      or before.book.looks.get(stop)?.latest is some(:awaited)
+      or before.task() == :find(stop)
+      or (before.task() is :rate(arrival) and arrival.stop == stop)
+  }
+
+  claim if before.waits_at_turns() { result.progress.waits_at_turns() }
+
   waiting = progress.book.pending()
-  is_repeating = progress.check?.stage is some(:repeating)
+  needs_scan = match progress.check {
+    some(check) => check.stage is :going_on or check.to_repeat.is_empty()
+    none => not waiting.is_empty()
+  }
+
   var turn = Turn { progress }
-  if not waiting.is_empty() and not is_repeating {
+  if needs_scan {
     turn.record(:settled(review.Settlement { set_aside: waiting }))
   }
 

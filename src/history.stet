@@ -67,6 +67,10 @@ pub fn items(trial: Trial, so_far: Progress, present: Str, happenings: [Happenin
       and tells(trial, so_far, at, item.what.value)
   }
 
+  claim every at, item in result {
+    if item.what.value is :rated(told) { had_walk(so_far.events, at, present, told.scorer) }
+  }
+
   // Whatever a check lists an entry as is that entry's outcome.
   claim every one in result {
     every other in result {
@@ -79,6 +83,7 @@ pub fn items(trial: Trial, so_far: Progress, present: Str, happenings: [Happenin
   }
 
   scorers = scorers_of(happenings, present)
+  prove happenings.map(happening => happening.event) == so_far.events
   var all = List<Item>(), entries_before = 0
   for at, happening in happenings {
     invariant all.size == at and entries_before == entries_in(so_far.events[..at]).size
@@ -94,8 +99,17 @@ pub fn items(trial: Trial, so_far: Progress, present: Str, happenings: [Happenin
 // Who had the walk as each event came. A walk stores just its present scorer, so this goes back
 // from them through the handovers.
 fn scorers_of(happenings: [Happening], present: Str) -> List<Text> {
+  claim result.size == happenings.size
+  claim every at, scorer in result {
+    had_walk(happenings.map(happening => happening.event), at, present, scorer)
+  }
+
   var scorers = List.filled(happenings.size, Text("")), scorer = Text(present)
+  spec events = happenings.map(happening => happening.event)
   for at, happening in reverse happenings {
+    invariant scorers.size == happenings.size and had_walk(events, at, present, scorer)
+    invariant every later in at..scorers.size { had_walk(events, later, present, scorers[later]) }
+
     if happening.event is :handed_over(handover) { scorer = handover.from }
     scorers[at] = scorer
   }
@@ -187,6 +201,34 @@ fn name_of(fitting: Alignment) -> Str {
     :slipped(slip) => slip.name
     :lost => "lost"
   }
+}
+
+// Whether `name` had the walk as the event at `at` came. They were the next to hand it on, or else
+// they still have it.
+spec fn had_walk(events: [Event], at: Int, present: Str, name: Str) -> Bool {
+  decreases max(events.size - at, 0)
+
+  match events.get(at) {
+    none => name == present
+    some(:handed_over(handover)) => name == handover.from
+    some(_) => had_walk(events, at + 1, present, name)
+  }
+}
+
+// The history names whoever had the walk when an entry was added, whatever is added after it.
+pub proof fn names_stay(
+  events: [Event],
+  at: Int,
+  present: Str,
+  name: Str,
+  added: Event,
+  next: Str,
+) {
+  require 0 <= at <= events.size
+  require if added is :handed_over(handover) { handover.from == present } else { next == present }
+  claim had_walk(events + [added], at, next, name) == had_walk(events, at, present, name)
+
+  if at < events.size { names_stay(events, at + 1, present, name, added, next) }
 }
 
 // The description is true to the walk's event at that position.

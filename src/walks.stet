@@ -7,10 +7,9 @@ import server/private_rows { Private }
 import server/saved_state { Tx }
 import server/verbs { Verbs }
 import ./access { Record }
-import ./guide
 import ./history
 import ./paging { Listed, Wanted }
-import ./progress { Handover, Progress }
+import ./progress { Progress }
 import ./results { Line }
 import ./second_looks
 import ./state { database, Happening, Walk }
@@ -186,22 +185,14 @@ fn hand_over(
   new: http.Later<NewHandover>,
 ) -> Response {
   database.write(request, caller, (state, tx) => {
-    Record { walk, progress: so_far, .. } = access.breeder(caller).record(state, id)
+    breeder = access.breeder(caller)
+    record = breeder.record(state, id)
     scorer = scorer_named(tx, new.read().scorer)
-    if so_far.is_closed {
+    if record.progress.is_closed {
       fail error.conflict("the walk was closed", code: "walk_over")
     }
 
-    if scorer.id == walk.scorer { return http.empty(204) }
-
-    first = so_far.next_event
-    turn = guide.hand_over(so_far, Handover { from: walk.scorer_name, to: scorer.name })
-    for at, event in turn.events {
-      state.history.insert((id, first + at), Private(tx.user_id, Happening { at: tx.now, event }))
-    }
-
-    handed = Walk { ..walk, scorer: scorer.id, scorer_name: scorer.name }
-    state.walks.put(id, Private(tx.user_id, handed))
+    if scorer.id != record.walk.scorer { breeder.hand_over(edit state, tx, id, record, scorer) }
     http.empty(204)
   })
 }
