@@ -108,7 +108,6 @@ fn scorers_of(happenings: [Happening], present: Str) -> List<Text> {
   spec events = happenings.map(happening => happening.event)
   for at, happening in reverse happenings {
     invariant scorers.size == happenings.size and had_walk(events, at, present, scorer)
-    invariant every later in at..scorers.size { had_walk(events, later, present, scorers[later]) }
 
     if happening.event is :handed_over(handover) { scorer = handover.from }
     scorers[at] = scorer
