@@ -147,10 +147,13 @@ check that has got as far as its repeats carries on with the new scorer.
 
 ## What's proved
 
-The proofs run from a request's fields to a reply's. Reading and writing the JSON is only tested,
-and so is that each GET route sends the table, history or prompt that these proofs are about, and
-that a breeder's `scan_row_ends` and sendings are stored. They cover the calls that return, and take
-the store's library at its word.
+The proofs cover the calls that return, and take the store's library at its word. The code around
+them is only tested: reading and writing the JSON, finding the member that a breeder names as
+`scorer`, storing a new walk or the plots that are sent back, and that each GET route sends the
+table, history or prompt that the proofs are about.
+
+A `find` counts as answered even if the scorer says that its stake is missing. So "a rating that
+follows a `find`" may rest on their word alone, and its `basis` then says so.
 
 **Moves**
 - An entry counts for a plot other than the one that was named only if the first scan after it
@@ -163,8 +166,8 @@ the store's library at its word.
   found a plot, they're sent to find the same one. At a `find` or a `scan`, asking changes nothing.
 - The route visits each plot once, and a prompt names the plot that its answer is recorded for.
 
-None of that says that a score ends up where it was really made. Which of the entries before a scan
-had slipped is a judgment, as the last section says.
+None of that says that a score ends up where it was really made. Several slips can explain one scan.
+Which one the scorer made, and at which plot it began, are judgments, as the last section says.
 
 **Row ends**
 - With `scan_row_ends`, no rating is waiting for a scan when the scorer is told to turn. That holds
@@ -185,20 +188,22 @@ had slipped is a judgment, as the last section says.
 That looks come last and in the route's order, and open no check, is only tested.
 
 **Handovers**
-- A handover stores the new scorer, and adds an event with the old name and the new. A prompt is
-  only made, or an answer taken, for the walk's stored scorer.
+- A handover stores the new scorer, and adds an event with the old name and the new. Only the walk's
+  present scorer is given a new prompt, or has an answer taken.
 - It changes no plot's accepted entry or second look. It sets aside the entries that are waiting,
   unless their check has repeats to do, and changes no other outcome.
 - It moves the step on, and a finished walk stays finished. Otherwise the new scorer starts with a
-  `find`, unless no plot is left to rate. If the old scorer had been sent to find a plot and hadn't
-  rated it, it's that plot. If not, it's one that has no accepted entry or awaits a second look, or
-  the one that they were to rate next.
-- An entry's `scorer` is whoever next handed the walk on, or else its present scorer. Nothing that's
-  added later changes that name, so long as each change of scorer has an event with the old name.
+  `find`, unless no plot is left to rate.
+- If the old scorer had been sent to find a plot and hadn't rated it, that `find` is for the same
+  plot. Otherwise it's for the plot that they were to rate next, or for one that has no accepted
+  entry or awaits a second look.
+- An entry's `scorer` is whoever had the walk when it was made, going by the history's handovers.
+  Later events never change that name.
 
-That last condition, and that only the present scorer adds an entry, are checked on every change.
-These are only tested: the refusals, an answer that's repeated under an `Idempotency-Key`, and that
-no later prompt asks for a plot with an accepted entry unless it was sent back.
+That last rule rests on two things that are checked on every change: only the present scorer adds an
+entry, and each change of scorer has a `handed_over` event with the true names. These are only
+tested: the refusals, an answer that's repeated under an `Idempotency-Key`, and that no later prompt
+asks for a plot with an accepted entry unless it was sent back.
 
 **Original entries**
 - A rating is stored with just the values and reasons that were sent, each under its own trait.
@@ -209,7 +214,7 @@ no later prompt asks for a plot with an accepted entry unless it was sent back.
 - A walk is replayed from just its own stored events, and has each of their ratings and scans, and
   no others. That the events are read in order is checked on every call.
 - An answer is only taken for the walk's current step, and a rating or a scan moves that step on.
-  The scan or the properly filled rating that the step asks for isn't refused by these checks.
+  The walk's rules never refuse the scan or the properly filled rating that the step asks for.
 
 **The table**
 - It has a line for each plot, with a cell for each trait. A cell is `empty` if the breeder calls
@@ -244,8 +249,8 @@ measurements and the walk's own ratings, so they tell a scorer that something ma
 second look. Codes and the trial's name are shown as the breeder wrote them.
 
 **Joining**
-- Only `POST /join` calls the library's sign-up with a password. If the service has a join code,
-  that route first finds a header that's equal to it. Reading `JOIN_CODE`, which header it is, and
+- Only `POST /join` makes an account with a password. If the service has a join code, it does so
+  only for a request that has that code in a header. Reading `JOIN_CODE`, which header it is, and
   that the right code is let in are only tested.
 
 ## What's checked as it runs, or only tested
