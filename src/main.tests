@@ -321,7 +321,8 @@ fn true_height(plot: Int) -> Int {
 // A scorer who gives the height of the plot that they're at, by default in the long field.
 data Walker {
   no_stake: List<Int> = [],
-  skips: Int? = none,
+  slips_at: Int? = none,
+  slips_by: Int = 1,  // How many plots ahead that puts them.
   recovers_at_turn: Bool = false,
   heights: List<Int> = List.filled_by(70, stop => true_height(stop + 1)),
   at: Int = 0,
@@ -334,9 +335,9 @@ fn Walker.answer(edit self, scene: Scene) {
     @at = prompt.text_at("plot.code")[1..].to_int() else panic("codes end in numbers")
   } else if task == "rate" and prompt.text_at("instruction") != "Rate this plot." {
     @at += 1
-    if @at == @skips {
-      @at += 1
-      @skips = none
+    if @at == @slips_at {
+      @at += @slips_by
+      @slips_at = none
     }
   }
 
@@ -379,7 +380,7 @@ fn Scene.event_kinds(self) -> List<Text> {
 test "one missing stake doesn't hide a skip, even where the last plots are alike" with scenarios {
   with_server(() => {
     scene = begin_walk(long_field())
-    var walker = Walker { no_stake: [62], skips: 30 }
+    var walker = Walker { no_stake: [62], slips_at: 30 }
     _ = walker.walk_to(scene, "scan")
     expect walker.at == 62
     second_try = walker.walk_to(scene, "scan")
@@ -491,14 +492,23 @@ test "so does one before a repeat whose stake is missing, and the repeats go on"
   })
 }
 
-// Two rows of six plots, P1 to P12 along the route.
-fn field_g() -> Text {
-  plots = List.filled_by(12, stop => Plot { code: "P{stop + 1}" })
-  traits: List<Trait> = [Trait { name: "height", min: 0, max: 300 }]
-  json.encode(Trial { name: "G", traits, rows: [plots[..6], plots[6..].reversed()] })
+// Plots P1, P2 and so on along the route, with any earlier heights in that order.
+fn field_of(rows: Size, columns: Size, earlier: [Int] = []) -> Text {
+  var plots = List.filled_by(rows * columns, stop => Plot { code: "P{stop + 1}" })
+  for stop, height in earlier { plots[stop].earlier["height"] = Number.units(height * 100) }
+  by_row = List.filled_by(rows, row => {
+    walked = plots[row * columns..(row + 1) * columns]
+    if row % 2 == 0 { copy walked } else { walked.reversed() }
+  })
+
+  traits: List<Trait> = [Trait { name: "height", min: 0, max: 1_000 }]
+  json.encode(Trial { name: "G", traits, rows: by_row })
 }
 
+fn field_g() -> Text { field_of(2, 6) }
+
 const g_heights: List<Int> = [87, 124, 61, 98, 135, 72, 109, 146, 83, 120, 57, 94]
+const more_heights: List<Int> = g_heights + [131, 68, 105, 142, 76, 113, 150, 65, 102, 139, 80, 117]
 
 fn ratings(first: Int, last: Int) -> List<Text> {
   List.filled_by(last - first + 1, at => "rate P{first + at}")
@@ -550,12 +560,37 @@ test "a skip that ends at the turn is only caught with scan_row_ends" with scena
   scan_row_ends = each(true, false)
   with_server(() => {
     scene = begin_walk(field_g(), scan_row_ends: scan_row_ends)
-    var walker = Walker { heights: g_heights, skips: 3, recovers_at_turn: true }
+    var walker = Walker { heights: g_heights, slips_at: 3, recovers_at_turn: true }
     _ = walker.walk_to(scene, "scan")
     expect walker.at == if scan_row_ends { 7 } else { 12 }
     _ = walker.walk_to(scene, "done")
     spoiled = g_heights[..2] + [98, 135, 72, 109] + g_heights[6..]
     scene.expect_complete(if scan_row_ends { g_heights } else { spoiled })
+  })
+}
+
+fn with_first(height: Int, heights: [Int]) -> List<Int> { [height] + heights[1..] }
+
+test "a wild rating or measurement doesn't hide a slip that ends at the turn" with scenarios {
+  (typed, measured) = each((870, 87), (87, -999))
+  with_server(() => {
+    scene = begin_walk(field_of(2, 12, with_first(measured, more_heights)), scan_row_ends: false)
+    heights = with_first(typed, more_heights)
+    var walker = Walker { heights, slips_at: 3, slips_by: -1, recovers_at_turn: true }
+    _ = walker.walk_to(scene, "done")
+    scene.expect_complete(heights)
+  })
+}
+
+test "a wild rating doesn't make unlike repeats agree" with scenarios {
+  with_server(() => {
+    scene = begin_walk(field_g(), scan_row_ends: true)
+    heights = with_first(870, g_heights)
+    var walker = Walker { heights, no_stake: [11, 12], slips_at: 7, slips_by: -1 }
+    _ = walker.walk_to(scene, "rate P12")
+    expect walker.walk_to(scene, "done")
+      == [Text("scan")] + repeats([12, 11, 10, 7]) + ratings(8, 9) + ["scan", "done"]
+    scene.expect_complete(heights)
   })
 }
 
@@ -944,7 +979,7 @@ test "an old scorer who repeats an answer under its key isn't sent the stored pr
 test "a slip that the old scorer leaves behind doesn't reach the table" with scenarios {
   with_server(() => {
     (sam, kim) = begin_relay(scan_row_ends: true)
-    var walker = Walker { heights: g_heights, skips: 3 }
+    var walker = Walker { heights: g_heights, slips_at: 3 }
     _ = walker.walk_to(sam, "rate P5")
     expect sam.hand_over("kim").status() == 204
     expect kim.event_kinds().last_items(2) == ["settled", "handed_over"]
