@@ -72,6 +72,60 @@ test "no mark is so odd that it decides alone" (heights: [Height; 6], odd: Heigh
   expect found.all(support => -4.0 <= support <= 3.0)
 }
 
+// The support for each entry at each plot, in a row of 24 whose last three have had repeats.
+fn all_supports(heights: [Int?], earlier: [Int?]) -> List<F64> {
+  var plots = List.filled_by(24, stop => Plot { code: "{stop}" })
+  for stop, measured in earlier {
+    plots[stop].earlier["height"] = whole(measured else continue)
+  }
+
+  field = Trial { ..one_row(), rows: [plots] }
+
+  var book = Scorebook(field.route()), sample = List<Placed>()
+  for stop, height in heights {
+    marked: Mark = if height is some(value) { :value(whole(value)) } else { :reason(:damaged) }
+    entry = book.add_entry(Entry { named: stop, basis: :counted, marks: [marked] })
+    sample.push(Placed { entry, stop })
+  }
+
+  for stop in 21..24 {
+    id = book.add_entry(rating(stop, grown_height(stop)))
+    book.keep(id)
+  }
+
+  model = Model.fit(field, book, sample)
+  usual = sample.filter(placed => heights[placed.entry] == grown_height(placed.stop))
+  usual.flat_map(placed => {
+    List.filled_by(24, stop => model.support(book.entries[placed.entry], stop))
+  })
+}
+
+fn grown_height(stop: Stop) -> Int { 50 + 37 * stop % 100 }
+
+type Place = Int where 0 <= it < 24
+type Far = Int where 500 <= it <= 1_000_000
+data Mistake { stop: Place, size: Far, is_negative: Bool }
+
+test "wild ratings or measurements count for as little as ones that were left out" (
+  mistakes: [Mistake; 5],
+) {
+  heights = List.filled_by(24, stop => some(grown_height(stop)))
+  earlier = List.filled_by(24, stop => some(grown_height(stop) / 2 + stop % 5))
+  are_ratings = each(true, false)
+  var wild = if are_ratings { copy heights } else { copy earlier }
+  var left_out = copy wild
+  for mistake in mistakes[..each(1, 5)] {
+    wild[mistake.stop] = if mistake.is_negative { -Int(mistake.size) } else { Int(mistake.size) }
+    left_out[mistake.stop] = none
+  }
+
+  if are_ratings {
+    expect all_supports(wild, earlier) == all_supports(left_out, earlier)
+  } else {
+    expect all_supports(heights, wild) == all_supports(heights, left_out)
+  }
+}
+
 type TraitCount = Int where 1 <= it <= 12
 
 // The values fit the earlier measurements perfectly, which mustn't make up for what the scorer saw.
