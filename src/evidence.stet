@@ -23,6 +23,10 @@ const repeat_correlation = 0.85
 const stray_share = 0.05
 const max_support = 3.0
 
+// A number is wild if it's over this many times as far from the middle one as is typical. On a
+// normal curve, that's nearly five standard deviations.
+const wild_beyond = 7.0
+
 // Traits tend to rise and fall together, so any number of them count for no more than this many.
 const independent_traits = 3.0
 
@@ -31,6 +35,25 @@ table emptiness_support(said_empty: Bool, is_empty: Bool) -> F64 {
   true  | false => -2.0
   false | true  => -4.0
   false | false => 0.0
+}
+
+// The numbers that aren't wild. One such as 870 for 87 would stretch a scale until all the others
+// looked alike, so the model learns nothing from it.
+data Usual { middle: F64 = 0.0, reach: F64 = 0.0 }
+
+// Numbers that equal the middle one say nothing of how far the rest may stray. If they counted,
+// every other mark would be wild where most are 0.
+fn Usual.of(numbers: [F64]) -> Usual {
+  middle = median(numbers) else return Usual {}
+  distances = numbers.map(number => (number - middle).abs()).filter(distance => distance > 0.0)
+  typical = median(distances) else return Usual { middle }
+  Usual { middle, reach: wild_beyond * typical }
+}
+
+fn Usual.has(self, number: F64) -> Bool { (number - @middle).abs() <= @reach }
+
+fn median(numbers: [F64]) -> F64? {
+  numbers.sorted_by(number => number).get((numbers.size - 1) / 2)
 }
 
 data Scale { mean: F64, spread: F64 }
@@ -68,7 +91,7 @@ fn Relation.support(self, reference: F64, mark: F64) -> F64 {
   (stray_share + (1.0 - stray_share) * min(log_ratio, max_support).exp()).ln()
 }
 
-data TraitModel { earlier: Relation?, repeat: Relation? }
+data TraitModel { earlier: Relation?, repeat: Relation?, usual_marks: Usual, usual_earlier: Usual }
 
 // An entry, and the plot that it's believed to be of. One that isn't trusted shows the range of the
 // scorer's marks, but not how closely they follow the earlier measurements.
@@ -93,10 +116,15 @@ fn fit_trait(trial: Trial, book: Scorebook, sample: [Placed], at: Size) -> Trait
     }
   }
 
+  usual_marks = Usual.of(marks)
+  usual_earlier = Usual.of(pairs.map(pair => pair.reference))
+  marks.retain(mark => usual_marks.has(mark))
+  pairs.retain(pair => usual_marks.has(pair.mark) and usual_earlier.has(pair.reference))
+
   earlier = relation_of(pairs)
   correlation = max(repeat_correlation, earlier?.correlation else 0.0)
   repeat = scale_of(marks).map(scale => Relation { reference: scale, marks: scale, correlation })
-  TraitModel { earlier, repeat }
+  TraitModel { earlier, repeat, usual_marks, usual_earlier }
 }
 
 // Compares the entry with the plot's accepted one, such as a repeat rating, or else with what the
@@ -134,7 +162,11 @@ fn TraitModel.repeat_support(self, again: Mark, marked: Mark) -> F64? {
 
 fn TraitModel.earlier_support(self, measured: Value?, marked: Mark) -> F64? {
   :value(value) = marked else return none
-  (try @earlier).support(to_float(try measured), to_float(value))
+  (reference, mark) = (to_float(try measured), to_float(value))
+
+  // A wild number is taken for a mistake, unless both say that the plot stands out.
+  if @usual_earlier.has(reference) != @usual_marks.has(mark) { return none }
+  (try @earlier).support(reference, mark)
 }
 
 fn says_empty(marks: [Mark]) -> Bool { marks.all(mark => mark is :reason(:empty)) }

@@ -300,7 +300,7 @@ test "with scan_row_ends it seldom does, unless the stake at that row's end is m
   set_time_limit(120s)
   (missing_after_slip, correlation, cost) = each<(Int, F64?, Cost)>(
     (0, some(0.9), Cost { spoiled_walks: 1, misplaced: 4, extra_ratings: 375 }),
-    (0, some(0.7), Cost { spoiled_walks: 1, misplaced: 1, extra_ratings: 585 }),
+    (0, some(0.7), Cost { spoiled_walks: 1, misplaced: 1, extra_ratings: 584 }),
     (0, none, Cost { spoiled_walks: 0, misplaced: 0, extra_ratings: 1_060 }),
     (2, some(0.9), Cost { spoiled_walks: 2, misplaced: 5, extra_ratings: 1_012 }),
     (2, some(0.7), Cost { spoiled_walks: 4, misplaced: 8, extra_ratings: 1_174 }),
