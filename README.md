@@ -319,6 +319,26 @@ two stakes in a row are missing, if a missing one ends its row or its run of plo
 asked for a check that finds none, and at the very middle of a reversed row. They've then agreed by
 chance in up to about one walk in ten.
 
+### Wild numbers
+
+A rating such as 870 for 87, or an earlier measurement such as -999, is accepted as entered, and the
+checks leave it out when they learn what's usual. **They bear about one wild number in ten,** too
+high or too low, among a trait's ratings or its measurements. Each costs only the check of its own
+plot. These walks are like those above, with one trait, a correlation of 0.9, and a slip that ends
+with its row.
+
+| Wild numbers | None | One in ten | One in five | One in two |
+|-|-:|-:|-:|-:|
+| Walks spoiled, with wild ratings | 28 of 80 | 27 | 32 | |
+| Walks spoiled, with wild measurements | 28 of 80 | 29 | 31 | 47 |
+
+A number is wild if it's over seven times as far from the middle one as is typical, among the last
+120 accepted ratings and those that are waiting, or their plots' measurements. That fails once the
+wild ones outnumber the others that differ from the middle one. So fewer can be borne in a walk's
+first few plots, and where most marks are 0.
+
+### Handovers
+
 The checks don't tell one scorer's marks from another's. That was measured once, with no stake
 missing, a handover near the slip, and a new scorer who found every plot taller by up to three times
 the field's spread. A slip that lasted until a scan left a score on the wrong plot in up to 4 of 400

@@ -11,6 +11,8 @@ pub data Design {
   // How closely the earlier measurements follow the truth. With none, there aren't any.
   correlation: F64? = 0.9,
   empty_share: F64 = 0.03,
+  has_health: Bool = true,  // Otherwise height is the only trait.
+  wild_every: Int? = none,  // One in so many earlier heights is -999.
 }
 
 // How a plot stands against the others, in standard deviations.
@@ -30,7 +32,13 @@ pub fn Field.new(seed: Int, design: Design = Design {}) -> Field {
       var plot = Plot { code: "P{row}-{column}", stake: "S{row}-{column}", empty }
       if design.correlation is some(correlation) and not empty {
         plot.earlier["height"] = height(40.0 + 4.0 * blur(edit rng, truth.height, correlation))
-        plot.earlier["health"] = health(blur(edit rng, truth.health, correlation))
+        if design.has_health {
+          plot.earlier["health"] = health(blur(edit rng, truth.health, correlation))
+        }
+
+        if design.wild_every is some(period) and (row * design.columns + column) % period == 0 {
+          plot.earlier["height"] = -999
+        }
       }
 
       plots.push(plot)
@@ -41,10 +49,10 @@ pub fn Field.new(seed: Int, design: Design = Design {}) -> Field {
     truths.push(row_truths)
   }
 
-  traits: List<Trait> = [
-    Trait { name: "height", min: 0, max: 300 },
-    Trait { name: "health", min: 1, max: 9, whole_numbers: true },
-  ]
+  var traits: List<Trait> = [Trait { name: "height", min: 0, max: 300 }]
+  if design.has_health {
+    traits.push(Trait { name: "health", min: 1, max: 9, whole_numbers: true })
+  }
 
   trial = Trial { name: "Made up", traits, rows }
   path = trial.route()
@@ -54,11 +62,13 @@ pub fn Field.new(seed: Int, design: Design = Design {}) -> Field {
 
 // What a scorer says of the plot, which differs a little each time.
 pub fn Field.rate(edit self, stop: Stop) -> List<Mark> {
-  truth = @truths[stop] else return [:reason(:empty), :reason(:empty)]
-  [
-    :value(height(90.0 + 8.0 * blur(edit @rng, truth.height, 0.97))),
-    :value(health(blur(edit @rng, truth.health, 0.93))),
-  ]
+  truth = @truths[stop] else return List.filled(@trial.traits.size, Mark.reason(:empty))
+  var marks: List<Mark> = [:value(height(90.0 + 8.0 * blur(edit @rng, truth.height, 0.97)))]
+  if @trial.has_trait("health") {
+    marks.push(:value(health(blur(edit @rng, truth.health, 0.93))))
+  }
+
+  marks
 }
 
 // A book with a pending entry for each plot in turn, made when the scorer was really at `stops`.

@@ -20,6 +20,8 @@ data Habits {
   scan_row_ends: Bool = false,  // As their breeder chose.
   handovers: List<Int> = [],  // The turns at which someone else takes over, in place of an answer.
   bias: Int = 0,  // How much taller every second scorer finds each plot.
+  // Their first height, and then one in so many, is ten times too large or too small by turns.
+  typos_every: Int? = none,
 }
 
 data Outcome {
@@ -95,7 +97,7 @@ fn walk_field(seed: Int, design: Design, habits: Habits) -> Outcome {
             field.rate(base + offset)
           }
 
-          :rating(taller(marks, handovers % 2 * habits.bias))
+          :rating(typed(taller(marks, handovers % 2 * habits.bias), walk.book.entries.size, habits))
         } else {
           offset = 0
           :ask_for_check  // They've run out of field.
@@ -140,6 +142,16 @@ fn checked_handover(walk: Progress) -> guide.Turn {
 fn taller(take marks: List<Mark>, centimeters: Int) -> List<Mark> {
   if marks[0] is :value(height) {
     marks[0] = :value(Number.units(height.units + 100 * centimeters))
+  }
+
+  marks
+}
+
+fn typed(take marks: List<Mark>, entry: Size, habits: Habits) -> List<Mark> {
+  if habits.typos_every is some(period) and entry % period == 0 and marks[0] is :value(height) {
+    is_too_large = entry / period % 2 == 0
+    marks[0] =
+      :value(Number.units(if is_too_large { height.units * 10 } else { height.units / 10 }))
   }
 
   marks
@@ -240,11 +252,11 @@ data Cost { spoiled_walks: Int, misplaced: Int, extra_ratings: Int }
 
 // Walks 12 rows of 20 plots 80 times. In each walk, the scorer skips or doubles one plot, anywhere
 // in a row but at its start.
-fn cost_of_lone_slips(correlation: F64?, habits: Habits) -> Cost {
+fn cost_of_lone_slips(correlation: F64?, habits: Habits, kind: Design = Design {}) -> Cost {
   all = List.filled_by(80, seed => {
     slip: Slip = if seed % 2 == 0 { :one_plot_ahead } else { :one_plot_behind }
     slips_at = Stop(20 * (seed % 11) + 1 + seed % 19)
-    design = Design { rows: 12, columns: 20, correlation }
+    design = Design { ..kind, rows: 12, columns: 20, correlation }
     walk_field(seed, design, Habits { ..habits, slip, slips_at })
   })
 
@@ -255,8 +267,8 @@ fn cost_of_lone_slips(correlation: F64?, habits: Habits) -> Cost {
   }
 }
 
-// README.md quotes the figures of these six tests, so they're exact. If one changes, change it
-// there.
+// README.md quotes the figures of each test below that sets a time limit, so they're exact. If one
+// changes, change it there.
 
 test "a slip that lasts until a scan costs ratings, and not scores" {
   set_time_limit(120s)
@@ -322,6 +334,22 @@ test "scan_row_ends costs a faithful scorer a scan a row, and repeats where a st
 
   outcome = total_of(80, Design { rows: 12, columns: 20 }, Habits { scan_row_ends, missing_stakes })
   expect (outcome.scans, outcome.extra_ratings, outcome.misplaced) == (scans, extra_ratings, 0)
+}
+
+test "with up to one wild number in ten, a slip that ends with its row is noticed about as often" {
+  set_time_limit(120s)
+  (typos_every, wild_every, spoiled_walks) = each<(Int?, Int?, Int)>(
+    (none, none, 28),
+    (10, none, 27),
+    (5, none, 32),
+    (none, 10, 29),
+    (none, 5, 31),
+    (none, 2, 47),
+  )
+
+  habits = Habits { recovers_at_turn: true, typos_every }
+  cost = cost_of_lone_slips(0.9, habits, Design { has_health: false, wild_every })
+  expect cost.spoiled_walks == spoiled_walks
 }
 
 type Place = Int where 1 <= it <= 40
