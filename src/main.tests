@@ -569,6 +569,24 @@ test "a skip that ends at the turn is only caught with scan_row_ends" with scena
   })
 }
 
+// A walk that ann assigns to sam with no options.
+fn begin_default_walk(trial_json: Str) -> Scene {
+  (ann, sam) = (sign_up("ann"), sign_up("sam"))
+  assign(ann, ann.post("/trials", trial_json), sam, "sam")
+}
+
+test "a walk that's assigned with no options catches a slip that ends at the turn" with scenarios {
+  with_server(() => {
+    scene = begin_default_walk(field_g())
+    var walker = Walker { heights: g_heights, slips_at: 3, slips_by: -1, recovers_at_turn: true }
+    first_row = walker.walk_to(scene, "scan")
+    _ = walker.walk_to(scene, "done")
+    scene.expect_complete(g_heights)
+    expect first_row == ratings(1, 6) + ["scan"]
+    expect scene.listed_walk().contains(`"scan_row_ends":true`)
+  })
+}
+
 fn with_first(height: Int, heights: [Int]) -> List<Int> { [height] + heights[1..] }
 
 test "a wild rating or measurement doesn't hide a slip that ends at the turn" with scenarios {
