@@ -119,10 +119,10 @@ test "a breeder assigns a walk to another member" with scenarios {
   })
 }
 
-test "a walk shows whether it scans each row's end, which it doesn't unless it's asked to"
+test "a walk shows whether it scans each row's end, which it does unless it's asked not to"
     with scenarios {
   (option, shown) = each<(Text, Text)>(
-    ("", "false"),
+    ("", "true"),
     (`,"scan_row_ends":false`, "false"),
     (`,"scan_row_ends":true`, "true"),
   )
@@ -584,6 +584,22 @@ test "a walk that's assigned with no options catches a slip that ends at the tur
     scene.expect_complete(g_heights)
     expect first_row == ratings(1, 6) + ["scan"]
     expect scene.listed_walk().contains(`"scan_row_ends":true`)
+  })
+}
+
+type Side = Int where 2 <= it <= 4
+
+test "unless the breeder says otherwise, no rating is unconfirmed when the scorer turns" (
+  rows: Side,
+  columns: Side,
+) with scenarios {
+  with_server(() => {
+    scene = begin_default_walk(field_of(rows, columns))
+    var walker = Walker { heights: more_heights }
+    for row in 1..rows {
+      _ = walker.walk_to(scene, "rate P{row * columns + 1}")
+      expect not scene.table().contains("unconfirmed")
+    }
   })
 }
 
