@@ -35,7 +35,7 @@ breeder() { curl -s -w '\n' -H "Authorization: Bearer $ann" "$url$@"; }
 scorer() { curl -s -w '\n' -H "Authorization: Bearer $sam" "$url$@"; }
 
 trial=$(breeder /trials --json @samples/small-trial.json | field id)
-walk=$(breeder /trials/$trial/walks --json '{"scorer":"sam","scan_row_ends":true}' | field id)
+walk=$(breeder /trials/$trial/walks --json '{"scorer":"sam"}' | field id)
 
 scorer /assignments/$walk
 scorer /assignments/$walk/scans --json '{"step":1,"stake":"S101"}'
@@ -65,10 +65,11 @@ pass as `?from=`.
 | `POST /walks/:id/hand-over` | Gives the walk to the member named in `scorer` |
 | `POST /walks/:id/close` | Ends a walk early |
 
-**Assign walks with `"scan_row_ends": true`.** The scorer then scans a stake at each row's end
-before they turn. In 12 rows of 20 plots that took 13 scans a walk in place of 5, and a slip that
-would have ended at the turn spoiled 2 of 240 walks in place of 101. It's false unless you send it.
-The last section has the figures.
+**`scan_row_ends` is true unless you send `false`.** With it, the scorer scans a stake at each row's
+end before they turn. In 12 rows of 20 plots that took 13 scans a walk in place of 5, and a slip
+that would have ended at the turn spoiled 2 of 240 walks in place of 101. The last section has the
+figures. A stored walk keeps the value that it's listed with, which is `false` if it's older than
+the option.
 
 A trial has up to 12 `traits`, and up to 5,000 plots in `rows`, each listed from column 1. A plot
 has a `code`, and may have a `stake` (its barcode, if that isn't the code), a `variety`,
@@ -278,7 +279,8 @@ Noticing a slip and finding where it began are statistical, and are only tested,
 and scorers. **A slip that ends before the next scan is often missed,** as when a scorer skips or
 doubles a plot and gets back in step at the row's end. The scan then finds nothing wrong, and only
 the earlier measurements and the empty plots can show it. The table still says `complete`.
-`scan_row_ends` puts a scan before each turn, and is off except in the lines that name it.
+`scan_row_ends` puts a scan before each turn. It's on by default, but in this section it's off
+except where it's named.
 
 Each line below is 80 walks through 12 rows of 20 plots with two traits, where 3% of the plots are
 empty. In each walk, the scorer skips or doubles one plot. src/whole_walks.tests checks the figures.

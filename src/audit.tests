@@ -44,7 +44,8 @@ data Note { step: Int, event: Text, plot: Text?, cells: List<Text> = [] }
 pub fn walk_and_audit(breeder: TestClient, scorer: TestClient, seed: Int) -> List<Text> {
   var field = Field(seed, Design { rows: 4, columns: 7, empty_share: 0.1 })
   trial_id = breeder.post("/trials", json.encode(field.trial)).text_at("id")
-  walk = breeder.post("/trials/{trial_id}/walks", `{"scorer":"sam"}`).text_at("id")
+  options = json.object().put("scorer", "sam").put("scan_row_ends", seed % 3 == 0).finish()
+  walk = breeder.post("/trials/{trial_id}/walks", options).text_at("id")
   answers = if field.rng.chance(0.3) { field.rng.below(40) } else { 1_000 }
   notes = walk_carelessly(edit field, scorer, "/assignments/{walk}", answers)
   was_over = scorer.get("/assignments/{walk}").text_at("task") == "done"

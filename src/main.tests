@@ -572,7 +572,8 @@ test "a skip that ends at the turn is only caught with scan_row_ends" with scena
 // A walk that ann assigns to sam with no options.
 fn begin_default_walk(trial_json: Str) -> Scene {
   (ann, sam) = (sign_up("ann"), sign_up("sam"))
-  assign(ann, ann.post("/trials", trial_json), sam, "sam")
+  path = "/trials/{ann.post("/trials", trial_json).text_at("id")}/walks"
+  Scene { breeder: ann, scorer: sam, walk: ann.post(path, `{"scorer":"sam"}`).text_at("id") }
 }
 
 test "a walk that's assigned with no options catches a slip that ends at the turn" with scenarios {
@@ -1102,8 +1103,9 @@ test "a scorer can't tell which varieties and measurements a trial has" with sce
   })
 }
 
+// A scan at the row's end would come before the checks that these scenes are about.
 fn assign(breeder: TestClient, trial: Reply, scorer: TestClient, name: Str) -> Scene {
-  body = json.object().put("scorer", name).finish()
+  body = json.object().put("scorer", name).put("scan_row_ends", false).finish()
   assigned = breeder.post("/trials/{trial.text_at("id")}/walks", body)
   Scene { breeder, scorer, walk: assigned.text_at("id") }
 }

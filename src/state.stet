@@ -20,7 +20,8 @@ pub TrialSizes is store.Indexes<(Text, Text), Private<Frozen<Trial>>> {
   }
 }
 
-// One pass through a trial. `scorer` is the id of the member who has it now.
+// One pass through a trial. `scorer` is the id of the member who has it now. The default is only
+// for walks that were stored before there was such an option.
 pub data Walk { trial: Text, scorer: Text, scorer_name: Text, scan_row_ends: Bool = false }
 
 pub data WalkIndexes { trial: store.Index<Text>, scorer: store.Index<Text> }

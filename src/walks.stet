@@ -29,7 +29,7 @@ pub fn add_routes(edit router: http.Router<Text>) {
   })
 }
 
-data NewWalk is Json { scorer: Label, scan_row_ends: Bool = false }
+data NewWalk is Json { scorer: Label, scan_row_ends: Bool = true }
 data Summary is Json { id: Text, scorer: Text, scan_row_ends: Bool }
 
 fn summary(id: Str, walk: Walk) -> Summary {
