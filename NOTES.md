@@ -2,11 +2,7 @@
 
 ## Open questions about the spec
 
-- **What should a handover do with ratings that are still waiting for a scan?** The ticket's cases
-  have none. Only the old scorer knew where they stood, so the new one's scans can't confirm those
-  ratings, and could move them wrongly (rule 1). They're set aside, and their plots are rated again.
-  That can be some 60 plots, or one row with `scan_row_ends`. Three repeats in place of the scan
-  would cost less, but would sometimes keep a slip.
+None.
 
 ## Rules that must always hold
 
