@@ -14,8 +14,10 @@ data Habits {
   asks_every: Int? = none,  // They also ask for one in place of every so many answers.
   miscounts: F64 = 0.0,  // The chance at each plot of skipping one, or of rating one again.
   missing_stakes: F64 = 0.0,
+  is_fickle: Bool = false,  // They may find a stake that they'd said was missing, and the reverse.
   // How many of the scans that follow the slip find no stake. A check has at most two.
   missing_after_slip: Int = 0,
+  named_missing_too: Bool = false,  // The plots where they should have been for those have none.
   alike_from: Stop? = none,  // They give this plot and all later ones the same marks.
   scan_row_ends: Bool = false,  // As their breeder chose.
   handovers: List<Int> = [],  // The turns at which someone else takes over, in place of an answer.
@@ -38,7 +40,7 @@ fn walk_field(seed: Int, design: Design, habits: Habits) -> Outcome {
   var walk = Progress(path, habits.scan_row_ends), really_at = List<Stop>()
   var slip: Slip? = none, offset = 0, has_slipped = false, has_asked = false, alarms = 0
   var left_missing = habits.missing_after_slip, events = List<Event>(), answers = 0
-  var handovers = 0, first_own_entry = 0
+  var handovers = 0, first_own_entry = 0, lacks_stake = Map<Stop, Bool>()
   loop {
     answers += 1
     if habits.handovers.has(answers) {
@@ -50,20 +52,27 @@ fn walk_field(seed: Int, design: Design, habits: Habits) -> Outcome {
       continue
     }
 
-    is_missing = field.rng.chance(habits.missing_stakes)
+    is_missing = field.rng.chance(habits.missing_stakes)  // Unless that's known of the plot.
+    if habits.is_fickle { lacks_stake.clear() }
     answer: Answer = match walk.task() {
       :done => break
       _ if habits.asks_every is some(period) and answers % period == 0 => :ask_for_check
       :scan => {
         if walk.check?.cause is some(:suspected(_)) { alarms += 1 }
-        follows_slip = slip is not none and left_missing > 0
-        if follows_slip { left_missing -= 1 }
-        :scan(if is_missing or follows_slip { none } else { really_at.last() })
+        last = really_at.size - 1
+        if slip is not none and left_missing > 0 {
+          left_missing -= 1
+          lacks_stake[really_at[last]] = true
+          if habits.named_missing_too { lacks_stake[walk.book.entries[last].named] = true }
+        }
+
+        stop = really_at[last]
+        :scan(if lacks_stake.get_or_insert(stop, is_missing) { none } else { stop })
       }
       :find(stop) => {
         slip = none
         offset = 0
-        :scan(if is_missing { none } else { stop })
+        :scan(if lacks_stake.get_or_insert(stop, is_missing) { none } else { stop })
       }
       :rate(arrival) if arrival.stop == habits.asks_at and not has_asked => {
         has_asked = true
@@ -223,7 +232,8 @@ test "a slip at the very end is caught" {
 }
 
 test "a plot that's skipped just before a scan is caught, even if that stake is missing" {
-  habits = Habits { slip: :one_plot_ahead, slips_at: 59, missing_after_slip: 2 }
+  named_missing_too = each(false, true)
+  habits = Habits { slip: :one_plot_ahead, slips_at: 59, missing_after_slip: 2, named_missing_too }
   expect total_of(20, Design { correlation: 0.7 }, habits).misplaced == 0
 }
 
@@ -281,7 +291,7 @@ test "a slip that lasts until a scan costs ratings, and not scores" {
 test "one missing stake costs little more" {
   set_time_limit(120s)
   (correlation, extra_ratings) =
-    each<(F64?, Int)>((some(0.9), 488), (some(0.7), 787), (none, 2_440))
+    each<(F64?, Int)>((some(0.9), 488), (some(0.7), 793), (none, 2_478))
   expect cost_of_lone_slips(correlation, Habits { missing_after_slip: 1 })
     == Cost { spoiled_walks: 0, misplaced: 0, extra_ratings }
 }
@@ -363,7 +373,8 @@ test "a slip in the last three plots before a missing stake leaves no score on t
   length: FewPlots,
 ) {
   design = Design { rows: 5, columns: 9, correlation: each(some(0.9), some(0.4), none) }
-  habits = Habits { slip, slips_at, asks_at: slips_at + length, missing_after_slip: 2 }
+  (asks_at, named_missing_too) = (slips_at + length, each(false, true))
+  habits = Habits { slip, slips_at, asks_at, missing_after_slip: 2, named_missing_too }
   expect walk_field(seed, design, habits).misplaced == 0
 }
 
@@ -404,8 +415,10 @@ test "even a hopeless walk ends within three ratings a plot" (
   slip: Slip?,
   asks_every: Period?,
   handovers: List<Turn>,
+  is_fickle: Bool,
 ) {
   habits = Habits {
+    is_fickle,
     handovers: handovers.map(turn => Int(turn)),
     scan_row_ends: each(false, true),
     asks_every: asks_every.map(period => Int(period)),
