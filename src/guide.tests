@@ -1,4 +1,5 @@
 import ./made_up_field { Design, Field }
+import ./scorebook { Fate }
 
 // A scorer who does as they're told, from the start until `stop` has been rated or the walk needs a
 // scan of the last plot.
@@ -107,6 +108,31 @@ test "a suspicion outlasts a missing stake, so a scan that finds nothing wrong s
   (answer, last) = each<(Answer, Stop)>((:rating(field.rate(9)), 9), (:ask_for_check, 8))
   walk = answered(field, walk, answer)
   expect answered(field, walk, :scan(last)).task() is :find(_)
+}
+
+// The scorer has made no slip, and each rating is the same as before, so only a stake can tell.
+test "repeats count as disagreeing if they find the stake of either scan, and only then" {
+  var field = Field(1)
+  var walk = walked_to(edit field, 100)
+  walk = answered(field, walk, :scan(none))
+  marks = field.rate(61)
+  walk = answered(field, answered(field, walk, :rating(marks)), :scan(none))
+  has_stake = each(59, 60, 61)
+  for stop in [61, 60, 59] {
+    expect walk.task() == :find(stop)
+    if stop == has_stake and each(false, true) {
+      // What was found still counts after a handover, whatever the new scorer says.
+      walk = hand_over(answered(field, walk, :scan(stop)), to_kim).progress
+      walk = answered(field, walk, :scan(none))
+    } else {
+      walk = answered(field, walk, :scan(if stop == has_stake { stop } else { none }))
+    }
+
+    walk = answered(field, walk, :rating(walk.book.entries[stop].marks))
+  }
+
+  expected: Fate = if has_stake == 59 { :kept } else { :set_aside }
+  expect walk.book.fates[1..59].all(fate => fate == expected)
 }
 
 const to_kim = Handover { from: "sam", to: "kim" }

@@ -629,6 +629,33 @@ test "a wild rating doesn't make unlike repeats agree" with scenarios {
   })
 }
 
+// The last plots are alike, so repeats there agree even after a slip.
+const slope: List<Int> = [10, 40, 70, 100, 130, 160, 190, 192, 194, 196, 198, 200]
+
+test "repeats don't vouch for a scorer who finds the stake that they'd said was missing"
+    with scenarios {
+  with_server(() => {
+    scene = begin_default_walk(field_of(1, 12))
+    var walker = Walker { heights: slope, no_stake: [11], slips_at: 3, slips_by: -1 }
+    _ = walker.walk_to(scene, "scan")
+    orders = walker.walk_to(scene, "done")
+    scene.expect_complete(slope)
+    expect orders == repeats([12, 11, 10, 2]) + ratings(3, 9) + ["scan", "done"]
+    expect scene.told("rated", "outcome")[1..9] == times(8, "set_aside")
+  })
+}
+
+test "they do stand in for a stake that really is missing" with scenarios {
+  with_server(() => {
+    scene = begin_default_walk(field_of(1, 12))
+    var walker = Walker { heights: slope, no_stake: [12] }
+    _ = walker.walk_to(scene, "scan")
+    expect walker.walk_to(scene, "done") == repeats([12, 11, 10]) + ["done"]
+    scene.expect_complete(slope)
+    expect scene.told("rated", "outcome")[1..9] == times(8, "kept") and scene.scorers().size == 15
+  })
+}
+
 test "the table says when plants are found on an empty plot, and the scorer isn't told"
     with scenarios {
   (sheet, is_planted) = each<(Text, Bool)>(
