@@ -24,6 +24,8 @@ None.
 12. A handover changes no plot's accepted entry, and such a plot isn't rated again unless it's sent
     back.
 13. The history always names the person who really made an entry.
+14. Repeats never confirm a check's waiting ratings once the scorer has found a stake which that
+    check was told is missing.
 
 ## Other rules
 

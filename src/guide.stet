@@ -1,7 +1,7 @@
 // Takes a scorer's answer or a handover, and decides which events follow from it.
 import error
 import ./mark { Mark, Sheet }
-import ./progress { Arrival, Cause, Event, Handover, Progress, Task }
+import ./progress { Arrival, Cause, Event, Handover, Progress, Task, has_found_missing_stake }
 import ./review
 import ./route { Route, Spot, Stop }
 import ./scorebook { Entry }
@@ -84,6 +84,11 @@ pub fn take_answer(trial: Trial, take progress: Progress, step: Int, answer: Ans
   // With `scan_row_ends`, an answer never takes the scorer into the next row with a rating waiting.
   claim if succeeds and (old progress).waits_at_turns() { result.progress.waits_at_turns() }
 
+  // Repeats confirm nothing once the scorer has found a stake that their check was told is missing.
+  claim if succeeds and has_found_missing_stake((old progress).events) {
+    confirms_nothing(result.events)
+  }
+
   // The answer is recorded as it was given, and is all that the events say of the field.
   claim if succeeds { records((old progress).task(), answer, result.events) }
   claim if succeeds {
@@ -117,6 +122,12 @@ spec fn is_wanted(task: Task, answer: Answer) -> Bool {
     (:rate(_), :rating(_)) | (:scan, :scan(_)) => true
     (_, :ask_for_check) => task is not :done
     else => false
+  }
+}
+
+spec fn confirms_nothing(events: [Event]) -> Bool {
+  every event in events {
+    if event is :settled(settlement) { settlement.kept.is_empty() and settlement.moved is none }
   }
 }
 

@@ -129,6 +129,28 @@ spec fn scans_in(events: [Event]) -> [(Int, Int)] {
   scans_in(before) + [(entries_in(before).size - 1, Int(found))]
 }
 
+// The event at `told` is a scan of the check that's still open, which found no stake when `stop`
+// had just been named and rated.
+spec fn was_told_missing(events: [Event], told: Int, stop: Int) -> Bool {
+  events.get(told) is some(:scanned(none))
+    and entries_in(events[..told]).last() is some(entry)
+    and entry.named == stop
+    and every at in told..events.size { events[at] is not :settled(_) }
+}
+
+// Since such a scan, the scorer has scanned that very plot's stake.
+pub spec fn has_found_missing_stake(events: [Event]) -> Bool {
+  any found, event in events {
+    any told in 0..found {
+      match event {
+        :scanned(some(stop)) => was_told_missing(events, told, stop)
+        :arrived(Arrival { stop, basis: :scanned }) => was_told_missing(events, told, stop)
+        else => false
+      }
+    }
+  }
+}
+
 pub fn Progress.new(take path: Route, scan_row_ends: Bool = false) -> Progress {
   claim result.events.is_empty() and result.book.route == old path
   claim result.scan_row_ends == scan_row_ends and result.waits_at_turns()
