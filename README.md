@@ -98,6 +98,8 @@ gets 409 `wrong_step`. A prompt's `task` is one of these:
 
 If the service's own check finds no stake, the scorer rates the next plot in the row and scans
 there, and that scan decides all of the waiting ratings. NOTES.md says when repeats come instead.
+If the scorer then finds a stake that this check was told is missing, they weren't where they
+thought. The repeats are finished, and the other waiting plots are all rated again.
 
 A cell is `{"value": 82.00}` or `{"reason": "dead"}`. A scorer's reasons are `empty`, `dead`,
 `damaged` and `unreachable`. The service adds `unconfirmed`, for a plot whose rating is waiting for
@@ -173,6 +175,11 @@ Which one the scorer made, and at which plot it began, are judgments, as the las
 **Row ends**
 - With `scan_row_ends`, no rating is waiting for a scan when the scorer is told to turn. That holds
   of a new walk, and every answer, sending, handover and closing keeps it so.
+
+**Missing stakes**
+- Say that a check's scan finds no stake when a plot has just been named and rated. Once the scorer
+  has scanned that plot's stake, no later answer in that check keeps or moves a waiting rating. That
+  repeats do stand in for a stake that really is missing is only tested.
 
 **Second looks**
 - A request that isn't refused sends back just the listed plots that don't await a look yet, each
@@ -290,21 +297,21 @@ empty. In each walk, the scorer skips or doubles one plot. src/whole_walks.tests
 | a scan | 0.9 | 0 of 80 | 0 | 5 |
 | a scan | 0.7 | 0 of 80 | 0 | 9 |
 | a scan | no measurements | 0 of 80 | 0 | 29 |
-| a scan with one stake missing | 0.9 | 0 of 80 | 0 | 6 |
-| a scan with one stake missing | 0.7 | 0 of 80 | 0 | 10 |
-| a scan with one stake missing | no measurements | 0 of 80 | 0 | 31 |
+| a scan with one stake missing | 0.9 | 0 of 80 | 0 | 21 |
+| a scan with one stake missing | 0.7 | 0 of 80 | 0 | 25 |
+| a scan with one stake missing | no measurements | 0 of 80 | 0 | 41 |
 | a scan with the next stake missing too | 0.9 | 0 of 80 | 0 | 32 |
-| a scan with the next stake missing too | 0.7 | 0 of 80 | 0 | 35 |
-| a scan with the next stake missing too | no measurements | 3 of 80 | 123 | 45 |
+| a scan with the next stake missing too | 0.7 | 0 of 80 | 0 | 36 |
+| a scan with the next stake missing too | no measurements | 0 of 80 | 0 | 48 |
 | the row's end | 0.9 | 15 of 80 | 47 | 4 |
 | the row's end | 0.7 | 26 of 80 | 112 | 5 |
 | the row's end | no measurements | 60 of 80 | 573 | 5 |
 | the row's end, with `scan_row_ends` | 0.9 | 1 of 80 | 4 | 5 |
 | the row's end, with `scan_row_ends` | 0.7 | 1 of 80 | 1 | 7 |
 | the row's end, with `scan_row_ends` | no measurements | 0 of 80 | 0 | 13 |
-| the same, and its check finds no stake | 0.9 | 2 of 80 | 5 | 13 |
-| the same, and its check finds no stake | 0.7 | 4 of 80 | 8 | 15 |
-| the same, and its check finds no stake | no measurements | 6 of 80 | 66 | 17 |
+| the same, and its check finds no stake | 0.9 | 0 of 80 | 0 | 14 |
+| the same, and its check finds no stake | 0.7 | 0 of 80 | 0 | 16 |
+| the same, and its check finds no stake | no measurements | 0 of 80 | 0 | 19 |
 
 This is what `scan_row_ends` costs a scorer who makes no slip, in a walk of those fields with a
 correlation of 0.9. The scans include those for a `find`.

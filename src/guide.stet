@@ -278,7 +278,14 @@ fn Turn.scan(edit self, trial: Trial, found: Stop?) {
 fn Turn.settle(edit self, trial: Trial) {
   claim every fate in @progress.book.fates { fate is not :pending }
 
-  @record(:settled(review.settle(trial, @progress.book, @findings())))
+  // Neighbors are often alike, so repeats that agree don't outweigh a stake.
+  settlement = if @progress.missing.is_contradicted {
+    review.Settlement { set_aside: @progress.book.pending() }
+  } else {
+    review.settle(trial, @progress.book, @findings())
+  }
+
+  @record(:settled(settlement))
 }
 
 fn Turn.findings(self) -> review.Findings {

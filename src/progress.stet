@@ -47,12 +47,17 @@ pub data Check {
   to_repeat: List<Stop> = [],
 }
 
+// The plots whose stakes the open check was told are missing. If the scorer then finds one of them,
+// they weren't at that plot when they said so.
+pub data MissingStakes { stops: List<Stop> = [], is_contradicted: Bool = false }
+
 pub type Progress {
   pub readonly book: Scorebook,
   pub readonly scan_row_ends: Bool,
   pub readonly next_event: Int = 1,  // The number that it will have in the history.
   pub readonly step: Int = 1,        // What the scorer's next answer has to carry.
   pub readonly check: Check? = none,
+  pub readonly missing: MissingStakes = MissingStakes {},
   pub readonly is_closed: Bool = false,
   position: Position = :unknown,
   times_named: List<Int>,                                        // By stop.
@@ -80,6 +85,21 @@ pub type Progress {
       any event in @events { event is :settled(settlement) and decides(settlement, id) }
     }
   }
+
+  // A stake that was said to be missing isn't forgotten until its check is over.
+  claim remembers(@missing, @events)
+
+spec fn remembers(missing: MissingStakes, events: [Event]) -> Bool {
+  opaque
+
+  (missing.is_contradicted or not has_found_missing_stake(events)) and every told: Int {
+    every stop: Int {
+      if was_told_missing(events, told, stop) {
+        any each in missing.stops { each == stop }
+      }
+    }
+  }
+}
 
 pub spec fn decides(settlement: Settlement, id: Int) -> Bool {
   (any each in settlement.kept { each == id })
@@ -138,16 +158,20 @@ spec fn was_told_missing(events: [Event], told: Int, stop: Int) -> Bool {
     and every at in told..events.size { events[at] is not :settled(_) }
 }
 
-// Since such a scan, the scorer has scanned that very plot's stake.
+// A later event, at `found`, is a scan of that very plot's stake.
+spec fn contradicts(events: [Event], told: Int, found: Int) -> Bool {
+  told < found and match events.get(found) {
+    some(:scanned(some(stop)) | :arrived(Arrival { stop, basis: :scanned })) =>
+      was_told_missing(events, told, stop)
+    else => false
+  }
+}
+
 pub spec fn has_found_missing_stake(events: [Event]) -> Bool {
-  any found, event in events {
-    any told in 0..found {
-      match event {
-        :scanned(some(stop)) => was_told_missing(events, told, stop)
-        :arrived(Arrival { stop, basis: :scanned }) => was_told_missing(events, told, stop)
-        else => false
-      }
-    }
+  opaque
+
+  any told: Int {
+    any found: Int { contradicts(events, told, found) }
   }
 }
 
@@ -247,6 +271,7 @@ pub fn Progress.apply(edit self, event: Event) {
 
   if event is :sent_back(_) { @hold_prompt() } else { @step += 1 }
   @next_event += 1
+  @missing.note(event, @book.entries, @events)
   @events = proof_only(@events + [event])
   match event {
     :arrived(arrival) => @position = :arrived(arrival)
@@ -319,6 +344,37 @@ spec fn is_second_rating(before: Scorebook, event: Event, stop: Int) -> Bool {
     and entry.named == stop
     and entry.basis is not :counted
     and before.looks.get(stop)?.latest is some(:awaited)
+}
+
+fn MissingStakes.note(edit self, event: Event, entries: [Entry], before: ProofOnly<List<Event>>) {
+  proved require entries == entries_in(before) and remembers(self, before)
+  claim remembers(self, before + [event])
+
+  spec after = before + [event]
+  prove every told: Int {
+    every stop: Int {
+      if told < before.size and was_told_missing(after, told, stop) {
+        was_told_missing(before, told, stop) and event is not :settled(_)
+      }
+    }
+  }
+
+  prove every told: Int {
+    every found: Int {
+      if found < before.size and contradicts(after, told, found) {
+        contradicts(before, told, found)
+      }
+    }
+  }
+
+  match event {
+    :scanned(none) => @stops.push(entries.last()?.named else panic("a scan follows a rating"))
+    :scanned(some(stop)) | :arrived(Arrival { stop, basis: :scanned }) => if @stops.has(stop) {
+      @is_contradicted = true
+    }
+    :settled(_) => self = MissingStakes {}
+    else => {}
+  }
 }
 
 // The scorer's answer may be on its way, so what's sent back mustn't change their task or its step.

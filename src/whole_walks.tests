@@ -288,23 +288,21 @@ test "a slip that lasts until a scan costs ratings, and not scores" {
     == Cost { spoiled_walks: 0, misplaced: 0, extra_ratings }
 }
 
-test "one missing stake costs little more" {
+// A scorer who is one plot behind goes on to the stake that they were meant to have scanned.
+test "one missing stake costs all of the waiting ratings, if the scorer then finds it" {
   set_time_limit(120s)
   (correlation, extra_ratings) =
-    each<(F64?, Int)>((some(0.9), 488), (some(0.7), 793), (none, 2_478))
+    each<(F64?, Int)>((some(0.9), 1_688), (some(0.7), 1_977), (none, 3_292))
   expect cost_of_lone_slips(correlation, Habits { missing_after_slip: 1 })
     == Cost { spoiled_walks: 0, misplaced: 0, extra_ratings }
 }
 
-test "with two stakes missing and no measurements, a slip's repeats sometimes agree by chance" {
+test "with two stakes missing, a slip is shown by the stakes that its repeats find" {
   set_time_limit(120s)
-  (correlation, cost) = each<(F64?, Cost)>(
-    (some(0.9), Cost { spoiled_walks: 0, misplaced: 0, extra_ratings: 2_546 }),
-    (some(0.7), Cost { spoiled_walks: 0, misplaced: 0, extra_ratings: 2_815 }),
-    (none, Cost { spoiled_walks: 3, misplaced: 123, extra_ratings: 3_627 }),
-  )
-
-  expect cost_of_lone_slips(correlation, Habits { missing_after_slip: 2 }) == cost
+  (correlation, extra_ratings) =
+    each<(F64?, Int)>((some(0.9), 2_599), (some(0.7), 2_861), (none, 3_852))
+  expect cost_of_lone_slips(correlation, Habits { missing_after_slip: 2 })
+    == Cost { spoiled_walks: 0, misplaced: 0, extra_ratings }
 }
 
 test "a slip that ends with its row often leaves scores on the wrong plots" {
@@ -318,15 +316,15 @@ test "a slip that ends with its row often leaves scores on the wrong plots" {
   expect cost_of_lone_slips(correlation, Habits { recovers_at_turn: true }) == cost
 }
 
-test "with scan_row_ends it seldom does, unless the stake at that row's end is missing" {
+test "with scan_row_ends it seldom does, even if that scan finds no stake" {
   set_time_limit(120s)
   (missing_after_slip, correlation, cost) = each<(Int, F64?, Cost)>(
     (0, some(0.9), Cost { spoiled_walks: 1, misplaced: 4, extra_ratings: 375 }),
     (0, some(0.7), Cost { spoiled_walks: 1, misplaced: 1, extra_ratings: 584 }),
     (0, none, Cost { spoiled_walks: 0, misplaced: 0, extra_ratings: 1_060 }),
-    (2, some(0.9), Cost { spoiled_walks: 2, misplaced: 5, extra_ratings: 1_012 }),
-    (2, some(0.7), Cost { spoiled_walks: 4, misplaced: 8, extra_ratings: 1_174 }),
-    (2, none, Cost { spoiled_walks: 6, misplaced: 66, extra_ratings: 1_335 }),
+    (2, some(0.9), Cost { spoiled_walks: 0, misplaced: 0, extra_ratings: 1_142 }),
+    (2, some(0.7), Cost { spoiled_walks: 0, misplaced: 0, extra_ratings: 1_295 }),
+    (2, none, Cost { spoiled_walks: 0, misplaced: 0, extra_ratings: 1_491 }),
   )
 
   habits = Habits { recovers_at_turn: true, scan_row_ends: true, missing_after_slip }
