@@ -323,10 +323,24 @@ correlation of 0.9. The scans include those for a `find`.
 
 Other made-up fields give somewhat different figures. On those, a slip that lasts until a scan has
 left a score on the wrong plot in about one walk in a hundred, and in up to six if most plots get
-the same mark, or the scorer's repeats are rough. Repeats still have to stand in for the scan if
-two stakes in a row are missing, if a missing one ends its row or its run of plots, if the scorer
-asked for a check that finds none, and at the very middle of a reversed row. They've then agreed by
-chance in up to about one walk in ten.
+the same mark, or the scorer's repeats are rough.
+
+### Repeats in place of a scan
+
+Repeats have to stand in for the scan if two stakes in a row are missing, if a missing one ends its
+row or its run of plots, if the scorer asked for a check that finds none, and at the very middle of
+a reversed row. Above, only the plots where the scorer stood lack a stake, so a repeat's `find`
+shows the slip. **If the plots that were named lack theirs too, repeats often pass a slip,** and the
+more so where neighbors are alike. These are the spoiled walks in 80, with `scan_row_ends`, when
+both stakes are missing at the end of the row that has the slip. Measurements correlate 0.9.
+
+| The marks | Two traits, measured | Two, not measured | One trait, measured | One, not measured |
+|-|-:|-:|-:|-:|
+| vary from plot to plot | 2 | 6 | 5 | 18 |
+| are 0 on four plots in five | 10 | 11 | 23 | 20 |
+| rise steeply along the row | 27 | 32 | 34 | 30 |
+
+On a slope whose last plots are all alike, they can pass every time.
 
 ### Wild numbers
 

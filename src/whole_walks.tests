@@ -1,6 +1,6 @@
 // Made-up scorers walk whole fields, and the result is compared with where they really were.
 import ./guide { Answer, take_answer }
-import ./made_up_field { Design, Field }
+import ./made_up_field { Design, Field, Pattern }
 import ./mark { Mark }
 import ./progress { Event, Handover, Progress }
 import ./route { Route, Slip, Stop }
@@ -329,6 +329,32 @@ test "with scan_row_ends it seldom does, even if that scan finds no stake" {
 
   habits = Habits { recovers_at_turn: true, scan_row_ends: true, missing_after_slip }
   expect cost_of_lone_slips(correlation, habits) == cost
+}
+
+test "where the named plot has no stake either, repeats still pass some slips" {
+  set_time_limit(120s)
+  (pattern, spoiled_walks) = each<(Pattern, [Int; 4])>(
+    (:even, [2, 6, 5, 18]),
+    (:mostly_zero, [10, 11, 23, 20]),
+    (:rising, [27, 32, 34, 30]),
+  )
+
+  (column, has_health, correlation) = each<(Size, Bool, F64?)>(
+    (0, true, some(0.9)),
+    (1, true, none),
+    (2, false, some(0.9)),
+    (3, false, none),
+  )
+
+  habits = Habits {
+    recovers_at_turn: true,
+    scan_row_ends: true,
+    missing_after_slip: 2,
+    named_missing_too: true,
+  }
+
+  cost = cost_of_lone_slips(correlation, habits, Design { pattern, has_health })
+  expect cost.spoiled_walks == spoiled_walks[column]
 }
 
 test "scan_row_ends costs a faithful scorer a scan a row, and repeats where a stake is missing" {
