@@ -339,6 +339,12 @@ fn Walker.answer(edit self, scene: Scene) {
       @at += @slips_by
       @slips_at = none
     }
+
+    if @at > @heights.size {  // They've run out of field.
+      @at = @heights.size
+      expect scene.answer("checks", "").status() == 200
+      return
+    }
   }
 
   reply = if task == "rate" {
@@ -653,6 +659,27 @@ test "they do stand in for a stake that really is missing" with scenarios {
     expect walker.walk_to(scene, "done") == repeats([12, 11, 10]) + ["done"]
     scene.expect_complete(slope)
     expect scene.told("rated", "outcome")[1..9] == times(8, "kept") and scene.scorers().size == 15
+  })
+}
+
+test "a skip of three plots isn't mended as a reversed row" with scenarios {
+  heights: List<Int> = [80, 88, 63, 142, 100, 111, 69, 61, 58, 52, 101, 120, 87, 147, 57, 78]
+  with_server(() => {
+    scene = begin_walk(field_of(4, 4), scan_row_ends: false)
+    var walker = Walker { heights, slips_at: 5, slips_by: 3 }
+    expect walker.walk_to(scene, "scan") == ratings(1, 14) + ["scan"] and walker.at == 16
+    _ = walker.walk_to(scene, "done")
+    scene.expect_complete(heights)
+  })
+}
+
+test "nor are its ratings kept, though they nearly fit the plots that were named" with scenarios {
+  heights = more_heights[..16]
+  with_server(() => {
+    scene = begin_walk(field_of(4, 4, heights), scan_row_ends: false)
+    var walker = Walker { heights, slips_at: 9, slips_by: 3 }
+    _ = walker.walk_to(scene, "done")
+    scene.expect_complete(heights)
   })
 }
 
