@@ -9,6 +9,7 @@ import ./trial { Number }
 data Habits {
   slip: Slip? = none,  // Made once, when the plot at `slips_at` is named.
   slips_at: Stop = 0,
+  jump: Int = 0,  // How many plots they skip then, or go back.
   recovers_at_turn: Bool = false,  // Whether that slip ends with its row, or lasts until a scan.
   asks_at: Stop? = none,  // They ask for a check once, when this plot is named.
   asks_every: Int? = none,  // They also ask for one in place of every so many answers.
@@ -88,6 +89,7 @@ fn walk_field(seed: Int, design: Design, habits: Habits) -> Outcome {
           if habits.recovers_at_turn and path.starts_row(arrival.stop) { slip = none }
           if arrival.stop == habits.slips_at and not has_slipped {
             slip = habits.slip
+            offset += habits.jump
             has_slipped = true
           }
 
@@ -421,6 +423,19 @@ test "one missing stake lets no miscount through, if its row has another plot" (
   // at, the first entry is taken to be sure.
   keeps_first = slips_at == 1 and columns <= 5 and misplaced == 1
   expect misplaced == 0 or scan_ends_row or keeps_first
+}
+
+// The marks are all alike, so nothing tells a jump from a slip that would end at the same stake. No
+// slip reaches further than two rows.
+test "a jump of three plots or more leaves no score on the wrong plot" {
+  columns = each(2..=7)
+  (jump, slips_at) = (each(1, -1) * each(3..=2 * columns), each(1..=2 * columns + 2))
+  design = Design { rows: 48 / columns, columns, correlation: none, empty_share: 0.0 }
+  habits = Habits { jump, slips_at, alike_from: 0, scan_row_ends: each(false, true) }
+
+  // As above, with so many turns for a slip to have begun at, the first entry is taken to be sure.
+  keeps_first = (columns, slips_at, jump) == (2, 1, 3) and not habits.scan_row_ends
+  expect walk_field(0, design, habits).misplaced == if keeps_first { 1 } else { 0 }
 }
 
 type Side = Int where 1 <= it <= 6
