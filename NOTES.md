@@ -56,6 +56,9 @@
 - The slips that can be mended by moving scores are one or two plots either way, one row either way,
   a reversed row, and a reversed row next to the right one. After any other, the plots are rated
   again.
+- A jump of three plots or more, ahead or back, can end at the same stake as one of those. Where the
+  ratings can't tell which it was, they're set aside. A jump of just a row's length, where it's the
+  very same as a reversed row next to the right one, is mended as that.
 - A slip that had put itself right before the scan isn't moved. If it's noticed, its plots are rated
   again.
 - The middle plot of a reversed row is its own mirror image, so its entry can be `moved` to the plot

@@ -10,12 +10,31 @@ import ./trial { Trial }
 
 pub type Alignment = on_route | slipped(Slip) | lost
 
-// The route itself comes first.
-const alignments: List<Alignment> = all_alignments()
+// A way that the scorer may be going. One who has made a `jump` of so many plots, ahead or back,
+// counts on from there. Scores are never moved by a jump, so on its own it's a kind of `lost`.
+data Course { alignment: Alignment, jump: Int? = none }
 
-fn all_alignments() -> List<Alignment> {
-  var all: List<Alignment> = [:on_route, :lost]
-  for slip in Slip.all { all.push(:slipped(slip)) }
+// Anything shorter is a Slip.
+const shortest_jump = 3
+
+// The route itself comes first. A scan that's far from the named plot adds the jump that leads to
+// it, or else a reversed or mistaken row that ends at the same stake would have no rival.
+fn courses_to(book: Scorebook, found: Stop?) -> List<Course> {
+  var all: List<Course> = [Course { alignment: :on_route }, Course { alignment: :lost }]
+  for slip in Slip.all { all.push(Course { alignment: :slipped(slip) }) }
+
+  stop = found else return all
+  named = book.pending().map(id => book.entries[id].named)
+  plots = stop - (named.last() else panic("a scan follows a pending entry"))
+  if plots.abs() < shortest_jump { return all }
+
+  // A jump of a row's length can be just the same as a slip into the next row.
+  jumped = Course { alignment: :lost, jump: plots }
+  same = all.find_where(course => {
+    named.all(each => course.stop(book.route, each) == jumped.stop(book.route, each))
+  })
+
+  if same is some(at) { all[at].jump = plots } else { all.push(jumped) }
   all
 }
 
@@ -37,8 +56,19 @@ const chance_of_lost_at_plot = 0.05
 // How many accepted entries the model learns the scorer's habits from.
 const recent_entries = 120
 
-pub fn Alignment.stop(self, route: Route, named: Stop) -> Stop? {
-  match self {
+// A jump adds a chance that falls with its length, from that of skipping one plot.
+fn Course.chance(self, starts_row: Bool) -> F64 {
+  chance = chance_of_entering(@alignment, starts_row)
+  plots = @jump else return chance
+  chance + chance_of_entering(:slipped(:one_plot_ahead), starts_row) / F64(plots.abs())
+}
+
+fn Course.stop(self, route: Route, named: Stop) -> Stop? {
+  if @jump is some(plots) {
+    return if 0 <= named + plots < route.size() { named + plots } else { none }
+  }
+
+  match @alignment {
     :on_route => named
     :slipped(slip) => route.slipped(named, slip)
     :lost => none
@@ -49,6 +79,7 @@ pub fn Alignment.stop(self, route: Route, named: Stop) -> Stop? {
 pub data Belief {
   entry: Size,
   alignment: Alignment,  // The likeliest one.
+  stop: Stop?,           // Where that puts the scorer, if it says.
   confidence: F64,       // The chance that it's right.
   on_route: F64,         // The chance that they hadn't slipped.
 }
@@ -73,8 +104,7 @@ pub fn Reading.new(trial: Trial, book: Scorebook, found: Stop?) -> Reading {
   untrusted = as_named.map(placed => Placed { ..placed, is_trusted: false })
   rough = weigh(Model.fit(trial, book, accepted + untrusted), book, found)
   as_believed = rough.beliefs.map(belief => {
-    named = book.entries[belief.entry].named
-    Placed { entry: belief.entry, stop: belief.alignment.stop(book.route, named) else named }
+    Placed { entry: belief.entry, stop: belief.stop else book.entries[belief.entry].named }
   })
 
   realigned = weigh(Model.fit(trial, book, accepted + as_believed), book, found)
@@ -100,7 +130,7 @@ spec fn covers(beliefs: [Belief], ids: [Size]) -> Bool {
   beliefs.size == ids.size and every at, belief in beliefs { belief.entry == ids[at] }
 }
 
-// A number for each of `alignments`.
+// A number for each course.
 type Weights = List<F64>
 
 // The forward-backward algorithm. The scorer was on the route before the first pending entry, since
@@ -108,17 +138,17 @@ type Weights = List<F64>
 fn weigh(take model: Model, book: Scorebook, found: Stop?) -> Reading {
   claim covers(result.beliefs, book.pending())
 
-  pending = book.pending()
+  (pending, courses) = (book.pending(), courses_to(book, found))
   var fits = List<Weights>(), chances = List<Weights>()
   for entry in pending {
     scanned = if entry == pending.last() { found } else { none }
     starts_row = book.route.starts_row(book.entries[entry].named)
-    fits.push(alignments.map(alignment => fit(model, book, entry, alignment, scanned)))
-    chances.push(alignments.map(alignment => chance_of_entering(alignment, starts_row)))
+    fits.push(courses.map(course => fit(model, book, entry, course, scanned)))
+    chances.push(courses.map(course => course.chance(starts_row)))
   }
 
   var forward = List<Weights>(), log_likelihood = 0.0
-  var so_far = alignments.map(alignment => if alignment is :on_route { 1.0 } else { 0.0 })
+  var so_far = courses.map(course => if course.alignment is :on_route { 1.0 } else { 0.0 })
   for at in 0..pending.size {
     with_entry = times(step_forward(so_far, chances[at]), fits[at])
     log_likelihood += with_entry.sum().ln()
@@ -126,31 +156,32 @@ fn weigh(take model: Model, book: Scorebook, found: Stop?) -> Reading {
     forward.push(so_far)
   }
 
-  var beliefs = List<Belief>(), from_later = List.filled(alignments.size, 1.0)
+  var beliefs = List<Belief>(), from_later = List.filled(courses.size, 1.0)
   for at, entry in reverse pending {
     invariant beliefs.size == pending.size - at
     invariant every done, belief in beliefs { belief.entry == pending[pending.size - 1 - done] }
 
     weights = normalized(times(forward[at], from_later))
-    best = weights.find_max_by(weight => weight) else panic("there are alignments")
-    (alignment, confidence) = (alignments[best], weights[best])
-    beliefs.push(Belief { entry, alignment, confidence, on_route: weights[0] })
+    best = weights.find_max_by(weight => weight) else panic("there are courses")
+    (alignment, confidence) = (courses[best].alignment, weights[best])
+    stop = courses[best].stop(book.route, book.entries[entry].named)
+    beliefs.push(Belief { entry, alignment, stop, confidence, on_route: weights[0] })
     from_later = normalized(step_back(times(from_later, fits[at]), chances[at]))
   }
 
   Reading { model, beliefs: beliefs.reversed(), log_likelihood }
 }
 
-// How likely the entry is under an alignment, beside how likely it is at a plot picked by chance.
-fn fit(model: Model, book: Scorebook, id: Size, alignment: Alignment, scanned: Stop?) -> F64 {
+// How likely the entry is on a course, beside how likely it is at a plot picked by chance.
+fn fit(model: Model, book: Scorebook, id: Size, course: Course, scanned: Stop?) -> F64 {
   entry = book.entries[id]
-  if alignment is :lost {
+  if course is Course { alignment: :lost, jump: none } {
     found = scanned else return 1.0
     if found == entry.named { return 0.0 }
     return chance_of_lost_at_plot * model.support(entry, found).exp()
   }
 
-  stop = alignment.stop(book.route, entry.named) else return 0.0
+  stop = course.stop(book.route, entry.named) else return 0.0
   if scanned is some(found) and found != stop { return 0.0 }
   model.support(entry, stop).exp()
 }
