@@ -342,6 +342,19 @@ both stakes are missing at the end of the row that has the slip. Measurements co
 
 On a slope whose last plots are all alike, they can pass every time.
 
+### Longer jumps
+
+A scorer who skips three plots or more, or goes back as far, has those plots rated again. Such a
+jump can end at the same stake as a reversed or mistaken row, and where the ratings can't tell
+which it was, they're neither kept nor moved. With no measurements, that costs a row that really was
+reversed a few more ratings.
+
+The tests have jumps of three to seven plots that last until a scan, in rows of 2, 4 and 10, with
+and without measurements and `scan_row_ends`. They spoil none of 960 walks. A wider trial, made once
+with jumps of up to ten plots in rows of 2 to 20, **left a score on the wrong plot in 16 of 38,400
+walks,** and in at most 2 of 100 for any one kind of field and jump. A jump that ends before the
+next scan is often missed, like any other slip.
+
 ### Wild numbers
 
 A rating such as 870 for 87, or an earlier measurement such as -999, is accepted as entered, and the

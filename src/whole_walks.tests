@@ -359,6 +359,23 @@ test "where the named plot has no stake either, repeats still pass some slips" {
   expect cost.spoiled_walks == spoiled_walks[column]
 }
 
+// Walks 60 plots with one trait 80 times. In each walk, the scorer makes one jump.
+fn spoiled_by_jumps(columns: Size, correlation: F64?, scan_row_ends: Bool) -> Int {
+  jumps = [3, 3, 3, -3, -3, 4, 5, 7]
+  design = Design { rows: 60 / columns, columns, correlation, has_health: false }
+  List
+    .filled_by(80, seed => {
+      habits = Habits { jump: jumps[seed % 8], slips_at: Stop(8 + seed * 7 % 37), scan_row_ends }
+      walk_field(seed, design, habits)
+    })
+    .count(outcome => outcome.misplaced > 0)
+}
+
+test "a jump that lasts until a scan costs ratings, and not scores" {
+  set_time_limit(120s)
+  expect spoiled_by_jumps(each(2, 4, 10), each(some(0.9), none), each(false, true)) == 0
+}
+
 test "scan_row_ends costs a faithful scorer a scan a row, and repeats where a stake is missing" {
   set_time_limit(120s)
   (scan_row_ends, missing_stakes, scans, extra_ratings) = each<(Bool, F64, Int, Int)>(
