@@ -1053,6 +1053,48 @@ test "a handover's refusals come in order, and change nothing" with scenarios {
   })
 }
 
+test "a member whose name looks like an address can be assigned a walk, and handed one"
+    with scenarios {
+  with_server(() => {
+    (ann, jo, other) = (sign_up("ann@farm.org"), sign_up("jo@example.com"), sign_up("jo@field"))
+    path = "/trials/{ann.post("/trials", field_g()).text_at("id")}/walks"
+    assigned = ann.post(path, `{"scorer":"jo@example.com"}`)
+    expect assigned.status() == 201
+    scene = Scene { breeder: ann, scorer: jo, walk: assigned.text_at("id") }
+    expect scene.order() == "find P1"
+
+    expect scene.hand_over("jo@field").status() == 204
+    expect scene.table().text_at("scorer") == "jo@field" and scene.next().status() == 404
+    expect Scene { ..scene, scorer: other }.order() == "find P1"
+
+    for (name, why) in [
+      ("nobody@example.com", "a member's name"),
+      ("ann@farm.org", "the breeder"),
+    ] {
+      body = json.object().put("scorer", name).finish()
+      for refused in [ann.post(path, body), scene.hand_over(name)] {
+        expect refused.status() == 400 and refused.contains(why)
+      }
+    }
+  })
+}
+
+test "whatever name a member could join with, they can be given a walk" (start: Text, end: Text)
+    with scenarios {
+  name = "{start.first_bytes(30)}{each("", "@", "jo@example.com")}{end.first_bytes(30)}"
+  with_server(() => {
+    (sam, _) = begin_relay()
+    login = json.object().put("name", name).put("password", "a long password").finish()
+    joined = anonymous().post("/join", login)
+    if joined.status() != 200 { return }
+
+    member = Scene { ..sam, scorer: as_user("member").with_login(joined) }
+    path = "/trials/{sam.breeder.get("/trials").text_at("items.0.id")}/walks"
+    expect sam.breeder.post(path, json.object().put("scorer", name).finish()).status() == 201
+    expect sam.hand_over(name).status() == 204 and member.assigned().size == 2
+  })
+}
+
 test "an old scorer who repeats an answer under its key isn't sent the stored prompt"
     with scenarios {
   with_server(() => {
