@@ -32,6 +32,7 @@
 13. The history always names the person who really made an entry.
 14. Repeats never confirm a check's waiting ratings once the scorer has found a stake which that
     check was told is missing.
+15. Every member but the trial's breeder can be given its walks.
 
 ## Other rules
 

@@ -53,6 +53,9 @@ the other routes need. `POST /logout` ends it. If `JOIN_CODE` is set, `POST /joi
 code in a `Join-Code` header, or it gets 403 `wrong_join_code`. A list has `items`, and a `next` to
 pass as `?from=`.
 
+**A name is only a name.** It may look like an email address, but nobody checks whose address it is.
+So before you give a walk to `jo@example.com`, ask Jo whether that's the name they joined with.
+
 | A breeder's route | |
 |-|-|
 | `POST /trials` | Adds a trial, like [samples/small-trial.json](samples/small-trial.json) |

@@ -36,8 +36,9 @@ fn summary(id: Str, walk: Walk) -> Summary {
   Summary { id, scorer: walk.scorer_name, scan_row_ends: walk.scan_row_ends }
 }
 
+// A name is only a name here. `by_name` would miss one with an @, as an address that's unconfirmed.
 fn scorer_named(tx: Tx, name: Str) -> Member {
-  scorer = tx.members.by_name(name) else fail invalid("scorer", "isn't a member's name")
+  scorer = tx.members.any_by_name(name) else fail invalid("scorer", "isn't a member's name")
   if scorer.id == tx.user_id {
     fail invalid("scorer", "can't be the breeder, who knows the varieties")
   }
