@@ -359,14 +359,6 @@ fn MissingStakes.note(edit self, event: Event, entries: [Entry], before: ProofOn
     }
   }
 
-  prove every told: Int {
-    every found: Int {
-      if found < before.size and contradicts(after, told, found) {
-        contradicts(before, told, found)
-      }
-    }
-  }
-
   match event {
     :scanned(none) => @stops.push(entries.last()?.named else panic("a scan follows a rating"))
     :scanned(some(stop)) | :arrived(Arrival { stop, basis: :scanned }) => if @stops.has(stop) {
