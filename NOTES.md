@@ -67,8 +67,7 @@
 - Repeats that clearly disagree stop a move, even one that the scan confirms. A value disagrees with
   `dead` and `empty`, but not with `damaged` or `unreachable`.
 - A wild number is accepted as entered, and can be moved like any other. It's only compared with an
-  earlier measurement if that's wild too. A wild repeat disagrees with a usual rating, and so does a
-  usual repeat with a wild one.
+  earlier measurement if that's wild too. A repeat and its original are always compared.
 - A rating that follows a `find` is accepted at once, so a repeat takes the place of the original,
   even if it says `unreachable` or `damaged`. Otherwise, of two entries for one plot, the one that
   was accepted first stands, until the breeder sends the plot back.

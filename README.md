@@ -180,9 +180,9 @@ Which one the scorer made, and at which plot it began, are judgments, as the las
   of a new walk, and every answer, sending, handover and closing keeps it so.
 
 **Missing stakes**
-- Say that a check's scan finds no stake when a plot has just been named and rated. Once the scorer
-  has scanned that plot's stake, no later answer in that check keeps or moves a waiting rating. That
-  repeats do stand in for a stake that really is missing is only tested.
+- Say that a check's scan finds no stake when a plot has just been named and rated. Once a scan of
+  that plot's stake has been recorded, no later answer in that check keeps or moves a waiting
+  rating. That repeats do stand in for a stake that really is missing is only tested.
 
 **Second looks**
 - A request that isn't refused sends back just the listed plots that don't await a look yet, each
@@ -362,9 +362,9 @@ next scan is often missed, like any other slip.
 
 A rating such as 870 for 87, or an earlier measurement such as -999, is accepted as entered, and the
 checks leave it out when they learn what's usual. **They bear about one wild number in ten,** too
-high or too low, among a trait's ratings or its measurements. Each costs only the check of its own
-plot. These walks are like those above, with one trait, a correlation of 0.9, and a slip that ends
-with its row.
+high or too low, among a trait's ratings or its measurements. A wild rating still disagrees with its
+own repeat, which can have the waiting plots rated again. These walks are like those above, with one
+trait, a correlation of 0.9, and a slip that ends with its row.
 
 | Wild numbers | None | One in ten | One in five | One in two |
 |-|-:|-:|-:|-:|

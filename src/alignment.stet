@@ -1,8 +1,9 @@
 // Where the scorer probably was for each pending entry.
 //
 // This is a hidden Markov model. At each entry the scorer is on the route, in one of its shifted or
-// reversed versions, or lost, and they seldom change from one to another. Weighing every sequence
-// of those also covers a second slip on top of the first, and one that put itself right.
+// reversed versions, or lost, and they seldom change from one such course to another. Weighing
+// every sequence of those also covers a second slip on top of the first, and one that put itself
+// right.
 import ./evidence { Model, Placed }
 import ./route { Route, Slip, Stop }
 import ./scorebook { Scorebook }
@@ -78,7 +79,7 @@ fn Course.stop(self, route: Route, named: Stop) -> Stop? {
 // What's believed of one pending entry.
 pub data Belief {
   entry: Size,
-  alignment: Alignment,  // The likeliest one.
+  alignment: Alignment,  // That of the likeliest course.
   stop: Stop?,           // Where that puts the scorer, if it says.
   confidence: F64,       // The chance that it's right.
   on_route: F64,         // The chance that they hadn't slipped.

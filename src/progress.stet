@@ -361,8 +361,8 @@ fn MissingStakes.note(edit self, event: Event, entries: [Entry], before: ProofOn
 
   match event {
     :scanned(none) => @stops.push(entries.last()?.named else panic("a scan follows a rating"))
-    :scanned(some(stop)) | :arrived(Arrival { stop, basis: :scanned }) => if @stops.has(stop) {
-      @is_contradicted = true
+    :scanned(some(stop)) | :arrived(Arrival { stop, basis: :scanned }) => {
+      if @stops.has(stop) { @is_contradicted = true }
     }
     :settled(_) => self = MissingStakes {}
     else => {}
