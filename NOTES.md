@@ -1,15 +1,5 @@
 # Notes
 
-## Open questions about the spec
-
-- **Should a found stake undo a move that the check's second scan confirms?** A scorer who is one
-  plot behind finds no stake, goes on, and scans the very plot that the check was told has none.
-  That scan shows the slip, and it could be mended by moving. But a repeat then finds the same
-  stake, and the ticket's rule has no exception, so all of the waiting plots are rated again. That's
-  safe, and can be some 60 plots, or one row with `scan_row_ends`. Without `scan_row_ends`, a
-  one-plot slip whose check meets one missing stake costs 21 more ratings on average, and could cost
-  6.
-
 ## Rules that must always hold
 
 1. A score is moved to another plot only when a scan that found a stake confirms the slip.
@@ -53,7 +43,8 @@
   do, only the plots that seem to have slipped are.
 - A check is told that a plot's stake is missing if its first or second scan finds none just after
   that plot was named. If its second scan or a repeat's `find` then gets that stake, the repeats
-  count as disagreeing, even after a handover. A scan that's refused as `wrong_plot` doesn't count.
+  count as disagreeing, even after a handover, and even if that second scan confirms a slip. A scan
+  that's refused as `wrong_plot` doesn't count.
 - The slips that can be mended by moving scores are one or two plots either way, one row either way,
   a reversed row, and a reversed row next to the right one. After any other, the plots are rated
   again.
