@@ -3,86 +3,11 @@ import json
 import tasks
 import server/access_test { Customer }
 import server/request_search
-import server/scenarios {
-  Reply, TestClient, anonymous, as_user, checkpoint, count_writes_containing, kill, power_loss,
-  run_command, start,
-}
+import server/scenarios { Reply, TestClient, anonymous, as_user, kill, power_loss, start }
 import server/two_worlds
 import ./audit
+import ./scenes/scene { log_in, sign_up, with_server }
 import ./trial { Number, Plot, Trait, Trial, Value }
-
-fn with_server(scenario: fn()) { scenarios.run(main, scenario) }
-
-fn sign_up(name: Str) -> TestClient {
-  as_user(name).with_login(anonymous().post("/join", "name={name}&password={name}+password", :form))
-}
-
-fn log_in(name: Str) -> TestClient {
-  as_user(name)
-    .with_login(anonymous().post("/login", "name={name}&password={name}+password", :form))
-}
-
-const join_code = "north-field-2027-spring"
-
-fn join_with(code: Str?, name: Str) -> Reply {
-  client = if code is some(sent) { anonymous().with_header("Join-Code", sent) } else { anonymous() }
-  client.post("/join", "name={name}&password={name}+password", :form)
-}
-
-test "with a join code, nobody joins without it, and it's never shown" with scenarios {
-  with_server(() => {
-    _ = sign_up("ann")
-    since = checkpoint()
-    start(["JOIN_CODE={join_code}"])
-    wrong_codes: List<Text?> = [
-      none,
-      "",
-      "north-field-2027",
-      "{join_code}s",
-      join_code.upper_ascii(),
-      "Nörth",
-    ]
-    for code in wrong_codes {
-      refused = join_with(code, "eve")
-      expect refused.status() == 403 and refused.text_at("error") == "wrong_join_code"
-      expect not refused.contains("north-field")
-
-      // A name that's taken and one that isn't allowed get the same answer.
-      for name in ["ann", ""] { expect join_with(code, name).body == refused.body }
-    }
-
-    expect anonymous().post("/login", "name=eve&password=eve+password", :form).status() == 401
-    for (name, status) in [("eve", 200), ("ann", 409)] {
-      reply = join_with(join_code, name)
-      expect reply.status() == status and not reply.contains("north-field")
-    }
-
-    for name in ["ann", "eve"] { expect log_in(name).get("/trials").status() == 200 }
-    expect since.was_logged("/join") and since.places_reached("north-field").is_empty()
-    expect count_writes_containing("north-field") == 0
-  })
-}
-
-test "with no join code, the header is ignored" with scenarios {
-  with_server(() => expect join_with("anything", "eve").status() == 200)
-}
-
-test "a join code of under 16 characters stops the service from starting" with scenarios {
-  code = each<Text>("", "short", "north-field-202", "é".repeat(15))
-  scenarios.run(main, autostart: false, () => {
-    ended = run_command("JOIN_CODE={code}")
-    expect ended.exit_code == 2
-      and ended.stderr.contains("JOIN_CODE: must have at least 16 characters")
-    expect code.is_empty() or not (ended.stderr + ended.stdout).contains(code)
-  })
-}
-
-test "one of just 16 is enough" with scenarios {
-  code = each<Text>("north-field-2027", "é".repeat(16))
-  scenarios.run(main, settings: ["JOIN_CODE={code}"], () => {
-    expect join_with(none, "eve").status() == 403 and join_with(code, "eve").status() == 200
-  })
-}
 
 // The route is 101, 102, 103, 203, 202, 201.
 const small_trial: Str = embed "../samples/small-trial.json"
