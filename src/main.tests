@@ -6,16 +6,16 @@ import server/request_search
 import server/scenarios { Reply, TestClient, anonymous, as_user, kill, power_loss, start }
 import server/two_worlds
 import ./audit
+import ./scenes/fields {
+  field_of, field_with_secrets, sample_json, sample_trial, seedling_heights, true_heights,
+}
 import ./scenes/scene { log_in, sign_up, with_server }
-import ./trial { Number, Plot, Trait, Trial, Value }
-
-// The route is 101, 102, 103, 203, 202, 201.
-const small_trial: Str = embed "../samples/small-trial.json"
+import ./trial { Number, Plot, Trial, Value }
 
 test "a trial is saved, and survives a crash" with scenarios {
   with_server(() => {
     ann = sign_up("ann")
-    created = ann.post("/trials", small_trial)
+    created = ann.post("/trials", sample_json)
     expect created.status() == 201 and created.int_at("plots") == 6
 
     kill()
@@ -27,7 +27,7 @@ test "a trial is saved, and survives a crash" with scenarios {
 
 test "a faulty layout is refused, with the field that's at fault" with scenarios {
   with_server(() => {
-    refused = sign_up("ann").post("/trials", small_trial.replace("S202", "S101"))
+    refused = sign_up("ann").post("/trials", sample_json.replace("S202", "S101"))
     expect refused.status() == 400 and refused.text_at("field") == "rows[1][1].stake"
   })
 }
@@ -35,7 +35,7 @@ test "a faulty layout is refused, with the field that's at fault" with scenarios
 test "a breeder assigns a walk to another member" with scenarios {
   with_server(() => {
     (ann, sam) = (sign_up("ann"), sign_up("sam"))
-    path = "/trials/{ann.post("/trials", small_trial).text_at("id")}/walks"
+    path = "/trials/{ann.post("/trials", sample_json).text_at("id")}/walks"
     expect ann.post(path, `{"scorer":"sam"}`).status() == 201
     expect ann.post(path, `{"scorer":"ann"}`).status() == 400
     expect ann.post(path, `{"scorer":"nobody"}`).status() == 400
@@ -54,7 +54,7 @@ test "a walk shows whether it scans each row's end, which it does unless it's as
 
   with_server(() => {
     (ann, _) = (sign_up("ann"), sign_up("sam"))
-    path = "/trials/{ann.post("/trials", small_trial).text_at("id")}/walks"
+    path = "/trials/{ann.post("/trials", sample_json).text_at("id")}/walks"
     expect ann.post(path, "\{\"scorer\":\"sam\"{option}}").json_at("scan_row_ends") == shown
 
     kill()
@@ -66,12 +66,12 @@ test "a walk shows whether it scans each row's end, which it does unless it's as
 data Scene { breeder: TestClient, scorer: TestClient, walk: Text }
 
 fn begin_walk(
-  trial_json: Str = small_trial,
+  layout: Trial = sample_trial(),
   name: Str = "ann",
   scan_row_ends: Bool = false,
 ) -> Scene {
   (breeder, scorer) = (sign_up(name), sign_up("{name}-scorer"))
-  path = "/trials/{breeder.post("/trials", trial_json).text_at("id")}/walks"
+  path = "/trials/{breeder.post("/trials", json.encode(layout)).text_at("id")}/walks"
   body = json.object().put("scorer", "{name}-scorer").put("scan_row_ends", scan_row_ends).finish()
   Scene { breeder, scorer, walk: breeder.post(path, body).text_at("id") }
 }
@@ -143,31 +143,16 @@ test "a scorer can list their walks" with scenarios {
 
 fn Scene.table(self) -> Reply { @breeder.get("/walks/{@walk}/table") }
 
-// Two rows of eight plots, numbered along the route. Each has grown to twice its earlier height.
-const earlier_heights = [40, 31, 47, 36, 52, 28, 44, 33, 50, 38, 27, 46, 35, 53, 30, 42]
-
-fn measured_trial(variety: Str = "Variety", scale: Int = 1) -> Text {
-  plots = List.filled_by(16, stop => Plot {
-    code: "{stop}",
-    stake: "S{stop}",
-    variety: "{variety}-{stop}",
-    earlier: Map.of_pairs([("height", Value(Number.units(earlier_heights[stop] * scale * 100)))]),
-  })
-
-  sample = json.try_decode<Trial>(small_trial) else panic("the sample is a trial")
-  json.encode(Trial { ..sample, rows: [plots[..8], plots[8..].reversed()] })
-}
-
-// A scorer who follows the prompts, but walks past plot 5 the first time. They make every height
+// A scorer who follows the prompts, but walks past P6 the first time. They make every height
 // `bias` too large.
 data Skipper { bias: Int = 0, at: Int = 0, ahead: Int = 0, has_skipped: Bool = false }
 
 fn Skipper.answer(edit self, scene: Scene, prompt: Reply) -> Reply {
   task = prompt.text_at("task")
   if task != "scan" {
-    named = prompt.text_at("plot.code").to_int() else panic("codes are numbers")
+    named = prompt.text_at("plot.code")[1..].to_int() else panic("codes end in numbers")
     if task == "find" { @ahead = 0 }
-    if named == 5 and not @has_skipped {
+    if named == 6 and not @has_skipped {
       @ahead = 1
       @has_skipped = true
     }
@@ -175,7 +160,11 @@ fn Skipper.answer(edit self, scene: Scene, prompt: Reply) -> Reply {
     @at = named + @ahead
   }
 
-  if task == "rate" { scene.rate(2 * earlier_heights[@at] + @bias) } else { scene.scan("S{@at}") }
+  if task == "rate" {
+    scene.rate(2 * seedling_heights[@at - 1] + @bias)
+  } else {
+    scene.scan("S{@at}")
+  }
 }
 
 // Follows the prompts to the end, and returns all of them.
@@ -190,18 +179,18 @@ fn Scene.walk_with_a_skip(self) -> List<Reply> {
 
 test "a skipped plot is noticed, and the breeder gets a corrected table" with scenarios {
   with_server(() => {
-    scene = begin_walk(measured_trial())
+    scene = begin_walk(field_with_secrets())
     expect scene.table().text_at("status") == "in_progress"
     _ = scene.walk_with_a_skip()
 
     corrected = scene.table()
     expect corrected.text_at("status") == "complete"
-    for stop, earlier in earlier_heights {
-      expect corrected.text_at("plots.{stop}.variety") == "Variety-{stop}"
+    for stop, earlier in seedling_heights {
+      expect corrected.text_at("plots.{stop}.variety") == "Variety-P{stop + 1}"
       expect corrected.json_at("plots.{stop}.cells.0") == "\{\"value\":{2 * earlier}.00}"
     }
 
-    expect corrected.text_at("plots.8.moved_from") == "7"
+    expect corrected.text_at("plots.8.moved_from") == "P8"
     expect scene.scorer.get("/walks/{scene.walk}/table").status() == 404
   })
 }
@@ -210,15 +199,15 @@ fn Scene.history(self) -> Reply { @breeder.get("/walks/{@walk}/history") }
 
 test "the history has each entry as it was made, and the scan that let it be moved" with scenarios {
   with_server(() => {
-    scene = begin_walk(measured_trial())
+    scene = begin_walk(field_with_secrets())
     prompts = scene.walk_with_a_skip()
     (told, kinds) = (scene.history(), scene.event_kinds())
     expect kinds.count(kind => kind == "rated")
       == prompts.count(each => each.text_at("task") == "rate")
 
-    // The eighth entry was named as plot 7, and really made at plot 8.
+    // The eighth entry was named as P8, and really made at P9.
     expect scene.table().int_at("plots.8.entry") == 8 and told.int_at("events.8.entry") == 8
-    expect told.text_at("events.8.plot") == "7" and told.text_at("events.8.moved_to") == "8"
+    expect told.text_at("events.8.plot") == "P8" and told.text_at("events.8.moved_to") == "P9"
     expect told.json_at("events.8.cells.0") == `{"value":100.00}`
     expect told.text_at("events.8.scorer") == "ann-scorer"
 
@@ -230,26 +219,16 @@ test "the history has each entry as it was made, and the scan that let it be mov
   })
 }
 
-// Plots P1 to P70, which are in one row unless the first has fewer. It has no earlier measurements.
-fn long_field(first_row: Size = 70) -> Text {
-  plots = List.filled_by(70, stop => Plot { code: "P{stop + 1}" })
-  var rows: List<List<Plot>> = [plots[..first_row]]
-  if first_row < 70 { rows.push(plots[first_row..].reversed()) }
-  json.encode(Trial { name: "Long", traits: [Trait { name: "height", min: 0, max: 300 }], rows })
-}
+// The heights in a row of 70. P59 to P62 are alike, so repeats there agree even after a slip.
+const long_row: List<Int> = true_heights(58) + [100, 100, 100, 100] + true_heights(70)[62..]
 
-// P59 to P62 are alike, so repeats there agree even after a slip.
-fn true_height(plot: Int) -> Int {
-  if 59 <= plot <= 62 { 100 } else { 50 + 37 * plot % 100 }
-}
-
-// A scorer who gives the height of the plot that they're at, by default in the long field.
+// A scorer who gives the height of the plot that they're at, by default in a row of 70.
 data Walker {
   no_stake: List<Int> = [],
   slips_at: Int? = none,
   slips_by: Int = 1,  // How many plots ahead that puts them.
   recovers_at_turn: Bool = false,
-  heights: List<Int> = List.filled_by(70, stop => true_height(stop + 1)),
+  heights: List<Int> = long_row,
   at: Int = 0,
 }
 
@@ -310,7 +289,7 @@ fn Scene.event_kinds(self) -> List<Text> {
 
 test "one missing stake doesn't hide a skip, even where the last plots are alike" with scenarios {
   with_server(() => {
-    scene = begin_walk(long_field())
+    scene = begin_walk(field_of([70]))
     var walker = Walker { no_stake: [62], slips_at: 30 }
     _ = walker.walk_to(scene, "scan")
     expect walker.at == 62
@@ -329,7 +308,7 @@ test "one missing stake doesn't hide a skip, even where the last plots are alike
 
 test "the next plot's stake stands in for a missing one, at no cost in ratings" with scenarios {
   with_server(() => {
-    scene = begin_walk(long_field())
+    scene = begin_walk(field_of([70]))
     var walker = Walker { no_stake: [61] }
     _ = walker.walk_to(scene, "rate P61")
     expect walker.walk_to(scene, "rate P62") == ["scan", "rate P62"]
@@ -353,7 +332,7 @@ fn repeats(plots: [Int]) -> List<Text> { plots.flat_map(plot => ["find P{plot}",
 
 test "repeats follow a second missing stake" with scenarios {
   with_server(() => {
-    scene = begin_walk(long_field())
+    scene = begin_walk(field_of([70]))
     var walker = Walker { no_stake: [61, 62] }
     _ = walker.walk_to(scene, "scan")
     expect walker.walk_to(scene, "rate P60") == ["rate P62", "scan"] + repeats([62, 61, 60])
@@ -362,7 +341,7 @@ test "repeats follow a second missing stake" with scenarios {
 
 test "repeats follow a missing stake at once if it ends its row" with scenarios {
   with_server(() => {
-    scene = begin_walk(long_field(first_row: 61))
+    scene = begin_walk(field_of([61, 9]))
     var walker = Walker { no_stake: [61] }
     _ = walker.walk_to(scene, "scan")
     expect walker.walk_to(scene, "rate P59") == repeats([61, 60, 59])
@@ -371,7 +350,7 @@ test "repeats follow a missing stake at once if it ends its row" with scenarios 
 
 test "repeats follow a missing stake at once if the scorer asked for the check" with scenarios {
   with_server(() => {
-    scene = begin_walk(long_field())
+    scene = begin_walk(field_of([70]))
     var walker = Walker { no_stake: [10] }
     _ = walker.walk_to(scene, "rate P11")
     expect scene.answer("checks", "").text_at("task") == "scan"
@@ -381,7 +360,7 @@ test "repeats follow a missing stake at once if the scorer asked for the check" 
 
 test "a check between finding a plot and rating it has the plot found again" with scenarios {
   with_server(() => {
-    scene = begin_walk(long_field())
+    scene = begin_walk(field_of([70]))
     path = "/assignments/{scene.walk}"
     expect scene.scan("P1").int_at("step") == 2
     expect scene.scorer.post("{path}/checks", `{"step":2}`).int_at("step") > 2
@@ -411,7 +390,7 @@ test "a check between finding a plot and rating it has the plot found again" wit
 
 test "so does one before a repeat whose stake is missing, and the repeats go on" with scenarios {
   with_server(() => {
-    scene = begin_walk(long_field())
+    scene = begin_walk(field_of([70]))
     var walker = Walker { no_stake: [61, 62] }
     _ = walker.walk_to(scene, "find P62")
     expect walker.walk_to(scene, "rate P62") == ["rate P62"]
@@ -423,23 +402,8 @@ test "so does one before a repeat whose stake is missing, and the repeats go on"
   })
 }
 
-// Plots P1, P2 and so on along the route, with any earlier heights in that order.
-fn field_of(rows: Size, columns: Size, earlier: [Int] = []) -> Text {
-  var plots = List.filled_by(rows * columns, stop => Plot { code: "P{stop + 1}" })
-  for stop, height in earlier { plots[stop].earlier["height"] = Number.units(height * 100) }
-  by_row = List.filled_by(rows, row => {
-    walked = plots[row * columns..(row + 1) * columns]
-    if row % 2 == 0 { copy walked } else { walked.reversed() }
-  })
-
-  traits: List<Trait> = [Trait { name: "height", min: 0, max: 1_000 }]
-  json.encode(Trial { name: "G", traits, rows: by_row })
-}
-
-fn field_g() -> Text { field_of(2, 6) }
-
-const g_heights: List<Int> = [87, 124, 61, 98, 135, 72, 109, 146, 83, 120, 57, 94]
-const more_heights: List<Int> = g_heights + [131, 68, 105, 142, 76, 113, 150, 65, 102, 139, 80, 117]
+// The heights in two rows of 12.
+const more_heights: List<Int> = true_heights(16) + [76, 113, 150, 65, 102, 139, 80, 117]
 
 fn ratings(first: Int, last: Int) -> List<Text> {
   List.filled_by(last - first + 1, at => "rate P{first + at}")
@@ -465,55 +429,61 @@ fn Scene.check_causes(self) -> List<Text> {
 test "with scan_row_ends, a routine scan comes before the turn" with scenarios {
   scan_row_ends = each(true, false)
   with_server(() => {
-    scene = begin_walk(field_g(), scan_row_ends: scan_row_ends)
+    scene = begin_walk(field_of([6, 6]), scan_row_ends: scan_row_ends)
     expect scene.order() == "find P1"
-    var walker = Walker { heights: g_heights }
+    var walker = Walker { heights: true_heights(12) }
     at_turn: List<Text> = if scan_row_ends { ["scan"] } else { [] }
     expect walker.walk_to(scene, "done")
       == ratings(1, 6) + at_turn + ratings(7, 12) + ["scan", "done"]
     expect scene.check_causes() == List.filled(at_turn.size + 1, Text("routine"))
-    scene.expect_complete(g_heights)
+    scene.expect_complete(true_heights(12))
   })
 }
 
 test "repeats follow that scan at once if it finds no stake" with scenarios {
   with_server(() => {
-    scene = begin_walk(field_g(), scan_row_ends: true)
-    var walker = Walker { heights: g_heights, no_stake: [6] }
+    scene = begin_walk(field_of([6, 6]), scan_row_ends: true)
+    var walker = Walker { heights: true_heights(12), no_stake: [6] }
     expect walker.walk_to(scene, "scan") == ratings(1, 6) + ["scan"]
     expect walker.walk_to(scene, "rate P4") == repeats([6, 5, 4])
     _ = walker.walk_to(scene, "done")
-    scene.expect_complete(g_heights)
+    scene.expect_complete(true_heights(12))
   })
 }
 
 test "a skip that ends at the turn is only caught with scan_row_ends" with scenarios {
   scan_row_ends = each(true, false)
   with_server(() => {
-    scene = begin_walk(field_g(), scan_row_ends: scan_row_ends)
-    var walker = Walker { heights: g_heights, slips_at: 3, recovers_at_turn: true }
+    scene = begin_walk(field_of([6, 6]), scan_row_ends: scan_row_ends)
+    var walker = Walker { heights: true_heights(12), slips_at: 3, recovers_at_turn: true }
     _ = walker.walk_to(scene, "scan")
     expect walker.at == if scan_row_ends { 7 } else { 12 }
     _ = walker.walk_to(scene, "done")
-    spoiled = g_heights[..2] + [98, 135, 72, 109] + g_heights[6..]
-    scene.expect_complete(if scan_row_ends { g_heights } else { spoiled })
+    spoiled = true_heights(2) + [98, 135, 72, 109] + true_heights(12)[6..]
+    scene.expect_complete(if scan_row_ends { true_heights(12) } else { spoiled })
   })
 }
 
 // A walk that ann assigns to sam with no options.
-fn begin_default_walk(trial_json: Str) -> Scene {
+fn begin_default_walk(layout: Trial) -> Scene {
   (ann, sam) = (sign_up("ann"), sign_up("sam"))
-  path = "/trials/{ann.post("/trials", trial_json).text_at("id")}/walks"
+  path = "/trials/{ann.post("/trials", json.encode(layout)).text_at("id")}/walks"
   Scene { breeder: ann, scorer: sam, walk: ann.post(path, `{"scorer":"sam"}`).text_at("id") }
 }
 
 test "a walk that's assigned with no options catches a slip that ends at the turn" with scenarios {
   with_server(() => {
-    scene = begin_default_walk(field_g())
-    var walker = Walker { heights: g_heights, slips_at: 3, slips_by: -1, recovers_at_turn: true }
+    scene = begin_default_walk(field_of([6, 6]))
+    var walker = Walker {
+      heights: true_heights(12),
+      slips_at: 3,
+      slips_by: -1,
+      recovers_at_turn: true,
+    }
+
     first_row = walker.walk_to(scene, "scan")
     _ = walker.walk_to(scene, "done")
-    scene.expect_complete(g_heights)
+    scene.expect_complete(true_heights(12))
     expect first_row == ratings(1, 6) + ["scan"]
     expect scene.listed_walk().contains(`"scan_row_ends":true`)
   })
@@ -526,7 +496,7 @@ test "unless the breeder says otherwise, no rating is unconfirmed when the score
   columns: Side,
 ) with scenarios {
   with_server(() => {
-    scene = begin_default_walk(field_of(rows, columns))
+    scene = begin_default_walk(field_of(List.filled(rows, Size(columns))))
     var walker = Walker { heights: more_heights }
     for row in 1..rows {
       _ = walker.walk_to(scene, "rate P{row * columns + 1}")
@@ -540,7 +510,7 @@ fn with_first(height: Int, heights: [Int]) -> List<Int> { [height] + heights[1..
 test "a wild rating or measurement doesn't hide a slip that ends at the turn" with scenarios {
   (typed, measured) = each((870, 87), (87, -999))
   with_server(() => {
-    scene = begin_walk(field_of(2, 12, with_first(measured, more_heights)), scan_row_ends: false)
+    scene = begin_walk(field_of([12, 12], with_first(measured, more_heights)), scan_row_ends: false)
     heights = with_first(typed, more_heights)
     var walker = Walker { heights, slips_at: 3, slips_by: -1, recovers_at_turn: true }
     _ = walker.walk_to(scene, "done")
@@ -550,8 +520,8 @@ test "a wild rating or measurement doesn't hide a slip that ends at the turn" wi
 
 test "a wild rating doesn't make unlike repeats agree" with scenarios {
   with_server(() => {
-    scene = begin_walk(field_g(), scan_row_ends: true)
-    heights = with_first(870, g_heights)
+    scene = begin_walk(field_of([6, 6]), scan_row_ends: true)
+    heights = with_first(870, true_heights(12))
     var walker = Walker { heights, no_stake: [11, 12], slips_at: 7, slips_by: -1 }
     _ = walker.walk_to(scene, "rate P12")
     expect walker.walk_to(scene, "done")
@@ -566,7 +536,7 @@ const slope: List<Int> = [10, 40, 70, 100, 130, 160, 190, 192, 194, 196, 198, 20
 test "repeats don't vouch for a scorer who finds the stake that they'd said was missing"
     with scenarios {
   with_server(() => {
-    scene = begin_default_walk(field_of(1, 12))
+    scene = begin_default_walk(field_of([12]))
     var walker = Walker { heights: slope, no_stake: [11], slips_at: 3, slips_by: -1 }
     _ = walker.walk_to(scene, "scan")
     orders = walker.walk_to(scene, "done")
@@ -578,7 +548,7 @@ test "repeats don't vouch for a scorer who finds the stake that they'd said was 
 
 test "they do stand in for a stake that really is missing" with scenarios {
   with_server(() => {
-    scene = begin_default_walk(field_of(1, 12))
+    scene = begin_default_walk(field_of([12]))
     var walker = Walker { heights: slope, no_stake: [12] }
     _ = walker.walk_to(scene, "scan")
     expect walker.walk_to(scene, "done") == repeats([12, 11, 10]) + ["done"]
@@ -590,7 +560,7 @@ test "they do stand in for a stake that really is missing" with scenarios {
 test "a skip of three plots isn't mended as a reversed row" with scenarios {
   heights: List<Int> = [80, 88, 63, 142, 100, 111, 69, 61, 58, 52, 101, 120, 87, 147, 57, 78]
   with_server(() => {
-    scene = begin_walk(field_of(4, 4), scan_row_ends: false)
+    scene = begin_walk(field_of([4, 4, 4, 4]), scan_row_ends: false)
     var walker = Walker { heights, slips_at: 5, slips_by: 3 }
     expect walker.walk_to(scene, "scan") == ratings(1, 14) + ["scan"] and walker.at == 16
     _ = walker.walk_to(scene, "done")
@@ -599,9 +569,9 @@ test "a skip of three plots isn't mended as a reversed row" with scenarios {
 }
 
 test "nor are its ratings kept, though they nearly fit the plots that were named" with scenarios {
-  heights = more_heights[..16]
+  heights = true_heights(16)
   with_server(() => {
-    scene = begin_walk(field_of(4, 4, heights), scan_row_ends: false)
+    scene = begin_walk(field_of([4, 4, 4, 4], heights), scan_row_ends: false)
     var walker = Walker { heights, slips_at: 9, slips_by: 3 }
     _ = walker.walk_to(scene, "done")
     scene.expect_complete(heights)
@@ -618,10 +588,10 @@ test "the table says when plants are found on an empty plot, and the scorer isn'
     (`"reasons":{"height":"damaged","health":"unreachable"}`, false),
   )
 
-  lone = Trial { ..json.decode<Trial>(small_trial), rows: [[Plot { code: "E", empty: true }]] }
+  lone = Trial { ..sample_trial(), rows: [[Plot { code: "E", empty: true }]] }
   empty_cells = `[{"reason":"empty"},{"reason":"empty"}]`
   with_server(() => {
-    scene = begin_walk(json.encode(lone))
+    scene = begin_walk(lone)
     _ = scene.scan("E")
     before = scene.table()
     expect not before.contains("found_planted") and before.json_at("plots.0.cells") == empty_cells
@@ -647,8 +617,8 @@ fn Scene.give_reason(self, reason: Str) -> Reply {
   @answer("ratings", ",\"reasons\":\{\"height\":\"{reason}\"}")
 }
 
-fn completed_walk(heights: [Int] = g_heights) -> Scene {
-  scene = begin_walk(field_g())
+fn completed_walk(heights: [Int] = true_heights(12)) -> Scene {
+  scene = begin_walk(field_of([6, 6]))
   var walker = Walker { heights }
   _ = walker.walk_to(scene, "done")
   scene.expect_complete(heights)
@@ -676,7 +646,7 @@ fn is_conflict(reply: Reply, code: Str) -> Bool {
 
 test "a typo is mended by sending its plot back, and the history keeps it" with scenarios {
   with_server(() => {
-    scene = completed_walk(g_heights[..2] + [161] + g_heights[3..])
+    scene = completed_walk(true_heights(2) + [161] + true_heights(12)[3..])
     typo = scene.events("rated")[2]
     expect typo.contains(`"cells":[{"value":161.00}],"outcome":"kept"`)
     for _ in 0..2 {
@@ -688,10 +658,10 @@ test "a typo is mended by sending its plot back, and the history keeps it" with 
 
     kill()
     start([])
-    var walker = Walker { heights: g_heights }
+    var walker = Walker { heights: true_heights(12) }
     expect scene.order() == "find P3"
     expect walker.walk_to(scene, "done") == ["rate P3", "find P9", "rate P9", "done"]
-    scene.expect_complete(g_heights)
+    scene.expect_complete(true_heights(12))
     expect scene.line(3) == (`{"value":61.00}`, 13, "replaced") and scene.line(4).2 == "-"
     expect scene.table().text_at("plots.2.basis") == "scanned"
     expect scene.events("rated")[2] == typo.replace(`"kept"`, `"kept","replaced_by":13`)
@@ -701,11 +671,11 @@ test "a typo is mended by sending its plot back, and the history keeps it" with 
 test "a moved entry that's replaced leaves the table, and is still moved in the history"
     with scenarios {
   with_server(() => {
-    scene = begin_walk(measured_trial())
+    scene = begin_walk(field_with_secrets())
     _ = scene.walk_with_a_skip()
     (moved, settled) = (scene.events("rated")[7], scene.events("settled"))
-    expect scene.send_back(["8"]).status() == 204
-    expect scene.table().text_at("plots.8.moved_from") == "7"
+    expect scene.send_back(["P9"]).status() == 204
+    expect scene.table().text_at("plots.8.moved_from") == "P8"
 
     _ = scene.answer("scans", `,"stake_missing":true`)
     expect scene.rate(101).text_at("task") == "done"
@@ -714,15 +684,15 @@ test "a moved entry that's replaced leaves the table, and is still moved in the 
     expect scene.table().text_at("plots.8.basis") == "stake_missing"
     expect not scene.table().json_at("plots.8").contains("moved_from")
     expect scene.events("rated")[7]
-      == moved.replace(`"moved_to":"8"`, "\"moved_to\":\"8\",\"replaced_by\":{entry}")
+      == moved.replace(`"moved_to":"P9"`, "\"moved_to\":\"P9\",\"replaced_by\":{entry}")
     expect scene.events("settled") == settled
   })
 }
 
 test "sending back in the middle of a walk leaves the scorer's prompt and step" with scenarios {
   with_server(() => {
-    scene = begin_walk(field_g(), scan_row_ends: true)
-    var walker = Walker { heights: g_heights }
+    scene = begin_walk(field_of([6, 6]), scan_row_ends: true)
+    var walker = Walker { heights: true_heights(12) }
     _ = walker.walk_to(scene, "rate P8")
     prompt = scene.next()
     expect is_conflict(scene.send_back(["P2", "P7"]), "not_accepted") and scene.line(2).2 == "-"
@@ -735,7 +705,7 @@ test "sending back in the middle of a walk leaves the scorer's prompt and step" 
     walker.at = 8
     expect walker.walk_to(scene, "done") == ratings(10, 12) + ["scan"] + repeats([2]) + ["done"]
     expect scene.line(8) == (`{"value":146.00}`, 8, "-")
-    scene.expect_complete(g_heights)
+    scene.expect_complete(true_heights(12))
   })
 }
 
@@ -750,7 +720,7 @@ test "a second look that's been asked for is finished before earlier plots" with
 
     expect scene.scan("P5").text_at("task") == "rate"
     expect scene.answer("checks", "").status() == 200 and scene.order() == "find P5"
-    var walker = Walker { heights: g_heights }
+    var walker = Walker { heights: true_heights(12) }
     expect walker.walk_to(scene, "done") == [Text("rate P5")] + repeats([1, 4]) + ["done"]
   })
 }
@@ -763,7 +733,7 @@ test "a plot gets three second looks, and one that can't reach it replaces nothi
     _ = scene.give_reason("unreachable")
     expect scene.events("rated")[12].contains(`"outcome":"superseded"`)
     expect scene.line(6) == (`{"value":72.00}`, 6, "unreachable")
-    scene.expect_complete(g_heights)
+    scene.expect_complete(true_heights(12))
 
     _ = scene.send_back(["P6"])
     _ = scene.scan("P6")
@@ -797,7 +767,7 @@ test "only the breeder sends plots back, and only the trial's, until they close 
       }
     }
 
-    scene.expect_complete(g_heights)
+    scene.expect_complete(true_heights(12))
     expect scene.send_back(["P1"]).status() == 204
     expect scene.breeder.post("/walks/{scene.walk}/close", "").status() == 204
     expect scene.table().text_at("status") == "closed" and scene.order() == "done"
@@ -818,9 +788,9 @@ test "a sending's refusals come in order" with scenarios {
 }
 
 test "a second look at an empty plot decides whether it's found planted" with scenarios {
-  lone = Trial { ..json.decode<Trial>(small_trial), rows: [[Plot { code: "E", empty: true }]] }
+  lone = Trial { ..sample_trial(), rows: [[Plot { code: "E", empty: true }]] }
   with_server(() => {
-    scene = begin_walk(json.encode(lone))
+    scene = begin_walk(lone)
     _ = scene.scan("E")
     _ = scene.answer("ratings", `,"values":{"height":80,"health":7}`)
     expect scene.send_back(["E"]).status() == 204
@@ -833,10 +803,10 @@ test "a second look at an empty plot decides whether it's found planted" with sc
   })
 }
 
-// A new walk through field G that's assigned to sam, as sam and as kim see it.
+// A new walk through two rows of six that's assigned to sam, as sam and as kim see it.
 fn begin_relay(scan_row_ends: Bool = false) -> (Scene, Scene) {
   (ann, sam, kim) = (sign_up("ann"), sign_up("sam"), sign_up("kim"))
-  path = "/trials/{ann.post("/trials", field_g()).text_at("id")}/walks"
+  path = "/trials/{ann.post("/trials", json.encode(field_of([6, 6]))).text_at("id")}/walks"
   body = json.object().put("scorer", "sam").put("scan_row_ends", scan_row_ends).finish()
   scene = Scene { breeder: ann, scorer: sam, walk: ann.post(path, body).text_at("id") }
   (scene, Scene { ..scene, scorer: kim })
@@ -846,10 +816,10 @@ fn Scene.hand_over(self, name: Str) -> Reply {
   @breeder.post("/walks/{@walk}/hand-over", json.object().put("scorer", name).finish())
 }
 
-// Follows the prompts through field G with no slip, up to `last`. Returns them, from the current
-// one.
+// Follows the prompts through two rows of six with no slip, up to `last`. Returns them, from the
+// current one.
 fn Scene.follow_to(self, last: Str) -> List<Text> {
-  var walker = Walker { heights: g_heights }
+  var walker = Walker { heights: true_heights(12) }
   [@order()] + walker.walk_to(self, last)
 }
 
@@ -905,7 +875,7 @@ test "the new scorer finds the plot where the work goes on, even after a restart
     kill()
     start([])
     expect kim.follow_to("done") == [Text("find P7")] + ratings(7, 12) + ["scan", "done"]
-    kim.expect_complete(g_heights)
+    kim.expect_complete(true_heights(12))
     for plot in 1..=12 { expect kim.line(plot).1 == plot }
     expect kim.table().text_at("plots.6.basis") == "scanned"
     expect kim.scorers() == times(6, "sam") + times(6, "kim")
@@ -933,7 +903,7 @@ test "a complete walk stays complete, and its new scorer takes the second looks"
     (sam, kim) = begin_relay()
     _ = sam.follow_to("done")
     expect sam.hand_over("kim").status() == 204 and kim.order() == "done"
-    kim.expect_complete(g_heights)
+    kim.expect_complete(true_heights(12))
 
     _ = kim.send_back(["P3"])
     expect kim.follow_to("done") == repeats([3]) + ["done"]
@@ -982,7 +952,7 @@ test "a member whose name looks like an address can be assigned a walk, and hand
     with scenarios {
   with_server(() => {
     (ann, jo, other) = (sign_up("ann@farm.org"), sign_up("jo@example.com"), sign_up("jo@field"))
-    path = "/trials/{ann.post("/trials", field_g()).text_at("id")}/walks"
+    path = "/trials/{ann.post("/trials", json.encode(field_of([6, 6]))).text_at("id")}/walks"
     assigned = ann.post(path, `{"scorer":"jo@example.com"}`)
     expect assigned.status() == 201
     scene = Scene { breeder: ann, scorer: jo, walk: assigned.text_at("id") }
@@ -1035,7 +1005,7 @@ test "an old scorer who repeats an answer under its key isn't sent the stored pr
 test "a slip that the old scorer leaves behind doesn't reach the table" with scenarios {
   with_server(() => {
     (sam, kim) = begin_relay(scan_row_ends: true)
-    var walker = Walker { heights: g_heights, slips_at: 3 }
+    var walker = Walker { heights: true_heights(12), slips_at: 3 }
     _ = walker.walk_to(sam, "rate P5")
     expect sam.hand_over("kim").status() == 204
     expect kim.event_kinds().last_items(2) == ["settled", "handed_over"]
@@ -1044,7 +1014,7 @@ test "a slip that the old scorer leaves behind doesn't reach the table" with sce
 
     expect kim.follow_to("done")
       == [Text("find P2")] + ratings(2, 6) + ["scan"] + ratings(7, 12) + ["scan", "done"]
-    kim.expect_complete(g_heights)
+    kim.expect_complete(true_heights(12))
     expect kim.scorers() == times(4, "sam") + times(11, "kim")
   })
 }
@@ -1093,10 +1063,10 @@ test "the audited walks reach every outcome and every reason" with scenarios {
 
 test "a scorer is never sent a variety, a barcode or a rating" with scenarios {
   with_server(() => {
-    scene = begin_walk(measured_trial())
+    scene = begin_walk(field_with_secrets())
     for prompt in scene.walk_with_a_skip() + [scene.scorer.get("/assignments")] {
       expect not prompt.body.contains("Variety") and not prompt.body.contains("S1")
-      for earlier in earlier_heights {
+      for earlier in seedling_heights {
         expect not prompt.body.contains(":{earlier}.00")
           and not prompt.body.contains(":{2 * earlier}.00")
       }
@@ -1107,13 +1077,13 @@ test "a scorer is never sent a variety, a barcode or a rating" with scenarios {
 // This runs in two worlds, whose trials differ in their secrets. The scorer and a guest then try
 // every route, and it fails if they're sent anything different.
 test "a scorer can't tell which varieties and measurements a trial has" with scenarios {
-  other_secrets = small_trial.replace("Aurora", "Zephyr").replace("41.25", "77.75")
+  other_secrets = sample_json.replace("Aurora", "Zephyr").replace("41.25", "77.75")
   two_worlds.run(with_server, worlds => {
     (ann, sam) = (sign_up("ann"), sign_up("sam"))
     created = worlds.secretly_either(
       owner: ann,
       outsiders: [sam, anonymous()],
-      () => ann.post("/trials", small_trial),
+      () => ann.post("/trials", sample_json),
       () => ann.post("/trials", other_secrets),
     )
 
@@ -1158,7 +1128,7 @@ fn Scene.transcript(self, bias: Int = 0) -> List<Text> {
   var sent = List<Text>(), skipper = Skipper { bias }, prompt = @next()
   loop {
     sent.push(prompt.body)
-    sent.extend(@try_refusals(prompt, if prompt.int_at("step") == 1 { "S1" } else { "S0" }))
+    sent.extend(@try_refusals(prompt, if prompt.int_at("step") == 1 { "S2" } else { "S1" }))
     if prompt.text_at("task") == "done" { return sent }
     prompt = skipper.answer(self, prompt)
   }
@@ -1169,11 +1139,11 @@ fn Scene.transcript(self, bias: Int = 0) -> List<Text> {
 test "a suspected slip and its repeats show no variety, measurement or rating" with scenarios {
   with_server(() => {
     (ann, sam) = (sign_up("ann"), sign_up("sam"))
-    first = assign(ann, ann.post("/trials", measured_trial()), sam, "sam")
+    first = assign(ann, ann.post("/trials", json.encode(field_with_secrets())), sam, "sam")
     usual = first.transcript()
     expect first.history().contains("suspected") and first.history().contains("repeats_asked")
 
-    other_trial = ann.post("/trials", measured_trial("Another name", scale: 4))
+    other_trial = ann.post("/trials", json.encode(field_with_secrets("Another name", scale: 4)))
     expect assign(ann, other_trial, sam, "sam").transcript() == usual
     expect assign(ann, other_trial, sam, "sam").transcript(bias: 64) == usual
   })
@@ -1209,7 +1179,7 @@ const to_the_end = 100
 test "a check can't tell a scorer which varieties and measurements a trial has" with scenarios {
   set_time_limit(5m)
   answers = each(0, 1, 2, to_the_end)
-  var other_secrets = json.decode<Trial>(small_trial)
+  var other_secrets = sample_trial()
   for edit row in other_secrets.rows {
     for edit plot in row {
       plot.variety = "Zephyr"
@@ -1222,7 +1192,7 @@ test "a check can't tell a scorer which varieties and measurements a trial has" 
     created = worlds.secretly_either(
       owner: ann,
       outsiders: [sam, anonymous()],
-      () => ann.post("/trials", small_trial),
+      () => ann.post("/trials", sample_json),
       () => ann.post("/trials", json.encode(other_secrets)),
     )
 
@@ -1239,7 +1209,7 @@ test "a scorer can't tell what was rated on another walk, even their own" with s
   is_own = each(true, false)
   two_worlds.run(with_server, worlds => {
     (ann, sam, bo) = (sign_up("ann"), sign_up("sam"), sign_up("bo"))
-    created = ann.post("/trials", small_trial)
+    created = ann.post("/trials", sample_json)
     other = if is_own { assign(ann, created, sam, "sam") } else { assign(ann, created, bo, "bo") }
     _ = other.scan("S101")
     _ = worlds.secretly_either(
@@ -1259,7 +1229,7 @@ test "a repeat doesn't remind the scorer of what they said the first time" with 
   set_time_limit(5m)
   two_worlds.run(with_server, worlds => {
     (ann, sam) = (sign_up("ann"), sign_up("sam"))
-    scene = assign(ann, ann.post("/trials", small_trial), sam, "sam")
+    scene = assign(ann, ann.post("/trials", sample_json), sam, "sam")
     _ = worlds.secretly_either(
       owner: ann,
       outsiders: [sam, anonymous()],
@@ -1273,9 +1243,9 @@ test "a repeat doesn't remind the scorer of what they said the first time" with 
 
 test "a second look is asked for in the same words as a first" with scenarios {
   with_server(() => {
-    scene = begin_walk(field_g())
+    scene = begin_walk(field_of([6, 6]))
     first = [scene.next(), scene.scan("P1")]
-    var walker = Walker { heights: g_heights, at: 1 }
+    var walker = Walker { heights: true_heights(12), at: 1 }
     _ = walker.walk_to(scene, "done")
     _ = scene.send_back(["P1"])
     for at, again in [scene.next(), scene.scan("P1")] {
@@ -1358,9 +1328,8 @@ test "a rating that races with two sendings counts for its own plot, and so does
 
 test "a plot that's sent back as its second look is rated is replaced once for each sending"
     with scenarios {
-  lone = Trial { ..json.decode<Trial>(field_g()), rows: [[Plot { code: "P1" }]] }
   with_server(() => {
-    scene = begin_walk(json.encode(lone))
+    scene = begin_walk(field_of([1]))
     _ = scene.scan("P1")
     _ = scene.rate_height(87)
     _ = scene.send_back(["P1"])
@@ -1449,7 +1418,7 @@ test "whatever fails, a handover is saved whole or not at all" with scenarios {
 
 test "a corrected table and its history outlast a power failure" with scenarios {
   with_server(() => {
-    scene = begin_walk(measured_trial())
+    scene = begin_walk(field_with_secrets())
     _ = scene.walk_with_a_skip()
     (corrected, told) = (scene.table(), scene.history())
     power_loss()
@@ -1460,7 +1429,7 @@ test "a corrected table and its history outlast a power failure" with scenarios 
 
 // The tests below find each route by themselves, starting from the requests that this makes.
 fn set_up_customer(name: Str) -> Customer {
-  scene = begin_walk(small_trial.replace("North", name), name)
+  scene = begin_walk(Trial { ..sample_trial(), name: "{name} field" }, name)
   _ = scene.answer("scans", `,"stake":"S101","stake_missing":false`)
   _ = scene.answer("ratings", `,"reasons":{"height":"damaged","health":"damaged"}`)
   _ = scene.report_empty()
@@ -1478,14 +1447,14 @@ fn set_up_customer(name: Str) -> Customer {
   for scorer in ["{name}-relief", "{name}-scorer"] { _ = scene.hand_over(scorer) }
   second = assign(
     scene.breeder,
-    scene.breeder.post("/trials", small_trial.replace("North", name)),
+    scene.breeder.post("/trials", sample_json.replace("North", name)),
     relief,
     "{name}-relief",
   )
   to_scorer = json.object().put("scorer", "{name}-scorer").finish()
 
   // The two swap roles, so that each of them has something in every list.
-  other_trial = scene.scorer.post("/trials", small_trial.replace("North", name)).text_at("id")
+  other_trial = scene.scorer.post("/trials", sample_json.replace("North", name)).text_at("id")
   _ = scene.scorer.post("/trials/{other_trial}/walks", json.object().put("scorer", name).finish())
   spare = log_in(name)
   Customer {
