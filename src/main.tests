@@ -9,7 +9,9 @@ import ./audit
 import ./scenes/fields {
   field_of, field_with_secrets, sample_json, sample_trial, seedling_heights, true_heights,
 }
-import ./scenes/scene { log_in, sign_up, with_server }
+import ./scenes/scene {
+  AddedTrial, Scene, add_trial, begin_walk, is_conflict, log_in, sign_up, times, with_server,
+}
 import ./trial { Number, Plot, Trial, Value }
 
 test "a trial is saved, and survives a crash" with scenarios {
@@ -35,7 +37,7 @@ test "a faulty layout is refused, with the field that's at fault" with scenarios
 test "a breeder assigns a walk to another member" with scenarios {
   with_server(() => {
     (ann, sam) = (sign_up("ann"), sign_up("sam"))
-    path = "/trials/{ann.post("/trials", sample_json).text_at("id")}/walks"
+    path = "/trials/{add_trial(ann).id}/walks"
     expect ann.post(path, `{"scorer":"sam"}`).status() == 201
     expect ann.post(path, `{"scorer":"ann"}`).status() == 400
     expect ann.post(path, `{"scorer":"nobody"}`).status() == 400
@@ -54,7 +56,7 @@ test "a walk shows whether it scans each row's end, which it does unless it's as
 
   with_server(() => {
     (ann, _) = (sign_up("ann"), sign_up("sam"))
-    path = "/trials/{ann.post("/trials", sample_json).text_at("id")}/walks"
+    path = "/trials/{add_trial(ann).id}/walks"
     expect ann.post(path, "\{\"scorer\":\"sam\"{option}}").json_at("scan_row_ends") == shown
 
     kill()
@@ -63,45 +65,15 @@ test "a walk shows whether it scans each row's end, which it does unless it's as
   })
 }
 
-data Scene { breeder: TestClient, scorer: TestClient, walk: Text }
-
-fn begin_walk(
-  layout: Trial = sample_trial(),
-  name: Str = "ann",
-  scan_row_ends: Bool = false,
-) -> Scene {
-  (breeder, scorer) = (sign_up(name), sign_up("{name}-scorer"))
-  path = "/trials/{breeder.post("/trials", json.encode(layout)).text_at("id")}/walks"
-  body = json.object().put("scorer", "{name}-scorer").put("scan_row_ends", scan_row_ends).finish()
-  Scene { breeder, scorer, walk: breeder.post(path, body).text_at("id") }
-}
-
-fn Scene.next(self) -> Reply { @scorer.get("/assignments/{@walk}") }
-
-// Answers the current step. `fields` are the rest of the JSON object.
-fn Scene.answer(self, kind: Str, fields: Str) -> Reply {
-  @scorer.post("/assignments/{@walk}/{kind}", "\{\"step\":{@next().int_at("step")}{fields}}")
-}
-
-fn Scene.scan(self, stake: Str) -> Reply { @answer("scans", ",\"stake\":\"{stake}\"") }
-
-fn Scene.rate(self, height: Int) -> Reply {
-  @answer("ratings", ",\"values\":\{\"height\":{height},\"health\":5}")
-}
-
-fn Scene.report_empty(self) -> Reply {
-  @answer("ratings", `,"reasons":{"height":"empty","health":"empty"}`)
-}
-
 test "a scorer is led up one row and down the next, between two scans" with scenarios {
   with_server(() => {
-    scene = begin_walk()
-    expect scene.next().text_at("task") == "find" and scene.next().text_at("plot.code") == "101"
+    scene = begin_walk(scan_row_ends: false)
+    expect scene.prompt().text_at("task") == "find" and scene.prompt().text_at("plot.code") == "101"
     expect scene.scan("S203").text_at("message") == "that stake is in row 2, column 3"
     expect scene.scan("101").status() == 400
     expect scene.scan("S101").text_at("traits.1.name") == "health"
     expect scene.rate(82).text_at("plot.code") == "102"
-    expect scene.report_empty().text_at("plot.code") == "103"
+    expect scene.give_reason("empty").text_at("plot.code") == "103"
     expect scene.rate(70).json_at("plot") == `{"code":"203","row":2,"column":3,"heading":"down"}`
     expect scene.rate(88).text_at("plot.code") == "202"
     expect scene.rate(60).text_at("plot.code") == "201"
@@ -115,7 +87,7 @@ test "a scan has a stake, or says that there's none" with scenarios {
   with_server(() => {
     scene = begin_walk()
     expect scene.answer("scans", each("", `,"stake":"S101","stake_missing":true`)).status() == 400
-    expect scene.answer("scans", `,"stake_missing":true`).text_at("task") == "rate"
+    expect scene.report_no_stake().text_at("task") == "rate"
   })
 }
 
@@ -140,8 +112,6 @@ test "a scorer can list their walks" with scenarios {
     expect scene.breeder.get("/assignments").int_at("items.size") == 0
   })
 }
-
-fn Scene.table(self) -> Reply { @breeder.get("/walks/{@walk}/table") }
 
 // A scorer who follows the prompts, but walks past P6 the first time. They make every height
 // `bias` too large.
@@ -169,7 +139,7 @@ fn Skipper.answer(edit self, scene: Scene, prompt: Reply) -> Reply {
 
 // Follows the prompts to the end, and returns all of them.
 fn Scene.walk_with_a_skip(self) -> List<Reply> {
-  var prompts: List<Reply> = [@next()], skipper = Skipper {}
+  var prompts: List<Reply> = [@prompt()], skipper = Skipper {}
   loop {
     prompt = copy prompts[prompts.size - 1]
     if prompt.text_at("task") == "done" { return prompts }
@@ -179,7 +149,7 @@ fn Scene.walk_with_a_skip(self) -> List<Reply> {
 
 test "a skipped plot is noticed, and the breeder gets a corrected table" with scenarios {
   with_server(() => {
-    scene = begin_walk(field_with_secrets())
+    scene = begin_walk(field_with_secrets(), scan_row_ends: false)
     expect scene.table().text_at("status") == "in_progress"
     _ = scene.walk_with_a_skip()
 
@@ -195,11 +165,9 @@ test "a skipped plot is noticed, and the breeder gets a corrected table" with sc
   })
 }
 
-fn Scene.history(self) -> Reply { @breeder.get("/walks/{@walk}/history") }
-
 test "the history has each entry as it was made, and the scan that let it be moved" with scenarios {
   with_server(() => {
-    scene = begin_walk(field_with_secrets())
+    scene = begin_walk(field_with_secrets(), scan_row_ends: false)
     prompts = scene.walk_with_a_skip()
     (told, kinds) = (scene.history(), scene.event_kinds())
     expect kinds.count(kind => kind == "rated")
@@ -209,7 +177,7 @@ test "the history has each entry as it was made, and the scan that let it be mov
     expect scene.table().int_at("plots.8.entry") == 8 and told.int_at("events.8.entry") == 8
     expect told.text_at("events.8.plot") == "P8" and told.text_at("events.8.moved_to") == "P9"
     expect told.json_at("events.8.cells.0") == `{"value":100.00}`
-    expect told.text_at("events.8.scorer") == "ann-scorer"
+    expect told.text_at("events.8.scorer") == "sam"
 
     check = kinds.find("check_opened") else panic("there was no check")
     expect told.text_at("events.{check}.better_fit") == "one_plot_ahead"
@@ -233,7 +201,7 @@ data Walker {
 }
 
 fn Walker.answer(edit self, scene: Scene) {
-  prompt = scene.next()
+  prompt = scene.prompt()
   task = prompt.text_at("task")
   if task == "find" or (@recovers_at_turn and prompt.text_at("instruction").starts_with("Turn")) {
     @at = prompt.text_at("plot.code")[1..].to_int() else panic("codes end in numbers")
@@ -246,27 +214,20 @@ fn Walker.answer(edit self, scene: Scene) {
 
     if @at > @heights.size {  // They've run out of field.
       @at = @heights.size
-      expect scene.answer("checks", "").status() == 200
+      expect scene.ask_for_check().status() == 200
       return
     }
   }
 
   reply = if task == "rate" {
-    scene.rate_height(@heights[@at - 1])
+    scene.rate(@heights[@at - 1])
   } else if @no_stake.has(@at) {
-    scene.answer("scans", `,"stake_missing":true`)
+    scene.report_no_stake()
   } else {
     scene.scan("P{@at}")
   }
 
   expect reply.status() == 200
-}
-
-// The current prompt, such as "find P1" or "scan".
-fn Scene.order(self) -> Text {
-  prompt = @next()
-  task = prompt.text_at("task")
-  if task == "scan" or task == "done" { task } else { "{task} {prompt.text_at("plot.code")}" }
 }
 
 // Answers at least one prompt, and stops at `last`. Returns the prompts that the answers brought.
@@ -280,13 +241,6 @@ fn Walker.walk_to(edit self, scene: Scene, last: Str) -> List<Text> {
   orders
 }
 
-fn Scene.expect_true_heights(self) { @expect_complete(Walker {}.heights) }
-
-fn Scene.event_kinds(self) -> List<Text> {
-  told = @history()
-  List.filled_by(told.int_at("events.size"), at => told.text_at("events.{at}.event"))
-}
-
 test "one missing stake doesn't hide a skip, even where the last plots are alike" with scenarios {
   with_server(() => {
     scene = begin_walk(field_of([70]))
@@ -295,7 +249,7 @@ test "one missing stake doesn't hide a skip, even where the last plots are alike
     expect walker.at == 62
     second_try = walker.walk_to(scene, "scan")
     _ = walker.walk_to(scene, "done")
-    scene.expect_true_heights()
+    scene.expect_complete(long_row)
     expect second_try == ["rate P62", "scan"]
 
     (told, kinds) = (scene.history(), scene.event_kinds())
@@ -323,7 +277,7 @@ test "the next plot's stake stands in for a missing one, at no cost in ratings" 
 
     expect walker.walk_to(scene, "rate P63") == ["rate P63"]
     _ = walker.walk_to(scene, "done")
-    scene.expect_true_heights()
+    scene.expect_complete(long_row)
     expect scene.event_kinds().count(kind => kind == "rated") == 70
   })
 }
@@ -341,7 +295,7 @@ test "repeats follow a second missing stake" with scenarios {
 
 test "repeats follow a missing stake at once if it ends its row" with scenarios {
   with_server(() => {
-    scene = begin_walk(field_of([61, 9]))
+    scene = begin_walk(field_of([61, 9]), scan_row_ends: false)
     var walker = Walker { no_stake: [61] }
     _ = walker.walk_to(scene, "scan")
     expect walker.walk_to(scene, "rate P59") == repeats([61, 60, 59])
@@ -353,7 +307,7 @@ test "repeats follow a missing stake at once if the scorer asked for the check" 
     scene = begin_walk(field_of([70]))
     var walker = Walker { no_stake: [10] }
     _ = walker.walk_to(scene, "rate P11")
-    expect scene.answer("checks", "").text_at("task") == "scan"
+    expect scene.ask_for_check().text_at("task") == "scan"
     expect walker.walk_to(scene, "rate P8") == repeats([10, 9, 8])
   })
 }
@@ -373,8 +327,8 @@ test "a check between finding a plot and rating it has the plot found again" wit
       expect refused.status() == 409 and refused.text_at("error") == "wrong_step"
     }
 
-    finding = scene.next()
-    expect scene.answer("checks", "").body == finding.body
+    finding = scene.prompt()
+    expect scene.ask_for_check().body == finding.body
     expect scene.scan("P2").text_at("error") == "wrong_plot"
 
     var walker = Walker { no_stake: [] }
@@ -394,11 +348,11 @@ test "so does one before a repeat whose stake is missing, and the repeats go on"
     var walker = Walker { no_stake: [61, 62] }
     _ = walker.walk_to(scene, "find P62")
     expect walker.walk_to(scene, "rate P62") == ["rate P62"]
-    _ = scene.answer("checks", "")
+    _ = scene.ask_for_check()
     expect scene.order() == "find P62"
     expect walker.walk_to(scene, "rate P60") == ["rate P62"] + repeats([61, 60])
     _ = walker.walk_to(scene, "done")
-    scene.expect_true_heights()
+    scene.expect_complete(long_row)
   })
 }
 
@@ -407,23 +361,6 @@ const more_heights: List<Int> = true_heights(16) + [76, 113, 150, 65, 102, 139, 
 
 fn ratings(first: Int, last: Int) -> List<Text> {
   List.filled_by(last - first + 1, at => "rate P{first + at}")
-}
-
-fn Scene.expect_complete(self, heights: [Int]) {
-  delivered = @table()
-  expect delivered.text_at("status") == "complete"
-  expect List.filled_by(heights.size, stop => delivered.json_at("plots.{stop}.cells.0"))
-    == heights.map(height => "\{\"value\":{height}.00}")
-}
-
-fn Scene.check_causes(self) -> List<Text> {
-  told = @history()
-  var causes = List<Text>()
-  for at, kind in @event_kinds() {
-    if kind == "check_opened" { causes.push(told.text_at("events.{at}.cause")) }
-  }
-
-  causes
 }
 
 test "with scan_row_ends, a routine scan comes before the turn" with scenarios {
@@ -435,7 +372,7 @@ test "with scan_row_ends, a routine scan comes before the turn" with scenarios {
     at_turn: List<Text> = if scan_row_ends { ["scan"] } else { [] }
     expect walker.walk_to(scene, "done")
       == ratings(1, 6) + at_turn + ratings(7, 12) + ["scan", "done"]
-    expect scene.check_causes() == List.filled(at_turn.size + 1, Text("routine"))
+    expect scene.told("check_opened", "cause") == times(at_turn.size + 1, "routine")
     scene.expect_complete(true_heights(12))
   })
 }
@@ -464,16 +401,9 @@ test "a skip that ends at the turn is only caught with scan_row_ends" with scena
   })
 }
 
-// A walk that ann assigns to sam with no options.
-fn begin_default_walk(layout: Trial) -> Scene {
-  (ann, sam) = (sign_up("ann"), sign_up("sam"))
-  path = "/trials/{ann.post("/trials", json.encode(layout)).text_at("id")}/walks"
-  Scene { breeder: ann, scorer: sam, walk: ann.post(path, `{"scorer":"sam"}`).text_at("id") }
-}
-
 test "a walk that's assigned with no options catches a slip that ends at the turn" with scenarios {
   with_server(() => {
-    scene = begin_default_walk(field_of([6, 6]))
+    scene = begin_walk(field_of([6, 6]))
     var walker = Walker {
       heights: true_heights(12),
       slips_at: 3,
@@ -496,7 +426,7 @@ test "unless the breeder says otherwise, no rating is unconfirmed when the score
   columns: Side,
 ) with scenarios {
   with_server(() => {
-    scene = begin_default_walk(field_of(List.filled(rows, Size(columns))))
+    scene = begin_walk(field_of(List.filled(rows, Size(columns))))
     var walker = Walker { heights: more_heights }
     for row in 1..rows {
       _ = walker.walk_to(scene, "rate P{row * columns + 1}")
@@ -536,7 +466,7 @@ const slope: List<Int> = [10, 40, 70, 100, 130, 160, 190, 192, 194, 196, 198, 20
 test "repeats don't vouch for a scorer who finds the stake that they'd said was missing"
     with scenarios {
   with_server(() => {
-    scene = begin_default_walk(field_of([12]))
+    scene = begin_walk(field_of([12]))
     var walker = Walker { heights: slope, no_stake: [11], slips_at: 3, slips_by: -1 }
     _ = walker.walk_to(scene, "scan")
     orders = walker.walk_to(scene, "done")
@@ -548,12 +478,13 @@ test "repeats don't vouch for a scorer who finds the stake that they'd said was 
 
 test "they do stand in for a stake that really is missing" with scenarios {
   with_server(() => {
-    scene = begin_default_walk(field_of([12]))
+    scene = begin_walk(field_of([12]))
     var walker = Walker { heights: slope, no_stake: [12] }
     _ = walker.walk_to(scene, "scan")
     expect walker.walk_to(scene, "done") == repeats([12, 11, 10]) + ["done"]
     scene.expect_complete(slope)
-    expect scene.told("rated", "outcome")[1..9] == times(8, "kept") and scene.scorers().size == 15
+    expect scene.told("rated", "outcome")[1..9] == times(8, "kept")
+      and scene.told("rated", "scorer").size == 15
   })
 }
 
@@ -605,43 +536,12 @@ test "the table says when plants are found on an empty plot, and the scorer isn'
   })
 }
 
-fn Scene.send_back(self, plots: [Text]) -> Reply {
-  @breeder.post("/walks/{@walk}/send-back", json.object().put("plots", plots).finish())
-}
-
-fn Scene.rate_height(self, height: Int) -> Reply {
-  @answer("ratings", ",\"values\":\{\"height\":{height}}")
-}
-
-fn Scene.give_reason(self, reason: Str) -> Reply {
-  @answer("ratings", ",\"reasons\":\{\"height\":\"{reason}\"}")
-}
-
 fn completed_walk(heights: [Int] = true_heights(12)) -> Scene {
-  scene = begin_walk(field_of([6, 6]))
+  scene = begin_walk(field_of([6, 6]), scan_row_ends: false)
   var walker = Walker { heights }
   _ = walker.walk_to(scene, "done")
   scene.expect_complete(heights)
   scene
-}
-
-// The first cell of a plot's line, its entry, and its `second_look` or else "-".
-fn Scene.line(self, plot: Int) -> (Text, Int, Text) {
-  (delivered, at) = (@table(), "plots.{plot - 1}")
-  was_sent_back = delivered.json_at(at).contains("second_look")
-  look: Text = if was_sent_back { delivered.text_at("{at}.second_look") } else { "-" }
-  (delivered.json_at("{at}.cells.0"), delivered.int_at("{at}.entry"), look)
-}
-
-// The history's events of one kind, as JSON.
-fn Scene.events(self, kind: Str) -> List<Text> {
-  told = @history()
-  all = List.filled_by(told.int_at("events.size"), at => told.json_at("events.{at}"))
-  all.filter(event => event.contains("\"event\":\"{kind}\""))
-}
-
-fn is_conflict(reply: Reply, code: Str) -> Bool {
-  reply.status() == 409 and reply.text_at("error") == code
 }
 
 test "a typo is mended by sending its plot back, and the history keeps it" with scenarios {
@@ -671,13 +571,13 @@ test "a typo is mended by sending its plot back, and the history keeps it" with 
 test "a moved entry that's replaced leaves the table, and is still moved in the history"
     with scenarios {
   with_server(() => {
-    scene = begin_walk(field_with_secrets())
+    scene = begin_walk(field_with_secrets(), scan_row_ends: false)
     _ = scene.walk_with_a_skip()
     (moved, settled) = (scene.events("rated")[7], scene.events("settled"))
     expect scene.send_back(["P9"]).status() == 204
     expect scene.table().text_at("plots.8.moved_from") == "P8"
 
-    _ = scene.answer("scans", `,"stake_missing":true`)
+    _ = scene.report_no_stake()
     expect scene.rate(101).text_at("task") == "done"
     entry = scene.events("rated").size
     expect scene.line(9) == (`{"value":101.00}`, entry, "replaced")
@@ -694,9 +594,9 @@ test "sending back in the middle of a walk leaves the scorer's prompt and step" 
     scene = begin_walk(field_of([6, 6]), scan_row_ends: true)
     var walker = Walker { heights: true_heights(12) }
     _ = walker.walk_to(scene, "rate P8")
-    prompt = scene.next()
+    prompt = scene.prompt()
     expect is_conflict(scene.send_back(["P2", "P7"]), "not_accepted") and scene.line(2).2 == "-"
-    expect scene.send_back(["P2"]).status() == 204 and scene.next().body == prompt.body
+    expect scene.send_back(["P2"]).status() == 204 and scene.prompt().body == prompt.body
 
     path = "/assignments/{scene.walk}/ratings"
     rating = "\{\"step\":{prompt.int_at("step")},\"values\":\{\"height\":146}}"
@@ -713,13 +613,13 @@ test "a second look that's been asked for is finished before earlier plots" with
   with_server(() => {
     scene = completed_walk()
     _ = scene.send_back(["P5"])
-    prompt = scene.next()
+    prompt = scene.prompt()
     expect scene.send_back(["P4", "P1"]).status() == 204
-    expect scene.next().body == prompt.body and scene.order() == "find P5"
+    expect scene.prompt().body == prompt.body and scene.order() == "find P5"
     expect is_conflict(scene.scan("P4"), "wrong_plot")
 
     expect scene.scan("P5").text_at("task") == "rate"
-    expect scene.answer("checks", "").status() == 200 and scene.order() == "find P5"
+    expect scene.ask_for_check().status() == 200 and scene.order() == "find P5"
     var walker = Walker { heights: true_heights(12) }
     expect walker.walk_to(scene, "done") == [Text("rate P5")] + repeats([1, 4]) + ["done"]
   })
@@ -729,7 +629,7 @@ test "a plot gets three second looks, and one that can't reach it replaces nothi
   with_server(() => {
     scene = completed_walk()
     _ = scene.send_back(["P6"])
-    _ = scene.answer("scans", `,"stake_missing":true`)
+    _ = scene.report_no_stake()
     _ = scene.give_reason("unreachable")
     expect scene.events("rated")[12].contains(`"outcome":"superseded"`)
     expect scene.line(6) == (`{"value":72.00}`, 6, "unreachable")
@@ -743,7 +643,7 @@ test "a plot gets three second looks, and one that can't reach it replaces nothi
     // The third look doesn't count while it's still awaited.
     for _ in 0..2 { expect scene.send_back(["P6"]).status() == 204 }
     _ = scene.scan("P6")
-    _ = scene.rate_height(70)
+    _ = scene.rate(70)
     expect scene.line(6) == (`{"value":70.00}`, 15, "replaced")
     entries = scene.events("rated")
     expect entries[5].contains(`"replaced_by":14`) and entries[13].contains(`"replaced_by":15`)
@@ -769,7 +669,7 @@ test "only the breeder sends plots back, and only the trial's, until they close 
 
     scene.expect_complete(true_heights(12))
     expect scene.send_back(["P1"]).status() == 204
-    expect scene.breeder.post("/walks/{scene.walk}/close", "").status() == 204
+    expect scene.close().status() == 204
     expect scene.table().text_at("status") == "closed" and scene.order() == "done"
     expect scene.line(1) == (`{"value":87.00}`, 1, "awaited")
     expect is_conflict(scene.send_back(["P2"]), "walk_over")
@@ -781,7 +681,7 @@ test "a sending's refusals come in order" with scenarios {
     scene = begin_walk()
     expect scene.send_back(["101", "S101"]).status() == 400
     expect is_conflict(scene.send_back(["101"]), "not_accepted")
-    _ = scene.breeder.post("/walks/{scene.walk}/close", "")
+    _ = scene.close()
     expect scene.send_back(["101", "S101"]).status() == 400
     expect is_conflict(scene.send_back(["101"]), "walk_over")
   })
@@ -803,19 +703,6 @@ test "a second look at an empty plot decides whether it's found planted" with sc
   })
 }
 
-// A new walk through two rows of six that's assigned to sam, as sam and as kim see it.
-fn begin_relay(scan_row_ends: Bool = false) -> (Scene, Scene) {
-  (ann, sam, kim) = (sign_up("ann"), sign_up("sam"), sign_up("kim"))
-  path = "/trials/{ann.post("/trials", json.encode(field_of([6, 6]))).text_at("id")}/walks"
-  body = json.object().put("scorer", "sam").put("scan_row_ends", scan_row_ends).finish()
-  scene = Scene { breeder: ann, scorer: sam, walk: ann.post(path, body).text_at("id") }
-  (scene, Scene { ..scene, scorer: kim })
-}
-
-fn Scene.hand_over(self, name: Str) -> Reply {
-  @breeder.post("/walks/{@walk}/hand-over", json.object().put("scorer", name).finish())
-}
-
 // Follows the prompts through two rows of six with no slip, up to `last`. Returns them, from the
 // current one.
 fn Scene.follow_to(self, last: Str) -> List<Text> {
@@ -823,17 +710,8 @@ fn Scene.follow_to(self, last: Str) -> List<Text> {
   [@order()] + walker.walk_to(self, last)
 }
 
-fn Scene.listed_walk(self) -> Text {
-  @breeder.get("/trials/{@breeder.get("/trials").text_at("items.0.id")}/walks").json_at("items.0")
-}
-
-fn Scene.assigned(self) -> List<Text> {
-  listed = @scorer.get("/assignments")
-  List.filled_by(listed.int_at("items.size"), at => listed.text_at("items.{at}.id"))
-}
-
 fn Scene.expect_shut_out(self, step: Int) {
-  expect @assigned().is_empty() and @next().status() == 404
+  expect @assigned().is_empty() and @prompt().status() == 404
   for (kind, fields) in [
     ("scans", `,"stake":"P1"`),
     ("ratings", `,"values":{"height":87}`),
@@ -843,21 +721,13 @@ fn Scene.expect_shut_out(self, step: Int) {
   }
 }
 
-// One field of each of the history's events of a kind.
-fn Scene.told(self, kind: Str, field: Str) -> List<Text> {
-  @events(kind).map(event => Text(json.parse(event).at(field).text()))
-}
-
-fn Scene.scorers(self) -> List<Text> { @told("rated", "scorer") }
-
-fn times(count: Size, name: Str) -> List<Text> { List.filled(count, Text(name)) }
-
 test "a walk that's handed over leaves its old scorer, and goes to the new one" with scenarios {
   with_server(() => {
-    (sam, kim) = begin_relay()
+    sam = begin_walk(field_of([6, 6]), scan_row_ends: false)
+    kim = sam.seen_by(sign_up("kim"))
     listed = sam.listed_walk()
     expect sam.hand_over("kim").status() == 204 and kim.assigned() == [kim.walk]
-    sam.expect_shut_out(kim.next().int_at("step"))
+    sam.expect_shut_out(kim.prompt().int_at("step"))
     expect kim.follow_to("done") == [Text("find P1")] + ratings(1, 12) + ["scan", "done"]
     expect kim.table().text_at("scorer") == "kim"
     expect kim.listed_walk() == listed.replace(`"scorer":"sam"`, `"scorer":"kim"`)
@@ -868,7 +738,8 @@ test "a walk that's handed over leaves its old scorer, and goes to the new one" 
 
 test "the new scorer finds the plot where the work goes on, even after a restart" with scenarios {
   with_server(() => {
-    (sam, kim) = begin_relay(scan_row_ends: true)
+    sam = begin_walk(field_of([6, 6]), scan_row_ends: true)
+    kim = sam.seen_by(sign_up("kim"))
     _ = sam.follow_to("rate P7")
     expect sam.hand_over("kim").status() == 204
 
@@ -878,7 +749,7 @@ test "the new scorer finds the plot where the work goes on, even after a restart
     kim.expect_complete(true_heights(12))
     for plot in 1..=12 { expect kim.line(plot).1 == plot }
     expect kim.table().text_at("plots.6.basis") == "scanned"
-    expect kim.scorers() == times(6, "sam") + times(6, "kim")
+    expect kim.told("rated", "scorer") == times(6, "sam") + times(6, "kim")
     expect kim.listed_walk().contains(`"scan_row_ends":true`)
   })
 }
@@ -886,21 +757,23 @@ test "the new scorer finds the plot where the work goes on, even after a restart
 test "naming the present scorer changes nothing, and a new one has to find their plot again"
     with scenarios {
   with_server(() => {
-    (sam, kim) = begin_relay()
+    sam = begin_walk(field_of([6, 6]))
+    kim = sam.seen_by(sign_up("kim"))
     (prompt, told) = (sam.scan("P1"), sam.history())
     expect sam.order() == "rate P1" and prompt.int_at("step") == 2
     expect sam.hand_over("sam").status() == 204
-    expect sam.next().body == prompt.body and sam.history().body == told.body
+    expect sam.prompt().body == prompt.body and sam.history().body == told.body
 
     expect sam.hand_over("kim").status() == 204
-    expect kim.order() == "find P1" and kim.next().int_at("step") > 2
+    expect kim.order() == "find P1" and kim.prompt().int_at("step") > 2
     expect is_conflict(kim.scan("P2"), "wrong_plot")
   })
 }
 
 test "a complete walk stays complete, and its new scorer takes the second looks" with scenarios {
   with_server(() => {
-    (sam, kim) = begin_relay()
+    sam = begin_walk(field_of([6, 6]), scan_row_ends: false)
+    kim = sam.seen_by(sign_up("kim"))
     _ = sam.follow_to("done")
     expect sam.hand_over("kim").status() == 204 and kim.order() == "done"
     kim.expect_complete(true_heights(12))
@@ -908,31 +781,33 @@ test "a complete walk stays complete, and its new scorer takes the second looks"
     _ = kim.send_back(["P3"])
     expect kim.follow_to("done") == repeats([3]) + ["done"]
     expect kim.line(3) == (`{"value":61.00}`, 13, "replaced")
-    expect kim.scorers() == times(12, "sam") + ["kim"]
+    expect kim.told("rated", "scorer") == times(12, "sam") + ["kim"]
     expect kim.events("rated")[2].contains(`"replaced_by":13`)
   })
 }
 
 test "a walk can be handed back" with scenarios {
   with_server(() => {
-    (sam, kim) = begin_relay()
+    sam = begin_walk(field_of([6, 6]), scan_row_ends: false)
+    kim = sam.seen_by(sign_up("kim"))
     _ = sam.follow_to("done")
     _ = sam.send_back(["P4", "P9"])
     _ = sam.follow_to("find P9")
-    step = sam.next().int_at("step")
+    step = sam.prompt().int_at("step")
     for name in ["kim", "sam"] { expect sam.hand_over(name).status() == 204 }
     expect sam.told("handed_over", "from") == ["sam", "kim"]
     expect sam.told("handed_over", "to") == ["kim", "sam"]
-    expect sam.assigned() == [sam.walk] and sam.next().int_at("step") > step
-    kim.expect_shut_out(sam.next().int_at("step"))
+    expect sam.assigned() == [sam.walk] and sam.prompt().int_at("step") > step
+    kim.expect_shut_out(sam.prompt().int_at("step"))
     expect sam.follow_to("done") == repeats([9]) + ["done"]
-    expect sam.scorers() == times(14, "sam")
+    expect sam.told("rated", "scorer") == times(14, "sam")
   })
 }
 
 test "a handover's refusals come in order, and change nothing" with scenarios {
   with_server(() => {
-    (sam, kim) = begin_relay()
+    sam = begin_walk(field_of([6, 6]))
+    kim = sam.seen_by(sign_up("kim"))
     path = "/walks/{sam.walk}/hand-over"
     for other in [sam.scorer, kim.scorer] {
       for body in [`{"scorer":"kim"}`, `{"scorer":"nobody"}`, `{"scorer":7}`] {
@@ -941,7 +816,7 @@ test "a handover's refusals come in order, and change nothing" with scenarios {
     }
 
     for name in ["ann", "nobody", ""] { expect sam.hand_over(name).status() == 400 }
-    _ = sam.breeder.post("/walks/{sam.walk}/close", "")
+    _ = sam.close()
     for name in ["kim", "sam"] { expect is_conflict(sam.hand_over(name), "walk_over") }
     for name in ["ann", "nobody"] { expect sam.hand_over(name).status() == 400 }
     expect sam.table().text_at("scorer") == "sam" and sam.event_kinds() == ["closed"]
@@ -952,22 +827,19 @@ test "a member whose name looks like an address can be assigned a walk, and hand
     with scenarios {
   with_server(() => {
     (ann, jo, other) = (sign_up("ann@farm.org"), sign_up("jo@example.com"), sign_up("jo@field"))
-    path = "/trials/{ann.post("/trials", json.encode(field_of([6, 6]))).text_at("id")}/walks"
-    assigned = ann.post(path, `{"scorer":"jo@example.com"}`)
-    expect assigned.status() == 201
-    scene = Scene { breeder: ann, scorer: jo, walk: assigned.text_at("id") }
+    scene = add_trial(ann, field_of([6, 6])).assign(jo)
     expect scene.order() == "find P1"
 
     expect scene.hand_over("jo@field").status() == 204
-    expect scene.table().text_at("scorer") == "jo@field" and scene.next().status() == 404
-    expect Scene { ..scene, scorer: other }.order() == "find P1"
+    expect scene.table().text_at("scorer") == "jo@field" and scene.prompt().status() == 404
+    expect scene.seen_by(other).order() == "find P1"
 
     for (name, why) in [
       ("nobody@example.com", "a member's name"),
       ("ann@farm.org", "the breeder"),
     ] {
       body = json.object().put("scorer", name).finish()
-      for refused in [ann.post(path, body), scene.hand_over(name)] {
+      for refused in [ann.post("/trials/{scene.trial.id}/walks", body), scene.hand_over(name)] {
         expect refused.status() == 400 and refused.contains(why)
       }
     }
@@ -978,13 +850,13 @@ test "whatever name a member could join with, they can be given a walk" (start: 
     with scenarios {
   name = "{start.first_bytes(30)}{each("", "@", "jo@example.com")}{end.first_bytes(30)}"
   with_server(() => {
-    (sam, _) = begin_relay()
+    sam = begin_walk(field_of([6, 6]))
     login = json.object().put("name", name).put("password", "a long password").finish()
     joined = anonymous().post("/join", login)
     if joined.status() != 200 { return }
 
-    member = Scene { ..sam, scorer: as_user("member").with_login(joined) }
-    path = "/trials/{sam.breeder.get("/trials").text_at("items.0.id")}/walks"
+    member = sam.seen_by(as_user("member").with_login(joined))
+    path = "/trials/{sam.trial.id}/walks"
     expect sam.breeder.post(path, json.object().put("scorer", name).finish()).status() == 201
     expect sam.hand_over(name).status() == 204 and member.assigned().size == 2
   })
@@ -993,7 +865,8 @@ test "whatever name a member could join with, they can be given a walk" (start: 
 test "an old scorer who repeats an answer under its key isn't sent the stored prompt"
     with scenarios {
   with_server(() => {
-    (sam, _) = begin_relay()
+    sam = begin_walk(field_of([6, 6]))
+    _ = sign_up("kim")
     keyed = sam.scorer.with_header("Idempotency-Key", "first-scan-of-the-walk")
     (path, body) = ("/assignments/{sam.walk}/scans", `{"step":1,"stake":"P1"}`)
     for _ in 0..2 { expect keyed.post(path, body).text_at("task") == "rate" }
@@ -1004,7 +877,8 @@ test "an old scorer who repeats an answer under its key isn't sent the stored pr
 
 test "a slip that the old scorer leaves behind doesn't reach the table" with scenarios {
   with_server(() => {
-    (sam, kim) = begin_relay(scan_row_ends: true)
+    sam = begin_walk(field_of([6, 6]), scan_row_ends: true)
+    kim = sam.seen_by(sign_up("kim"))
     var walker = Walker { heights: true_heights(12), slips_at: 3 }
     _ = walker.walk_to(sam, "rate P5")
     expect sam.hand_over("kim").status() == 204
@@ -1015,23 +889,22 @@ test "a slip that the old scorer leaves behind doesn't reach the table" with sce
     expect kim.follow_to("done")
       == [Text("find P2")] + ratings(2, 6) + ["scan"] + ratings(7, 12) + ["scan", "done"]
     kim.expect_complete(true_heights(12))
-    expect kim.scorers() == times(4, "sam") + times(11, "kim")
+    expect kim.told("rated", "scorer") == times(4, "sam") + times(11, "kim")
   })
 }
 
 test "a walk that's closed early has a reason wherever it has no value" with scenarios {
   with_server(() => {
-    scene = begin_walk()
+    scene = begin_walk(scan_row_ends: false)
     _ = scene.scan("S101")
     _ = scene.rate(82)
-    _ = scene.report_empty()
+    _ = scene.give_reason("empty")
     _ = scene.rate(70)
     expect scene.scorer.post("/walks/{scene.walk}/close", "").status() == 404
-    for _ in 0..2 {
-      expect scene.breeder.post("/walks/{scene.walk}/close", "").status() == 204
-    }
+    for _ in 0..2 { expect scene.close().status() == 204 }
 
-    expect scene.next().text_at("task") == "done" and scene.rate(88).text_at("error") == "walk_over"
+    expect scene.prompt().text_at("task") == "done"
+      and scene.rate(88).text_at("error") == "walk_over"
 
     ended = scene.table()
     expect ended.text_at("status") == "closed"
@@ -1063,7 +936,7 @@ test "the audited walks reach every outcome and every reason" with scenarios {
 
 test "a scorer is never sent a variety, a barcode or a rating" with scenarios {
   with_server(() => {
-    scene = begin_walk(field_with_secrets())
+    scene = begin_walk(field_with_secrets(), scan_row_ends: false)
     for prompt in scene.walk_with_a_skip() + [scene.scorer.get("/assignments")] {
       expect not prompt.body.contains("Variety") and not prompt.body.contains("S1")
       for earlier in seedling_heights {
@@ -1072,6 +945,11 @@ test "a scorer is never sent a variety, a barcode or a rating" with scenarios {
       }
     }
   })
+}
+
+// The trial that a reply has the id of. Apart from its secrets, it's the sample.
+fn as_sample(breeder: TestClient, created: Reply) -> AddedTrial {
+  AddedTrial { breeder, id: created.text_at("id"), layout: sample_trial() }
 }
 
 // This runs in two worlds, whose trials differ in their secrets. The scorer and a guest then try
@@ -1087,18 +965,10 @@ test "a scorer can't tell which varieties and measurements a trial has" with sce
       () => ann.post("/trials", other_secrets),
     )
 
-    assigned = ann.post("/trials/{created.text_at("id")}/walks", `{"scorer":"sam"}`)
-    scene = Scene { breeder: ann, scorer: sam, walk: assigned.text_at("id") }
+    scene = as_sample(ann, created).assign(sam)
     _ = scene.scan("S101")
     _ = scene.rate(82)
   })
-}
-
-// A scan at the row's end would come before the checks that these scenes are about.
-fn assign(breeder: TestClient, trial: Reply, scorer: TestClient, name: Str) -> Scene {
-  body = json.object().put("scorer", name).put("scan_row_ends", false).finish()
-  assigned = breeder.post("/trials/{trial.text_at("id")}/walks", body)
-  Scene { breeder, scorer, walk: assigned.text_at("id") }
 }
 
 // Sends each kind of answer that the prompt's step refuses, and returns the refusals.
@@ -1125,7 +995,7 @@ fn Scene.try_refusals(self, prompt: Reply, wrong_stake: Str) -> List<Text> {
 
 // All that a scorer is sent on a walk with a skip, if they try each refusal at every step.
 fn Scene.transcript(self, bias: Int = 0) -> List<Text> {
-  var sent = List<Text>(), skipper = Skipper { bias }, prompt = @next()
+  var sent = List<Text>(), skipper = Skipper { bias }, prompt = @prompt()
   loop {
     sent.push(prompt.body)
     sent.extend(@try_refusals(prompt, if prompt.int_at("step") == 1 { "S2" } else { "S1" }))
@@ -1139,13 +1009,13 @@ fn Scene.transcript(self, bias: Int = 0) -> List<Text> {
 test "a suspected slip and its repeats show no variety, measurement or rating" with scenarios {
   with_server(() => {
     (ann, sam) = (sign_up("ann"), sign_up("sam"))
-    first = assign(ann, ann.post("/trials", json.encode(field_with_secrets())), sam, "sam")
+    first = add_trial(ann, field_with_secrets()).assign(sam, scan_row_ends: false)
     usual = first.transcript()
     expect first.history().contains("suspected") and first.history().contains("repeats_asked")
 
-    other_trial = ann.post("/trials", json.encode(field_with_secrets("Another name", scale: 4)))
-    expect assign(ann, other_trial, sam, "sam").transcript() == usual
-    expect assign(ann, other_trial, sam, "sam").transcript(bias: 64) == usual
+    other_trial = add_trial(ann, field_with_secrets("Another name", scale: 4))
+    expect other_trial.assign(sam, scan_row_ends: false).transcript() == usual
+    expect other_trial.assign(sam, scan_row_ends: false).transcript(bias: 64) == usual
   })
 }
 
@@ -1153,13 +1023,13 @@ test "a suspected slip and its repeats show no variety, measurement or rating" w
 fn Scene.slip_and_ask(self, bias: Int = 0) -> Reply {
   _ = @scan("S101")
   for height in [82, 70, 88] { _ = @rate(height + bias) }
-  @answer("checks", "")
+  @ask_for_check()
 }
 
 // Answers that check and the steps after it, and tries the refusals before each answer.
 fn Scene.mend_slip(self, answers: Int) {
   heights = Map.of_pairs([("103", 70), ("203", 88), ("202", 60), ("201", 96)])
-  var prompt = @next(), code = "203"
+  var prompt = @prompt(), code = "203"
   for _ in 0..answers {
     _ = @try_refusals(prompt, "S101")
     task = prompt.text_at("task")
@@ -1167,7 +1037,7 @@ fn Scene.mend_slip(self, answers: Int) {
     if task != "scan" { code = prompt.text_at("plot.code") }
     prompt = match (task, heights.get(code)) {
       ("rate", some(height)) => @rate(height)
-      ("rate", none) => @report_empty()
+      ("rate", none) => @give_reason("empty")
       else => @scan("S{code}")
     }
   }
@@ -1196,10 +1066,10 @@ test "a check can't tell a scorer which varieties and measurements a trial has" 
       () => ann.post("/trials", json.encode(other_secrets)),
     )
 
-    scene = assign(ann, created, sam, "sam")
+    scene = as_sample(ann, created).assign(sam, scan_row_ends: false)
     _ = scene.slip_and_ask()
     scene.mend_slip(answers)
-    expect scene.next().text_at("task") == ["scan", "find", "rate", "done"][min(answers, 3)]
+    expect scene.prompt().text_at("task") == ["scan", "find", "rate", "done"][min(answers, 3)]
     expect scene.history().contains("repeats_asked") == (answers > 0)
   })
 }
@@ -1209,17 +1079,17 @@ test "a scorer can't tell what was rated on another walk, even their own" with s
   is_own = each(true, false)
   two_worlds.run(with_server, worlds => {
     (ann, sam, bo) = (sign_up("ann"), sign_up("sam"), sign_up("bo"))
-    created = ann.post("/trials", sample_json)
-    other = if is_own { assign(ann, created, sam, "sam") } else { assign(ann, created, bo, "bo") }
+    created = add_trial(ann)
+    other = created.assign(if is_own { sam } else { bo })
     _ = other.scan("S101")
     _ = worlds.secretly_either(
       owner: ann,
       outsiders: [sam, anonymous()],
       () => other.rate(82),
-      () => other.report_empty(),
+      () => other.give_reason("empty"),
     )
 
-    scene = assign(ann, created, sam, "sam")
+    scene = created.assign(sam, scan_row_ends: false)
     _ = scene.slip_and_ask()
     scene.mend_slip(to_the_end)
   })
@@ -1229,7 +1099,7 @@ test "a repeat doesn't remind the scorer of what they said the first time" with 
   set_time_limit(5m)
   two_worlds.run(with_server, worlds => {
     (ann, sam) = (sign_up("ann"), sign_up("sam"))
-    scene = assign(ann, ann.post("/trials", sample_json), sam, "sam")
+    scene = add_trial(ann).assign(sam, scan_row_ends: false)
     _ = worlds.secretly_either(
       owner: ann,
       outsiders: [sam, anonymous()],
@@ -1243,12 +1113,12 @@ test "a repeat doesn't remind the scorer of what they said the first time" with 
 
 test "a second look is asked for in the same words as a first" with scenarios {
   with_server(() => {
-    scene = begin_walk(field_of([6, 6]))
-    first = [scene.next(), scene.scan("P1")]
+    scene = begin_walk(field_of([6, 6]), scan_row_ends: false)
+    first = [scene.prompt(), scene.scan("P1")]
     var walker = Walker { heights: true_heights(12), at: 1 }
     _ = walker.walk_to(scene, "done")
     _ = scene.send_back(["P1"])
-    for at, again in [scene.next(), scene.scan("P1")] {
+    for at, again in [scene.prompt(), scene.scan("P1")] {
       expect again.body
         == first[at].body.replace("\"step\":{at + 1}", "\"step\":{again.int_at("step")}")
     }
@@ -1268,7 +1138,7 @@ test "a rating that's sent three times at once counts once" with scenarios {
       )
     })
 
-    expect statuses.sorted() == [200, 409, 409] and scene.next().text_at("plot.code") == "102"
+    expect statuses.sorted() == [200, 409, 409] and scene.prompt().text_at("plot.code") == "102"
   })
 }
 
@@ -1281,7 +1151,7 @@ test "a rating that races with the closing of its walk is saved before it, or re
       only: [],
       () => tasks.all(
         () => scene.scorer.post("/assignments/{scene.walk}/ratings", first_rating),
-        () => scene.breeder.post("/walks/{scene.walk}/close", ""),
+        () => scene.close(),
       ),
     )
 
@@ -1298,7 +1168,7 @@ test "whatever fails, an acknowledged rating is kept, and a retry doesn't save i
     _ = scene.scan("S101")
     path = "/assignments/{scene.walk}/ratings"
     reply = simulate(() => scene.scorer.post(path, first_rating))
-    was_saved = scene.next().int_at("step") == 3
+    was_saved = scene.prompt().int_at("step") == 3
     if reply.end is :status(200) { expect was_saved }
 
     expect scene.scorer.post(path, first_rating).status() == if was_saved { 409 } else { 200 }
@@ -1331,7 +1201,7 @@ test "a plot that's sent back as its second look is rated is replaced once for e
   with_server(() => {
     scene = begin_walk(field_of([1]))
     _ = scene.scan("P1")
-    _ = scene.rate_height(87)
+    _ = scene.rate(87)
     _ = scene.send_back(["P1"])
     rating = "\{\"step\":{scene.scan("P1").int_at("step")},\"values\":\{\"height\":70}}"
     (rated, sent) = simulate(
@@ -1359,14 +1229,15 @@ test "whatever fails, an acknowledged sending is kept, and the scorer's step sta
     if reply.end is :status(204) { expect scene.line(1).2 == "awaited" }
 
     expect scene.send_back(["101"]).status() == 204 and scene.events("sent_back").size == 1
-    expect scene.next().body == prompt.body
+    expect scene.prompt().body == prompt.body
   })
 }
 
 test "a rating that races with a handover is saved under its own scorer's name, or refused"
     with scenarios {
   with_server(() => {
-    (sam, kim) = begin_relay()
+    sam = begin_walk(field_of([6, 6]))
+    kim = sam.seen_by(sign_up("kim"))
     _ = sam.scan("P1")
     (rated, handed) = simulate(
       only: [],
@@ -1381,14 +1252,15 @@ test "a rating that races with a handover is saved under its own scorer's name, 
 
     expect handed.status() == 204 and rated.status() is 200 | 404
     was_saved = rated.status() == 200
-    expect kim.scorers() == times(if was_saved { 1 } else { 0 }, "sam")
+    expect kim.told("rated", "scorer") == times(if was_saved { 1 } else { 0 }, "sam")
     expect kim.order() == if was_saved { "find P2" } else { "find P1" }
   })
 }
 
 test "handovers that race are recorded one after another" with scenarios {
   with_server(() => {
-    (sam, kim) = begin_relay()
+    sam = begin_walk(field_of([6, 6]))
+    kim = sam.seen_by(sign_up("kim"))
     names = ["kim", "sam", "kim"]
     statuses = simulate(only: [], () => tasks.map_index(3, at => sam.hand_over(names[at]).status()))
     present = sam.table().text_at("scorer")
@@ -1396,19 +1268,20 @@ test "handovers that race are recorded one after another" with scenarios {
     expect sam.told("handed_over", "from") + [present]
       == [Text("sam")] + sam.told("handed_over", "to")
     expect sam.assigned().size + kim.assigned().size == 1
-    expect (kim.next().status() == 200) == (present == "kim")
+    expect (kim.prompt().status() == 200) == (present == "kim")
   })
 }
 
 test "whatever fails, a handover is saved whole or not at all" with scenarios {
   with_server(() => {
-    (sam, kim) = begin_relay()
+    sam = begin_walk(field_of([6, 6]))
+    kim = sam.seen_by(sign_up("kim"))
     _ = sam.follow_to("rate P3")
-    (prompt, before) = (sam.next(), sam.event_kinds())
+    (prompt, before) = (sam.prompt(), sam.event_kinds())
     reply = simulate(() => sam.hand_over("kim"))
-    if sam.next().status() == 200 {
+    if sam.prompt().status() == 200 {
       expect reply.end is not :status(204)
-      expect sam.next().body == prompt.body and sam.event_kinds() == before
+      expect sam.prompt().body == prompt.body and sam.event_kinds() == before
     }
 
     expect sam.hand_over("kim").status() == 204 and kim.order() == "find P2"
@@ -1418,7 +1291,7 @@ test "whatever fails, a handover is saved whole or not at all" with scenarios {
 
 test "a corrected table and its history outlast a power failure" with scenarios {
   with_server(() => {
-    scene = begin_walk(field_with_secrets())
+    scene = begin_walk(field_with_secrets(), scan_row_ends: false)
     _ = scene.walk_with_a_skip()
     (corrected, told) = (scene.table(), scene.history())
     power_loss()
@@ -1429,13 +1302,15 @@ test "a corrected table and its history outlast a power failure" with scenarios 
 
 // The tests below find each route by themselves, starting from the requests that this makes.
 fn set_up_customer(name: Str) -> Customer {
-  scene = begin_walk(Trial { ..sample_trial(), name: "{name} field" }, name)
+  layout = Trial { ..sample_trial(), name: "{name} field" }
+  (breeder, scorer) = (sign_up(name), sign_up("{name}-scorer"))
+  scene = add_trial(breeder, layout).assign(scorer, scan_row_ends: false)
   _ = scene.answer("scans", `,"stake":"S101","stake_missing":false`)
   _ = scene.answer("ratings", `,"reasons":{"height":"damaged","health":"damaged"}`)
-  _ = scene.report_empty()
+  _ = scene.give_reason("empty")
   _ = scene.rate(70)
-  _ = scene.answer("checks", "")
-  _ = scene.answer("scans", `,"stake_missing":true`)
+  _ = scene.ask_for_check()
+  _ = scene.report_no_stake()
   _ = scene.scan("S103")
   _ = scene.answer("ratings", `,"reasons":{"height":"dead","health":"dead"}`)
   _ = scene.scan("S102")
@@ -1444,24 +1319,18 @@ fn set_up_customer(name: Str) -> Customer {
 
   // Someone else has the walk for a while, and leaves a second one when that's handed over.
   relief = sign_up("{name}-relief")
-  for scorer in ["{name}-relief", "{name}-scorer"] { _ = scene.hand_over(scorer) }
-  second = assign(
-    scene.breeder,
-    scene.breeder.post("/trials", sample_json.replace("North", name)),
-    relief,
-    "{name}-relief",
-  )
-  to_scorer = json.object().put("scorer", "{name}-scorer").finish()
+  for next in [relief, scorer] { _ = scene.hand_over(next.name) }
+  second = add_trial(breeder, layout).assign(relief, scan_row_ends: false)
+  to_scorer = json.object().put("scorer", scorer.name).finish()
 
   // The two swap roles, so that each of them has something in every list.
-  other_trial = scene.scorer.post("/trials", sample_json.replace("North", name)).text_at("id")
-  _ = scene.scorer.post("/trials/{other_trial}/walks", json.object().put("scorer", name).finish())
+  _ = add_trial(scorer, layout).assign(breeder)
   spare = log_in(name)
   Customer {
-    people: [scene.breeder, scene.scorer],
+    people: [breeder, scorer],
     leavers: [
       (spare, spare.new_request("POST", "/logout", "")),
-      (relief, scene.breeder.new_request("POST", "/walks/{second.walk}/hand-over", to_scorer)),
+      (relief, breeder.new_request("POST", "/walks/{second.walk}/hand-over", to_scorer)),
     ],
   }
 }
