@@ -12,6 +12,7 @@ import ./scenes/fields {
 import ./scenes/scene {
   AddedTrial, Scene, add_trial, begin_walk, is_conflict, log_in, sign_up, times, with_server,
 }
+import ./scenes/walker { Walker, along_route, ratings, repeats, skipping_p6 }
 import ./trial { Number, Plot, Trial, Value }
 
 test "a trial is saved, and survives a crash" with scenarios {
@@ -113,45 +114,11 @@ test "a scorer can list their walks" with scenarios {
   })
 }
 
-// A scorer who follows the prompts, but walks past P6 the first time. They make every height
-// `bias` too large.
-data Skipper { bias: Int = 0, at: Int = 0, ahead: Int = 0, has_skipped: Bool = false }
-
-fn Skipper.answer(edit self, scene: Scene, prompt: Reply) -> Reply {
-  task = prompt.text_at("task")
-  if task != "scan" {
-    named = prompt.text_at("plot.code")[1..].to_int() else panic("codes end in numbers")
-    if task == "find" { @ahead = 0 }
-    if named == 6 and not @has_skipped {
-      @ahead = 1
-      @has_skipped = true
-    }
-
-    @at = named + @ahead
-  }
-
-  if task == "rate" {
-    scene.rate(2 * seedling_heights[@at - 1] + @bias)
-  } else {
-    scene.scan("S{@at}")
-  }
-}
-
-// Follows the prompts to the end, and returns all of them.
-fn Scene.walk_with_a_skip(self) -> List<Reply> {
-  var prompts: List<Reply> = [@prompt()], skipper = Skipper {}
-  loop {
-    prompt = copy prompts[prompts.size - 1]
-    if prompt.text_at("task") == "done" { return prompts }
-    prompts.push(skipper.answer(self, prompt))
-  }
-}
-
 test "a skipped plot is noticed, and the breeder gets a corrected table" with scenarios {
   with_server(() => {
     scene = begin_walk(field_with_secrets(), scan_row_ends: false)
     expect scene.table().text_at("status") == "in_progress"
-    _ = scene.walk_with_a_skip()
+    _ = skipping_p6().finish(scene)
 
     corrected = scene.table()
     expect corrected.text_at("status") == "complete"
@@ -168,7 +135,7 @@ test "a skipped plot is noticed, and the breeder gets a corrected table" with sc
 test "the history has each entry as it was made, and the scan that let it be moved" with scenarios {
   with_server(() => {
     scene = begin_walk(field_with_secrets(), scan_row_ends: false)
-    prompts = scene.walk_with_a_skip()
+    prompts = skipping_p6().finish(scene)
     (told, kinds) = (scene.history(), scene.event_kinds())
     expect kinds.count(kind => kind == "rated")
       == prompts.count(each => each.text_at("task") == "rate")
@@ -190,61 +157,10 @@ test "the history has each entry as it was made, and the scan that let it be mov
 // The heights in a row of 70. P59 to P62 are alike, so repeats there agree even after a slip.
 const long_row: List<Int> = true_heights(58) + [100, 100, 100, 100] + true_heights(70)[62..]
 
-// A scorer who gives the height of the plot that they're at, by default in a row of 70.
-data Walker {
-  no_stake: List<Int> = [],
-  slips_at: Int? = none,
-  slips_by: Int = 1,  // How many plots ahead that puts them.
-  recovers_at_turn: Bool = false,
-  heights: List<Int> = long_row,
-  at: Int = 0,
-}
-
-fn Walker.answer(edit self, scene: Scene) {
-  prompt = scene.prompt()
-  task = prompt.text_at("task")
-  if task == "find" or (@recovers_at_turn and prompt.text_at("instruction").starts_with("Turn")) {
-    @at = prompt.text_at("plot.code")[1..].to_int() else panic("codes end in numbers")
-  } else if task == "rate" and prompt.text_at("instruction") != "Rate this plot." {
-    @at += 1
-    if @at == @slips_at {
-      @at += @slips_by
-      @slips_at = none
-    }
-
-    if @at > @heights.size {  // They've run out of field.
-      @at = @heights.size
-      expect scene.ask_for_check().status() == 200
-      return
-    }
-  }
-
-  reply = if task == "rate" {
-    scene.rate(@heights[@at - 1])
-  } else if @no_stake.has(@at) {
-    scene.report_no_stake()
-  } else {
-    scene.scan("P{@at}")
-  }
-
-  expect reply.status() == 200
-}
-
-// Answers at least one prompt, and stops at `last`. Returns the prompts that the answers brought.
-fn Walker.walk_to(edit self, scene: Scene, last: Str) -> List<Text> {
-  var orders = List<Text>()
-  while orders.last() != last {
-    @answer(scene)
-    orders.push(scene.order())
-  }
-
-  orders
-}
-
 test "one missing stake doesn't hide a skip, even where the last plots are alike" with scenarios {
   with_server(() => {
     scene = begin_walk(field_of([70]))
-    var walker = Walker { no_stake: [62], slips_at: 30 }
+    var walker = Walker { heights: long_row, no_stake: [62], slips_at: 30 }
     _ = walker.walk_to(scene, "scan")
     expect walker.at == 62
     second_try = walker.walk_to(scene, "scan")
@@ -263,7 +179,7 @@ test "one missing stake doesn't hide a skip, even where the last plots are alike
 test "the next plot's stake stands in for a missing one, at no cost in ratings" with scenarios {
   with_server(() => {
     scene = begin_walk(field_of([70]))
-    var walker = Walker { no_stake: [61] }
+    var walker = Walker { heights: long_row, no_stake: [61] }
     _ = walker.walk_to(scene, "rate P61")
     expect walker.walk_to(scene, "rate P62") == ["scan", "rate P62"]
 
@@ -282,12 +198,10 @@ test "the next plot's stake stands in for a missing one, at no cost in ratings" 
   })
 }
 
-fn repeats(plots: [Int]) -> List<Text> { plots.flat_map(plot => ["find P{plot}", "rate P{plot}"]) }
-
 test "repeats follow a second missing stake" with scenarios {
   with_server(() => {
     scene = begin_walk(field_of([70]))
-    var walker = Walker { no_stake: [61, 62] }
+    var walker = Walker { heights: long_row, no_stake: [61, 62] }
     _ = walker.walk_to(scene, "scan")
     expect walker.walk_to(scene, "rate P60") == ["rate P62", "scan"] + repeats([62, 61, 60])
   })
@@ -296,7 +210,7 @@ test "repeats follow a second missing stake" with scenarios {
 test "repeats follow a missing stake at once if it ends its row" with scenarios {
   with_server(() => {
     scene = begin_walk(field_of([61, 9]), scan_row_ends: false)
-    var walker = Walker { no_stake: [61] }
+    var walker = Walker { heights: long_row, no_stake: [61] }
     _ = walker.walk_to(scene, "scan")
     expect walker.walk_to(scene, "rate P59") == repeats([61, 60, 59])
   })
@@ -305,7 +219,7 @@ test "repeats follow a missing stake at once if it ends its row" with scenarios 
 test "repeats follow a missing stake at once if the scorer asked for the check" with scenarios {
   with_server(() => {
     scene = begin_walk(field_of([70]))
-    var walker = Walker { no_stake: [10] }
+    var walker = Walker { heights: long_row, no_stake: [10] }
     _ = walker.walk_to(scene, "rate P11")
     expect scene.ask_for_check().text_at("task") == "scan"
     expect walker.walk_to(scene, "rate P8") == repeats([10, 9, 8])
@@ -331,7 +245,7 @@ test "a check between finding a plot and rating it has the plot found again" wit
     expect scene.ask_for_check().body == finding.body
     expect scene.scan("P2").text_at("error") == "wrong_plot"
 
-    var walker = Walker { no_stake: [] }
+    var walker = Walker {}
     expect walker.walk_to(scene, "rate P2") == ["rate P1", "rate P2"]
     delivered = scene.table()
     expect delivered.json_at("plots.0.cells.0") == `{"value":87.00}`
@@ -345,7 +259,7 @@ test "a check between finding a plot and rating it has the plot found again" wit
 test "so does one before a repeat whose stake is missing, and the repeats go on" with scenarios {
   with_server(() => {
     scene = begin_walk(field_of([70]))
-    var walker = Walker { no_stake: [61, 62] }
+    var walker = Walker { heights: long_row, no_stake: [61, 62] }
     _ = walker.walk_to(scene, "find P62")
     expect walker.walk_to(scene, "rate P62") == ["rate P62"]
     _ = scene.ask_for_check()
@@ -359,16 +273,12 @@ test "so does one before a repeat whose stake is missing, and the repeats go on"
 // The heights in two rows of 12.
 const more_heights: List<Int> = true_heights(16) + [76, 113, 150, 65, 102, 139, 80, 117]
 
-fn ratings(first: Int, last: Int) -> List<Text> {
-  List.filled_by(last - first + 1, at => "rate P{first + at}")
-}
-
 test "with scan_row_ends, a routine scan comes before the turn" with scenarios {
   scan_row_ends = each(true, false)
   with_server(() => {
     scene = begin_walk(field_of([6, 6]), scan_row_ends: scan_row_ends)
     expect scene.order() == "find P1"
-    var walker = Walker { heights: true_heights(12) }
+    var walker = Walker {}
     at_turn: List<Text> = if scan_row_ends { ["scan"] } else { [] }
     expect walker.walk_to(scene, "done")
       == ratings(1, 6) + at_turn + ratings(7, 12) + ["scan", "done"]
@@ -380,7 +290,7 @@ test "with scan_row_ends, a routine scan comes before the turn" with scenarios {
 test "repeats follow that scan at once if it finds no stake" with scenarios {
   with_server(() => {
     scene = begin_walk(field_of([6, 6]), scan_row_ends: true)
-    var walker = Walker { heights: true_heights(12), no_stake: [6] }
+    var walker = Walker { no_stake: [6] }
     expect walker.walk_to(scene, "scan") == ratings(1, 6) + ["scan"]
     expect walker.walk_to(scene, "rate P4") == repeats([6, 5, 4])
     _ = walker.walk_to(scene, "done")
@@ -392,7 +302,7 @@ test "a skip that ends at the turn is only caught with scan_row_ends" with scena
   scan_row_ends = each(true, false)
   with_server(() => {
     scene = begin_walk(field_of([6, 6]), scan_row_ends: scan_row_ends)
-    var walker = Walker { heights: true_heights(12), slips_at: 3, recovers_at_turn: true }
+    var walker = Walker { slips_at: 3, recovers_at_turn: true }
     _ = walker.walk_to(scene, "scan")
     expect walker.at == if scan_row_ends { 7 } else { 12 }
     _ = walker.walk_to(scene, "done")
@@ -404,12 +314,7 @@ test "a skip that ends at the turn is only caught with scan_row_ends" with scena
 test "a walk that's assigned with no options catches a slip that ends at the turn" with scenarios {
   with_server(() => {
     scene = begin_walk(field_of([6, 6]))
-    var walker = Walker {
-      heights: true_heights(12),
-      slips_at: 3,
-      slips_by: -1,
-      recovers_at_turn: true,
-    }
+    var walker = Walker { slips_at: 3, slips_by: -1, recovers_at_turn: true }
 
     first_row = walker.walk_to(scene, "scan")
     _ = walker.walk_to(scene, "done")
@@ -427,7 +332,7 @@ test "unless the breeder says otherwise, no rating is unconfirmed when the score
 ) with scenarios {
   with_server(() => {
     scene = begin_walk(field_of(List.filled(rows, Size(columns))))
-    var walker = Walker { heights: more_heights }
+    var walker = Walker {}
     for row in 1..rows {
       _ = walker.walk_to(scene, "rate P{row * columns + 1}")
       expect not scene.table().contains("unconfirmed")
@@ -558,7 +463,7 @@ test "a typo is mended by sending its plot back, and the history keeps it" with 
 
     kill()
     start([])
-    var walker = Walker { heights: true_heights(12) }
+    var walker = Walker {}
     expect scene.order() == "find P3"
     expect walker.walk_to(scene, "done") == ["rate P3", "find P9", "rate P9", "done"]
     scene.expect_complete(true_heights(12))
@@ -572,7 +477,7 @@ test "a moved entry that's replaced leaves the table, and is still moved in the 
     with scenarios {
   with_server(() => {
     scene = begin_walk(field_with_secrets(), scan_row_ends: false)
-    _ = scene.walk_with_a_skip()
+    _ = skipping_p6().finish(scene)
     (moved, settled) = (scene.events("rated")[7], scene.events("settled"))
     expect scene.send_back(["P9"]).status() == 204
     expect scene.table().text_at("plots.8.moved_from") == "P8"
@@ -592,7 +497,7 @@ test "a moved entry that's replaced leaves the table, and is still moved in the 
 test "sending back in the middle of a walk leaves the scorer's prompt and step" with scenarios {
   with_server(() => {
     scene = begin_walk(field_of([6, 6]), scan_row_ends: true)
-    var walker = Walker { heights: true_heights(12) }
+    var walker = Walker {}
     _ = walker.walk_to(scene, "rate P8")
     prompt = scene.prompt()
     expect is_conflict(scene.send_back(["P2", "P7"]), "not_accepted") and scene.line(2).2 == "-"
@@ -620,7 +525,7 @@ test "a second look that's been asked for is finished before earlier plots" with
 
     expect scene.scan("P5").text_at("task") == "rate"
     expect scene.ask_for_check().status() == 200 and scene.order() == "find P5"
-    var walker = Walker { heights: true_heights(12) }
+    var walker = Walker {}
     expect walker.walk_to(scene, "done") == [Text("rate P5")] + repeats([1, 4]) + ["done"]
   })
 }
@@ -706,7 +611,7 @@ test "a second look at an empty plot decides whether it's found planted" with sc
 // Follows the prompts through two rows of six with no slip, up to `last`. Returns them, from the
 // current one.
 fn Scene.follow_to(self, last: Str) -> List<Text> {
-  var walker = Walker { heights: true_heights(12) }
+  var walker = Walker {}
   [@order()] + walker.walk_to(self, last)
 }
 
@@ -879,7 +784,7 @@ test "a slip that the old scorer leaves behind doesn't reach the table" with sce
   with_server(() => {
     sam = begin_walk(field_of([6, 6]), scan_row_ends: true)
     kim = sam.seen_by(sign_up("kim"))
-    var walker = Walker { heights: true_heights(12), slips_at: 3 }
+    var walker = Walker { slips_at: 3 }
     _ = walker.walk_to(sam, "rate P5")
     expect sam.hand_over("kim").status() == 204
     expect kim.event_kinds().last_items(2) == ["settled", "handed_over"]
@@ -937,7 +842,7 @@ test "the audited walks reach every outcome and every reason" with scenarios {
 test "a scorer is never sent a variety, a barcode or a rating" with scenarios {
   with_server(() => {
     scene = begin_walk(field_with_secrets(), scan_row_ends: false)
-    for prompt in scene.walk_with_a_skip() + [scene.scorer.get("/assignments")] {
+    for prompt in skipping_p6().finish(scene) + [scene.scorer.get("/assignments")] {
       expect not prompt.body.contains("Variety") and not prompt.body.contains("S1")
       for earlier in seedling_heights {
         expect not prompt.body.contains(":{earlier}.00")
@@ -972,8 +877,9 @@ test "a scorer can't tell which varieties and measurements a trial has" with sce
 }
 
 // Sends each kind of answer that the prompt's step refuses, and returns the refusals.
-fn Scene.try_refusals(self, prompt: Reply, wrong_stake: Str) -> List<Text> {
+fn Scene.try_refusals(self, prompt: Reply) -> List<Text> {
   (task, step) = (prompt.text_at("task"), prompt.int_at("step"))
+  wrong_stake = Text(along_route(@trial.layout)[if step == 1 { 1 } else { 0 }].barcode())
   rating = `"values":{"height":82,"health":5}`
   var answers: List<(Text, Int, Text)> = [
     ("ratings", step - 1, rating),
@@ -993,15 +899,19 @@ fn Scene.try_refusals(self, prompt: Reply, wrong_stake: Str) -> List<Text> {
   })
 }
 
-// All that a scorer is sent on a walk with a skip, if they try each refusal at every step.
-fn Scene.transcript(self, bias: Int = 0) -> List<Text> {
-  var sent = List<Text>(), skipper = Skipper { bias }, prompt = @prompt()
-  loop {
+const to_the_end = 100
+
+// All that the walker is sent in so many answers, if they try each refusal before each of those.
+fn Scene.transcript(self, take walker: Walker, answers: Int = to_the_end) -> List<Text> {
+  var sent = List<Text>(), scorer = walker, prompt = @prompt()
+  for _ in 0..answers {
     sent.push(prompt.body)
-    sent.extend(@try_refusals(prompt, if prompt.int_at("step") == 1 { "S2" } else { "S1" }))
-    if prompt.text_at("task") == "done" { return sent }
-    prompt = skipper.answer(self, prompt)
+    sent.extend(@try_refusals(prompt))
+    if prompt.text_at("task") == "done" { break }
+    prompt = scorer.answer(self)
   }
+
+  sent
 }
 
 // When a check comes has to depend on how the numbers rise and fall, so the secrets below keep that
@@ -1010,40 +920,26 @@ test "a suspected slip and its repeats show no variety, measurement or rating" w
   with_server(() => {
     (ann, sam) = (sign_up("ann"), sign_up("sam"))
     first = add_trial(ann, field_with_secrets()).assign(sam, scan_row_ends: false)
-    usual = first.transcript()
+    usual = first.transcript(skipping_p6())
+    expect first.order() == "done"
     expect first.history().contains("suspected") and first.history().contains("repeats_asked")
 
     other_trial = add_trial(ann, field_with_secrets("Another name", scale: 4))
-    expect other_trial.assign(sam, scan_row_ends: false).transcript() == usual
-    expect other_trial.assign(sam, scan_row_ends: false).transcript(bias: 64) == usual
+    expect other_trial.assign(sam, scan_row_ends: false).transcript(skipping_p6()) == usual
+    expect other_trial.assign(sam, scan_row_ends: false).transcript(skipping_p6(bias: 64)) == usual
   })
 }
 
-// Walks past the small trial's empty plot, and then asks for a check.
+const sample_heights = [82, 0, 70, 88, 60, 96]  // The second plot is empty.
+
+// Walks past the sample's empty plot, and then asks for a check at the fourth.
 fn Scene.slip_and_ask(self, bias: Int = 0) -> Reply {
-  _ = @scan("S101")
-  for height in [82, 70, 88] { _ = @rate(height + bias) }
+  var walker = Walker { heights: sample_heights.map(height => height + bias), slips_at: 2 }
+  for _ in 0..4 { _ = walker.answer(self) }
   @ask_for_check()
 }
 
-// Answers that check and the steps after it, and tries the refusals before each answer.
-fn Scene.mend_slip(self, answers: Int) {
-  heights = Map.of_pairs([("103", 70), ("203", 88), ("202", 60), ("201", 96)])
-  var prompt = @prompt(), code = "203"
-  for _ in 0..answers {
-    _ = @try_refusals(prompt, "S101")
-    task = prompt.text_at("task")
-    if task == "done" { return }
-    if task != "scan" { code = prompt.text_at("plot.code") }
-    prompt = match (task, heights.get(code)) {
-      ("rate", some(height)) => @rate(height)
-      ("rate", none) => @give_reason("empty")
-      else => @scan("S{code}")
-    }
-  }
-}
-
-const to_the_end = 100
+const after_asking = Walker { heights: sample_heights, at: 4 }
 
 // The scorer tries every route where the scene ends: at the scan, at a repeat, or after the walk.
 test "a check can't tell a scorer which varieties and measurements a trial has" with scenarios {
@@ -1068,7 +964,7 @@ test "a check can't tell a scorer which varieties and measurements a trial has" 
 
     scene = as_sample(ann, created).assign(sam, scan_row_ends: false)
     _ = scene.slip_and_ask()
-    scene.mend_slip(answers)
+    _ = scene.transcript(after_asking, answers)
     expect scene.prompt().text_at("task") == ["scan", "find", "rate", "done"][min(answers, 3)]
     expect scene.history().contains("repeats_asked") == (answers > 0)
   })
@@ -1091,7 +987,7 @@ test "a scorer can't tell what was rated on another walk, even their own" with s
 
     scene = created.assign(sam, scan_row_ends: false)
     _ = scene.slip_and_ask()
-    scene.mend_slip(to_the_end)
+    _ = scene.transcript(after_asking)
   })
 }
 
@@ -1107,7 +1003,7 @@ test "a repeat doesn't remind the scorer of what they said the first time" with 
       () => scene.slip_and_ask(bias: 1),
     )
 
-    scene.mend_slip(to_the_end)
+    _ = scene.transcript(after_asking)
   })
 }
 
@@ -1115,7 +1011,7 @@ test "a second look is asked for in the same words as a first" with scenarios {
   with_server(() => {
     scene = begin_walk(field_of([6, 6]), scan_row_ends: false)
     first = [scene.prompt(), scene.scan("P1")]
-    var walker = Walker { heights: true_heights(12), at: 1 }
+    var walker = Walker { at: 1 }
     _ = walker.walk_to(scene, "done")
     _ = scene.send_back(["P1"])
     for at, again in [scene.prompt(), scene.scan("P1")] {
@@ -1292,7 +1188,7 @@ test "whatever fails, a handover is saved whole or not at all" with scenarios {
 test "a corrected table and its history outlast a power failure" with scenarios {
   with_server(() => {
     scene = begin_walk(field_with_secrets(), scan_row_ends: false)
-    _ = scene.walk_with_a_skip()
+    _ = skipping_p6().finish(scene)
     (corrected, told) = (scene.table(), scene.history())
     power_loss()
     start([])
