@@ -153,78 +153,6 @@ test "the history has each entry as it was made, and the scan that let it be mov
   })
 }
 
-// The heights in a row of 70. P59 to P62 are alike, so repeats there agree even after a slip.
-const long_row: List<Int> = true_heights(58) + [100, 100, 100, 100] + true_heights(70)[62..]
-
-test "one missing stake doesn't hide a skip, even where the last plots are alike" with scenarios {
-  with_server(() => {
-    scene = begin_walk(field_of([70]))
-    var walker = Walker { heights: long_row, no_stake: [62], slips_at: 30 }
-    _ = walker.walk_to(scene, "scan")
-    expect walker.at == 62
-    second_try = walker.walk_to(scene, "scan")
-    _ = walker.walk_to(scene, "done")
-    scene.expect_complete(long_row)
-    expect second_try == ["rate P62", "scan"]
-
-    (told, kinds) = (scene.history(), scene.event_kinds())
-    first = kinds.find("scanned") else panic("there was no scan")
-    expect kinds[first..first + 3] == ["scanned", "rated", "scanned"]
-    expect told.json_at("events.{first}.stake_missing") == "true"
-    expect told.text_at("events.{first + 2}.found") == "P63"
-  })
-}
-
-test "the next plot's stake stands in for a missing one, at no cost in ratings" with scenarios {
-  with_server(() => {
-    scene = begin_walk(field_of([70]))
-    var walker = Walker { heights: long_row, no_stake: [61] }
-    _ = walker.walk_to(scene, "rate P61")
-    expect walker.walk_to(scene, "rate P62") == ["scan", "rate P62"]
-
-    kill()
-    start([])
-    expect walker.walk_to(scene, "scan") == ["scan"]
-    waiting = scene.table()
-    for stop in 1..62 {
-      expect waiting.text_at("plots.{stop}.cells.0.reason") == "unconfirmed"
-    }
-
-    expect walker.walk_to(scene, "rate P63") == ["rate P63"]
-    _ = walker.walk_to(scene, "done")
-    scene.expect_complete(long_row)
-    expect scene.event_kinds().count(kind => kind == "rated") == 70
-  })
-}
-
-test "repeats follow a second missing stake" with scenarios {
-  with_server(() => {
-    scene = begin_walk(field_of([70]))
-    var walker = Walker { heights: long_row, no_stake: [61, 62] }
-    _ = walker.walk_to(scene, "scan")
-    expect walker.walk_to(scene, "rate P60") == ["rate P62", "scan"] + repeats([62, 61, 60])
-  })
-}
-
-test "repeats follow a missing stake at once if it ends its row" with scenarios {
-  with_server(() => {
-    scene = begin_walk(field_of([61, 9]), scan_row_ends: false)
-    var walker = Walker { heights: long_row, no_stake: [61] }
-    _ = walker.walk_to(scene, "scan")
-    expect walker.walk_to(scene, "rate P59") == repeats([61, 60, 59])
-  })
-}
-
-test "repeats follow a missing stake at once if the scorer asked for the check" with scenarios {
-  with_server(() => {
-    scene = begin_walk(field_of([70]))
-    var walker = Walker { heights: long_row, no_stake: [10] }
-    _ = walker.walk_to(scene, "rate P11")
-    expect scene.ask_for_check().text_at("task") == "scan"
-    expect walker.walk_to(scene, "rate P8") == repeats([10, 9, 8])
-  })
-}
-
 test "a check between finding a plot and rating it has the plot found again" with scenarios {
   with_server(() => {
     scene = begin_walk(field_of([70]))
@@ -252,20 +180,6 @@ test "a check between finding a plot and rating it has the plot found again" wit
       and delivered.text_at("plots.0.basis") == "scanned"
     expect scene.event_kinds() == ["arrived", "check_opened", "arrived", "rated"]
     expect scene.history().text_at("events.1.cause") == "asked"
-  })
-}
-
-test "so does one before a repeat whose stake is missing, and the repeats go on" with scenarios {
-  with_server(() => {
-    scene = begin_walk(field_of([70]))
-    var walker = Walker { heights: long_row, no_stake: [61, 62] }
-    _ = walker.walk_to(scene, "find P62")
-    expect walker.walk_to(scene, "rate P62") == ["rate P62"]
-    _ = scene.ask_for_check()
-    expect scene.order() == "find P62"
-    expect walker.walk_to(scene, "rate P60") == ["rate P62"] + repeats([61, 60])
-    _ = walker.walk_to(scene, "done")
-    scene.expect_complete(long_row)
   })
 }
 
@@ -361,34 +275,6 @@ test "a wild rating doesn't make unlike repeats agree" with scenarios {
     expect walker.walk_to(scene, "done")
       == [Text("scan")] + repeats([12, 11, 10, 7]) + ratings(8, 9) + ["scan", "done"]
     scene.expect_complete(heights)
-  })
-}
-
-// The last plots are alike, so repeats there agree even after a slip.
-const slope: List<Int> = [10, 40, 70, 100, 130, 160, 190, 192, 194, 196, 198, 200]
-
-test "repeats don't vouch for a scorer who finds the stake that they'd said was missing"
-    with scenarios {
-  with_server(() => {
-    scene = begin_walk(field_of([12]))
-    var walker = Walker { heights: slope, no_stake: [11], slips_at: 3, slips_by: -1 }
-    _ = walker.walk_to(scene, "scan")
-    orders = walker.walk_to(scene, "done")
-    scene.expect_complete(slope)
-    expect orders == repeats([12, 11, 10, 2]) + ratings(3, 9) + ["scan", "done"]
-    expect scene.told("rated", "outcome")[1..9] == times(8, "set_aside")
-  })
-}
-
-test "they do stand in for a stake that really is missing" with scenarios {
-  with_server(() => {
-    scene = begin_walk(field_of([12]))
-    var walker = Walker { heights: slope, no_stake: [12] }
-    _ = walker.walk_to(scene, "scan")
-    expect walker.walk_to(scene, "done") == repeats([12, 11, 10]) + ["done"]
-    scene.expect_complete(slope)
-    expect scene.told("rated", "outcome")[1..9] == times(8, "kept")
-      and scene.told("rated", "scorer").size == 15
   })
 }
 

@@ -8,7 +8,6 @@ import ./scene { Scene }
 pub data Walker {
   heights: List<Int> = true_heights(70),  // Enough for the longest field.
   no_stake: List<Int> = [],
-  // They slip once, on their way to this plot, until they're sent to find one.
   slips_at: Int? = none,           // They slip once, on their way to this plot.
   slips_by: Int = 1,               // How many plots ahead that puts them.
   recovers_at_turn: Bool = false,  // Otherwise it lasts until they're sent to find a plot.
