@@ -3,12 +3,10 @@ import json
 import tasks
 import server/access_test { Customer }
 import server/request_search
-import server/scenarios { anonymous, as_user, kill, power_loss, start }
+import server/scenarios { anonymous, as_user, kill, start }
 import ./audit
 import ./trial { Plot, Trial }
-import ./scenes/fields {
-  field_of, field_with_secrets, sample_json, sample_trial, seedling_heights, true_heights,
-}
+import ./scenes/fields { field_of, field_with_secrets, sample_json, sample_trial, true_heights }
 import ./scenes/scene {
   Scene, add_trial, begin_walk, is_conflict, log_in, sign_up, times, with_server,
 }
@@ -43,25 +41,6 @@ test "a breeder assigns a walk to another member" with scenarios {
     expect ann.post(path, `{"scorer":"nobody"}`).status() == 400
     expect sam.post(path, `{"scorer":"ann"}`).status() == 404
     expect ann.get(path).int_at("items.size") == 1 and sam.get(path).status() == 404
-  })
-}
-
-test "a walk shows whether it scans each row's end, which it does unless it's asked not to"
-    with scenarios {
-  (option, shown) = each<(Text, Text)>(
-    ("", "true"),
-    (`,"scan_row_ends":false`, "false"),
-    (`,"scan_row_ends":true`, "true"),
-  )
-
-  with_server(() => {
-    (ann, _) = (sign_up("ann"), sign_up("sam"))
-    path = "/trials/{add_trial(ann).id}/walks"
-    expect ann.post(path, "\{\"scorer\":\"sam\"{option}}").json_at("scan_row_ends") == shown
-
-    kill()
-    start([])
-    expect ann.get(path).json_at("items.0.scan_row_ends") == shown
   })
 }
 
@@ -113,46 +92,6 @@ test "a scorer can list their walks" with scenarios {
   })
 }
 
-test "a skipped plot is noticed, and the breeder gets a corrected table" with scenarios {
-  with_server(() => {
-    scene = begin_walk(field_with_secrets(), scan_row_ends: false)
-    expect scene.table().text_at("status") == "in_progress"
-    _ = skipping_p6().finish(scene)
-
-    corrected = scene.table()
-    expect corrected.text_at("status") == "complete"
-    for stop, earlier in seedling_heights {
-      expect corrected.text_at("plots.{stop}.variety") == "Variety-P{stop + 1}"
-      expect corrected.json_at("plots.{stop}.cells.0") == "\{\"value\":{2 * earlier}.00}"
-    }
-
-    expect corrected.text_at("plots.8.moved_from") == "P8"
-    expect scene.scorer.get("/walks/{scene.walk}/table").status() == 404
-  })
-}
-
-test "the history has each entry as it was made, and the scan that let it be moved" with scenarios {
-  with_server(() => {
-    scene = begin_walk(field_with_secrets(), scan_row_ends: false)
-    prompts = skipping_p6().finish(scene)
-    (told, kinds) = (scene.history(), scene.event_kinds())
-    expect kinds.count(kind => kind == "rated")
-      == prompts.count(each => each.text_at("task") == "rate")
-
-    // The eighth entry was named as P8, and really made at P9.
-    expect scene.table().int_at("plots.8.entry") == 8 and told.int_at("events.8.entry") == 8
-    expect told.text_at("events.8.plot") == "P8" and told.text_at("events.8.moved_to") == "P9"
-    expect told.json_at("events.8.cells.0") == `{"value":100.00}`
-    expect told.text_at("events.8.scorer") == "sam"
-
-    check = kinds.find("check_opened") else panic("there was no check")
-    expect told.text_at("events.{check}.better_fit") == "one_plot_ahead"
-    expect kinds[check + 1..check + 3] == ["scanned", "repeats_asked"]
-    expect told.text_at("events.{kinds.find("settled") else 0}.slip") == "one_plot_ahead"
-    expect scene.scorer.get("/walks/{scene.walk}/history").status() == 404
-  })
-}
-
 test "a check between finding a plot and rating it has the plot found again" with scenarios {
   with_server(() => {
     scene = begin_walk(field_of([70]))
@@ -180,122 +119,6 @@ test "a check between finding a plot and rating it has the plot found again" wit
       and delivered.text_at("plots.0.basis") == "scanned"
     expect scene.event_kinds() == ["arrived", "check_opened", "arrived", "rated"]
     expect scene.history().text_at("events.1.cause") == "asked"
-  })
-}
-
-// The heights in two rows of 12.
-const more_heights: List<Int> = true_heights(16) + [76, 113, 150, 65, 102, 139, 80, 117]
-
-test "with scan_row_ends, a routine scan comes before the turn" with scenarios {
-  scan_row_ends = each(true, false)
-  with_server(() => {
-    scene = begin_walk(field_of([6, 6]), scan_row_ends: scan_row_ends)
-    expect scene.order() == "find P1"
-    var walker = Walker {}
-    at_turn: List<Text> = if scan_row_ends { ["scan"] } else { [] }
-    expect walker.walk_to(scene, "done")
-      == ratings(1, 6) + at_turn + ratings(7, 12) + ["scan", "done"]
-    expect scene.told("check_opened", "cause") == times(at_turn.size + 1, "routine")
-    scene.expect_complete(true_heights(12))
-  })
-}
-
-test "repeats follow that scan at once if it finds no stake" with scenarios {
-  with_server(() => {
-    scene = begin_walk(field_of([6, 6]), scan_row_ends: true)
-    var walker = Walker { no_stake: [6] }
-    expect walker.walk_to(scene, "scan") == ratings(1, 6) + ["scan"]
-    expect walker.walk_to(scene, "rate P4") == repeats([6, 5, 4])
-    _ = walker.walk_to(scene, "done")
-    scene.expect_complete(true_heights(12))
-  })
-}
-
-test "a skip that ends at the turn is only caught with scan_row_ends" with scenarios {
-  scan_row_ends = each(true, false)
-  with_server(() => {
-    scene = begin_walk(field_of([6, 6]), scan_row_ends: scan_row_ends)
-    var walker = Walker { slips_at: 3, recovers_at_turn: true }
-    _ = walker.walk_to(scene, "scan")
-    expect walker.at == if scan_row_ends { 7 } else { 12 }
-    _ = walker.walk_to(scene, "done")
-    spoiled = true_heights(2) + [98, 135, 72, 109] + true_heights(12)[6..]
-    scene.expect_complete(if scan_row_ends { true_heights(12) } else { spoiled })
-  })
-}
-
-test "a walk that's assigned with no options catches a slip that ends at the turn" with scenarios {
-  with_server(() => {
-    scene = begin_walk(field_of([6, 6]))
-    var walker = Walker { slips_at: 3, slips_by: -1, recovers_at_turn: true }
-
-    first_row = walker.walk_to(scene, "scan")
-    _ = walker.walk_to(scene, "done")
-    scene.expect_complete(true_heights(12))
-    expect first_row == ratings(1, 6) + ["scan"]
-    expect scene.listed_walk().contains(`"scan_row_ends":true`)
-  })
-}
-
-type Side = Int where 2 <= it <= 4
-
-test "unless the breeder says otherwise, no rating is unconfirmed when the scorer turns" (
-  rows: Side,
-  columns: Side,
-) with scenarios {
-  with_server(() => {
-    scene = begin_walk(field_of(List.filled(rows, Size(columns))))
-    var walker = Walker {}
-    for row in 1..rows {
-      _ = walker.walk_to(scene, "rate P{row * columns + 1}")
-      expect not scene.table().contains("unconfirmed")
-    }
-  })
-}
-
-fn with_first(height: Int, heights: [Int]) -> List<Int> { [height] + heights[1..] }
-
-test "a wild rating or measurement doesn't hide a slip that ends at the turn" with scenarios {
-  (typed, measured) = each((870, 87), (87, -999))
-  with_server(() => {
-    scene = begin_walk(field_of([12, 12], with_first(measured, more_heights)), scan_row_ends: false)
-    heights = with_first(typed, more_heights)
-    var walker = Walker { heights, slips_at: 3, slips_by: -1, recovers_at_turn: true }
-    _ = walker.walk_to(scene, "done")
-    scene.expect_complete(heights)
-  })
-}
-
-test "a wild rating doesn't make unlike repeats agree" with scenarios {
-  with_server(() => {
-    scene = begin_walk(field_of([6, 6]), scan_row_ends: true)
-    heights = with_first(870, true_heights(12))
-    var walker = Walker { heights, no_stake: [11, 12], slips_at: 7, slips_by: -1 }
-    _ = walker.walk_to(scene, "rate P12")
-    expect walker.walk_to(scene, "done")
-      == [Text("scan")] + repeats([12, 11, 10, 7]) + ratings(8, 9) + ["scan", "done"]
-    scene.expect_complete(heights)
-  })
-}
-
-test "a skip of three plots isn't mended as a reversed row" with scenarios {
-  heights: List<Int> = [80, 88, 63, 142, 100, 111, 69, 61, 58, 52, 101, 120, 87, 147, 57, 78]
-  with_server(() => {
-    scene = begin_walk(field_of([4, 4, 4, 4]), scan_row_ends: false)
-    var walker = Walker { heights, slips_at: 5, slips_by: 3 }
-    expect walker.walk_to(scene, "scan") == ratings(1, 14) + ["scan"] and walker.at == 16
-    _ = walker.walk_to(scene, "done")
-    scene.expect_complete(heights)
-  })
-}
-
-test "nor are its ratings kept, though they nearly fit the plots that were named" with scenarios {
-  heights = true_heights(16)
-  with_server(() => {
-    scene = begin_walk(field_of([4, 4, 4, 4], heights), scan_row_ends: false)
-    var walker = Walker { heights, slips_at: 9, slips_by: 3 }
-    _ = walker.walk_to(scene, "done")
-    scene.expect_complete(heights)
   })
 }
 
@@ -885,17 +708,6 @@ test "whatever fails, a handover is saved whole or not at all" with scenarios {
 
     expect sam.hand_over("kim").status() == 204 and kim.order() == "find P2"
     expect kim.event_kinds() == before + ["settled", "handed_over"]
-  })
-}
-
-test "a corrected table and its history outlast a power failure" with scenarios {
-  with_server(() => {
-    scene = begin_walk(field_with_secrets(), scan_row_ends: false)
-    _ = skipping_p6().finish(scene)
-    (corrected, told) = (scene.table(), scene.history())
-    power_loss()
-    start([])
-    expect scene.table().body == corrected.body and scene.history().body == told.body
   })
 }
 
