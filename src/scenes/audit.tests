@@ -3,8 +3,30 @@
 // covers what the proofs leave out: the routes, and reading and writing JSON.
 import json { Json, RawJson }
 import server/scenarios { TestClient }
-import ./made_up_field { Design, Field }
-import ./route { Slip, Stop }
+import ../made_up_field { Design, Field }
+import ../route { Slip, Stop }
+import ./scene { add_trial, sign_up, with_server }
+
+with scenarios
+
+test "the table and the history agree with what a careless scorer sent" (seed: u16) {
+  with_server(() => _ = walk_and_audit(sign_up("ann"), sign_up("sam"), seed))
+}
+
+test "the audited walks reach every outcome and every reason" {
+  with_server(() => {
+    (ann, sam) = (sign_up("ann"), sign_up("sam"))
+    var seen = Set<Text>()
+    for seed in 0..12 { seen.extend(walk_and_audit(ann, sam, seed)) }
+    for outcome in ["pending", "kept", "moved", "superseded", "set_aside"] {
+      expect seen.has(outcome)
+    }
+
+    for reason in ["empty", "dead", "damaged", "unreachable", "unconfirmed", "not_scored"] {
+      expect seen.has(because(reason))
+    }
+  })
+}
 
 // The replies as README.md describes them. They share no type with the code that writes them.
 data TableLine is Json {
@@ -41,18 +63,16 @@ data History is Json { events: List<Told> }
 data Note { step: Int, event: Text, plot: Text?, cells: List<Text> = [] }
 
 // Returns each outcome that's in the history and each cell that's in the table.
-pub fn walk_and_audit(breeder: TestClient, scorer: TestClient, seed: Int) -> List<Text> {
+fn walk_and_audit(breeder: TestClient, scorer: TestClient, seed: Int) -> List<Text> {
   var field = Field(seed, Design { rows: 4, columns: 7, empty_share: 0.1 })
-  trial_id = breeder.post("/trials", json.encode(field.trial)).text_at("id")
-  options = json.object().put("scorer", "sam").put("scan_row_ends", seed % 3 == 0).finish()
-  walk = breeder.post("/trials/{trial_id}/walks", options).text_at("id")
+  scene = add_trial(breeder, field.trial).assign(scorer, scan_row_ends: seed % 3 == 0)
   answers = if field.rng.chance(0.3) { field.rng.below(40) } else { 1_000 }
-  notes = walk_carelessly(edit field, scorer, "/assignments/{walk}", answers)
-  was_over = scorer.get("/assignments/{walk}").text_at("task") == "done"
-  expect breeder.post("/walks/{walk}/close", "").status() == 204
+  notes = walk_carelessly(edit field, scorer, "/assignments/{scene.walk}", answers)
+  was_over = scene.order() == "done"
+  expect scene.close().status() == 204
 
-  delivered = json.decode<Table>(breeder.get("/walks/{walk}/table").body)
-  events = json.decode<History>(breeder.get("/walks/{walk}/history").body).events
+  delivered = json.decode<Table>(scene.table().body)
+  events = json.decode<History>(scene.history().body).events
   expect delivered.status == if was_over { "complete" } else { "closed" }
   expect events.filter_map(as_note) == notes
   audit_checks(events)
@@ -116,7 +136,7 @@ fn sheet_for(edit field: Field, stop: Stop) -> (Text, List<Text>) {
   ("\"values\":\{{values.join(",")}},\"reasons\":\{{reasons.join(",")}}", cells)
 }
 
-pub fn because(reason: Str) -> Text { "\{\"reason\":\"{reason}\"}" }
+fn because(reason: Str) -> Text { "\{\"reason\":\"{reason}\"}" }
 
 fn texts(cells: [RawJson]) -> List<Text> { cells.map(cell => Text(cell.text())) }
 
