@@ -1,4 +1,5 @@
 import ./made_up_field { Design, Field }
+import ./progress { by_counting }
 import ./scorebook { Fate }
 
 // A scorer who does as they're told, from the start until `stop` has been rated or the walk needs a
@@ -74,8 +75,6 @@ test "a scorer can ask for a check" {
 fn answered(field: Field, walk: Progress, answer: Answer) -> Progress {
   take_answer(field.trial, walk, walk.step, answer).progress
 }
-
-fn by_counting(stop: Stop) -> Task { :rate(Arrival { stop, basis: :counted }) }
 
 test "the scan after a missing stake waits until the middle of a row has been passed" {
   var field = Field(1, Design { rows: 1, columns: 123 })

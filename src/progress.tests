@@ -18,7 +18,7 @@ fn check_with(scan: Stop?, take settlement: Settlement) -> List<Event> {
   [:check_opened(:routine), :scanned(scan), :settled(settlement)]
 }
 
-fn by_counting(stop: Stop) -> Task { :rate(Arrival { stop, basis: :counted }) }
+pub fn by_counting(stop: Stop) -> Task { :rate(Arrival { stop, basis: :counted }) }
 
 test "a walk starts from a stake, and counts on from there" {
   expect after([]).task() == :find(0)

@@ -98,7 +98,7 @@ test "with no stake, a repeat that clearly disagrees isn't outvoted by the other
   expect kept_despite_one_odd_repeat(seed).is_empty()
 }
 
-test "nor is it outvoted by an earlier measurement that fits well" {
+test "a repeat that clearly disagrees isn't outvoted by an earlier measurement that fits well" {
   expect kept_despite_one_odd_repeat(121).is_empty()
 }
 

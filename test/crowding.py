@@ -1,43 +1,9 @@
 #!/usr/bin/env python3
 """Strangers upload trials of each costly shape until they're refused, and the walks go on."""
-import http.client
 import itertools
 import json
-import os
-import subprocess
 
-
-class Server:
-    def __init__(self, data):
-        self.process = subprocess.Popen(
-            [os.environ["PROGRAM"]],
-            env={**os.environ, "DATA": data, "STET_MEMORY": "512M"},
-            stdout=subprocess.PIPE,
-            stderr=open("server.log", "a"),
-        )
-        assert self.process.stdout.readline(), "the server didn't start"
-        self.connection = http.client.HTTPConnection("127.0.0.1", int(os.environ["PORT"]))
-
-    def post(self, path, token, body):
-        headers = {"content-type": "application/json"}
-        if token:
-            headers["authorization"] = f"Bearer {token}"
-        sent = body if isinstance(body, bytes) else json.dumps(body).encode()
-        self.connection.request("POST", path, sent, headers)
-        response = self.connection.getresponse()
-        return response.status, json.loads(response.read())
-
-    def save(self, path, token, body):
-        status, reply = self.post(path, token, body)
-        assert status < 300, (path, status, reply)
-        return reply
-
-    def join(self, name):
-        return self.save("/join", None, {"name": name, "password": "a long password"})["token"]
-
-    def kill(self):
-        self.process.kill()
-        self.process.wait()
+from server import Server
 
 
 def trial(rows, names=("h",)):
@@ -70,31 +36,32 @@ SHAPES = {
 def upload_until_refused(server, token, body):
     """Returns how many were taken. The refusal has to be the service's own, and not a 507."""
     for taken in itertools.count():
-        status, reply = server.post("/trials", token, body)
+        status, reply = server.request("/trials", token, body)
         if status != 201:
             assert status == 409, (status, reply)
             return taken
 
 
 def crowd(shape, body):
-    server = Server(shape)
+    settings = {"DATA": shape, "STET_MEMORY": "512M"}
+    server = Server(**settings)
     try:
         ann, sam, *strangers = (server.join(name) for name in ("ann", "sam", "bo", "cy", "di", "ed"))
         ordinary = trial([bare(500)])
-        walks = f"/trials/{server.save('/trials', ann, ordinary)['id']}/walks"
-        assignment = f"/assignments/{server.save(walks, ann, {'scorer': 'sam'})['id']}"
+        walks = f"/trials/{server.call('/trials', ann, ordinary)['id']}/walks"
+        assignment = f"/assignments/{server.call(walks, ann, {'scorer': 'sam'})['id']}"
 
         # One account has room for several of the largest trials, and can't take another's room.
         assert upload_until_refused(server, strangers[0], body) >= 3, shape
-        server.save("/trials", ann, body)
+        server.call("/trials", ann, body)
 
         # More accounts can't stop a walk, or keep the server from starting.
         for stranger in strangers[1:]:
             upload_until_refused(server, stranger, body)
-        server.save(f"{assignment}/scans", sam, {"step": 1, "stake": "0"})
+        server.call(f"{assignment}/scans", sam, {"step": 1, "stake": "0"})
         server.kill()
-        server = Server(shape)
-        server.save(f"{assignment}/ratings", sam, {"step": 2, "values": {"h": 1}})
+        server = Server(**settings)
+        server.call(f"{assignment}/ratings", sam, {"step": 2, "values": {"h": 1}})
         assert upload_until_refused(server, strangers[0], body) == 0, "the restart made room"
     finally:
         server.kill()

@@ -1,42 +1,11 @@
 #!/usr/bin/env python3
 """Walks the largest trial in the built server, with slips, a kill, handovers and second looks."""
-import http.client
-import json
-import os
 import random
-import subprocess
-import time
+
+from server import Server, slowest
 
 ROWS, COLUMNS, TRAITS = 50, 100, 12
 PLOTS = ROWS * COLUMNS
-slowest = {}
-
-
-class Server:
-    def __init__(self):
-        self.process = subprocess.Popen(
-            [os.environ["PROGRAM"]], stdout=subprocess.PIPE, stderr=open("server.log", "a")
-        )
-        assert self.process.stdout.readline(), "the server didn't start"
-        self.connection = http.client.HTTPConnection("127.0.0.1", int(os.environ["PORT"]))
-
-    def call(self, path, token=None, body=None):
-        headers = {"content-type": "application/json"}
-        if token:
-            headers["authorization"] = f"Bearer {token}"
-        method, sent = ("GET", None) if body is None else ("POST", json.dumps(body).encode())
-        began = time.monotonic()
-        self.connection.request(method, path, sent, headers)
-        response = self.connection.getresponse()
-        reply = response.read()
-        route = f"{method} {path.split('/')[-1][:12]}"
-        slowest[route] = max(slowest.get(route, 0), time.monotonic() - began)
-        assert response.status < 300, (path, response.status, reply)
-        return json.loads(reply) if reply else None
-
-    def kill(self):
-        self.process.kill()
-        self.process.wait()
 
 
 # A plot's code and barcode end in its position along the route.
@@ -69,10 +38,7 @@ def largest_trial():
 
 server = Server()
 try:
-    ann, sam, kim = (
-        server.call("/join", body={"name": name, "password": "a long password"})["token"]
-        for name in ("ann", "sam", "kim")
-    )
+    ann, sam, kim = (server.join(name) for name in ("ann", "sam", "kim"))
     trial = server.call("/trials", ann, largest_trial())["id"]
     walk = server.call(f"/trials/{trial}/walks", ann, {"scorer": "sam"})["id"]
     for _ in range(99):
