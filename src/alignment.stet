@@ -1,9 +1,9 @@
 // Where the scorer probably was for each pending entry.
 //
 // This is a hidden Markov model. At each entry the scorer is on the route, in one of its shifted or
-// reversed versions, or lost, and they seldom change from one such course to another. Weighing
-// every sequence of those also covers a second slip on top of the first, and one that put itself
-// right.
+// reversed versions, past a jump, or lost, and they seldom change from one such course to another.
+// Weighing every sequence of those also covers a second slip on top of the first, and one that put
+// itself right.
 import ./evidence { Model, Placed }
 import ./route { Route, Slip, Stop }
 import ./scorebook { Scorebook }
@@ -11,33 +11,29 @@ import ./trial { Trial }
 
 pub type Alignment = on_route | slipped(Slip) | lost
 
-// A way that the scorer may be going. One who has made a `jump` of so many plots, ahead or back,
-// counts on from there. Scores are never moved by a jump, so on its own it's a kind of `lost`.
-data Course { alignment: Alignment, jump: Int? = none }
+// A way that the scorer may be going. One who has jumped so many plots, ahead or back, counts on
+// from there. One who is lost may be anywhere.
+type Course = on_route | slipped(Slip) | jumped(Int) | lost
 
-// Anything shorter is a Slip.
-const shortest_jump = 3
-
-// The route itself comes first. A scan that's far from the named plot adds the jump that leads to
-// it, or else a reversed or mistaken row that ends at the same stake would have no rival.
-fn courses_to(book: Scorebook, found: Stop?) -> List<Course> {
-  var all: List<Course> = [Course { alignment: :on_route }, Course { alignment: :lost }]
-  for slip in Slip.all { all.push(Course { alignment: :slipped(slip) }) }
-
-  stop = found else return all
-  named = book.pending().map(id => book.entries[id].named)
-  plots = stop - (named.last() else panic("a scan follows a pending entry"))
-  if plots.abs() < shortest_jump { return all }
-
-  // A jump of a row's length can be just the same as a slip into the next row.
-  jumped = Course { alignment: :lost, jump: plots }
-  same = all.find_where(course => {
-    named.all(each => course.stop(book.route, each) == jumped.stop(book.route, each))
-  })
-
-  if same is some(at) { all[at].jump = plots } else { all.push(jumped) }
-  all
+// Only a slip can move scores, so the rest of the service takes a jump for being lost.
+table alignment_of(course: Course) -> Alignment {
+  :on_route           => :on_route
+  :slipped(slip)      => :slipped(slip)
+  :jumped(_) or :lost => :lost
 }
+
+// Where the scorer is when that plot is named. It's none if they're lost, or outside the field.
+fn Course.stop(self, route: Route, named: Stop) -> Stop? {
+  match self {
+    :on_route => named
+    :slipped(slip) => route.slipped(named, slip)
+    :jumped(plots) => if 0 <= named + plots < route.size() { named + plots } else { none }
+    :lost => none
+  }
+}
+
+// The chance of skipping a plot, or of rating one again.
+const chance_of_skipping = 0.003
 
 // The chance of changing to an alignment at one plot. Rows are mostly mistaken, and mistakes mostly
 // put right, at a turn.
@@ -45,7 +41,7 @@ table chance_of_entering(alignment: Alignment, starts_row: Bool) -> F64 {
   :on_route                                    | true  => 0.05
   :on_route                                    | false => 0.002
   :lost                                        | _     => 0.0001
-  :slipped(:one_plot_ahead | :one_plot_behind) | _     => 0.003
+  :slipped(:one_plot_ahead | :one_plot_behind) | _     => chance_of_skipping
   :slipped(:two_plots_ahead | :two_plots_behind) | _   => 0.0003
   :slipped(_)                                  | true  => 0.005
   :slipped(_)                                  | false => 0.0001
@@ -57,23 +53,42 @@ const chance_of_lost_at_plot = 0.05
 // How many accepted entries the model learns the scorer's habits from.
 const recent_entries = 120
 
-// A jump adds a chance that falls with its length, from that of skipping one plot.
-fn Course.chance(self, starts_row: Bool) -> F64 {
-  chance = chance_of_entering(@alignment, starts_row)
-  plots = @jump else return chance
-  chance + chance_of_entering(:slipped(:one_plot_ahead), starts_row) / F64(plots.abs())
+// Anything shorter is a Slip.
+const shortest_jump = 3
+
+// A course to weigh. The scorer enters it by its alignment's chance, plus any `added_chance`.
+data Candidate { course: Course, added_chance: F64 = 0.0 }
+
+fn Candidate.chance(self, starts_row: Bool) -> F64 {
+  chance_of_entering(alignment_of(@course), starts_row) + @added_chance
 }
 
-fn Course.stop(self, route: Route, named: Stop) -> Stop? {
-  if @jump is some(plots) {
-    return if 0 <= named + plots < route.size() { named + plots } else { none }
+// A scan that's far from the named plot adds the jump that leads to it, or else a reversed or
+// mistaken row that ends at the same stake would have no rival.
+fn candidates_for(book: Scorebook, found: Stop?) -> List<Candidate> {
+  var all: List<Candidate> = [Candidate { course: :on_route }, Candidate { course: :lost }]
+  for slip in Slip.all { all.push(Candidate { course: :slipped(slip) }) }
+
+  stop = found else return all
+  named = book.pending_stops()
+  plots = stop - (named.last() else panic("a scan follows a pending entry"))
+  if plots.abs() < shortest_jump { return all }
+
+  // A jump's chance falls with its length, from that of skipping one plot.
+  (jump, added_chance) = (Course.jumped(plots), chance_of_skipping / F64(plots.abs()))
+
+  // A jump of a row's length can lead to just the same plots as a slip into the next row. It then
+  // makes that slip likelier, and is no rival to it.
+  same = all.find_where(other => {
+    named.all(each => other.course.stop(book.route, each) == jump.stop(book.route, each))
+  })
+
+  match same {
+    some(at) => all[at].added_chance = added_chance
+    none => all.push(Candidate { course: jump, added_chance })
   }
 
-  match @alignment {
-    :on_route => named
-    :slipped(slip) => route.slipped(named, slip)
-    :lost => none
-  }
+  all
 }
 
 // What's believed of one pending entry.
@@ -131,7 +146,7 @@ spec fn covers(beliefs: [Belief], ids: [Size]) -> Bool {
   beliefs.size == ids.size and every at, belief in beliefs { belief.entry == ids[at] }
 }
 
-// A number for each course.
+// A number for each candidate.
 type Weights = List<F64>
 
 // The forward-backward algorithm. The scorer was on the route before the first pending entry, since
@@ -139,17 +154,18 @@ type Weights = List<F64>
 fn weigh(take model: Model, book: Scorebook, found: Stop?) -> Reading {
   claim covers(result.beliefs, book.pending())
 
-  (pending, courses) = (book.pending(), courses_to(book, found))
+  (pending, candidates) = (book.pending(), candidates_for(book, found))
+  route_at = candidates.find_where(each => each.course is :on_route) else panic("the route is one")
   var fits = List<Weights>(), chances = List<Weights>()
   for entry in pending {
     scanned = if entry == pending.last() { found } else { none }
     starts_row = book.route.starts_row(book.entries[entry].named)
-    fits.push(courses.map(course => fit(model, book, entry, course, scanned)))
-    chances.push(courses.map(course => course.chance(starts_row)))
+    fits.push(candidates.map(each => fit(model, book, entry, each.course, scanned)))
+    chances.push(candidates.map(each => each.chance(starts_row)))
   }
 
   var forward = List<Weights>(), log_likelihood = 0.0
-  var so_far = courses.map(course => if course.alignment is :on_route { 1.0 } else { 0.0 })
+  var so_far = List.filled_by(candidates.size, at => if at == route_at { 1.0 } else { 0.0 })
   for at in 0..pending.size {
     with_entry = times(step_forward(so_far, chances[at]), fits[at])
     log_likelihood += with_entry.sum().ln()
@@ -157,16 +173,22 @@ fn weigh(take model: Model, book: Scorebook, found: Stop?) -> Reading {
     forward.push(so_far)
   }
 
-  var beliefs = List<Belief>(), from_later = List.filled(courses.size, 1.0)
+  var beliefs = List<Belief>(), from_later = List.filled(candidates.size, 1.0)
   for at, entry in reverse pending {
     invariant beliefs.size == pending.size - at
     invariant every done, belief in beliefs { belief.entry == pending[pending.size - 1 - done] }
 
     weights = normalized(times(forward[at], from_later))
-    best = weights.find_max_by(weight => weight) else panic("there are courses")
-    (alignment, confidence) = (courses[best].alignment, weights[best])
-    stop = courses[best].stop(book.route, book.entries[entry].named)
-    beliefs.push(Belief { entry, alignment, stop, confidence, on_route: weights[0] })
+    best = weights.find_max_by(weight => weight) else panic("there are candidates")
+    course = candidates[best].course
+    beliefs.push(Belief {
+      entry,
+      alignment: alignment_of(course),
+      stop: course.stop(book.route, book.entries[entry].named),
+      confidence: weights[best],
+      on_route: weights[route_at],
+    })
+
     from_later = normalized(step_back(times(from_later, fits[at]), chances[at]))
   }
 
@@ -176,7 +198,7 @@ fn weigh(take model: Model, book: Scorebook, found: Stop?) -> Reading {
 // How likely the entry is on a course, beside how likely it is at a plot picked by chance.
 fn fit(model: Model, book: Scorebook, id: Size, course: Course, scanned: Stop?) -> F64 {
   entry = book.entries[id]
-  if course is Course { alignment: :lost, jump: none } {
+  if course is :lost {
     found = scanned else return 1.0
     if found == entry.named { return 0.0 }
     return chance_of_lost_at_plot * model.support(entry, found).exp()

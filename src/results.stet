@@ -33,7 +33,7 @@ pub fn lines(trial: Trial, book: Scorebook) -> List<Line> {
   claim result.size == book.route.size()
   claim every stop in 0..result.size { is_faithful(trial, book, stop, result[stop]) }
 
-  awaiting_scan = Set.of(book.pending().map(id => book.entries[id].named))
+  awaiting_scan = Set.of(book.pending_stops())
   var all = List<Line>()
   for stop in 0..book.route.size() {
     invariant all.size == stop

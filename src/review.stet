@@ -68,7 +68,7 @@ pub fn repeats_for(trial: Trial, book: Scorebook, findings: Findings) -> List<St
 // the stake is missing. And the very middle of a row is the same plot from either end, so a scan
 // there says nothing of the plots that a reversal would misplace.
 fn untested_by_scan(book: Scorebook, found: Stop?) -> List<Stop> {
-  named = book.pending().map(id => book.entries[id].named)
+  named = book.pending_stops()
   stop = found else return named
   if stop != named.last() or not book.route.is_middle(stop) { return [] }
   named.filter(each => not book.route.is_middle(each))

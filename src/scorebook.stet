@@ -163,6 +163,9 @@ pub fn Scorebook.pending(self) -> List<Size> {
   ids
 }
 
+// The plots that were named for the pending entries, in the entries' order.
+pub fn Scorebook.pending_stops(self) -> List<Stop> { @pending().map(id => @entries[id].named) }
+
 // Accepts a pending entry for the plot that was named, if that's still open.
 pub fn Scorebook.keep(edit self, id: Size) {
   require id < @fates.size and @fates[id] is :pending
