@@ -5,6 +5,7 @@ import ./progress { Arrival, Cause, Event, Handover, Progress, Task, has_found_m
 import ./review
 import ./route { Route, Spot, Stop }
 import ./scorebook { Entry }
+import ./settlement { Settlement }
 import ./trial { Trial, invalid }
 
 // A routine scan after this many plots catches a slip that the marks don't show, and limits how
@@ -212,9 +213,7 @@ pub fn hand_over(take progress: Progress, take handover: Handover) -> Turn {
   }
 
   var turn = Turn { progress }
-  if needs_scan {
-    turn.record(:settled(review.Settlement { set_aside: waiting }))
-  }
+  if needs_scan { turn.record(:settled(Settlement { set_aside: waiting })) }
 
   turn.record(:handed_over(handover))
   turn
@@ -280,7 +279,7 @@ fn Turn.settle(edit self, trial: Trial) {
 
   // Neighbors are often alike, so repeats that agree don't outweigh a stake.
   settlement = if @progress.missing.is_contradicted {
-    review.Settlement { set_aside: @progress.book.pending() }
+    Settlement { set_aside: @progress.book.pending() }
   } else {
     review.settle(trial, @progress.book, @findings())
   }

@@ -3,11 +3,11 @@
 import format { Flat }
 import json { Json }
 import ./alignment { Alignment }
-import ./progress { Cause, Event, Handover, Progress, decides, entries_in, is_carried_out }
+import ./progress { Cause, Event, Handover, Progress, entries_in }
 import ./results { Cell, Line, cell_of, is_code_of, is_faithful, shows }
-import ./review { Settlement }
 import ./route { Slip, Stop }
 import ./scorebook { Basis, Fate, Scorebook }
+import ./settlement { Settlement, decides, is_carried_out }
 import ./state { Happening }
 import ./trial { Trial }
 

@@ -1,7 +1,7 @@
 import ./made_up_field { Design, Field }
 import ./progress { Arrival }
-import ./review { Moved }
 import ./scorebook { Entry }
+import ./settlement { Moved }
 
 fn rated(named: Stop, basis: Basis = :counted) -> Event {
   :rated(Entry { named, basis, marks: [] })

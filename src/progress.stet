@@ -3,9 +3,10 @@
 // All that's stored of a walk is its events, and this replays them. The service's own decisions are
 // events too, so a change to how it decides never alters a table that's already been delivered.
 import ./alignment { Alignment }
-import ./review { Findings, Settlement }
-import ./route { Route, Slip, Stop }
-import ./scorebook { Basis, Entry, Fate, Scorebook }
+import ./review { Findings }
+import ./route { Route, Stop }
+import ./scorebook { Basis, Entry, Scorebook }
+import ./settlement { Settlement, carry_out, decides, is_carried_out }
 
 pub type Cause = suspected(Alignment) | routine | asked
 
@@ -99,33 +100,6 @@ spec fn remembers(missing: MissingStakes, events: [Event]) -> Bool {
       }
     }
   }
-}
-
-pub spec fn decides(settlement: Settlement, id: Int) -> Bool {
-  (any each in settlement.kept { each == id })
-    or (any each in settlement.set_aside { each == id })
-    or (settlement.moved is some(run) and any each in run.entries { each == id })
-}
-
-pub spec fn is_carried_out(settlement: Settlement, fates: [Fate]) -> Bool {
-  are_kept(settlement.kept, fates)
-    and (if settlement.moved is some(run) { are_moved(run.entries, run.slip, fates) } else { true })
-    and are_set_aside(settlement.set_aside, fates)
-}
-
-spec fn are_kept(ids: [Size], fates: [Fate]) -> Bool {
-  every id in ids { fates.get(id) is some(:kept | :superseded) }
-}
-
-spec fn are_moved(ids: [Size], slip: Slip, fates: [Fate]) -> Bool {
-  every id in ids {
-    fates.get(id) is some(fate)
-      and (fate is :superseded or (fate is :moved(move) and move.slip == slip))
-  }
-}
-
-spec fn are_set_aside(ids: [Size], fates: [Fate]) -> Bool {
-  every id in ids { fates.get(id) is some(:set_aside) }
 }
 
 pub spec fn entries_in(events: [Event]) -> [Entry] {
@@ -290,7 +264,7 @@ pub fn Progress.apply(edit self, event: Event) {
       check.to_repeat = stops
     }
     :settled(settlement) => {
-      settle(edit @book, settlement)
+      carry_out(settlement, edit @book)
       @check = none
     }
     :closed => @is_closed = true
@@ -431,41 +405,4 @@ fn Progress.note_scan(edit self, found: Stop?) {
     none => check.stage = :going_on  // Unless the next event asks for repeats.
     some(stop) => if @position != :rated(stop) { @position = :unknown }
   }
-}
-
-fn settle(edit book: Scorebook, settlement: Settlement) {
-  claim is_carried_out(settlement, book.fates)
-  claim only_settles(settlement, old book, book)
-
-  for done, id in settlement.kept {
-    invariant are_kept(settlement.kept[..done], book.fates)
-
-    book.keep(id)
-  }
-
-  if settlement.moved is some(moved) {
-    for done, id in moved.entries {
-      invariant only_settles(settlement, old book, book) and are_kept(settlement.kept, book.fates)
-      invariant are_moved(moved.entries[..done], moved.slip, book.fates)
-
-      book.move(id, moved.slip)
-    }
-  }
-
-  spec placed = book.fates
-  for id in settlement.set_aside {
-    invariant every other, fate in placed { fate is :pending or book.fates[other] == fate }
-
-    book.set_aside(id)
-  }
-}
-
-// Nothing has changed but the fates of pending entries that the settlement names.
-spec fn only_settles(settlement: Settlement, before: Scorebook, after: Scorebook) -> Bool {
-  after.route == before.route
-    and after.entries == before.entries
-    and after.scans == before.scans
-    and every id, fate in before.fates {
-      after.fates.get(id) == fate or (fate is :pending and decides(settlement, id))
-    }
 }

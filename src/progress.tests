@@ -1,4 +1,4 @@
-import ./review { Moved }
+import ./settlement { Moved }
 
 fn after(events: [Event]) -> Progress {
   var progress = Progress(Route([4, 4]))

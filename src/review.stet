@@ -2,9 +2,9 @@
 // of each pending entry. Where the evidence is unclear, an entry is set aside and its plot is
 // rated again, since a few more plots cost less than a wrong score.
 import ./alignment { Alignment, Belief, Reading }
-import ./progress { decides }
 import ./route { Slip, Stop }
 import ./scorebook { Scorebook }
+import ./settlement { Moved, Settlement, decides }
 import ./trial { Trial }
 
 const max_repeats = 3
@@ -73,11 +73,6 @@ fn untested_by_scan(book: Scorebook, found: Stop?) -> List<Stop> {
   if stop != named.last() or not book.route.is_middle(stop) { return [] }
   named.filter(each => not book.route.is_middle(each))
 }
-
-pub data Moved { slip: Slip, entries: List<Size> }
-
-// What becomes of each pending entry.
-pub data Settlement { kept: List<Size> = [], moved: Moved? = none, set_aside: List<Size> = [] }
 
 pub fn settle(trial: Trial, book: Scorebook, findings: Findings) -> Settlement {
   // No entry is left waiting.

@@ -1,6 +1,6 @@
 // These tests break each rule in `State.rules` on purpose, which the routes never do.
 import ./progress { Handover }
-import ./review { Moved, Settlement }
+import ./settlement { Moved, Settlement }
 
 // Returns whether the rules let `user_id` make this edit, in a State where Ann has one trial,
 // and Sam has begun a walk through it.
