@@ -1,16 +1,11 @@
 // Takes a scorer's answer or a handover, and decides which events follow from it.
 import error
 import ./mark { Mark, Sheet }
-import ./progress { Arrival, Cause, Event, Handover, Progress, Task, has_found_missing_stake }
+import ./progress { Arrival, Event, Handover, Progress, Task, has_found_missing_stake }
 import ./review
 import ./route { Route, Spot, Stop }
 import ./scorebook { Entry }
-import ./settlement { Settlement }
 import ./trial { Trial, invalid }
-
-// A routine scan after this many plots catches a slip that the marks don't show, and limits how
-// many plots one slip can spoil.
-const plots_between_scans = 60
 
 pub type Answer =
   | scan(Stop?)  // None if the stake is missing.
@@ -158,8 +153,6 @@ spec fn is_decision(event: Event) -> Bool {
   event is :check_opened(_) | :repeats_asked(_) | :settled(_)
 }
 
-// Only the old scorer's own scan could confirm the ratings that are waiting, so those are set
-// aside. If they've answered it and just the repeats are left, the new scorer does those.
 pub fn hand_over(take progress: Progress, take handover: Handover) -> Turn {
   spec before = old progress
   claim result.progress.events == before.events + result.events
@@ -206,14 +199,10 @@ pub fn hand_over(take progress: Progress, take handover: Handover) -> Turn {
 
   claim if before.waits_at_turns() { result.progress.waits_at_turns() }
 
-  waiting = progress.book.pending()
-  needs_scan = match progress.check {
-    some(check) => check.stage is :going_on or check.to_repeat.is_empty()
-    none => not waiting.is_empty()
-  }
-
   var turn = Turn { progress }
-  if needs_scan { turn.record(:settled(Settlement { set_aside: waiting })) }
+  if review.settle_at_handover(turn.progress) is some(settlement) {
+    turn.record(:settled(settlement))
+  }
 
   turn.record(:handed_over(handover))
   turn
@@ -252,10 +241,10 @@ fn Turn.rate(edit self, trial: Trial, arrival: Arrival, marks: [Mark]) {
 
   @record(:rated(Entry { named: arrival.stop, basis: arrival.basis, marks }))
   if arrival.basis is :counted {
-    if @progress.check is none and cause_for_check(trial, @progress) is some(cause) {
+    if @progress.check is none and review.cause_for_check(trial, @progress) is some(cause) {
       @record(:check_opened(cause))
     }
-  } else if @progress.check is some(check) and check.to_repeat.is_empty() {
+  } else if @progress.check is some(check) and not check.has_repeats_left() {
     @settle(trial)
   }
 }
@@ -266,48 +255,19 @@ fn Turn.scan(edit self, trial: Trial, found: Stop?) {
     next.basis is :counted
   }
 
-  goes_on = found is none and can_try_next_stake(@progress)
+  goes_on = found is none and review.can_try_next_stake(@progress)
   @record(:scanned(found))
   if goes_on { return }
 
-  repeats = review.repeats_for(trial, @progress.book, @findings())
+  check = @progress.check else panic("a scan is part of a check")
+  repeats = review.repeats_for(trial, @progress.book, check)
   if repeats.is_empty() { @settle(trial) } else { @record(:repeats_asked(repeats)) }
 }
 
 fn Turn.settle(edit self, trial: Trial) {
   claim every fate in @progress.book.fates { fate is not :pending }
 
-  // Neighbors are often alike, so repeats that agree don't outweigh a stake.
-  settlement = if @progress.missing.is_contradicted {
-    Settlement { set_aside: @progress.book.pending() }
-  } else {
-    review.settle(trial, @progress.book, @findings())
-  }
-
+  check = @progress.check else panic("only an open check is settled")
+  settlement = review.settle(trial, @progress.book, check)
   @record(:settled(settlement))
-}
-
-fn Turn.findings(self) -> review.Findings {
-  @progress.check?.findings else panic("the check has had its scan")
-}
-
-// Whether to check the pending entries, now that another plot has been rated by counting.
-fn cause_for_check(trial: Trial, progress: Progress) -> Cause? {
-  claim if result is none and progress.scan_row_ends {
-    progress.next_by_counting() is some(next) and not progress.book.route.is_first_in_row(next)
-  }
-
-  if progress.should_delay_scan() { return none }
-  if review.suspicion(trial, progress.book) is some(better) { return :suspected(better) }
-  next = progress.next_by_counting() else return :routine  // This is the last chance.
-  if progress.scan_row_ends and progress.book.route.starts_row(next) { return :routine }
-  if progress.book.pending().size >= plots_between_scans { :routine } else { none }
-}
-
-// Repeats can agree by chance, so the next plot's stake is a better stand-in for a missing one. But
-// not past a turn, where a scorer who has slipped may get back in step.
-fn can_try_next_stake(progress: Progress) -> Bool {
-  progress.check?.stage is some(:first_scan)
-    and progress.next_by_counting() is some(next)
-    and not progress.book.route.starts_row(next)
 }

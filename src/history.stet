@@ -3,7 +3,8 @@
 import format { Flat }
 import json { Json }
 import ./alignment { Alignment }
-import ./progress { Cause, Event, Handover, Progress, entries_in }
+import ./checks { Cause }
+import ./progress { Event, Handover, Progress, entries_in }
 import ./results { Cell, Line, cell_of, is_code_of, is_faithful, shows }
 import ./route { Slip, Stop }
 import ./scorebook { Basis, Fate, Scorebook }

@@ -2,13 +2,10 @@
 //
 // All that's stored of a walk is its events, and this replays them. The service's own decisions are
 // events too, so a change to how it decides never alters a table that's already been delivered.
-import ./alignment { Alignment }
-import ./review { Findings }
+import ./checks { Cause, Check }
 import ./route { Route, Stop }
 import ./scorebook { Basis, Entry, Scorebook }
 import ./settlement { Settlement, carry_out, decides, is_carried_out }
-
-pub type Cause = suspected(Alignment) | routine | asked
 
 pub data Arrival { stop: Stop, basis: Basis }
 
@@ -37,28 +34,12 @@ const max_counted_ratings = 2
 
 type Position = unknown | arrived(Arrival) | finding(Stop) | rated(Stop)
 
-// If the first scan finds no stake, the scorer may go on along the row, to a last scan. A check
-// that they ask for has only that one.
-pub type Stage = first_scan | going_on | last_scan | repeating
-
-pub data Check {
-  cause: Cause,
-  stage: Stage,
-  findings: Findings? = none,  // None until the scan.
-  to_repeat: List<Stop> = [],
-}
-
-// The plots whose stakes the open check was told are missing. If the scorer then finds one of them,
-// they weren't at that plot when they said so.
-pub data MissingStakes { stops: List<Stop> = [], is_contradicted: Bool = false }
-
 pub type Progress {
   pub readonly book: Scorebook,
   pub readonly scan_row_ends: Bool,
   pub readonly next_event: Int = 1,  // The number that it will have in the history.
   pub readonly step: Int = 1,        // What the scorer's next answer has to carry.
   pub readonly check: Check? = none,
-  pub readonly missing: MissingStakes = MissingStakes {},
   pub readonly is_closed: Bool = false,
   position: Position = :unknown,
   times_named: List<Int>,                                        // By stop.
@@ -88,18 +69,19 @@ pub type Progress {
   }
 
   // A stake that was said to be missing isn't forgotten until its check is over.
-  claim remembers(@missing, @events)
+  claim remembers(@check, @events)
 
-spec fn remembers(missing: MissingStakes, events: [Event]) -> Bool {
+spec fn remembers(check: Check?, events: [Event]) -> Bool {
   opaque
 
-  (missing.is_contradicted or not has_found_missing_stake(events)) and every told: Int {
-    every stop: Int {
-      if was_told_missing(events, told, stop) {
-        any each in missing.stops { each == stop }
+  (check?.is_contradicted is some(true) or not has_found_missing_stake(events))
+    and every told: Int {
+      every stop: Int {
+        if was_told_missing(events, told, stop) {
+          check is some(open) and any each in open.missing_stakes { each == stop }
+        }
       }
     }
-  }
 }
 
 pub spec fn entries_in(events: [Event]) -> [Entry] {
@@ -245,10 +227,9 @@ pub fn Progress.apply(edit self, event: Event) {
 
   if event is :sent_back(_) { @hold_prompt() } else { @step += 1 }
   @next_event += 1
-  @missing.note(event, @book.entries, @events)
   @events = proof_only(@events + [event])
   match event {
-    :arrived(arrival) => @position = :arrived(arrival)
+    :arrived(arrival) => @note_arrival(arrival)
     :rated(entry) => {
       enter(edit @book, entry)
       @note_rating(entry)
@@ -260,8 +241,7 @@ pub fn Progress.apply(edit self, event: Event) {
     }
     :repeats_asked(stops) => {
       edit check = @check else panic("repeats are part of a check")
-      check.stage = :repeating
-      check.to_repeat = stops
+      check.begin_repeats(stops)
     }
     :settled(settlement) => {
       carry_out(settlement, edit @book)
@@ -320,29 +300,6 @@ spec fn is_second_rating(before: Scorebook, event: Event, stop: Int) -> Bool {
     and before.looks.get(stop)?.latest is some(:awaited)
 }
 
-fn MissingStakes.note(edit self, event: Event, entries: [Entry], before: ProofOnly<List<Event>>) {
-  proved require entries == entries_in(before) and remembers(self, before)
-  claim remembers(self, before + [event])
-
-  spec after = before + [event]
-  prove every told: Int {
-    every stop: Int {
-      if told < before.size and was_told_missing(after, told, stop) {
-        was_told_missing(before, told, stop) and event is not :settled(_)
-      }
-    }
-  }
-
-  match event {
-    :scanned(none) => @stops.push(entries.last()?.named else panic("a scan follows a rating"))
-    :scanned(some(stop)) | :arrived(Arrival { stop, basis: :scanned }) => {
-      if @stops.has(stop) { @is_contradicted = true }
-    }
-    :settled(_) => self = MissingStakes {}
-    else => {}
-  }
-}
-
 // The scorer's answer may be on its way, so what's sent back mustn't change their task or its step.
 fn Progress.hold_prompt(edit self) {
   match @task() {
@@ -368,6 +325,11 @@ fn enter(edit book: Scorebook, entry: Entry) {
   if book.awaits_look(entry.named) { book.finish_look(id) } else { book.keep(id) }
 }
 
+fn Progress.note_arrival(edit self, arrival: Arrival) {
+  @position = :arrived(arrival)
+  if arrival.basis is :scanned and edit @check is some(check) { check.note_stake(arrival.stop) }
+}
+
 fn Progress.note_rating(edit self, entry: Entry) {
   @times_named[entry.named] += 1
 
@@ -378,11 +340,9 @@ fn Progress.note_rating(edit self, entry: Entry) {
   is_scan_delayed = @should_delay_scan()
   edit check = @check else return
   if is_repeat {
-    check.to_repeat.retain(stop => stop != entry.named)
-    edit findings = check.findings else panic("repeats follow the scan")
-    findings.repeated.push(entry.named)
+    check.note_repeat(entry.named)
   } else if not is_scan_delayed {
-    check.stage = :last_scan
+    check.stop_going_on()
   }
 }
 
@@ -390,19 +350,17 @@ fn Progress.open_check(edit self, cause: Cause) {
   if @position is :arrived(arrival) {
     @position = :finding(arrival.stop)  // If that's for a repeat, its check carries on.
   } else if edit @check is some(check) {
-    check.stage = :last_scan  // The scorer won't go on. What was suspected still is.
+    check.stop_going_on()  // What was suspected still is.
   } else if @book.fates.last() is some(:pending) {
-    @check = Check { cause, stage: if cause is :asked { :last_scan } else { :first_scan } }
+    @check = Check(cause)
   } else {
     @position = :unknown  // With no entries to check, it's enough to find their place again.
   }
 }
 
 fn Progress.note_scan(edit self, found: Stop?) {
+  named = @book.entries.last()?.named else panic("a scan follows a rating")
   edit check = @check else panic("a scan is part of a check")
-  check.findings = Findings { was_suspected: check.cause is :suspected(_), found }
-  match found {
-    none => check.stage = :going_on  // Unless the next event asks for repeats.
-    some(stop) => if @position != :rated(stop) { @position = :unknown }
-  }
+  check.note_scan(named, found)
+  if found is some(stop) and @position != :rated(stop) { @position = :unknown }
 }

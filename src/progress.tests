@@ -70,7 +70,7 @@ test "repeats that were stored just after a missing stake go on, though the row 
     for event in found(stop) { progress.apply(event) }
   }
 
-  expect progress.check?.findings?.repeated == [2, 1]
+  expect progress.check?.repeated == [2, 1]
   progress.apply(:settled(Settlement { kept: [1, 2] }))
   expect progress.task() == :find(3)
 }

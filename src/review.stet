@@ -1,11 +1,18 @@
-// The three decisions of a check: when to ask for one, which plots to rate again, and what becomes
-// of each pending entry. Where the evidence is unclear, an entry is set aside and its plot is
-// rated again, since a few more plots cost less than a wrong score.
+// The decisions of a check, in the order that they come: whether to open one, whether to try
+// another stake, which plots to rate again, and what becomes of each pending entry. Where the
+// evidence is unclear, an entry is set aside and its plot is rated again, since a few more plots
+// cost less than a wrong score.
 import ./alignment { Alignment, Belief, Reading }
+import ./checks { Cause, Check }
+import ./progress { Progress }
 import ./route { Slip, Stop }
 import ./scorebook { Scorebook }
 import ./settlement { Moved, Settlement, decides }
 import ./trial { Trial }
+
+// A routine scan after this many plots catches a slip that the marks don't show, and limits how
+// many plots one slip can spoil.
+const plots_between_scans = 60
 
 const max_repeats = 3
 
@@ -19,30 +26,44 @@ const sure_from = 0.99
 // question. Anything milder is common between two honest ratings of one plot.
 const veto_below = -2.0
 
+// Whether to check the pending entries, now that another plot has been rated by counting.
+pub fn cause_for_check(trial: Trial, progress: Progress) -> Cause? {
+  claim if result is none and progress.scan_row_ends {
+    progress.next_by_counting() is some(next) and not progress.book.route.is_first_in_row(next)
+  }
+
+  if progress.should_delay_scan() { return none }
+  if suspicion(trial, progress.book) is some(better) { return :suspected(better) }
+  next = progress.next_by_counting() else return :routine  // This is the last chance.
+  if progress.scan_row_ends and progress.book.route.starts_row(next) { return :routine }
+  if progress.book.pending().size >= plots_between_scans { :routine } else { none }
+}
+
 // Returns the alignment that fits the pending entries better than the route, if there is one.
-pub fn suspicion(trial: Trial, book: Scorebook) -> Alignment? {
+fn suspicion(trial: Trial, book: Scorebook) -> Alignment? {
   beliefs = Reading(trial, book, none).beliefs
   worst = try beliefs.min_by(belief => belief.on_route)
   if worst.on_route < alarm_below { worst.alignment } else { none }
 }
 
-// What a check has learned so far.
-pub data Findings {
-  was_suspected: Bool,
-  found: Stop?,  // Where the scan put the scorer. It's none if the stake was missing.
-  repeated: List<Stop> = [],
+// Repeats can agree by chance, so the next plot's stake is a better stand-in for a missing one. But
+// not past a turn, where a scorer who has slipped may get back in step.
+pub fn can_try_next_stake(progress: Progress) -> Bool {
+  progress.check?.stage is some(:first_scan)
+    and progress.next_by_counting() is some(next)
+    and not progress.book.route.starts_row(next)
 }
 
 // Returns the plots to rate again, in the order to visit them. Each is still open.
-pub fn repeats_for(trial: Trial, book: Scorebook, findings: Findings) -> List<Stop> {
+pub fn repeats_for(trial: Trial, book: Scorebook, check: Check) -> List<Stop> {
   // Repeats stand in for a scan that can't show a slip. One that has lasted until now is in the
   // latest entries, wherever it began.
-  untested = untested_by_scan(book, findings.found)
+  untested = untested_by_scan(book, check.found)
   if not untested.is_empty() { return untested.last_items(max_repeats).reversed() }
 
-  reading = Reading(trial, book, findings.found)
+  reading = Reading(trial, book, check.found)
   is_clean = reading.beliefs.all(each => each.alignment is :on_route)
-  if is_clean and not findings.was_suspected { return [] }
+  if is_clean and check.cause is not :suspected(_) { return [] }
 
   // A slip is tested at the scanned plot, and on both sides of where it seems to have begun.
   if confirmed_slip(book, reading.beliefs) is some(Moved { slip, entries }) {
@@ -74,26 +95,30 @@ fn untested_by_scan(book: Scorebook, found: Stop?) -> List<Stop> {
   named.filter(each => not book.route.is_middle(each))
 }
 
-pub fn settle(trial: Trial, book: Scorebook, findings: Findings) -> Settlement {
+pub fn settle(trial: Trial, book: Scorebook, check: Check) -> Settlement {
   // No entry is left waiting.
   claim every id, fate in book.fates {
     if fate is :pending { decides(result, id) }
   }
 
-  reading = Reading(trial, book, findings.found)
+  // Neighbors are often alike, so repeats that agree don't outweigh a stake that was said to be
+  // missing and has been found.
   pending = book.pending()
+  if check.is_contradicted { return Settlement { set_aside: pending } }
+
+  reading = Reading(trial, book, check.found)
   last = pending.last() else panic("a check has pending entries")
 
-  is_route_borne_out = repeats_agree_as_named(reading, book, findings.repeated)
-  if not untested_by_scan(book, findings.found).is_empty() {
+  is_route_borne_out = repeats_agree_as_named(reading, book, check.repeated)
+  if not untested_by_scan(book, check.found).is_empty() {
     if not is_route_borne_out { return Settlement { set_aside: pending } }
-  } else if findings.found == book.entries[last].named and is_route_borne_out {
+  } else if check.found == book.entries[last].named and is_route_borne_out {
     // Nothing but the earlier measurements speaks against the route, and the repeats outweigh them.
     return Settlement { kept: pending }
   }
 
   slipped = confirmed_slip(book, reading.beliefs)
-  is_borne_out = slipped is some(run) and repeats_agree(reading, book, run, findings.repeated)
+  is_borne_out = slipped is some(run) and repeats_agree(reading, book, run, check.repeated)
   is_doubtful = doubts(reading.beliefs)
   var settlement = Settlement {}, movable = List<Size>()
   for at, belief in reading.beliefs {
@@ -119,6 +144,18 @@ pub fn settle(trial: Trial, book: Scorebook, findings: Findings) -> Settlement {
   }
 
   settlement
+}
+
+// Only the old scorer's own scan could confirm the pending entries, so those are set aside. If
+// they've answered it and just repeats are left, nothing is settled, and the new scorer does those.
+pub fn settle_at_handover(progress: Progress) -> Settlement? {
+  pending = progress.book.pending()
+  awaits_scan = match progress.check {
+    some(check) => not check.has_repeats_left()
+    none => not pending.is_empty()
+  }
+
+  if awaits_scan { Settlement { set_aside: pending } } else { none }
 }
 
 fn support_as_named(reading: Reading, book: Scorebook, id: Size) -> F64 {

@@ -3,6 +3,13 @@ import ./mark { Mark }
 import ./scorebook { Entry }
 import ./trial { Plot, Trait }
 
+// A check that has had its scan, of the book's last entry.
+fn after_scan(book: Scorebook, cause: Cause, found: Stop?) -> Check {
+  var check = Check(cause)
+  check.note_scan(book.entries[book.entries.size - 1].named, found)
+  check
+}
+
 // Runs a check of entries that were really made at `stops`, and in which the scan finds `found`.
 // `rate_again` is what the scorer says at each repeat.
 fn checked(
@@ -14,15 +21,16 @@ fn checked(
   var field = Field(each(0..5), design)
   var book = field.book_of(stops)
   if found is some(stop) { book.add_scan(stop) }
-  var findings = Findings { was_suspected: true, found }
-  findings.repeated = repeats_for(field.trial, book, findings)
-  expect 1 <= findings.repeated.size <= 3
-  for named in findings.repeated {
+  var check = after_scan(book, :suspected(:lost), found)
+  repeats = repeats_for(field.trial, book, check)
+  expect 1 <= repeats.size <= 3
+  for named in repeats {
     id = book.add_entry(Entry { named, basis: :scanned, marks: rate_again(edit field, named) })
     book.keep(id)
+    check.note_repeat(named)
   }
 
-  settlement = settle(field.trial, book, findings)
+  settlement = settle(field.trial, book, check)
   moved = settlement.moved?.entries else []
   expect (settlement.kept + moved + settlement.set_aside).sorted().map(id => Int(id))
     == run(0, stops.size)
@@ -74,10 +82,10 @@ test "nothing is moved if the stake is missing" {
 fn kept_despite_one_odd_repeat(seed: Int) -> List<Size> {
   var field = Field(seed)
   var book = field.book_of(run(0, 30))
-  var findings = Findings { was_suspected: each(true, false), found: none }
-  findings.repeated = repeats_for(field.trial, book, findings)
-  odd = findings.repeated[each(0..3)]
-  for named in findings.repeated {
+  var check = after_scan(book, each(Cause.suspected(:lost), :routine), none)
+  repeats = repeats_for(field.trial, book, check)
+  odd = repeats[each(0..3)]
+  for named in repeats {
     var marks = book.entries[named].marks
     if named == odd {
       marks = if marks[0] is :value(_) {
@@ -89,9 +97,10 @@ fn kept_despite_one_odd_repeat(seed: Int) -> List<Size> {
 
     id = book.add_entry(Entry { named, basis: :scanned, marks })
     book.keep(id)
+    check.note_repeat(named)
   }
 
-  settle(field.trial, book, findings).kept
+  settle(field.trial, book, check).kept
 }
 
 test "with no stake, a repeat that clearly disagrees isn't outvoted by the others" (seed: u16) {
@@ -124,9 +133,9 @@ test "a routine scan that finds nothing wrong needs no repeats" {
   var field = Field(each(0..5))
   var book = field.book_of(run(0, 40))
   book.add_scan(39)
-  findings = Findings { was_suspected: false, found: 39 }
-  expect repeats_for(field.trial, book, findings).is_empty()
-  expect settle(field.trial, book, findings).kept.size == 40
+  check = after_scan(book, :routine, 39)
+  expect repeats_for(field.trial, book, check).is_empty()
+  expect settle(field.trial, book, check).kept.size == 40
 }
 
 type RowSize = Int where 1 <= it <= 7
@@ -143,7 +152,7 @@ test "a scan that a slip could have passed is followed by a repeat that would sh
     _ = book.add_entry(Entry { named: last, basis: :counted, marks: [:value(80)] })
     var scanned = copy book
     scanned.add_scan(last)
-    repeats = repeats_for(field, scanned, Findings { was_suspected: false, found: last })
+    repeats = repeats_for(field, scanned, after_scan(scanned, :routine, last))
 
     hidden = Slip.all.filter(slip => path.slipped(last, slip) == last)
     misplaced = run(0, last).filter(stop => hidden.any(slip => path.slipped(stop, slip) != stop))
