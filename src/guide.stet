@@ -255,6 +255,10 @@ fn Turn.scan(edit self, trial: Trial, found: Stop?) {
     next.basis is :counted
   }
 
+  claim if has_found_missing_stake((old @progress).events) and confirms_nothing(old @events) {
+    confirms_nothing(@events)
+  }
+
   goes_on = found is none and review.can_try_next_stake(@progress)
   @record(:scanned(found))
   if goes_on { return }

@@ -114,6 +114,17 @@ spec fn was_told_missing(events: [Event], told: Int, stop: Int) -> Bool {
     and every at in told..events.size { events[at] is not :settled(_) }
 }
 
+// An event can end a check, but can't change what its earlier scans were told.
+proof fn tells_nothing_of_earlier_scans(before: [Event], event: Event) {
+  claim every told: Int {
+    every stop: Int {
+      if told < before.size and was_told_missing(before + [event], told, stop) {
+        was_told_missing(before, told, stop) and event is not :settled(_)
+      }
+    }
+  }
+}
+
 // A later event, at `found`, is a scan of that very plot's stake.
 spec fn contradicts(events: [Event], told: Int, found: Int) -> Bool {
   told < found and match events.get(found) {
@@ -227,17 +238,25 @@ pub fn Progress.apply(edit self, event: Event) {
 
   if event is :sent_back(_) { @hold_prompt() } else { @step += 1 }
   @next_event += 1
+  proof tells_nothing_of_earlier_scans(@events, event)
   @events = proof_only(@events + [event])
   match event {
-    :arrived(arrival) => @note_arrival(arrival)
+    :arrived(arrival) => {
+      @position = :arrived(arrival)
+      if arrival.basis is :scanned and edit @check is some(check) { check.note_stake(arrival.stop) }
+    }
     :rated(entry) => {
       enter(edit @book, entry)
       @note_rating(entry)
     }
     :check_opened(cause) => @open_check(cause)
     :scanned(found) => {
-      if found is some(stop) { @book.add_scan(stop) }
-      @note_scan(found)
+      edit check = @check else panic("a scan is part of a check")
+      check.note_scan(@book.entries.last()?.named else panic("a scan follows a rating"), found)
+      if found is some(stop) {
+        @book.add_scan(stop)
+        if @position != :rated(stop) { @position = :unknown }
+      }
     }
     :repeats_asked(stops) => {
       edit check = @check else panic("repeats are part of a check")
@@ -325,11 +344,6 @@ fn enter(edit book: Scorebook, entry: Entry) {
   if book.awaits_look(entry.named) { book.finish_look(id) } else { book.keep(id) }
 }
 
-fn Progress.note_arrival(edit self, arrival: Arrival) {
-  @position = :arrived(arrival)
-  if arrival.basis is :scanned and edit @check is some(check) { check.note_stake(arrival.stop) }
-}
-
 fn Progress.note_rating(edit self, entry: Entry) {
   @times_named[entry.named] += 1
 
@@ -356,11 +370,4 @@ fn Progress.open_check(edit self, cause: Cause) {
   } else {
     @position = :unknown  // With no entries to check, it's enough to find their place again.
   }
-}
-
-fn Progress.note_scan(edit self, found: Stop?) {
-  named = @book.entries.last()?.named else panic("a scan follows a rating")
-  edit check = @check else panic("a scan is part of a check")
-  check.note_scan(named, found)
-  if found is some(stop) and @position != :rated(stop) { @position = :unknown }
 }

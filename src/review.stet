@@ -101,6 +101,8 @@ pub fn settle(trial: Trial, book: Scorebook, check: Check) -> Settlement {
     if fate is :pending { decides(result, id) }
   }
 
+  claim if check.is_contradicted { result.kept.is_empty() and result.moved is none }
+
   // Neighbors are often alike, so repeats that agree don't outweigh a stake that was said to be
   // missing and has been found.
   pending = book.pending()
