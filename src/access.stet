@@ -241,10 +241,10 @@ spec fn Assignment.has_recorded(self, sent: Sent, state: State) -> Bool {
 
 // The walk's stored rows are just these events, under the numbers 1, 2, 3 and so on.
 spec fn has_history(state: State, reader: Reader, walk_id: Str, events: [Event]) -> Bool {
-  every step: Int {
-    match state.history.row((walk_id, step)) {
-      none => not (1 <= step <= events.size)
-      some(stored) => stored.read(reader) is some(told) and events.get(step - 1) == told.event
+  every number: Int {
+    match state.history.row((walk_id, number)) {
+      none => not (1 <= number <= events.size)
+      some(stored) => stored.read(reader) is some(told) and events.get(number - 1) == told.event
     }
   }
 }
@@ -273,13 +273,13 @@ fn replay(state: State, reader: Reader, walk_id: Str, walk: Walk, walked: Trial)
   var so_far = Progress(walked.route(), walk.scan_row_ends)
   for row in state.history.all().under(walk_id) {
     invariant walked.has_route(so_far.book.route) and so_far.scan_row_ends == walk.scan_row_ends
-    invariant every step: Int {
-      if 1 <= step < so_far.next_event {
-        state.history.row((walk_id, step)) is some(stored)
+    invariant every number: Int {
+      if 1 <= number < so_far.next_event {
+        state.history.row((walk_id, number)) is some(stored)
           and stored.read(reader) is some(told)
-          and so_far.events[step - 1] == told.event
+          and so_far.events[number - 1] == told.event
       } else {
-        identical(_rest.rows_left().get((walk_id, step)), state.history.row((walk_id, step)))
+        identical(_rest.rows_left().get((walk_id, number)), state.history.row((walk_id, number)))
       }
     }
 

@@ -12,7 +12,9 @@ import ./settlement { Settlement, decides, is_carried_out }
 import ./state { Happening }
 import ./trial { Trial }
 
-pub data Item is Json { step: Int, at: Moment, what: Flat<Description> }
+// `number` counts every event from 1, so it can be ahead of the step that the scorer sent.
+pub data Item { number: Int, at: Moment, what: Flat<Description> }
+pub Item is Json { number as "step" }
 
 pub type Description =
   | arrived(Arrived)
@@ -63,7 +65,7 @@ pub fn items(trial: Trial, so_far: Progress, present: Str, happenings: [Happenin
   proved require every at, happening in happenings { happening.event == so_far.events[at] }
   claim result.size == happenings.size
   claim every at, item in result {
-    item.step == at + 1
+    item.number == at + 1
       and item.at == happenings[at].at
       and tells(trial, so_far, at, item.what.value)
   }
@@ -90,7 +92,7 @@ pub fn items(trial: Trial, so_far: Progress, present: Str, happenings: [Happenin
     invariant all.size == at and entries_before == entries_in(so_far.events[..at]).size
 
     what = describe(trial, so_far.book, happening.event, entries_before, scorers[at])
-    all.push(Item { step: at + 1, at: happening.at, what: Flat(what) })
+    all.push(Item { number: at + 1, at: happening.at, what: Flat(what) })
     if happening.event is :rated(_) { entries_before += 1 }
   }
 

@@ -119,14 +119,14 @@ pub State is saved_state.Stored {
     proved require kept_history_is_fixed
 
     // An event that was slipped in before others would renumber their entries.
-    has_no_gaps = history.all_changes(before.history, ((walk_id, step), _, _) => {
-      step == 1 or (step > 1 and history.has((walk_id, step - 1)))
+    has_no_gaps = history.all_changes(before.history, ((walk_id, number), _, _) => {
+      number == 1 or (number > 1 and history.has((walk_id, number - 1)))
     })
 
     kept_has_no_gaps = tx.keeps_rule("history only grows at its end", has_no_gaps)
     proved require kept_has_no_gaps
 
-    by_right_person = history.all_changes(before.history, ((walk_id, step), _, row) => {
+    by_right_person = history.all_changes(before.history, ((walk_id, number), _, row) => {
       stored = row else return false
       assigned = walks.get(walk_id) else return false
       owner = private_rows.read_as(stored.owner)
@@ -136,7 +136,7 @@ pub State is saved_state.Stored {
         // A handover may set entries aside first, but accepts none.
         some(:settled(settlement)) => settlement.kept.is_empty()
           and settlement.moved is none
-          and history.get((walk_id, step + 1))?.read(owner)?.event is some(:handed_over(_))
+          and history.get((walk_id, number + 1))?.read(owner)?.event is some(:handed_over(_))
         else => false
       }
 
@@ -158,11 +158,11 @@ pub State is saved_state.Stored {
 
     tx.guard_rule("a walk only changes its scorer by a handover", is_recorded)
 
-    has_true_names = history.all_changes(before.history, ((walk_id, step), _, row) => {
+    has_true_names = history.all_changes(before.history, ((walk_id, number), _, row) => {
       some(:handed_over(handover)) = row?.read(user)?.event else return true
       before.walks.get(walk_id)?.read(user)?.scorer_name == handover.from
         and walks.get(walk_id)?.read(user)?.scorer_name == handover.to
-        and not history.has((walk_id, step + 1))
+        and not history.has((walk_id, number + 1))
     })
 
     tx.guard_rule(

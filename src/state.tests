@@ -25,8 +25,8 @@ fn put_walk(edit state: State, breeder: Str, id: Str, scorer: Str) {
   state.walks.put(id, Private(breeder, Walk { trial: "t0", scorer, scorer_name: scorer }))
 }
 
-fn put_event(edit state: State, step: Int, take event: Event, breeder: Str = "ann") {
-  state.history.put(("w0", step), Private(breeder, Happening { at: Moment.epoch(), event }))
+fn put_event(edit state: State, number: Int, take event: Event, breeder: Str = "ann") {
+  state.history.put(("w0", number), Private(breeder, Happening { at: Moment.epoch(), event }))
 }
 
 test "a trial is never changed or removed" {
@@ -122,7 +122,10 @@ test "history is never changed or removed" {
 }
 
 test "history only grows at its end" {
-  expect is_allowed("sam", state => for step in 2..5 { put_event(edit state, step, :scanned(1)) })
+  expect is_allowed(
+    "sam",
+    state => for number in 2..5 { put_event(edit state, number, :scanned(1)) },
+  )
   expect not is_allowed("sam", state => put_event(edit state, each(-1, 0, 3), :scanned(1)))
 }
 
