@@ -1,16 +1,16 @@
-// Who may see what. Handlers look inside stored rows only through these functions.
+// Who may see what. A stored row can only be read with a Reader, which handlers get from here.
 import error
 import settings { Secret }
 import sha256
 import server/http { Request, SignedIn }
-import server/members { Member }
 import server/private_rows { Private, Reader }
 import server/saved_state { Tx }
 import ./blindness
+import ./event_log { End, has_history, only_adds_history, replay }
 import ./guide { Answer, Sent }
-import ./progress { Event, Handover, Progress }
+import ./progress { Event, Progress }
 import ./prompt { Prompt, prompt_for }
-import ./state { Happening, State, Walk }
+import ./state { State, Walk }
 import ./trial { Trial }
 
 const min_join_code_length = 16
@@ -47,7 +47,7 @@ pub fn SignUp.require_code(self, request: Request) {
 }
 
 // Someone who is looking at their own trials.
-pub check Breeder { reader: Reader }
+pub check Breeder { pub readonly reader: Reader }
 
 pub fn breeder(caller: SignedIn<Text>) -> Breeder {
   claim result.reader.owner == caller.id
@@ -89,56 +89,6 @@ pub fn Breeder.record(self, state: State, walk_id: Str) -> Record {
   walked = trial_of(state, @reader, walk)
   progress = replay(state, @reader, walk_id, walk, walked)
   Record { walk, trial: walked, progress }
-}
-
-// The events that led to `so_far`, with their times.
-pub fn Breeder.happenings(self, state: State, walk_id: Str, so_far: Progress) -> List<Happening> {
-  proved require has_history(state, @reader, walk_id, so_far.events)
-  claim if succeeds {
-    result.size == so_far.events.size
-      and every at, told in result { told.event == so_far.events[at] }
-  }
-
-  List.filled_by(so_far.next_event - 1, at => {
-    stored = state.history.get((walk_id, at + 1)) else panic("a walk's history has no gaps")
-    error.found(@open(stored))
-  })
-}
-
-pub fn Breeder.hand_over(
-  self,
-  edit state: State,
-  tx: Tx,
-  walk_id: Str,
-  take record: Record,
-  to: Member,
-) {
-  proved require has_history(state, @reader, walk_id, record.progress.events)
-  spec was = old record
-
-  // The walk is the new scorer's, and its history says who had it until now.
-  claim state.walks.row(walk_id)?.read(@reader)
-    == Walk { ..was.walk, scorer: to.id, scorer_name: to.name }
-  claim any added: List<Event> {
-    has_history(state, @reader, walk_id, was.progress.events + added)
-      and added.last() == :handed_over(Handover { from: was.walk.scorer_name, to: to.name })
-  }
-
-  // Every other walk, and all history so far, stays as it was.
-  claim state.walks.differs_only_at((old state).walks, walk_id)
-  claim only_adds_history(old state, state, walk_id)
-
-  Record { walk, progress: so_far, .. } = take record
-  first = so_far.next_event
-  turn = guide.hand_over(so_far, Handover { from: walk.scorer_name, to: to.name })
-  for at, event in turn.events {
-    invariant has_history(state, @reader, walk_id, was.progress.events + turn.events[..at])
-
-    state.history.insert((walk_id, first + at), Private(@id(), Happening { at: tx.now, event }))
-  }
-
-  prove has_history(state, @reader, walk_id, was.progress.events + turn.events)
-  state.walks.put(walk_id, Private(@id(), Walk { ..walk, scorer: to.id, scorer_name: to.name }))
 }
 
 // A walk, as its scorer may use it. It holds the varieties and every rating, so its fields are
@@ -213,15 +163,9 @@ pub fn Assignment.answer(take self, edit state: State, tx: Tx, step: Int, sent: 
 
   Assignment { walk_id, reader, trial: walked, progress: so_far } = take self
   answer = sent.read(walked, so_far.book.route)
-  first = so_far.next_event
+  end = End.of(so_far)
   turn = guide.take_answer(walked, so_far, step, answer)
-  for at, event in turn.events {
-    invariant has_history(state, reader, walk_id, (old self).progress.events + turn.events[..at])
-
-    happening = Happening { at: tx.now, event }
-    state.history.insert((walk_id, first + at), Private(reader.owner, happening))
-  }
-
+  event_log.append(edit state, tx, reader, walk_id, end, turn.events)
   prove has_history(state, reader, walk_id, (old self).progress.events + turn.events)
   prompt_at(walked, turn.progress)
 }
@@ -239,24 +183,6 @@ spec fn Assignment.has_recorded(self, sent: Sent, state: State) -> Bool {
   }
 }
 
-// The walk's stored rows are just these events, under the numbers 1, 2, 3 and so on.
-spec fn has_history(state: State, reader: Reader, walk_id: Str, events: [Event]) -> Bool {
-  every number: Int {
-    match state.history.row((walk_id, number)) {
-      none => not (1 <= number <= events.size)
-      some(stored) => stored.read(reader) is some(told) and events.get(number - 1) == told.event
-    }
-  }
-}
-
-// Every row of history that was there stays, and no other walk gains one.
-spec fn only_adds_history(before: State, after: State, walk_id: Str) -> Bool {
-  after.history.has_same_origin(before.history) and every key: (Text, Int) {
-    was = before.history.row(key)
-    identical(after.history.row(key), was) or (was is none and key.0 == walk_id)
-  }
-}
-
 fn prompt_at(walked: Trial, so_far: Progress) -> Prompt {
   prompt_for(walked, so_far.book.route, so_far.step, so_far.task())
 }
@@ -264,35 +190,4 @@ fn prompt_at(walked: Trial, so_far: Progress) -> Prompt {
 fn trial_of(state: State, reader: Reader, walk: Walk) -> Frozen<Trial> {
   stored = state.trials.get((reader.owner, walk.trial)) else panic("a walk's trial is kept")
   stored.read(reader) else panic("a walk belongs to its trial's breeder")
-}
-
-fn replay(state: State, reader: Reader, walk_id: Str, walk: Walk, walked: Trial) -> Progress {
-  claim has_history(state, reader, walk_id, result.events) and walked.has_route(result.book.route)
-  claim result.scan_row_ends == walk.scan_row_ends
-
-  var so_far = Progress(walked.route(), walk.scan_row_ends)
-  for row in state.history.all().under(walk_id) {
-    invariant walked.has_route(so_far.book.route) and so_far.scan_row_ends == walk.scan_row_ends
-    invariant every number: Int {
-      if 1 <= number < so_far.next_event {
-        state.history.row((walk_id, number)) is some(stored)
-          and stored.read(reader) is some(told)
-          and so_far.events[number - 1] == told.event
-      } else {
-        identical(_rest.rows_left().get((walk_id, number)), state.history.row((walk_id, number)))
-      }
-    }
-
-    invariant every key: (Text, Int) {
-      if _rest.rows_left().has(key) {
-        key.0 == walk_id and identical(_rest.rows_left().get(key), state.history.row(key))
-      }
-    }
-
-    if row.key().1 != so_far.next_event { panic("a walk's history has no gaps") }
-    happening = row.value().read(reader) else panic("a walk's history belongs to its breeder")
-    so_far.apply(happening.event)
-  }
-
-  so_far
 }

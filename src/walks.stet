@@ -3,16 +3,18 @@ import error
 import json { Json }
 import server/http { Created, Reply, Request, Response, SignedIn }
 import server/members { Member }
-import server/private_rows { Private }
+import server/private_rows { Private, Reader }
 import server/saved_state { Tx }
 import server/verbs { Verbs }
 import ./access { Record }
+import ./event_log { End, has_history, only_adds_history }
+import ./guide
 import ./history
 import ./paging { Listed, Wanted }
-import ./progress { Progress }
+import ./progress { Event, Handover, Progress }
 import ./results { Line }
 import ./second_looks
-import ./state { database, Happening, Walk }
+import ./state { database, State, Walk }
 import ./trial { Label, invalid }
 
 pub fn add_routes(edit router: http.Router<Text>) {
@@ -136,7 +138,7 @@ fn show_history(caller: SignedIn<Text>, request: Request, id: Str) -> History {
         record.trial,
         record.progress,
         record.walk.scorer_name,
-        breeder.happenings(state, id, record.progress),
+        event_log.happenings(state, breeder.reader, id, record.progress),
       ),
     }
   })
@@ -145,10 +147,10 @@ fn show_history(caller: SignedIn<Text>, request: Request, id: Str) -> History {
 // Ends a walk that its scorer can't finish. One that's over already is left as it is.
 fn close(caller: SignedIn<Text>, request: Request, id: Str) -> Response {
   database.write(request, caller, (state, tx) => {
-    so_far = access.breeder(caller).record(state, id).progress
+    breeder = access.breeder(caller)
+    so_far = breeder.record(state, id).progress
     if so_far.task() is not :done {
-      closing = Happening { at: tx.now, event: :closed }
-      state.history.insert((id, so_far.next_event), Private(tx.user_id, closing))
+      event_log.append(edit state, tx, breeder.reader, id, End.of(so_far), [Event.closed])
     }
 
     http.empty(204)
@@ -165,11 +167,12 @@ fn send_back(
   new: http.Later<NewSending>,
 ) -> Response {
   database.write(request, caller, (state, tx) => {
-    record = access.breeder(caller).record(state, id)
+    breeder = access.breeder(caller)
+    record = breeder.record(state, id)
     stops = second_looks.to_send_back(record.trial, record.progress, new.read().plots)
     if not stops.is_empty() {
-      sending = Happening { at: tx.now, event: :sent_back(stops) }
-      state.history.insert((id, record.progress.next_event), Private(tx.user_id, sending))
+      end = End.of(record.progress)
+      event_log.append(edit state, tx, breeder.reader, id, end, [Event.sent_back(stops)])
     }
 
     http.empty(204)
@@ -193,7 +196,45 @@ fn hand_over(
       fail error.conflict("the walk was closed", code: "walk_over")
     }
 
-    if scorer.id != record.walk.scorer { breeder.hand_over(edit state, tx, id, record, scorer) }
+    if scorer.id != record.walk.scorer {
+      save_handover(edit state, tx, breeder.reader, id, record, scorer)
+    }
+
     http.empty(204)
   })
+}
+
+fn save_handover(
+  edit state: State,
+  tx: Tx,
+  reader: Reader,
+  walk_id: Str,
+  take record: Record,
+  to: Member,
+) {
+  proved require has_history(state, reader, walk_id, record.progress.events)
+  spec was = old record
+
+  // The walk is the new scorer's, and its history says who had it until now.
+  claim state.walks.row(walk_id)?.read(reader)
+    == Walk { ..was.walk, scorer: to.id, scorer_name: to.name }
+  claim any added: List<Event> {
+    has_history(state, reader, walk_id, was.progress.events + added)
+      and added.last() == :handed_over(Handover { from: was.walk.scorer_name, to: to.name })
+  }
+
+  // Every other walk, and all history so far, stays as it was.
+  claim state.walks.differs_only_at((old state).walks, walk_id)
+  claim only_adds_history(old state, state, walk_id)
+
+  Record { walk, progress: so_far, .. } = take record
+  end = End.of(so_far)
+  turn = guide.hand_over(so_far, Handover { from: walk.scorer_name, to: to.name })
+  event_log.append(edit state, tx, reader, walk_id, end, turn.events)
+  prove has_history(state, reader, walk_id, was.progress.events + turn.events)
+  state.walks.put(walk_id, Private(reader.owner, Walk {
+    ..walk,
+    scorer: to.id,
+    scorer_name: to.name,
+  }))
 }
