@@ -242,9 +242,9 @@ mark or the scorer's repeats were rough. These are the known limits:
   `scan_row_ends`, one count found 7 more ratings a walk where most marks were 0, and 85 on a steep
   slope.
 - **A jump of three plots or more can pass for a reversed or mistaken row.** Jumps that last until a
-  scan spoil none of the tests' 960 walks, half of which have no `scan_row_ends`. A wider count, made
-  once with jumps of up to ten plots, found 16 spoiled in 38,400, and at most 2 in 100 for any one
-  kind of field and jump.
+  scan spoil none of the tests' 960 walks, half of which have no `scan_row_ends`. A wider count,
+  made once with jumps of up to ten plots, found 16 spoiled in 38,400, and at most 2 in 100 for any
+  one kind of field and jump.
 - **Repeats often pass a slip if the named plot has no stake either,** as well as the one where the
   scorer stands. On a slope whose last plots are all alike, they can pass every time. These are the
   spoiled walks in 80, when both are missing at the end of the row that has the slip, and any
