@@ -115,7 +115,7 @@ spec fn was_told_missing(events: [Event], told: Int, stop: Int) -> Bool {
 }
 
 // An event can end a check, but can't change what its earlier scans were told.
-proof fn tells_nothing_of_earlier_scans(before: [Event], event: Event) {
+proof fn earlier_scans_stand(before: [Event], event: Event) {
   claim every told: Int {
     every stop: Int {
       if told < before.size and was_told_missing(before + [event], told, stop) {
@@ -238,7 +238,7 @@ pub fn Progress.apply(edit self, event: Event) {
 
   if event is :sent_back(_) { @hold_prompt() } else { @step += 1 }
   @next_event += 1
-  proof tells_nothing_of_earlier_scans(@events, event)
+  proof earlier_scans_stand(@events, event)
   @events = proof_only(@events + [event])
   match event {
     :arrived(arrival) => {

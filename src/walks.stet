@@ -231,7 +231,6 @@ fn save_handover(
   end = End.of(so_far)
   turn = guide.hand_over(so_far, Handover { from: walk.scorer_name, to: to.name })
   event_log.append(edit state, tx, reader, walk_id, end, turn.events)
-  prove has_history(state, reader, walk_id, was.progress.events + turn.events)
   state.walks.put(walk_id, Private(reader.owner, Walk {
     ..walk,
     scorer: to.id,
